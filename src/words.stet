@@ -1,0 +1,80 @@
+// Splits prose into words. The bill and the catalog's names are both read this way, so a name is
+// found however it's wrapped or capitalized, and never as just a part of a word.
+import unicode
+
+// A run of letters and digits, or a single punctuation mark. `text` is spelled as in the source.
+pub data Word { text: Str, line: Size }
+
+pub fn split(prose: Str) -> List<Word> {
+  var words = List<Word>()
+  for index, line in prose.lines() {
+    var rest = line
+    loop {
+      (_, rest) = unicode.split_prefix_where(rest, is_gap)
+      if rest.is_empty() { break }
+      size = first_word_size(rest)
+      words.push(Word { text: rest[..size], line: index + 1 })
+      rest = rest[size..]
+    }
+  }
+
+  words
+}
+
+// Returns the form in which words are compared, which ignores case, invisible characters, and a
+// word processor's choice of hyphen or apostrophe.
+pub fn Word.key(self) -> Text {
+  if @text.is_ascii() { return @text.lower_ascii() }
+
+  var plain = ""
+  for c in @text.chars {
+    if not unicode.is_default_ignorable(c) { plain.push_char(plain_form(c)) }
+  }
+
+  unicode.name_key(plain)
+}
+
+// Returns the keys of a name's words, with a space between each two.
+pub fn name_key(name: Str) -> Text { split(name).map(word => word.key()).join(" ") }
+
+// Returns how many bytes the word at the start of `text` has.
+fn first_word_size(text: Str) -> Size {
+  var size: Size = 0, previous = ' '
+  while text.decode_char(size) is some((c, width)) {
+    if size == 0 and not is_in_word(c) { return width }
+
+    size += width
+    if unicode.is_default_ignorable(c) { continue }
+    if not is_in_word(c) and not joins(previous, plain_form(c), text[size..]) {
+      return size - width
+    }
+
+    previous = c
+  }
+
+  size
+}
+
+// Whether a mark holds one word together, as in 12.01 or 12-A. If it didn't, Tract 12 would be
+// found in a "Tract 12.99" that the catalog doesn't have.
+fn joins(before: Char, mark: Char, rest: Str) -> Bool {
+  after = rest.chars.first_where(c => not unicode.is_default_ignorable(c)) else return false
+  match mark {
+    '.' | ',' => before.is_digit() and after.is_digit()
+    '-' => is_in_word(after)
+    else => false
+  }
+}
+
+fn is_in_word(c: Char) -> Bool {
+  unicode.is_letter(c)
+    or unicode.category(c) is :decimal_number | :other_number | :nonspacing_mark | :spacing_mark
+}
+
+fn is_gap(c: Char) -> Bool { c.is_space() or unicode.is_default_ignorable(c) }
+
+table plain_form(c: Char) -> Char {
+  '\u{2010}'..='\u{2013}'  => '-'
+  '\u{2018}' or '\u{2019}' => '\''
+  else                     => c
+}

@@ -1,0 +1,30 @@
+fn spellings(prose: Str) -> Text { split(prose).map(word => word.text).join("|") }
+
+test "punctuation is a word of its own, unless it holds a number or a word together" {
+  expect spellings("Tract 12.01, Tract 12.") == "Tract|12.01|,|Tract|12|."
+  expect spellings("(a) No.3: 12-A - 1,001;") == "(|a|)|No|.|3|:|12-A|-|1,001|;"
+  expect spellings("Blocks 1\u{2013}5\u{2014}all") == "Blocks|1\u{2013}5|\u{2014}|all"
+  expect spellings(" \n\t") == ""
+}
+
+test "each word knows its line" {
+  expect split("a b\r\n\r\nc\n").map(word => word.line) == [1, 1, 3]
+}
+
+test "a name's key ignores case, spacing and typography" {
+  expect name_key("  TRACT\n 12.01,Block 3") == "tract 12.01 , block 3"
+  expect name_key("\u{feff}Tr\u{ad}act\u{a0}12\u{2011}A\u{200b}") == "tract 12-a"
+  expect name_key("Tract 12\u{200b}.\u{200b}01") == "tract 12.01"
+  expect name_key("DON\u{303}A O\u{2019}Brien") == name_key("Doña O'Brien")
+  expect name_key("Doña") != name_key("Dona")
+}
+
+test "splitting loses nothing visible" (prose: Text) {
+  joined = split(prose).map(word => word.text).join("")
+  expect joined.chars.filter(c => not is_gap(c)) == prose.chars.filter(c => not is_gap(c))
+}
+
+// The search for names relies on this, since it puts a space between words.
+test "a word's key isn't empty and has no space" (prose: Text) {
+  expect split(prose).all(word => not word.key().is_empty() and not word.key().contains(" "))
+}
