@@ -1,0 +1,48 @@
+// The census units that a bill may name, with their populations and which of them touch.
+import idmap { Id, ManyToMany, NamedIdMap }
+import ./words
+
+pub type Population = Int where it >= 0
+
+pub data Unit { name: Text, population: Population }
+
+pub type Catalog {
+  pub readonly units: NamedIdMap<Text, Unit>,  // by `words.name_key`
+  pub readonly touches: ManyToMany<Unit, Unit, ()>,
+  pub readonly population: Population,
+}
+  claim @touches.joins(@units.by_id, @units.by_id)
+  claim every a: Id<Unit> {
+    every b: Id<Unit> { @touches.has(a, b) == @touches.has(b, a) }
+  }
+  claim @population == @units.by_id.values.sum(unit => unit.population)
+
+pub type Refusal = blank_name | name_taken | too_many_people
+
+pub fn Catalog.new() -> Catalog {
+  Catalog { units: NamedIdMap.new(), touches: ManyToMany.new(), population: 0 }
+}
+
+pub fn Catalog.add(edit self, take unit: Unit) -> Id<Unit> {
+  key = words.name_key(unit.name)
+  if key.is_empty() { fail Refusal.blank_name }
+  population = @population.checked_add(unit.population) else fail Refusal.too_many_people
+  id = @units.add(key, unit) else fail Refusal.name_taken
+  @population = population
+  id
+}
+
+pub fn Catalog.find(self, name: Str) -> Id<Unit>? { @units.find(words.name_key(name)) }
+
+// Records that two units touch each other. Recording it again changes nothing.
+pub fn Catalog.add_touch(edit self, a: Id<Unit>, b: Id<Unit>) {
+  require @units.has(a) and @units.has(b)
+  claim every x: Id<Unit> {
+    every y: Id<Unit> {
+      @touches.has(x, y) == ((old @touches).has(x, y) or (x, y) == (a, b) or (x, y) == (b, a))
+    }
+  }
+
+  _ = @touches.add(a, b, ())
+  _ = @touches.add(b, a, ())
+}

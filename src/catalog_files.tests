@@ -1,0 +1,47 @@
+fn catalog_refusal(rows: Str) -> Text {
+  _ = read_catalog("name,population\n{rows}") catch e { return "{e.line}: {e.message}" }
+  "accepted"
+}
+
+test "columns are found by name, and a spreadsheet's habits are accepted" {
+  catalog =
+    read_catalog("\u{feff}GEOID, Population,Name\r\n1, 40 ,\"Block 1,  Tract 2\"\r\n\r\n2,0,B\r\n")
+  expect catalog.units.by_id.values
+    == [Unit { name: "Block 1, Tract 2", population: 40 }, Unit { name: "B", population: 0 }]
+  expect catalog.population == 40
+}
+
+test "a population has to be a whole number" {
+  digits = each("", "-1", "1.5", "many", "9223372036854775808")
+  expect catalog_refusal("A,{digits}")
+    == "2: the population \"{digits}\" isn't a whole number from 0 to 9223372036854775807"
+}
+
+test "a catalog that would give wrong totals is refused" {
+  expect catalog_refusal("Tract 1,5\nTRACT  1,6") == "3: \"TRACT  1\" is already in the catalog"
+  expect catalog_refusal(" ,5") == "2: the name is blank"
+  expect catalog_refusal("A,9223372036854775807\nB,0") == "accepted"
+  expect catalog_refusal("A,9223372036854775807\nB,1")
+    == "3: the total population isn't a whole number from 0 to 9223372036854775807"
+  expect catalog_refusal("A,1,200") == "2: a row has a different number of cells than the header"
+}
+
+test "a file with no header is refused, so that its first row isn't lost" {
+  expect read_catalog(each("", "Tract 1,5\n")) fails BadLine {
+    line: 1,
+    message: "expected a header row such as \"name,population\"",
+  }
+}
+
+test "touching goes both ways, and is only between units of the catalog" {
+  var catalog = read_catalog("name,population\nA,1\nB,1\nC,1")
+  read_touches(edit catalog, "unit,neighbor\na,B\nA,B\nC,C")
+  [a, b, c] = catalog.units.by_id.ids() else panic("there are three units")
+  expect catalog.touches.rights_of(a) == [b] and catalog.touches.rights_of(b) == [a]
+  expect catalog.touches.rights_of(c) == [c]
+
+  expect read_touches(edit catalog, "unit,neighbor\nA,B\nA,D") fails BadLine {
+    line: 3,
+    message: "\"D\" isn't in the catalog",
+  }
+}
