@@ -1,0 +1,144 @@
+// Finds the catalog's names among a bill's words. Where names overlap, the longest wins.
+import idmap { Id }
+import extra/multi_search
+import ./catalog { Catalog, Unit }
+import ./words { Word }
+
+// A unit's name, in the words from `start` up to but not including `end`. `length` counts the
+// name's characters, apart from spaces.
+pub data Mention { unit: Id<Unit>, start: Size, end: Size, length: Size } where start < end
+
+pub data NameTooLong {}
+
+// A searcher's tables take hundreds of bytes for each byte of its names, and can't hold all of a
+// large state's blocks. So the names are searched for in batches of about this size.
+const default_batch_bytes = 1 << 20
+
+// Returns the mentions that win, in the order of the text.
+pub fn find(
+  catalog: Catalog,
+  text: [Word],
+  batch_bytes: Int = default_batch_bytes,
+) -> List<Mention> {
+  keep_longest(find_all(catalog, text, batch_bytes), text.size).sorted_by(mention => mention.start)
+}
+
+// Returns every mention, including those that overlap.
+fn find_all(catalog: Catalog, text: [Word], batch_bytes: Int) -> List<Mention> {
+  haystack = Haystack.of(text)
+  var found = List<Mention>(), batch = List<Needle>(), bytes = 0
+  for unit in catalog.units.by_id.ids() {
+    needle = Needle { unit, text: " {catalog.units.name_of(unit)} " }
+    bytes += needle.text.size
+    batch.push(needle)
+    if bytes >= batch_bytes {
+      found.append(haystack.search(batch))
+      batch.clear()
+      bytes = 0
+    }
+  }
+
+  found + haystack.search(batch)
+}
+
+// Both of these have a space on each side of every word's key, so only whole words can match.
+type Needle { unit: Id<Unit>, text: Text }
+type Haystack { text: Text, spaces: List<Size> }  // spaces[i] is where the space before word i is.
+
+fn Haystack.of(words: [Word]) -> Haystack {
+  var text = " ", spaces: List<Size> = [0]
+  for word in words {
+    text.add(word.key())
+    spaces.push(text.size)
+    text.push(' ')
+  }
+
+  Haystack { text, spaces }
+}
+
+fn Haystack.word_after(self, space: Int) -> Size { @spaces.partition_point(at => at < space) }
+
+fn Haystack.search(self, needles: [Needle]) -> List<Mention> {
+  searcher = multi_search.compile(needles.map(needle => needle.text.bytes), :overlapping, false)
+    else fail NameTooLong {}
+
+  var found = List<Mention>()
+  searcher.each_end(@text.bytes, (end, index) => {
+    needle = needles[index]
+    found.push(Mention {
+      unit: needle.unit,
+      start: @word_after(end - needle.text.size),
+      end: @word_after(end - 1),
+      length: needle.text.char_count() - needle.text.count(" "),
+    })
+  })
+
+  found
+}
+
+spec fn overlap(a: Mention, b: Mention) -> Bool { a.start < b.end and b.start < a.end }
+
+spec fn ranks_with_or_above(a: Mention, b: Mention) -> Bool {
+  a.length > b.length or (a.length == b.length and a.start <= b.start)
+}
+
+fn keep_longest(candidates: [Mention], word_count: Size) -> List<Mention> {
+  require candidates.all(mention => mention.end <= word_count)
+
+  claim every kept in result { candidates.has(kept) }
+
+  // No word is part of two names.
+  claim every j in 0..result.size {
+    every i in 0..j { not overlap(result[i], result[j]) }
+  }
+
+  // A name only loses to a longer one that overlaps it and is kept, or an earlier one as long.
+  claim every candidate in candidates {
+    any kept in result {
+      overlap(kept, candidate) and ranks_with_or_above(kept, candidate)
+    }
+  }
+
+  ranked = candidates.sorted_by(mention => (-mention.length, mention.start))
+  var winners = List<Mention>(), is_taken = List.filled(word_count, false)
+  for at, mention in ranked {
+    invariant is_taken.size == word_count
+    invariant every word in 0..word_count {
+      is_taken[word] == any kept in winners { kept.start <= word < kept.end }
+    }
+
+    invariant every kept in winners { ranked[..at].has(kept) }
+    invariant every j in 0..winners.size {
+      every i in 0..j { not overlap(winners[i], winners[j]) }
+    }
+
+    invariant every done in ranked[..at] {
+      any kept in winners { overlap(kept, done) and ranks_with_or_above(kept, done) }
+    }
+
+    // Two mentions that overlap both have the word where the later one starts.
+    prove every kept in winners {
+      if overlap(kept, mention) { is_taken[max(kept.start, mention.start)] }
+    }
+
+    if take_if_free(edit is_taken, mention) { winners.push(mention) }
+  }
+
+  winners
+}
+
+// Marks a mention's words as taken and returns true, unless one of them already is.
+fn take_if_free(edit is_taken: [Bool], mention: Mention) -> Bool {
+  require mention.end <= is_taken.size
+  claim result == every word in mention.start..mention.end { not (old is_taken)[word] }
+  claim every word in 0..is_taken.size {
+    is_taken[word] == ((old is_taken)[word] or (result and mention.start <= word < mention.end))
+  }
+
+  for word in mention.start..mention.end {
+    if is_taken[word] { return false }
+  }
+
+  for word in mention.start..mention.end { is_taken[word] = true }
+  true
+}
