@@ -37,6 +37,11 @@ pub fn Word.key(self) -> Text {
 // Returns the keys of a name's words, with a space between each two.
 pub fn name_key(name: Str) -> Text { split(name).map(word => word.key()).join(" ") }
 
+// Whether there's a word at this position, and it has one of these keys.
+pub fn is_one_of(text: [Word], at: Int, keys: [Text]) -> Bool {
+  text.get(at) is some(word) and keys.has(word.key())
+}
+
 // Returns how many bytes the word at the start of `text` has.
 fn first_word_size(text: Str) -> Size {
   var size: Size = 0, previous = ' '

@@ -1,0 +1,80 @@
+// Recognizes a district's name in a bill, and tells a heading ("District 4 consists of") from a
+// passing reference ("Tract 9, which borders District 4").
+import ./words { Word, is_one_of }
+
+// `label` is the same for every spelling of one district, and `end` is the first word after it.
+pub data DistrictName { label: Text, end: Size, is_heading: Bool }
+
+const titles: List<Text> = [
+  "the", "state", "senate", "senatorial", "house", "representative", "assembly", "legislative",
+  "congressional", "council",
+]
+
+const sentence_breaks: List<Text> = [".", ";", ":", ")"]
+const introducing_marks: List<Text> = [":", "-", "\u{2014}"]
+const number_signs: List<Text> = ["no", "number", "#"]
+const auxiliaries: List<Text> = ["shall", "is", "be", "also", "hereby"]
+
+const describing_verbs: List<Text> = [
+  "consist", "consists", "comprise", "comprises", "comprised", "composed", "made", "include",
+  "includes", "contain", "contains",
+]
+
+// Returns the district's name that starts at this word, if one does.
+pub fn district_at(text: [Word], start: Size) -> DistrictName? {
+  if not is_one_of(text, start, ["district"]) { return none }
+
+  var at = start + 1
+  if is_one_of(text, at, number_signs) {
+    at += if is_one_of(text, at + 1, ["."]) { 2 } else { 1 }
+  }
+
+  label = try label_of(try text.get(at))
+  end = at + 1
+
+  var first = start
+  while is_one_of(text, first - 1, titles) { first -= 1 }
+
+  is_heading =
+    opens_sentence(text, first) or fills_line(text, start, end) or introduces_list(text, end)
+
+  DistrictName { label, end, is_heading }
+}
+
+// A label is a number such as 7, 07 or 12A, a capital letter, or a Roman numeral.
+fn label_of(word: Word) -> Text? {
+  label = word.key().upper_ascii()
+  if label[0].is_digit() {
+    var start = 0
+    while label[start] == '0' and label.get(start + 1) is some(next) and next.is_digit() {
+      start += 1
+    }
+
+    return label[start..]
+  }
+
+  is_capital = word.text.size == 1 and word.text[0] is 'A'..='Z'
+  if is_capital or word.text.bytes.all(byte => "IVXL".has(byte)) { label } else { none }
+}
+
+fn opens_sentence(text: [Word], first: Size) -> Bool {
+  first == 0 or is_one_of(text, first - 1, sentence_breaks) or lines_before(text, first) > 1
+}
+
+// Whether the name has a line to itself, apart from titles such as "Senate".
+fn fills_line(text: [Word], start: Size, end: Size) -> Bool {
+  var first = start
+  while lines_before(text, first) == 0 and is_one_of(text, first - 1, titles) { first -= 1 }
+  lines_before(text, first) > 0 and lines_before(text, end) > 0
+}
+
+fn introduces_list(text: [Word], end: Size) -> Bool {
+  var at = end
+  while is_one_of(text, at, auxiliaries) { at += 1 }
+  is_one_of(text, end, introducing_marks) or is_one_of(text, at, describing_verbs)
+}
+
+// Returns how many line breaks come just before a word. Each end of the text counts as one.
+fn lines_before(text: [Word], at: Size) -> Int {
+  if 0 < at < text.size { text[at].line - text[at - 1].line } else { 1 }
+}

@@ -1,0 +1,39 @@
+import ./words
+
+// Lists the districts that the prose names, with a passing reference in parentheses.
+fn districts_in(prose: Str) -> Text {
+  text = words.split(prose)
+  var found = List<Text>()
+  for at in 0..text.size {
+    name = district_at(text, at) else continue
+    found.push(if name.is_heading { name.label } else { "({name.label})" })
+  }
+
+  found.join(" ")
+}
+
+test "a name that opens a sentence, an item or a paragraph is a heading" {
+  before = each("", "Sec. 2. ", "Tract 1; ", "as follows: ", "(b) The Senate ", "Tract 1\n\nHouse ")
+  expect districts_in("{before}District 4 takes in Tract 2") == "4"
+}
+
+test "a name with a line to itself is a heading" {
+  expect districts_in("Tract 1\n{each("", "SENATE ")}DISTRICT 4\nTract 2") == "4"
+  expect districts_in("Plan of the House\nDistrict 4\nTract 2") == "4"
+}
+
+test "a name that introduces a list is a heading" {
+  after = each(":", " \u{2014}", " consists of", " shall be\ncomposed of", " also includes")
+  expect districts_in("and the territory of District 4{after} Tract 2") == "4"
+}
+
+test "any other name is a passing reference, even at the start of a line" {
+  expect districts_in("Tract 1, which borders{each(" ", "\n")}District 4, and Tract 2") == "(4)"
+  expect districts_in("the part not in District 4 is Tract 2") == "(4)"
+}
+
+test "labels" {
+  expect districts_in("District No. 07. District #7. DISTRICT NUMBER 7.") == "7 7 7"
+  expect districts_in("District 12a. District B. District XIV. District 00.") == "12A B XIV 0"
+  expect districts_in("Each district a voter lives in. District lines. District No.") == ""
+}
