@@ -1,0 +1,59 @@
+import ./catalog_files
+
+fn sample_catalog() -> Catalog {
+  catalog_files.read_catalog("name,population\nTract 1,1\nTract 2,1\nVoting District 3,1")
+}
+
+fn naming(name: Str, line: Size) -> Naming {
+  Naming { unit: sample_catalog().find(name) else panic("it's in the sample"), line }
+}
+
+test "each unit goes with the heading before it" {
+  prose = """
+    AN ACT that moves Tract 2 and Tract 9 out of District 1.
+    District 1 consists of Tract
+    1. District 2 consists of nothing. District 1 also includes
+    Tract 2.
+    """
+
+  expect read_bill(sample_catalog(), prose) == Bill {
+    preamble: [naming("Tract 2", 1)],
+    descriptions: [
+      Description { district: "1", line: 2, namings: [naming("Tract 1", 2)] },
+      Description { district: "2", line: 3 },
+      Description { district: "1", line: 3, namings: [naming("Tract 2", 4)] },
+    ],
+  }
+}
+
+test "a unit's name isn't a heading" {
+  expect read_bill(sample_catalog(), "District 1: Voting District 3: Tract 1").descriptions == [
+    Description {
+      district: "1",
+      line: 1,
+      namings: [naming("Voting District 3", 1), naming("Tract 1", 1)],
+    },
+  ]
+}
+
+test "a passing reference is kept, and doesn't end the description" {
+  bill = read_bill(sample_catalog(), "District 1: where District 1 meets District 2, Tract 1.")
+  expect bill.descriptions == [
+    Description {
+      district: "1",
+      line: 1,
+      namings: [naming("Tract 1", 1)],
+      references: [Quote { text: "2", line: 1 }],
+    },
+  ]
+}
+
+test "names that the catalog doesn't have are kept" {
+  prose = "District 1: each tract below: Tract 1.05, Tracts 1 and 2, Tract 2 Block Group 4, block 7"
+  expect read_bill(sample_catalog(), prose).descriptions[0].unknown_names.map(name => name.text)
+    == ["Tract 1.05", "Tracts 1", "Block Group 4", "block 7"]
+}
+
+test "any text can be read" (prose: Text) {
+  expect read_bill(sample_catalog(), "District 1: {prose}").descriptions[0].district == "1"
+}
