@@ -1,0 +1,102 @@
+// These tests run the real main on a simulated machine.
+import server/scenarios { CommandResult, run_command, write_file }
+
+const sample_catalog = """
+  name,population
+  Tract 12,1000
+  Tract 12.01,200
+  Tract 13,1150
+  Block 1001,50
+  Block 1002,1201
+  """
+
+const sample_touching = """
+  unit,neighbor
+  Tract 12,Tract 12.01
+  Tract 12.01,Tract 13
+  Tract 13,Block 1001
+  Block 1001,Block 1002
+  """
+
+const sound_bill = """
+  Section 1. District 1 consists of Tract 12 and Tract
+  12.01. District 2 consists of Tract 13 and block 1001.
+  Section 2. District 3 consists of Block 1002.
+  """
+
+fn expect_run(
+  expected: CommandResult,
+  prose: Str,
+  units: Str = sample_catalog,
+  touching: Str = sample_touching,
+) {
+  scenarios.run(main, autostart: false, () => {
+    write_file("bill", prose)
+    write_file("units", units)
+    write_file("touching", touching)
+    expect run_command("bill units touching") == expected
+  })
+}
+
+fn refusal(message: Str) -> CommandResult {
+  CommandResult { exit_code: 2, stderr: "district-check: {message}\n" }
+}
+
+test "a sound bill" with scenarios {
+  stdout = """
+    Total population: 3,601 in 5 units
+    Ideal population: 1,200 1/3 for 3 districts
+
+    District  Units  Population  Deviation  Percent  Contiguous
+    1             2       1,200       -1/3   -0.03%  yes
+    2             2       1,200       -1/3   -0.03%  yes
+    3             1       1,201       +2/3   +0.06%  yes
+
+    """
+
+  expect_run(CommandResult { stdout }, sound_bill)
+}
+
+test "a catalog with no people has no percentages" with scenarios {
+  stdout = """
+    Total population: 0 in 1 unit
+    Ideal population: 0 for 1 district
+
+    District  Units  Population  Deviation  Percent  Contiguous
+    1             1           0          0      n/a  yes
+
+    """
+
+  expect_run(
+    CommandResult { stdout },
+    "District 1: Lake",
+    "name,population\nLake,0",
+    "unit,neighbor",
+  )
+}
+
+test "a bill with no districts is refused" with scenarios {
+  expect_run(
+    refusal(`bill: found no heading such as "District 1 consists of"`),
+    each("", "Tract 12"),
+  )
+}
+
+test "a mistake in the catalog names its file and line" with scenarios {
+  expect_run(refusal("units: line 7: the name is blank"), sound_bill, "{sample_catalog}\n,1")
+}
+
+test "a mistake in the touching list names its file and line" with scenarios {
+  expect_run(
+    refusal(`touching: line 2: "Tract 9" isn't in the catalog`),
+    sound_bill,
+    touching: "unit,neighbor\nTract 12,Tract 9",
+  )
+}
+
+test "a file that can't be read is refused" with scenarios {
+  scenarios.run(main, autostart: false, () => {
+    expect run_command("a b c") == refusal("b: no such file or folder")
+    expect run_command("a b").exit_code == 2
+  })
+}

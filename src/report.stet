@@ -1,0 +1,40 @@
+// Writes the report that staff read.
+import unicode
+import ./balance
+import ./plan { Plan }
+import ./tally { Tally }
+
+pub fn write(plan: Plan, tallies: [Tally]) -> Text { "{summary(plan)}\n{district_table(tallies)}" }
+
+fn summary(plan: Plan) -> Text {
+  total = plan.catalog.population
+  units = plan.catalog.units.by_id.size()
+  districts = plan.districts.by_id.size()
+  "Total population: {total.with_commas()} in {units.with_noun("unit")}\n"
+    + "Ideal population: {balance.ideal(total, districts).magnitude()}"
+    + " for {districts.with_noun("district")}\n"
+}
+
+fn district_table(tallies: [Tally]) -> Text {
+  var rows: List<List<Text>> = [
+    ["District", "Units", "Population", "Deviation", "Percent", "Contiguous"],
+  ]
+  for tally in tallies {
+    rows.push([
+      tally.label,
+      tally.unit_count.with_commas(),
+      tally.population.with_commas(),
+      "{tally.deviation.sign()}{tally.deviation.magnitude()}",
+      percent(tally),
+      if tally.is_contiguous() { "yes" } else { "no" },
+    ])
+  }
+
+  unicode.format_table(rows, [:left, :right, :right, :right, :right, :left])
+}
+
+// The sign is the exact deviation's, so a district that's a person short shows -0.00%.
+fn percent(tally: Tally) -> Text {
+  points = tally.basis_points else return "n/a"
+  "{tally.deviation.sign()}{points.abs() / 100}.{(points.abs() % 100).zero_pad(2)}%"
+}

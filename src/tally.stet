@@ -1,0 +1,42 @@
+// The figures that are reported for each district.
+import idmap { Id }
+import ./balance { DistrictCount, MixedNumber }
+import ./catalog { Population }
+import ./contiguity { Units }
+import ./plan { District, Plan }
+
+pub data Tally {
+  label: Text,
+  unit_count: Size,
+  population: Population,
+  deviation: MixedNumber,
+  basis_points: Int?,
+  pieces: List<Units>,
+}
+
+pub fn Tally.is_contiguous(self) -> Bool { @pieces.size <= 1 }
+
+pub fn Tally.of(plan: Plan, district: Id<District>) -> Tally {
+  require plan.districts.has(district)
+  claim result.population == plan.population_of(district)
+  claim result.is_contiguous() == contiguity.is_connected(plan.catalog, plan.units_of(district))
+
+  spec districts = plan.districts.by_id.size()
+  claim result.deviation.equals_ratio(
+    result.population * districts - plan.catalog.population,
+    districts,
+  )
+
+  units = plan.units_of(district)
+  population = plan.population_of(district)
+  total = plan.catalog.population
+  count: DistrictCount = plan.districts.by_id.size()
+  Tally {
+    label: plan.districts.at(district).label,
+    unit_count: units.size,
+    population,
+    deviation: balance.deviation(population, total, count),
+    basis_points: balance.deviation_basis_points(population, total, count),
+    pieces: contiguity.pieces(plan.catalog, units),
+  }
+}
