@@ -1,12 +1,15 @@
 // district-check BILL CATALOG TOUCHING
+//
+// Exits with 1 if the bill has errors, 2 if an input can't be used, and 3 if output was lost.
 import cli
 import io
 import system
 import ./bill { Bill }
 import ./catalog { Catalog }
 import ./catalog_files { BadLine }
+import ./findings
 import ./plan { Plan }
-import ./report
+import ./report { Report }
 import ./tally { Tally }
 
 // Checks the population and contiguity of the districts that a bill describes.
@@ -55,23 +58,23 @@ fn load_bill(options: Options, catalog: Catalog) -> Bill {
   parsed
 }
 
-fn check(options: Options) -> Text {
+fn check(options: Options) -> Report {
   catalog = load_catalog(options)
   parsed = load_bill(options, catalog)
   plan = Plan.of(catalog, parsed.descriptions)
   tallies = plan.districts.by_id.ids().map(district => Tally.of(plan, district))
-  report.write(plan, tallies)
+  report.write(plan, tallies, findings.find(parsed, plan, tallies))
 }
 
 fn main() -> u8 {
   options = cli.read<Options>("district-check") catch e { return cli.report(e) }
-  text = check(options) catch e {
+  checked = check(options) catch e {
     return io.report(2, "district-check: {system.unquoted_line(e.message)}")
   }
 
-  io.write_stdout(text) catch e {
+  io.write_stdout(checked.text) catch e {
     return io.report(3, "district-check: the report is incomplete: {e}")
   }
 
-  0
+  if checked.has_errors { 1 } else { 0 }
 }

@@ -52,9 +52,86 @@ test "a sound bill" with scenarios {
     2             2       1,200       -1/3   -0.03%  yes
     3             1       1,201       +2/3   +0.06%  yes
 
+    No errors.
+
     """
 
   expect_run(CommandResult { stdout }, sound_bill)
+}
+
+test "each kind of error" with scenarios {
+  prose = """
+    District 1 consists of Tract 12, Tract 12.02, Tract 13 and Block 1001.
+    District 2 consists of Block 1002.
+    District 3 consists of Block 1002.
+    """
+
+  stdout = """
+    Total population: 3,601 in 5 units
+    Ideal population: 1,200 1/3 for 3 districts
+
+    District  Units  Population   Deviation   Percent  Contiguous
+    1             3       2,200    +999 2/3   +83.28%  no
+    2             0           0  -1,200 1/3  -100.00%  yes
+    3             0           0  -1,200 1/3  -100.00%  yes
+
+    error: line 1: District 1 names "Tract 12.02", which isn't in the catalog
+    error: Tract 12.01 (population 200) is named in no district
+    error: Block 1002 (population 1,201) is named in District 2 (line 2) and District 3 (line 3), and counts for neither
+    error: District 1 isn't contiguous: it's in 2 pieces
+      - Tract 13 and 1 other unit
+      - Tract 12
+    error: District 2 has no units that count for it
+    error: District 3 has no units that count for it
+    6 errors.
+
+    """
+
+  expect_run(CommandResult { exit_code: 1, stdout }, prose)
+}
+
+test "notes say how doubtful prose was read, and don't fail the check" with scenarios {
+  prose = """
+    AN ACT to move Tract 13.
+    DISTRICT 1
+    District 1 consists of Tract 12, which is far from District 2, and Tract 12.01.
+    District 2 consists of Block 1001 and Block 1002.
+    District 1 also includes Tract 13.
+    """
+
+  stdout = """
+    Total population: 3,601 in 5 units
+    Ideal population: 1,800 1/2 for 2 districts
+
+    District  Units  Population  Deviation  Percent  Contiguous
+    1             3       2,350   +549 1/2  +30.52%  yes
+    2             2       1,251   -549 1/2  -30.52%  yes
+
+    note: line 1: Tract 13 comes before any district's heading, so it's ignored here
+    note: line 3: District 2 is read as a passing reference, within District 1
+    note: line 5: District 1 is read as continuing from line 3
+    No errors.
+
+    """
+
+  expect_run(CommandResult { stdout }, prose)
+}
+
+test "a name can't send control characters to the terminal" with scenarios {
+  stdout = """
+    Total population: 2 in 2 units
+    Ideal population: 2 for 1 district
+
+    District  Units  Population  Deviation  Percent  Contiguous
+    1             1           1         -1  -50.00%  yes
+
+    error: \u{fffd}[2J (population 1) is named in no district
+    1 error.
+
+    """
+
+  units = "name,population\nLake,1\n\u{1b}[2J,1"
+  expect_run(CommandResult { exit_code: 1, stdout }, "District 1: Lake", units, "unit,neighbor")
 }
 
 test "a catalog with no people has no percentages" with scenarios {
@@ -64,6 +141,8 @@ test "a catalog with no people has no percentages" with scenarios {
 
     District  Units  Population  Deviation  Percent  Contiguous
     1             1           0          0      n/a  yes
+
+    No errors.
 
     """
 

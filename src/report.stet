@@ -1,10 +1,21 @@
 // Writes the report that staff read.
+import printf
 import unicode
 import ./balance
+import ./findings { Finding }
 import ./plan { Plan }
 import ./tally { Tally }
 
-pub fn write(plan: Plan, tallies: [Tally]) -> Text { "{summary(plan)}\n{district_table(tallies)}" }
+pub data Report { text: Text, has_errors: Bool }
+
+pub fn write(plan: Plan, tallies: [Tally], findings: [Finding]) -> Report {
+  errors = findings.count(finding => finding.severity == :error)
+  verdict = if errors == 0 { "No errors" } else { errors.with_noun("error") }
+  Report {
+    text: "{summary(plan)}\n{district_table(tallies)}\n{finding_list(findings)}{verdict}.\n",
+    has_errors: errors > 0,
+  }
+}
 
 fn summary(plan: Plan) -> Text {
   total = plan.catalog.population
@@ -37,4 +48,14 @@ fn district_table(tallies: [Tally]) -> Text {
 fn percent(tally: Tally) -> Text {
   points = tally.basis_points else return "n/a"
   "{tally.deviation.sign()}{points.abs() / 100}.{(points.abs() % 100).zero_pad(2)}%"
+}
+
+fn finding_list(findings: [Finding]) -> Text {
+  var text = ""
+  for finding in findings {
+    text.add("{finding.severity.name}: {printf.replace_control_chars(finding.message)}\n")
+    for detail in finding.details { text.add("  - {printf.replace_control_chars(detail)}\n") }
+  }
+
+  text
 }

@@ -1,0 +1,118 @@
+// What's wrong with a bill, and what a person should look at because it may have been misread.
+import idmap { Id }
+import ./bill { Bill }
+import ./catalog { Catalog, Unit }
+import ./contiguity { Units }
+import ./plan { Plan }
+import ./tally { Tally }
+
+// An error fails the check, and a note doesn't.
+pub type Severity = error | note
+
+pub data Finding { severity: Severity, message: Text, details: List<Text> = [] }
+
+// The errors come first.
+pub fn find(bill: Bill, plan: Plan, tallies: [Tally]) -> List<Finding> {
+  unknown_names(bill)
+    + plan.catalog.units.by_id.ids().filter_map(unit => unit_error(plan, unit))
+    + tallies.filter_map(tally => district_error(plan.catalog, tally))
+    + reading_notes(bill, plan.catalog)
+}
+
+fn error(take message: Text) -> Finding { Finding { severity: :error, message } }
+
+fn note(line: Size, message: Str) -> Finding {
+  Finding { severity: :note, message: "line {line}: {message}" }
+}
+
+fn unknown_names(bill: Bill) -> List<Finding> {
+  bill.descriptions.flat_map(description => description.unknown_names.map(name => {
+    error(
+      "line {name.line}: District {description.district} names \"{name.text}\", which isn't in the catalog"
+    )
+  }))
+}
+
+fn unit_error(plan: Plan, id: Id<Unit>) -> Finding? {
+  // Every unit that counts for no district is an error, and no other is.
+  claim (result is none) == (plan.standing(id) is :counted(_))
+  claim if result is some(finding) { finding.severity == :error }
+
+  match plan.standing(id) {
+    :counted(_) => none
+    :unnamed => error("{with_population(plan.catalog, id)} is named in no district")
+    :contested(rivals) => {
+      places = rivals.map(rival => {
+        "District {plan.districts.at(rival).label} (line {plan.namings.at(rival, id)})"
+      })
+
+      none_of_them = if rivals.size == 2 { "neither" } else { "none of them" }
+      error(
+        "{with_population(plan.catalog, id)} is named in {places.join(" and ")}, and counts for {none_of_them}"
+      )
+    }
+  }
+}
+
+fn with_population(catalog: Catalog, id: Id<Unit>) -> Text {
+  unit = catalog.units.at(id)
+  "{unit.name} (population {unit.population.with_commas()})"
+}
+
+fn district_error(catalog: Catalog, tally: Tally) -> Finding? {
+  if tally.unit_count == 0 {
+    return error("District {tally.label} has no units that count for it")
+  }
+
+  if tally.is_contiguous() { return none }
+
+  largest_first = tally.pieces.sorted_by(piece => -piece.size)
+  Finding {
+    severity: :error,
+    message: "District {tally.label} isn't contiguous: it's in {tally.pieces.size.with_commas()} pieces",
+    details: [outline(catalog, largest_first[0])]
+      + largest_first[1..].map(piece => list_in_full(catalog, piece)),
+  }
+}
+
+// A district's main body may have thousands of units, and the mistake is seldom among them.
+fn outline(catalog: Catalog, piece: Units) -> Text {
+  first = catalog.units.at(piece.key_at(0)).name
+  if piece.size == 1 { first } else { "{first} and {(piece.size - 1).with_noun("other unit")}" }
+}
+
+// A name may have commas in it, so these are separated by semicolons.
+fn list_in_full(catalog: Catalog, piece: Units) -> Text {
+  piece.map(unit => catalog.units.at(unit).name).join("; ")
+}
+
+fn reading_notes(bill: Bill, catalog: Catalog) -> List<Finding> {
+  var notes = bill.preamble.map(naming => {
+    note(
+      naming.line,
+      "{catalog.units.at(naming.unit).name} comes before any district's heading, so it's ignored here",
+    )
+  })
+
+  var first_lines = Map<Text, Size>()
+  for description in bill.descriptions {
+    label = description.district
+    if first_lines.get(label) is some(first) {
+      notes.push(note(description.line, "District {label} is read as continuing from line {first}"))
+    } else if not description.namings.is_empty() {
+      // A bare title, just above "District 1 consists of", isn't worth a note.
+      first_lines[label] = description.line
+    }
+
+    for reference in description.references {
+      notes.push(
+        note(
+          reference.line,
+          "District {reference.text} is read as a passing reference, within District {label}",
+        )
+      )
+    }
+  }
+
+  notes
+}
