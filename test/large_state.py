@@ -1,0 +1,74 @@
+#!/usr/bin/env python3
+# large_state.py [DISTRICTS]
+#
+# Runs the built program on a state whose blocks are named as the Census Bureau names them. The
+# blocks form a grid, and each district is a band of rows. The default has enough names that they're
+# searched for in more than one batch.
+import os
+import subprocess
+import sys
+import textwrap
+from fractions import Fraction
+
+DISTRICTS = int(sys.argv[1]) if len(sys.argv) > 1 else 6
+ROWS_EACH, COLUMNS = 5, 900
+BLOCKS_EACH = ROWS_EACH * COLUMNS
+BLOCKS = DISTRICTS * BLOCKS_EACH
+
+
+def name(block):
+    tract = f"{block // 400 + 1}" + ["", ".01", ".02", ".10"][block // 100 % 4]
+    return f"Block {1000 + block % 100}, Block Group 1, Census Tract {tract}, Example County"
+
+
+def population(block):
+    return block * 7919 % 89
+
+
+with open("units.csv", "w") as units, open("touching.csv", "w") as touching:
+    units.write("name,population\n")
+    touching.write("unit,neighbor\n")
+    for block in range(BLOCKS):
+        units.write(f'"{name(block)}",{population(block)}\n')
+        if block % COLUMNS > 0:
+            touching.write(f'"{name(block)}","{name(block - 1)}"\n')
+        if block >= COLUMNS:
+            touching.write(f'"{name(block)}","{name(block - COLUMNS)}"\n')
+
+# The bill has three mistakes: the last block is moved to District 1, the first is in District 2 as
+# well, and the second is left out.
+bands = [list(range(start, start + BLOCKS_EACH)) for start in range(0, BLOCKS, BLOCKS_EACH)]
+bands[0].append(bands[-1].pop())
+bands[1].append(0)
+bands[0].remove(1)
+with open("bill.txt", "w") as bill:
+    for number, band in enumerate(bands, 1):
+        bill.write(f"SECTION {number}. District {number} consists of ")
+        for at in range(0, len(band), 500):
+            bill.write(textwrap.fill("; ".join(map(name, band[at:at + 500])), 72) + ";\n")
+
+run = subprocess.run(
+    [os.environ["PROGRAM"], "bill.txt", "units.csv", "touching.csv"], capture_output=True, text=True
+)
+assert (run.returncode, run.stderr) == (1, ""), (run.returncode, run.stderr)
+
+lines = run.stdout.splitlines()
+ideal = Fraction(sum(map(population, range(BLOCKS))), DISTRICTS)
+for number, band in enumerate(bands, 1):
+    counted = [block for block in band if block != 0]
+    people = sum(map(population, counted))
+    label, count, total, *deviation, _, contiguous = lines[3 + number].replace(",", "").split()
+    assert (int(label), int(count), int(total)) == (number, len(counted), people), lines[3 + number]
+    sign = -1 if deviation[0].startswith("-") else 1
+    assert sign * sum(abs(Fraction(part)) for part in deviation) == people - ideal, lines[3 + number]
+    assert contiguous == ("no" if number == 1 else "yes"), lines[3 + number]
+
+findings = lines[5 + DISTRICTS:]
+assert findings[0].startswith(f"error: {name(0)} (population 0) is named in District 1 (line 1) and District 2 (")
+assert findings[1:] == [
+    f"error: {name(1)} (population {population(1)}) is named in no district",
+    "error: District 1 isn't contiguous: it's in 2 pieces",
+    f"  - {name(2)} and {BLOCKS_EACH - 3:,} other units",
+    f"  - {name(BLOCKS - 1)}",
+    "3 errors.",
+], findings
