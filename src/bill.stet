@@ -14,8 +14,9 @@ pub data Description {
   district: Text,
   line: Size,
   namings: List<Naming> = [],
-  unknown_names: List<Quote> = [],  // what looks like a unit's name, but isn't in the catalog
-  references: List<Quote> = [],     // the labels of other districts that it refers to in passing
+  unknown_names: List<Quote> = [],    // what looks like a unit's name, but isn't in the catalog
+  references: List<Quote> = [],       // the labels of other districts that it refers to in passing
+  unread_headings: List<Quote> = [],  // what looks like a heading, but has no label that we know
 }
 
 pub data Naming { unit: Id<Unit>, line: Size }
@@ -55,15 +56,23 @@ fn Bill.read_between_names(edit self, text: [Word], start: Size, end: Size) {
       at = name.end
     } else if unit_like_size(text[at..end]) is some(size) {
       if edit @descriptions.last() is some(open) {
-        spelling = text[at..at + size].map(word => word.text).join(" ")
-        open.unknown_names.push(Quote { text: spelling, line })
+        open.unknown_names.push(quote(text[at..at + size]))
       }
 
       at += size
     } else {
+      if headings.heading_like_at(text, at) is some(heading)
+          and edit @descriptions.last() is some(open) {
+        open.unread_headings.push(quote(heading))
+      }
+
       at += 1
     }
   }
+}
+
+fn quote(text: [Word]) -> Quote {
+  Quote { text: text.map(word => word.text).join(" "), line: text[0].line }
 }
 
 const unit_kinds: List<Text> = ["tract", "tracts", "block", "blocks"]

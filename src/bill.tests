@@ -54,6 +54,12 @@ test "names that the catalog doesn't have are kept" {
     == ["Tract 1.05", "Tracts 1", "Block Group 4", "block 7"]
 }
 
+test "a heading that can't be read is kept, since it merges two districts" {
+  prose = "District 1: this district has Tract 1. The 2nd District consists of it. District Three:"
+  expect read_bill(sample_catalog(), prose).descriptions[0].unread_headings.map(quote => quote.text)
+    == ["2nd District", "District Three"]
+}
+
 test "any text can be read" (prose: Text) {
   expect read_bill(sample_catalog(), "District 1: {prose}").descriptions[0].district == "1"
 }

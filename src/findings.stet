@@ -105,12 +105,13 @@ fn reading_notes(bill: Bill, catalog: Catalog) -> List<Finding> {
     }
 
     for reference in description.references {
-      notes.push(
-        note(
-          reference.line,
-          "District {reference.text} is read as a passing reference, within District {label}",
-        )
-      )
+      message = "District {reference.text} is read as a passing reference, within District {label}"
+      notes.push(note(reference.line, message))
+    }
+
+    for heading in description.unread_headings {
+      message = "\"{heading.text}\" isn't read as a heading, so District {label} continues"
+      notes.push(note(heading.line, message))
     }
   }
 

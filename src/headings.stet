@@ -41,6 +41,14 @@ pub fn district_at(text: [Word], start: Size) -> DistrictName? {
   DistrictName { label, end, is_heading }
 }
 
+// Returns the words around this one if they're worded like a heading, whatever its label is. That
+// finds headings that `district_at` can't read, as in "The Third District consists of".
+pub fn heading_like_at(text: [Word], at: Size) -> [Word]? {
+  if not is_one_of(text, at, ["district"]) { return none }
+  if introduces_list(text, at + 1) { return text[max(at - 1, 0)..at + 1] }
+  if introduces_list(text, at + 2) { text[at..at + 2] } else { none }
+}
+
 // A label is a number such as 7, 07 or 12A, a capital letter, or a Roman numeral.
 fn label_of(word: Word) -> Text? {
   label = word.key().upper_ascii()

@@ -96,7 +96,7 @@ test "notes say how doubtful prose was read, and don't fail the check" with scen
     DISTRICT 1
     District 1 consists of Tract 12, which is far from District 2, and Tract 12.01.
     District 2 consists of Block 1001 and Block 1002.
-    District 1 also includes Tract 13.
+    District 1 also includes Tract 13. The Third District consists of no land.
     """
 
   stdout = """
@@ -110,6 +110,7 @@ test "notes say how doubtful prose was read, and don't fail the check" with scen
     note: line 1: Tract 13 comes before any district's heading, so it's ignored here
     note: line 3: District 2 is read as a passing reference, within District 1
     note: line 5: District 1 is read as continuing from line 3
+    note: line 5: "Third District" isn't read as a heading, so District 1 continues
     No errors.
 
     """
