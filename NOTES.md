@@ -13,3 +13,34 @@
 4. The ideal and the deviations are exact.
 5. A district is reported contiguous exactly when the touching list connects all its units, without passing through any other unit.
 6. No unit goes missing: each one counts for one district, or is reported as named by none or by several.
+
+## Other rules
+Names
+- A name matches whole words only. Tract 12 isn't found in "Tract 123", "Tract 12.02", "Tract 12A" or "Tract 12-14".
+- Punctuation has to match, so "Tract 1, Block 2" isn't Tract 1 Block 2. Invisible characters, and the style of a hyphen or an apostrophe, don't matter.
+- A name's length is its characters, not counting spaces. The longer of two that overlap wins even if it starts later, and the earlier wins a tie.
+- Naming a unit twice in one district isn't an error.
+- In a description, "Tract", "Block" or "Block Group" (or a plural) and a number is an error unless it's part of a name from the catalog.
+- A unit that's named before the first heading gets a note, and that mention counts for nothing.
+
+Headings
+- A district is named by "District", an optional "No.", "Number" or "#", and a label: a number such as 7 or 12A, a capital letter or a Roman numeral. 07 and 7 are the same district.
+- That name is a heading if it opens a sentence, a clause after ; : or ), or a paragraph; if it has a line to itself; or if a colon, a dash or a verb such as "consists", "includes" or "shall be composed" follows it. Titles such as "The Senate" may come before it.
+- Within a description, any other mention of another district gets a note, and so does a heading in another form, such as "The Third District consists of".
+- Words that are part of a unit's name, as in Voting District 3, are never a heading.
+- Headings with the same label are one district, with a note if it already had units. So a bill for two chambers has to be checked one chamber at a time.
+- A bill with no heading is refused.
+
+The report
+- Districts are in the bill's order, and the ideal is the total divided by how many the bill describes.
+- No deviation is an error, since the legal limit depends on the plan.
+- A percentage rounds a tie to the even hundredth, and has the sign of the exact deviation, as in -0.00%. It's "n/a" if the catalog has no people.
+- A unit that counts for no district connects nothing.
+- A unit that no district names is an error, even if nobody lives there.
+- A district with no units is an error, though it's shown as contiguous.
+- A district's largest piece is shown by its first unit and a count, and its other pieces in full.
+
+The CSV files
+- The header row is required. Its columns may be in any order and any case, and others are ignored.
+- A population is written in digits alone, and the total has to be below 2^63.
+- A blank name, two names that would match the same words, or a touching pair with a unit that isn't in the catalog stops the run, with the file and the line.
