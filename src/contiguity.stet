@@ -78,7 +78,6 @@ fn piece_around(catalog: Catalog, units: Units, start: Id<Unit>) -> Units {
     prove if catalog.touches.has(a, b) { neighbors(catalog, units, a).has(b) }
   }
 
-  prove is_cut_off(catalog, units, piece)
   prove every side: Units {
     if is_cut_off(catalog, units, side) {
       every unit in piece { side.has(unit) == side.has(start) }

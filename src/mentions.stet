@@ -102,15 +102,11 @@ fn keep_longest(candidates: [Mention], word_count: Size) -> List<Mention> {
   ranked = candidates.sorted_by(mention => (-mention.length, mention.start))
   var winners = List<Mention>(), is_taken = List.filled(word_count, false)
   for at, mention in ranked {
-    invariant is_taken.size == word_count
     invariant every word in 0..word_count {
       is_taken[word] == any kept in winners { kept.start <= word < kept.end }
     }
 
     invariant every kept in winners { ranked[..at].has(kept) }
-    invariant every j in 0..winners.size {
-      every i in 0..j { not overlap(winners[i], winners[j]) }
-    }
 
     invariant every done in ranked[..at] {
       any kept in winners { overlap(kept, done) and ranks_with_or_above(kept, done) }

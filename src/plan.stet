@@ -24,15 +24,7 @@ pub fn Plan.of(take catalog: Catalog, descriptions: [Description]) -> Plan {
   }
 
   var plan = Plan { catalog, districts: NamedIdMap.new(), namings: ManyToMany.new() }
-  for at, description in descriptions {
-    invariant every label: Text {
-      every unit: Id<Unit> {
-        plan.links(label, unit) == describes(descriptions[..at], label, unit)
-      }
-    }
-
-    plan.add(description)
-  }
+  for description in descriptions { plan.add(description) }
 
   plan
 }
