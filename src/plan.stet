@@ -12,6 +12,14 @@ pub type Plan {
 }
   claim @namings.joins(@districts.by_id, @catalog.units.by_id)
 
+  // A district is found by the label that it's shown with, and by no other.
+  claim every label: Text {
+    every district: Id<District> {
+      (@districts.find(label) == district)
+        == (@districts.has(district) and @districts.at(district).label == label)
+    }
+  }
+
 // Descriptions with the same label are parts of one district.
 pub fn Plan.of(take catalog: Catalog, descriptions: [Description]) -> Plan {
   claim identical(result.catalog, old catalog)
@@ -23,10 +31,31 @@ pub fn Plan.of(take catalog: Catalog, descriptions: [Description]) -> Plan {
     }
   }
 
+  // There's one district for each label, even if it has no units. The ideal depends on that count.
+  claim result.labels() == distinct_labels(descriptions)
+
   var plan = Plan { catalog, districts: NamedIdMap.new(), namings: ManyToMany.new() }
-  for description in descriptions { plan.add(description) }
+  for at, description in descriptions {
+    invariant plan.labels() == distinct_labels(descriptions[..at])
+
+    plan.add(description)
+  }
 
   plan
+}
+
+pub spec fn Plan.labels(self) -> [Text] { @districts.by_id.values.map(district => district.label) }
+
+// Each label once, in the order of its first heading.
+pub spec fn distinct_labels(descriptions: [Description]) -> [Text] {
+  claim result.all_distinct(label => label)
+  claim every label: Text {
+    result.has(label) == any description in descriptions { description.district == label }
+  }
+
+  last = descriptions.last() else return []
+  earlier = distinct_labels(descriptions[..descriptions.size - 1])
+  if earlier.has(last.district) { earlier } else { earlier + [last.district] }
 }
 
 pub spec fn Plan.links(self, label: Text, unit: Id<Unit>) -> Bool {
@@ -43,7 +72,28 @@ pub spec fn lists(namings: [Naming], unit: Id<Unit>) -> Bool {
   any naming in namings { naming.unit == unit }
 }
 
+proof fn labels_are_found(plan: Plan, label: Text) {
+  claim plan.labels().has(label) == (plan.districts.find(label) is not none)
+
+  if plan.labels().find(label) is some(at) {
+    district = plan.districts.by_id.id_at(at)
+    prove plan.districts.has(district)
+    prove plan.districts.by_id.values[at].label == label
+    prove plan.districts.at(district) == plan.districts.by_id.values[at]
+    prove plan.districts.at(district).label == label
+    prove plan.districts.find(label) == district
+  }
+
+  if plan.districts.find(label) is some(district) {
+    prove plan.labels()[plan.districts.by_id.position_of(district)] == label
+  }
+}
+
 fn Plan.add(edit self, description: Description) {
+  spec labels = (old self).labels()
+  claim @labels()
+    == if labels.has(description.district) { labels } else { labels + [description.district] }
+
   claim every label: Text {
     every unit: Id<Unit> {
       @links(label, unit)
@@ -52,8 +102,18 @@ fn Plan.add(edit self, description: Description) {
     }
   }
 
+  proof labels_are_found(self, description.district)
   district =
     @districts.find_or_add_by(description.district, _ => District { label: description.district })
+  prove if labels.has(description.district) {
+    @districts.by_id.values == old @districts.by_id.values
+  }
+
+  prove if not labels.has(description.district) {
+    @districts.by_id.values
+      == old @districts.by_id.values + [District { label: description.district }]
+  }
+
   for at, naming in description.namings {
     invariant every other: Id<District> {
       every unit: Id<Unit> {
