@@ -43,6 +43,14 @@ pub fn deviation(
   }
 }
 
+// Whether `rounded` is the whole number that's nearest to `top / bottom`, and the even one in a
+// tie.
+pub spec fn is_rounded(rounded: Int, top: Int, bottom: Int) -> Bool {
+  twice_the_error = 2 * (rounded * bottom - top)
+  -bottom < twice_the_error < bottom
+    or ((twice_the_error == bottom or twice_the_error == -bottom) and rounded % 2 == 0)
+}
+
 // Returns the deviation in hundredths of a percent of the ideal, or none if the ideal is 0.
 pub fn deviation_basis_points(
   population: Population,
@@ -51,10 +59,8 @@ pub fn deviation_basis_points(
 ) -> Int? {
   require population <= total
   claim (result is none) == (total == 0)
-
-  // It's the nearest whole number of them.
   claim if result is some(points) {
-    -total <= 2 * (points * total - 10_000 * (population * districts - total)) <= total
+    is_rounded(points, 10_000 * (population * districts - total), total)
   }
 
   if total == 0 { return none }

@@ -18,14 +18,19 @@ pub fn Tally.is_contiguous(self) -> Bool { @pieces.size <= 1 }
 
 pub fn Tally.of(plan: Plan, district: Id<District>) -> Tally {
   require plan.districts.has(district)
+  claim result.label == plan.districts.at(district).label
+  claim result.unit_count == plan.units_of(district).size
   claim result.population == plan.population_of(district)
+  claim contiguity.are_pieces(plan.catalog, plan.units_of(district), result.pieces)
   claim result.is_contiguous() == contiguity.is_connected(plan.catalog, plan.units_of(district))
 
-  spec districts = plan.districts.by_id.size()
-  claim result.deviation.equals_ratio(
-    result.population * districts - plan.catalog.population,
-    districts,
-  )
+  spec districts = plan.labels().size
+  spec people = plan.catalog.population
+  claim result.deviation.equals_ratio(result.population * districts - people, districts)
+  claim (result.basis_points is none) == (people == 0)
+  claim if result.basis_points is some(points) {
+    balance.is_rounded(points, 10_000 * (result.population * districts - people), people)
+  }
 
   units = plan.units_of(district)
   population = plan.population_of(district)
