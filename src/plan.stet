@@ -1,4 +1,6 @@
 // Which districts name which units, and so which units count for each district.
+part proofs/plan
+
 import idmap { Id, ManyToMany, NamedIdMap }
 import ./bill { Description, Naming }
 import ./catalog { Catalog, Population, Unit }
@@ -72,23 +74,6 @@ pub spec fn lists(namings: [Naming], unit: Id<Unit>) -> Bool {
   any naming in namings { naming.unit == unit }
 }
 
-proof fn labels_are_found(plan: Plan, label: Text) {
-  claim plan.labels().has(label) == (plan.districts.find(label) is not none)
-
-  if plan.labels().find(label) is some(at) {
-    district = plan.districts.by_id.id_at(at)
-    prove plan.districts.has(district)
-    prove plan.districts.by_id.values[at].label == label
-    prove plan.districts.at(district) == plan.districts.by_id.values[at]
-    prove plan.districts.at(district).label == label
-    prove plan.districts.find(label) == district
-  }
-
-  if plan.districts.find(label) is some(district) {
-    prove plan.labels()[plan.districts.by_id.position_of(district)] == label
-  }
-}
-
 fn Plan.add(edit self, description: Description) {
   spec labels = (old self).labels()
   claim @labels()
@@ -156,11 +141,52 @@ pub fn Plan.units_of(self, district: Id<District>) -> Set<Id<Unit>> {
   Set.of(@namings.rights_of(district)).filter(unit => @standing(unit) == :counted(district))
 }
 
+// Goes through the whole catalog, and adds up the units that count for the district.
+pub spec fn Plan.people_for(self, district: Id<District>) -> Int {
+  @catalog.units.by_id.ids().sum(unit => @share(unit, district))
+}
+
+spec fn Plan.share(self, unit: Id<Unit>, district: Id<District>) -> Int {
+  if @counts_for(unit, district) { @catalog.people_in(unit) } else { 0 }
+}
+
 pub fn Plan.population_of(self, district: Id<District>) -> Population {
   claim result == @units_of(district).keys().sum(unit => @catalog.units.at(unit).population)
+  claim result == @people_for(district)
+  claim result <= @catalog.population
+
+  units = @units_of(district).keys()
+  proof sum_of_own_units(self, district, units)
 
   // This can't overflow, since the whole catalog's population fits.
-  @units_of(district).keys().sum(unit => @catalog.units.at(unit).population)
+  units.sum(unit => @catalog.units.at(unit).population)
+}
+
+// If every unit counts for a district, nobody is lost and nobody is counted twice.
+pub proof fn districts_add_up(plan: Plan) {
+  require every unit in plan.catalog.units.by_id.ids() {
+    any district in plan.districts.by_id.ids() { plan.counts_for(unit, district) }
+  }
+
+  claim plan.districts.by_id.ids().sum(district => plan.people_for(district))
+    == plan.catalog.population
+
+  units = plan.catalog.units.by_id.ids()
+  districts = plan.districts.by_id.ids()
+  prove every unit in units {
+    plan.catalog.people_in(unit) == districts.sum(district => plan.share(unit, district))
+  } by {
+    shares_add_up(plan, unit, districts)
+  }
+
+  sum_by_rows_or_columns(
+    districts,
+    units,
+    (district, unit) => plan.share(unit, district),
+    district => plan.people_for(district),
+    unit => plan.catalog.people_in(unit),
+  )
+  catalog.units_add_up(plan.catalog)
 }
 
 // Nobody is counted in two districts.

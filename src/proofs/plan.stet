@@ -1,0 +1,63 @@
+// Lemmas for the claims in plan.stet.
+part of plan
+
+proof fn labels_are_found(plan: Plan, label: Text) {
+  claim plan.labels().has(label) == (plan.districts.find(label) is not none)
+
+  if plan.labels().find(label) is some(at) {
+    district = plan.districts.by_id.id_at(at)
+    prove plan.districts.has(district)
+    prove plan.districts.by_id.values[at].label == label
+    prove plan.districts.at(district) == plan.districts.by_id.values[at]
+    prove plan.districts.at(district).label == label
+    prove plan.districts.find(label) == district
+  }
+
+  if plan.districts.find(label) is some(district) {
+    prove plan.labels()[plan.districts.by_id.position_of(district)] == label
+  }
+}
+
+proof fn sum_of_own_units(plan: Plan, district: Id<District>, own: [Id<Unit>]) {
+  require own.all_distinct(unit => unit)
+  require every unit: Id<Unit> { own.has(unit) == plan.counts_for(unit, district) }
+  claim own.sum(unit => plan.catalog.people_in(unit)) == plan.people_for(district)
+  claim plan.people_for(district) <= plan.catalog.population
+
+  units = plan.catalog.units.by_id.ids()
+  sum_of_subset(own, units, unit => plan.catalog.people_in(unit))
+  sum_same(
+    units,
+    unit => if own.has(unit) { plan.catalog.people_in(unit) } else { 0 },
+    unit => plan.share(unit, district),
+  )
+  sum_le(units, unit => plan.share(unit, district), unit => plan.catalog.people_in(unit))
+  catalog.units_add_up(plan.catalog)
+}
+
+proof fn sum_of_subset(subset: [Id<Unit>], whole: [Id<Unit>], term: fn(Id<Unit>) -> Int) {
+  require subset.all_distinct(unit => unit), whole.all_distinct(unit => unit)
+  require every unit in subset { whole.has(unit) }
+  claim subset.sum(term) == whole.sum(unit => if subset.has(unit) { term(unit) } else { 0 })
+
+  if subset.last() is some(last) and whole.find(last) is some(at) {
+    rest = subset[..subset.size - 1]
+    sum_of_subset(rest, whole, term)
+    sum_differs_at(
+      whole,
+      at,
+      unit => if subset.has(unit) { term(unit) } else { 0 },
+      unit => if rest.has(unit) { term(unit) } else { 0 },
+    )
+  }
+}
+
+proof fn shares_add_up(plan: Plan, unit: Id<Unit>, districts: [Id<District>]) {
+  require districts.all_distinct(district => district)
+  require any district in districts { plan.counts_for(unit, district) }
+  claim districts.sum(district => plan.share(unit, district)) == plan.catalog.people_in(unit)
+
+  if districts.find_where(district => plan.counts_for(unit, district)) is some(at) {
+    sum_differs_at(districts, at, district => plan.share(unit, district), _ => 0)
+  }
+}
