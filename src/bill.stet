@@ -22,6 +22,10 @@ pub data Description {
 pub data Naming { unit: Id<Unit>, line: Size }
 pub data Quote { text: Text, line: Size }
 
+pub spec fn Bill.has_only_known_names(self) -> Bool {
+  every description in @descriptions { description.unknown_names.is_empty() }
+}
+
 pub fn read_bill(catalog: Catalog, prose: Str) -> Bill {
   text = words.split(prose)
   var bill = Bill {}, at: Size = 0

@@ -11,8 +11,26 @@ pub type Severity = error | note
 
 pub data Finding { severity: Severity, message: Text, details: List<Text> = [] }
 
+pub spec fn has_error(findings: [Finding]) -> Bool {
+  any finding in findings { finding.severity == :error }
+}
+
 // The errors come first.
 pub fn find(bill: Bill, plan: Plan, tallies: [Tally]) -> List<Finding> {
+  claim has_error(result)
+    == not (bill.has_only_known_names()
+      and plan.counts_every_unit()
+      and every tally in tallies { tally.is_sound() })
+
+  // One error never hides another.
+  claim every unit in plan.catalog.units.by_id.ids() {
+    if unit_error(plan, unit) returns some(finding) { result.has(finding) }
+  }
+
+  claim every tally in tallies {
+    if district_error(plan.catalog, tally) returns some(finding) { result.has(finding) }
+  }
+
   unknown_names(bill)
     + plan.catalog.units.by_id.ids().filter_map(unit => unit_error(plan, unit))
     + tallies.filter_map(tally => district_error(plan.catalog, tally))
@@ -26,6 +44,9 @@ fn note(line: Size, message: Str) -> Finding {
 }
 
 fn unknown_names(bill: Bill) -> List<Finding> {
+  claim result.is_empty() == bill.has_only_known_names()
+  claim every finding in result { finding.severity == :error }
+
   bill.descriptions.flat_map(description => description.unknown_names.map(name => {
     error(
       "line {name.line}: District {description.district} names \"{name.text}\", which isn't in the catalog"
@@ -60,6 +81,9 @@ fn with_population(catalog: Catalog, id: Id<Unit>) -> Text {
 }
 
 fn district_error(catalog: Catalog, tally: Tally) -> Finding? {
+  claim (result is none) == tally.is_sound()
+  claim if result is some(finding) { finding.severity == :error }
+
   if tally.unit_count == 0 {
     return error("District {tally.label} has no units that count for it")
   }
@@ -87,6 +111,8 @@ fn list_in_full(catalog: Catalog, piece: Units) -> Text {
 }
 
 fn reading_notes(bill: Bill, catalog: Catalog) -> List<Finding> {
+  claim not has_error(result)
+
   var notes = bill.preamble.map(naming => {
     note(
       naming.line,

@@ -118,6 +118,12 @@ pub spec fn Plan.counts_for(self, unit: Id<Unit>, district: Id<District>) -> Boo
   every other: Id<District> { @namings.has(other, unit) == (other == district) }
 }
 
+pub spec fn Plan.counts_every_unit(self) -> Bool {
+  every unit in @catalog.units.by_id.ids() {
+    any district in @districts.by_id.ids() { @counts_for(unit, district) }
+  }
+}
+
 pub type Standing = unnamed | counted(Id<District>) | contested(List<Id<District>>)
 
 pub fn Plan.standing(self, unit: Id<Unit>) -> Standing {
@@ -164,10 +170,7 @@ pub fn Plan.population_of(self, district: Id<District>) -> Population {
 
 // If every unit counts for a district, nobody is lost and nobody is counted twice.
 pub proof fn districts_add_up(plan: Plan) {
-  require every unit in plan.catalog.units.by_id.ids() {
-    any district in plan.districts.by_id.ids() { plan.counts_for(unit, district) }
-  }
-
+  require plan.counts_every_unit()
   claim plan.districts.by_id.ids().sum(district => plan.people_for(district))
     == plan.catalog.population
 

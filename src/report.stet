@@ -2,13 +2,18 @@
 import printf
 import unicode
 import ./balance
-import ./findings { Finding }
+import ./findings { Finding, has_error }
 import ./plan { Plan }
 import ./tally { Tally }
 
 pub data Report { text: Text, has_errors: Bool }
 
+pub spec fn Report.says_no_errors(self) -> Bool { @text.bytes.ends_with("No errors.\n") }
+
 pub fn write(plan: Plan, tallies: [Tally], findings: [Finding]) -> Report {
+  claim result.has_errors == has_error(findings)
+  claim result.says_no_errors() == not result.has_errors
+
   errors = findings.count(finding => finding.severity == :error)
   verdict = if errors == 0 { "No errors" } else { errors.with_noun("error") }
   Report {

@@ -16,6 +16,8 @@ pub data Tally {
 
 pub fn Tally.is_contiguous(self) -> Bool { @pieces.size <= 1 }
 
+pub spec fn Tally.is_sound(self) -> Bool { @unit_count > 0 and @is_contiguous() }
+
 pub fn Tally.of(plan: Plan, district: Id<District>) -> Tally {
   require plan.districts.has(district)
   claim result.label == plan.districts.at(district).label
