@@ -162,3 +162,12 @@ proof fn search_stays_on_one_side(
     search_stays_on_one_side(catalog, units, start, order[..order.size - 1], side)
   }
 }
+
+pub proof fn order_is_ignored(catalog: Catalog, units: Units, same: Units) {
+  require every unit: Id<Unit> { same.has(unit) == units.has(unit) }
+  claim if is_connected(catalog, units) { is_connected(catalog, same) }
+
+  prove every side: Units {
+    is_cut_off(catalog, units, side) == is_cut_off(catalog, same, side)
+  }
+}

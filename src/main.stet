@@ -7,10 +7,8 @@ import system
 import ./bill { Bill }
 import ./catalog { Catalog }
 import ./catalog_files { BadLine }
-import ./findings
-import ./plan { Plan }
 import ./report { Report }
-import ./tally { Tally }
+import ./review
 
 // Checks the population and contiguity of the districts that a bill describes.
 data Options {
@@ -61,12 +59,21 @@ fn load_bill(options: Options, catalog: Catalog) -> Bill {
 fn check(options: Options) -> Report {
   catalog = load_catalog(options)
   parsed = load_bill(options, catalog)
-  plan = Plan.of(catalog, parsed.descriptions)
-  tallies = plan.districts.by_id.ids().map(district => Tally.of(plan, district))
-  report.write(plan, tallies, findings.find(parsed, plan, tallies))
+  review.review(catalog, parsed)
 }
 
 fn main() -> u8 {
+  // Unless the report is lost, it's all that's printed, and the exit code follows its verdict.
+  claim every review.review returned checked {
+    result == 3
+      or (io.printed() == checked.text.bytes and result == if checked.has_errors { 1 } else { 0 })
+  }
+
+  claim (result == 3) == io.write_stdout failed _
+
+  // Only --help can exit with 0 without reviewing a bill.
+  claim result != 0 or review.review returned _ or cli.report called
+
   options = cli.read<Options>("district-check") catch e { return cli.report(e) }
   checked = check(options) catch e {
     return io.report(2, "district-check: {system.unquoted_line(e.message)}")

@@ -181,6 +181,18 @@ test "a file that can't be read is refused" with scenarios {
   })
 }
 
+test "a report that's lost isn't taken for a verdict" with scenarios {
+  scenarios.run(main, autostart: false, () => {
+    write_file("bill", each(sound_bill, "District 1: Tract 99"))
+    write_file("units", sample_catalog)
+    write_file("touching", sample_touching)
+    process = scenarios.start_command("bill units touching", has_piped_output: true)
+    process.close_output()
+    expect process.wait_for_exit(1s) == 3
+    expect process.stderr().starts_with("district-check: the report is incomplete: ")
+  })
+}
+
 // The rest compares the command with a slow model of the spec, on names that overlap.
 table Place | spelling: Str {
   tract     | "Tract 12"

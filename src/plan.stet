@@ -4,6 +4,7 @@ part proofs/plan
 import idmap { Id, ManyToMany, NamedIdMap }
 import ./bill { Description, Naming }
 import ./catalog { Catalog, Population, Unit }
+import ./contiguity { Units }
 
 pub data District { label: Text }
 
@@ -121,6 +122,15 @@ pub spec fn Plan.counts_for(self, unit: Id<Unit>, district: Id<District>) -> Boo
 pub spec fn Plan.counts_every_unit(self) -> Bool {
   every unit in @catalog.units.by_id.ids() {
     any district in @districts.by_id.ids() { @counts_for(unit, district) }
+  }
+}
+
+// Whether some units count for the district, and the touching list connects them.
+pub spec fn Plan.is_one_piece(self, district: Id<District>) -> Bool {
+  any units: Units {
+    (every unit: Id<Unit> { units.has(unit) == @counts_for(unit, district) })
+      and units.size > 0
+      and contiguity.is_connected(@catalog, units)
   }
 }
 

@@ -3,7 +3,7 @@ import idmap { Id }
 import ./balance { DistrictCount, MixedNumber }
 import ./catalog { Population }
 import ./contiguity { Units }
-import ./plan { District, Plan }
+import ./plan { District, Plan, any_order_will_do }
 
 pub data Tally {
   label: Text,
@@ -25,6 +25,7 @@ pub fn Tally.of(plan: Plan, district: Id<District>) -> Tally {
   claim result.population == plan.population_of(district)
   claim contiguity.are_pieces(plan.catalog, plan.units_of(district), result.pieces)
   claim result.is_contiguous() == contiguity.is_connected(plan.catalog, plan.units_of(district))
+  claim result.is_sound() == plan.is_one_piece(district)
 
   spec districts = plan.labels().size
   spec people = plan.catalog.population
@@ -35,6 +36,7 @@ pub fn Tally.of(plan: Plan, district: Id<District>) -> Tally {
   }
 
   units = plan.units_of(district)
+  proof any_order_will_do(plan, district, units)
   population = plan.population_of(district)
   total = plan.catalog.population
   count: DistrictCount = plan.districts.by_id.size()

@@ -1,7 +1,7 @@
 // Lemmas for the claims in plan.stet.
 part of plan
 
-proof fn labels_are_found(plan: Plan, label: Text) {
+pub proof fn labels_are_found(plan: Plan, label: Text) {
   claim plan.labels().has(label) == (plan.districts.find(label) is not none)
 
   if plan.labels().find(label) is some(at) {
@@ -59,5 +59,22 @@ proof fn shares_add_up(plan: Plan, unit: Id<Unit>, districts: [Id<District>]) {
 
   if districts.find_where(district => plan.counts_for(unit, district)) is some(at) {
     sum_differs_at(districts, at, district => plan.share(unit, district), _ => 0)
+  }
+}
+
+pub proof fn any_order_will_do(plan: Plan, district: Id<District>, units: Units) {
+  require every unit: Id<Unit> { units.has(unit) == plan.counts_for(unit, district) }
+  claim plan.is_one_piece(district)
+    == (units.size > 0 and contiguity.is_connected(plan.catalog, units))
+
+  prove every same: Units {
+    if every unit: Id<Unit> { same.has(unit) == units.has(unit) } {
+      (same.size > 0) == (units.size > 0)
+        and contiguity.is_connected(plan.catalog, same)
+          == contiguity.is_connected(plan.catalog, units)
+    }
+  } by {
+    contiguity.order_is_ignored(plan.catalog, same, units)
+    contiguity.order_is_ignored(plan.catalog, units, same)
   }
 }
