@@ -20,7 +20,31 @@ pub fn find(
   text: [Word],
   batch_bytes: Int = default_batch_bytes,
 ) -> List<Mention> {
+  claim if succeeds { are_in_order(result, text.size) }
+
+  // The search itself is only tested. This says what becomes of the names that it finds.
+  claim if find_all(catalog, text, batch_bytes) returns candidates {
+    succeeds and are_winners(result, candidates)
+  }
+
   keep_longest(find_all(catalog, text, batch_bytes), text.size).sorted_by(mention => mention.start)
+}
+
+// Whether each mention ends before the next one starts, so no word is part of two names.
+pub spec fn are_in_order(found: [Mention], word_count: Int) -> Bool {
+  every j, later in found {
+    later.end <= word_count and every i in 0..j { found[i].end <= later.start }
+  }
+}
+
+// Whether a name only loses to a longer one that overlaps it and is kept, or an earlier one as
+// long.
+spec fn are_winners(winners: [Mention], candidates: [Mention]) -> Bool {
+  (every kept in winners { candidates.has(kept) }) and every candidate in candidates {
+    any kept in winners {
+      overlap(kept, candidate) and ranks_with_or_above(kept, candidate)
+    }
+  }
 }
 
 // Returns every mention, including those that overlap.
@@ -85,18 +109,11 @@ spec fn ranks_with_or_above(a: Mention, b: Mention) -> Bool {
 fn keep_longest(candidates: [Mention], word_count: Size) -> List<Mention> {
   require candidates.all(mention => mention.end <= word_count)
 
-  claim every kept in result { candidates.has(kept) }
+  claim are_winners(result, candidates)
 
   // No word is part of two names.
   claim every j in 0..result.size {
     every i in 0..j { not overlap(result[i], result[j]) }
-  }
-
-  // A name only loses to a longer one that overlaps it and is kept, or an earlier one as long.
-  claim every candidate in candidates {
-    any kept in result {
-      overlap(kept, candidate) and ranks_with_or_above(kept, candidate)
-    }
   }
 
   ranked = candidates.sorted_by(mention => (-mention.length, mention.start))
