@@ -22,6 +22,8 @@ const describing_verbs: List<Text> = [
 
 // Returns the district's name that starts at this word, if one does.
 pub fn district_at(text: [Word], start: Size) -> DistrictName? {
+  claim if result is some(name) { start < name.end <= text.size }
+
   if not is_one_of(text, start, ["district"]) { return none }
 
   var at = start + 1

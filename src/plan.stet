@@ -2,7 +2,7 @@
 part proofs/plan
 
 import idmap { Id, ManyToMany, NamedIdMap }
-import ./bill { Description, Naming }
+import ./bill { Description, describes, lists }
 import ./catalog { Catalog, Population, Unit }
 import ./contiguity { Units }
 
@@ -63,16 +63,6 @@ pub spec fn distinct_labels(descriptions: [Description]) -> [Text] {
 
 pub spec fn Plan.links(self, label: Text, unit: Id<Unit>) -> Bool {
   @districts.find(label) is some(district) and @namings.has(district, unit)
-}
-
-pub spec fn describes(descriptions: [Description], label: Text, unit: Id<Unit>) -> Bool {
-  any description in descriptions {
-    description.district == label and lists(description.namings, unit)
-  }
-}
-
-pub spec fn lists(namings: [Naming], unit: Id<Unit>) -> Bool {
-  any naming in namings { naming.unit == unit }
 }
 
 fn Plan.add(edit self, description: Description) {

@@ -2,11 +2,11 @@
 part proofs/review
 
 import idmap { Id }
-import ./bill { Bill, Description }
+import ./bill { Bill, Description, describes }
 import ./catalog { Catalog, Unit }
 import ./contiguity { Units }
 import ./findings
-import ./plan { District, Plan, describes, distinct_labels, labels_are_found }
+import ./plan { District, Plan, distinct_labels, labels_are_found }
 import ./report { Report }
 import ./tally { Tally }
 
