@@ -1,0 +1,74 @@
+// What it means to read a bill correctly, given its words and the units' names among them.
+part of bill
+
+// Whether the bill has a description for each heading, each name is under the heading before it,
+// and no unknown name was passed over.
+spec fn Bill.is_reading_of(self, text: [Word], names: [Mention]) -> Bool {
+  @has_read_up_to(text, names, text.size) and @has_placed(text, names, names.size)
+}
+
+spec fn Bill.has_read_up_to(self, text: [Word], names: [Mention], end: Size) -> Bool {
+  @labels() == labels_before(text, names, end)
+    and @has_only_known_names() == every at in 0..end { not is_unknown_name_at(text, names, at) }
+}
+
+// Whether the bill has just the first `count` names, each under the latest label before it. The
+// preamble's label is none.
+spec fn Bill.has_placed(self, text: [Word], names: [Mention], count: Size) -> Bool {
+  every label: Text? {
+    every unit: Id<Unit> {
+      @has_under(label, unit) == any name in names.first_items(count) {
+        name.unit == unit and labels_before(text, names, name.start).last() == label
+      }
+    }
+  }
+}
+
+spec fn Bill.has_same_names_as(self, other: Bill) -> Bool {
+  every label: Text? {
+    every unit: Id<Unit> { @has_under(label, unit) == other.has_under(label, unit) }
+  }
+}
+
+spec fn Bill.labels(self) -> [Text] { @descriptions.map(description => description.district) }
+
+spec fn Bill.has_under(self, label: Text?, unit: Id<Unit>) -> Bool {
+  if label is some(district) {
+    describes(@descriptions, district, unit)
+  } else {
+    lists(@preamble, unit)
+  }
+}
+
+spec fn is_outside(names: [Mention], start: Int, end: Int) -> Bool {
+  every name in names { name.end <= start or end <= name.start }
+}
+
+// The label of the heading that starts at this word, if one does and has no word of a unit's name.
+spec fn heading_at(text: [Word], names: [Mention], at: Size) -> Text? {
+  if not is_outside(names, at, at + 1) { return none }
+  district = try headings.district_at(text, at)
+  if district.is_heading and is_outside(names, at, district.end) { district.label } else { none }
+}
+
+// The labels of all the headings that start before this word.
+spec fn labels_before(text: [Word], names: [Mention], at: Size) -> [Text] {
+  if at == 0 { return [] }
+  earlier = labels_before(text, names, at - 1)
+  if heading_at(text, names, at - 1) is some(label) { earlier + [label] } else { earlier }
+}
+
+// Whether a description has something like "Tract 99" at this word, with no word of a unit's name.
+spec fn is_unknown_name_at(text: [Word], names: [Mention], at: Size) -> Bool {
+  is_outside(names, at, at + 1)
+    and labels_before(text, names, at).size > 0
+    and unit_like_end(text, at) is some(end)
+    and is_outside(names, at, end)
+}
+
+proof fn no_heading_in_name(text: [Word], names: [Mention], name: Mention, at: Size) {
+  require names.has(name), name.start <= at <= name.end
+  claim labels_before(text, names, at) == labels_before(text, names, name.start)
+
+  if at > name.start { no_heading_in_name(text, names, name, at - 1) }
+}
