@@ -3,7 +3,7 @@ import idmap { Id }
 import ./bill { Bill }
 import ./catalog { Catalog, Unit }
 import ./contiguity { Units }
-import ./plan { Plan }
+import ./plan { District, Plan }
 import ./tally { Tally }
 
 // An error fails the check, and a note doesn't.
@@ -58,6 +58,17 @@ fn unit_error(plan: Plan, id: Id<Unit>) -> Finding? {
   // Every unit that counts for no district is an error, and no other is.
   claim (result is none) == (plan.standing(id) is :counted(_))
   claim if result is some(finding) { finding.severity == :error }
+
+  // The error mentions every district that names the unit.
+  claim if result is some(finding) {
+    every district: Id<District> {
+      if plan.namings.has(district, id) {
+        finding.message.contains(
+          "District {plan.districts.at(district).label} (line {plan.namings.at(district, id)})"
+        )
+      }
+    }
+  }
 
   match plan.standing(id) {
     :counted(_) => none
