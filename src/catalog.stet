@@ -38,6 +38,29 @@ pub fn Catalog.new() -> Catalog {
 }
 
 pub fn Catalog.add(edit self, take unit: Unit) -> Id<Unit> {
+  spec name = words.name_key(old unit.name)
+  claim fails
+    == (name.is_empty()
+      or (old @units).find(name) is not none
+      or old @population + old unit.population > Int.max_value())
+
+  claim if succeeds {
+    not (old @units).has(result) and @units.get(result) == old unit
+  }
+
+  claim if succeeds { @units.find(name) == result }
+
+  // Adding a unit never replaces another, and a refusal changes nothing.
+  claim if succeeds {
+    every other: Id<Unit> {
+      other == result or @units.get(other) == (old @units).get(other)
+    }
+  } else {
+    identical(self, old self)
+  }
+
+  claim identical(@touches, old @touches)
+
   key = words.name_key(unit.name)
   if key.is_empty() { fail Refusal.blank_name }
   population = @population.checked_add(unit.population) else fail Refusal.too_many_people
@@ -51,6 +74,7 @@ pub fn Catalog.find(self, name: Str) -> Id<Unit>? { @units.find(words.name_key(n
 // Records that two units touch each other. Recording it again changes nothing.
 pub fn Catalog.add_touch(edit self, a: Id<Unit>, b: Id<Unit>) {
   require @units.has(a) and @units.has(b)
+  claim identical(@units, old @units)
   claim every x: Id<Unit> {
     every y: Id<Unit> {
       @touches.has(x, y) == ((old @touches).has(x, y) or (x, y) == (a, b) or (x, y) == (b, a))
