@@ -1,5 +1,6 @@
 // These tests run the real main on a simulated machine.
 import server/scenarios { CommandResult, run_command, write_file }
+import ./model { Place, World }
 
 const sample_catalog = """
   name,population
@@ -193,120 +194,31 @@ test "a report that's lost isn't taken for a verdict" with scenarios {
   })
 }
 
-// The rest compares the command with a slow model of the spec, on names that overlap.
-table Place | spelling: Str {
-  tract     | "Tract 12"
-  split     | "Tract 12.01"
-  short     | "Tract 1"
-  block     | "Tract 12, Block 3"
-  reversed  | "Block 3 of Tract 1"
-}
-
-data World { populations: [u8; 5], districts: Descriptions, touches: List<(Place, Place)> }
-
-type Descriptions = List<List<Place>> where 1 <= it.size <= 3
-type Percent = Decimal(2)
-
-fn World.population(self, places: [Place]) -> Int {
-  places.sum(place => Int(@populations[Int(place)]))
-}
-
-fn World.claimants(self, place: Place) -> List<Int> {
-  var numbers = List<Int>()
-  for index, named in @districts {
-    if named.has(place) { numbers.push(index + 1) }
-  }
-
-  numbers
-}
-
-fn World.connects(self, places: [Place]) -> Bool {
-  var reached = copy places.first_items(1)
-  for _ in places {
-    for (a, b) in @touches {
-      if reached.has(a) and places.has(b) { reached.push_unique(b) }
-      if reached.has(b) and places.has(a) { reached.push_unique(a) }
-    }
-  }
-
-  reached.size == places.size
-}
-
-// With at most three districts, a fraction is always in lowest terms.
-fn mixed_number(top: Int, bottom: Int) -> Text {
-  (whole, rest) = (top / bottom, top % bottom)
-  if rest == 0 { return whole.with_commas() }
-  if whole == 0 { "{rest}/{bottom}" } else { "{whole.with_commas()} {rest}/{bottom}" }
-}
-
-// Returns the rows of the table, with single spaces, and whether every district is sound.
-fn World.expected_rows(self) -> (List<Text>, Bool) {
-  total = @population(Place.all)
-  count = @districts.size
-  var rows = List<Text>(), is_sound = true
-  for number in 1..=count {
-    places = Place.all.filter(place => @claimants(place) == [number])
-    population = @population(places)
-    excess = population * count - total
-    sign = if excess > 0 { "+" } else if excess < 0 { "-" } else { "" }
-    percent = if Percent.from_ratio(100 * excess.abs(), total, :half_even) is some(share) {
-      "{sign}{share}%"
-    } else {
-      "n/a"
-    }
-
-    contiguous = if @connects(places) { "yes" } else { "no" }
-    deviation = "{sign}{mixed_number(excess.abs(), count)}"
-    rows.push(
-      "{number} {places.size} {population.with_commas()} {deviation} {percent} {contiguous}"
-    )
-    if places.is_empty() or not @connects(places) { is_sound = false }
-  }
-
-  (rows, is_sound)
-}
-
-fn World.expected_unit_errors(self) -> List<Text> {
-  Place.all.filter_map(place => {
-    start = "error: {place.spelling} (population {@population([place])}) is named in"
-    claimants = @claimants(place).map(number => "District {number} (line {number})")
-    match claimants.size {
-      0 => some("{start} no district")
-      1 => none
-      2 => some("{start} {claimants.join(" and ")}, and counts for neither")
-      else => some("{start} {claimants.join(" and ")}, and counts for none of them")
-    }
-  })
-}
-
-fn World.write_files(self) {
-  var prose = "", units = "name,population\n", touching = "unit,neighbor\n"
-  for index, named in @districts {
-    prose.add(
-      "District {index + 1} consists of {named.map(place => place.spelling).join(" and ")}.\n"
-    )
-  }
-
-  for place in Place.all { units.add("\"{place.spelling}\",{@population([place])}\n") }
-  for (a, b) in @touches { touching.add("\"{a.spelling}\",\"{b.spelling}\"\n") }
-  write_file("bill", prose)
-  write_file("units", units)
-  write_file("touching", touching)
-}
-
-test "matches a slow model" (world: World) with scenarios {
+fn expect_as_modeled(world: World) {
+  draft = world.draft()
   scenarios.run(main, autostart: false, () => {
-    world.write_files()
+    write_file("bill", draft.prose)
+    write_file("units", world.catalog_file())
+    write_file("touching", world.touching_file())
     run = run_command("bill units touching")
-    lines = run.stdout.lines().map(line => line.words().list().join(" "))
-
-    count = world.districts.size
-    ideal = mixed_number(world.population(Place.all), count)
-    (rows, is_sound) = world.expected_rows()
-    unit_errors = world.expected_unit_errors()
-    expect lines[1] == "Ideal population: {ideal} for {count.with_noun("district")}"
-    expect lines[4..4 + count + 1] == rows + [""]
-    expect lines.filter(line => line.contains(" is named in ")) == unit_errors
-    expect run.exit_code == if is_sound and unit_errors.is_empty() { 0 } else { 1 }
+    (exit_code, lines) = world.expected(draft)
+    expect model.tidy_lines(run.stdout) == lines
+    expect (run.exit_code, run.stderr) == (exit_code, "")
   })
+}
+
+test "matches a slow model" (world: World) with scenarios { expect_as_modeled(world) }
+
+// Few generated bills name every unit once, so these are made to. Only contiguity can fail them.
+test "matches a slow model on carefully drafted bills" (world: World, homes: [u8; 6])
+    with scenarios {
+  var careful = world
+  for at, edit section in careful.sections {
+    section.items.retain(item => item is :reference(_) | :unread_heading)
+    for place in Place.all {
+      if homes[Int(place)] % world.sections.size == at { section.items.push(:name(place)) }
+    }
+  }
+
+  expect_as_modeled(careful)
 }

@@ -1,0 +1,302 @@
+// A slow model of the command. It writes a bill from a generated outline, and works out the report
+// from that outline, so it never reads prose and calls none of the program's code.
+
+// These names overlap, and one of them looks like a heading.
+pub table Place | spelling: Str {
+  tract         | "Tract 12"
+  split         | "Tract 12.01"
+  short         | "Tract 1"
+  block         | "Tract 12, Block 3"
+  reversed      | "Block 3 of Tract 1"
+  precinct      | "Voting District 1"
+}
+
+pub table Label | spelling: Str | shown: Str {
+  number        | "1"           | "1"
+  padded        | "01"          | "1"
+  roman         | "IV"          | "IV"
+  lettered      | "12a"         | "12A"
+}
+
+// Each way to write a heading. None relies on how the text before it ends.
+pub table Form | before: Str         | word: Str      | after: Str {
+  sentence     | ". Sec. 2. "        | "District"     | " takes in "
+  item         | "; (b) The Senate " | "District No." | " takes in "
+  paragraph    | "\n\nHouse "        | "district"     | " takes in "
+  own_line     | "\nSENATE "         | "DISTRICT"     | "\n"
+  colon        | " and then "        | "District #"   | ": "
+  dash         | " and then "        | "District"     | "\u{2014}"
+  verb         | " and the land of " | "District"     | " shall be\ncomposed of "
+}
+
+pub table Stranger | spelling: Str {
+  suffixed         | "Tract 12.02"
+  longer           | "Tract 123"
+  plural           | "Blocks 3"
+  group            | "Block Group 4"
+}
+
+pub type Item =
+  | name(Place)
+  | shouted(Place)
+  | overlapping  // "Tract 12, Block 3 of Tract 1", where the earlier name wins a tie
+  | unknown(Stranger)
+  | reference(Label)
+  | unread_heading
+
+pub table Gap | text: Str {
+  space       | " "
+  wide        | "\u{a0}\t"
+  line        | "\n"
+  indented    | "\r\n  "
+}
+
+pub data Section { form: Form, label: Label, items: List<Item> }
+pub type Sections = List<Section> where 1 <= it.size <= 5
+
+pub data World {
+  populations: [u8; 6],
+  touches: List<(Place, Place)>,
+  preamble: List<Item>,
+  sections: Sections,
+  gaps: List<Gap>,  // used in turn between an item's words
+}
+
+pub fn World.catalog_file(self) -> Text {
+  rows = Place.all.map(place => "\"{place.spelling}\",{@population([place])}\n")
+  "name,population\n{rows.join("")}"
+}
+
+pub fn World.touching_file(self) -> Text {
+  "unit,neighbor\n{@touches.map(((a, b)) => "\"{a.spelling}\",\"{b.spelling}\"\n").join("")}"
+}
+
+data Naming { place: Place, label: Text, line: Int }
+
+// A bill, and what its writer meant by it.
+pub type Draft {
+  pub readonly prose: Text = "AN ACT about ",
+  gaps: Deque<Gap>,
+  label: Text? = none,
+  labels: List<Text> = [],
+  namings: List<Naming> = [],
+  unknown_names: List<Text> = [],
+  notes: List<Text> = [],
+  unread_notes: List<Text> = [],  // These come after the other notes on their section.
+}
+
+pub fn World.draft(self) -> Draft {
+  var draft = Draft { gaps: Deque() }, headings_with_units = List<(Text, Int)>()
+  for gap in @gaps { draft.gaps.push_back(gap) }
+  draft.write_items(@preamble)
+  for section in @sections {
+    draft.prose.add(section.form.before)
+    (label, line) = (section.label.shown, draft.line())
+    draft.prose.add("{section.form.word} {section.label.spelling}{section.form.after}")
+    draft.label = label
+    draft.labels.push_unique(label)
+    if headings_with_units.first_where(heading => heading.0 == label) is some((_, first)) {
+      draft.notes.push(
+        "note: line {line}: District {label} is read as continuing from line {first}"
+      )
+    }
+
+    draft.write_items(section.items)
+    if section.items.any(item => item is :name(_) | :shouted(_) | :overlapping) {
+      headings_with_units.push((label, line))
+    }
+  }
+
+  draft
+}
+
+fn Draft.line(self) -> Int { @prose.count("\n") + 1 }
+
+// Returns the line that the phrase starts on.
+fn Draft.write(edit self, phrase: Str) -> ignorable Int {
+  line = @line()
+  for word in phrase.words() {
+    gap = @gaps.pop_front() else :space
+    @gaps.push_back(gap)
+    @prose.add("{word}{gap.text}")
+  }
+
+  line
+}
+
+fn Draft.write_name(edit self, place: Place, spelling: Str) {
+  line = @write(spelling)
+  if @label is some(label) {
+    if not @namings.any(naming => naming.place == place and naming.label == label) {
+      @namings.push(Naming { place, label, line })
+    }
+  } else {
+    @notes.push(
+      "note: line {line}: {place.spelling} comes before any district's heading, so it's ignored here"
+    )
+  }
+}
+
+fn Draft.write_items(edit self, items: [Item]) {
+  for item in items {
+    @write_item(item)
+    @write("and")
+  }
+
+  @prose.add("no other land")
+  @notes.append(replace(edit @unread_notes, []))
+}
+
+fn Draft.write_item(edit self, item: Item) {
+  match item {
+    :name(place) => @write_name(place, place.spelling)
+    :shouted(place) => @write_name(place, place.spelling.upper_ascii())
+    :overlapping => {
+      @write_name(:block, Place.block.spelling)
+      @write("of")
+      @write_name(:short, Place.short.spelling)
+    }
+    :unknown(stranger) => {
+      line = @write(stranger.spelling)
+      label = @label else return
+      @unknown_names.push(
+        "error: line {line}: District {label} names \"{stranger.spelling}\", which isn't in the catalog"
+      )
+    }
+    :reference(other) => {
+      @write("what borders")
+      line = @write("District {other.spelling},")
+      if @label is some(label) and label != other.shown {
+        @notes.push(
+          "note: line {line}: District {other.shown} is read as a passing reference, within District {label}"
+        )
+      }
+    }
+    :unread_heading => {
+      line = @write("Third District consists of water")
+      label = @label else return
+      @unread_notes.push(
+        "note: line {line}: \"Third District\" isn't read as a heading, so District {label} continues"
+      )
+    }
+  }
+}
+
+fn Draft.claims_on(self, place: Place) -> List<Naming> {
+  @namings.filter(naming => naming.place == place)
+}
+
+// In the order that they're named.
+fn Draft.places_of(self, label: Str) -> List<Place> {
+  @namings
+    .filter(naming => naming.label == label and @claims_on(naming.place).size == 1)
+    .map(naming => naming.place)
+}
+
+fn World.population(self, places: [Place]) -> Int {
+  places.sum(place => Int(@populations[Int(place)]))
+}
+
+fn World.pieces(self, places: [Place]) -> List<List<Place>> {
+  var pieces = List<List<Place>>()
+  for start in places {
+    if pieces.any(piece => piece.has(start)) { continue }
+    var reached: List<Place> = [start]
+    for _ in places {
+      for (a, b) in @touches {
+        if reached.has(a) and places.has(b) { reached.push_unique(b) }
+        if reached.has(b) and places.has(a) { reached.push_unique(a) }
+      }
+    }
+
+    pieces.push(reached)
+  }
+
+  pieces
+}
+
+// With at most three districts, a fraction is always in lowest terms.
+fn mixed_number(top: Int, bottom: Int) -> Text {
+  (whole, rest) = (top / bottom, top % bottom)
+  if rest == 0 { return whole.with_commas() }
+  if whole == 0 { "{rest}/{bottom}" } else { "{whole.with_commas()} {rest}/{bottom}" }
+}
+
+type Percent = Decimal(2)
+
+fn World.row(self, label: Str, places: [Place], count: Int) -> Text {
+  total = @population(Place.all)
+  population = @population(places)
+  excess = population * count - total
+  sign = if excess > 0 { "+" } else if excess < 0 { "-" } else { "" }
+  percent = if Percent.from_ratio(100 * excess.abs(), total, :half_even) is some(share) {
+    "{sign}{share}%"
+  } else {
+    "n/a"
+  }
+
+  contiguous = if @pieces(places).size > 1 { "no" } else { "yes" }
+  deviation = "{sign}{mixed_number(excess.abs(), count)}"
+  "{label} {places.size} {population.with_commas()} {deviation} {percent} {contiguous}"
+}
+
+fn World.unit_errors(self, place: Place, claims: [Naming]) -> List<Text> {
+  start = "error: {place.spelling} (population {@population([place])}) is named in"
+  claimants = claims.map(naming => "District {naming.label} (line {naming.line})").join(" and ")
+  match claims.size {
+    0 => ["{start} no district"]
+    1 => []
+    2 => ["{start} {claimants}, and counts for neither"]
+    else => ["{start} {claimants}, and counts for none of them"]
+  }
+}
+
+fn World.district_errors(self, label: Str, places: [Place]) -> List<Text> {
+  pieces = @pieces(places).sorted_by(piece => -piece.size)
+  if pieces.size == 0 {
+    return ["error: District {label} has no units that count for it"]
+  }
+
+  if pieces.size == 1 { return [] }
+
+  others = pieces[0].size - 1
+  var lines: List<Text> = [
+    "error: District {label} isn't contiguous: it's in {pieces.size} pieces",
+    "- {pieces[0][0].spelling}{if others == 0 { "" } else { " and {others.with_noun("other unit")}" }}",
+  ]
+  for piece in pieces[1..] {
+    lines.push("- {piece.map(place => place.spelling).sorted().join("; ")}")
+  }
+
+  lines
+}
+
+// Returns the exit code, and the report in the form that `tidy_lines` gives.
+pub fn World.expected(self, draft: Draft) -> (Int, List<Text>) {
+  total = @population(Place.all)
+  count = draft.labels.size
+  errors = draft.unknown_names
+    + Place.all.flat_map(place => @unit_errors(place, draft.claims_on(place)))
+    + draft.labels.flat_map(label => @district_errors(label, draft.places_of(label)))
+  error_count = errors.count(line => line.starts_with("error"))
+
+  var lines: List<Text> = [
+    "Total population: {total.with_commas()} in {Place.all.size} units",
+    "Ideal population: {mixed_number(total, count)} for {count.with_noun("district")}",
+    "",
+    "District Units Population Deviation Percent Contiguous",
+  ]
+  for label in draft.labels { lines.push(@row(label, draft.places_of(label), count)) }
+  lines.push("")
+  lines.append(errors + draft.notes)
+  lines.push(if error_count == 0 { "No errors." } else { "{error_count.with_noun("error")}." })
+  (min(error_count, 1), lines)
+}
+
+// Drops what no rule settles: the columns' widths, and the order of the units within a piece.
+pub fn tidy_lines(report: Str) -> List<Text> {
+  report.lines().map(line => {
+    piece = line.strip_prefix("  - ") else return line.words().list().join(" ")
+    "- {piece.split_text("; ").list().sorted().join("; ")}"
+  })
+}
