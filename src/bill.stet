@@ -39,11 +39,11 @@ pub spec fn lists(namings: [Naming], unit: Id<Unit>) -> Bool {
 }
 
 pub fn read_bill(catalog: Catalog, prose: Str) -> Bill {
-  claim if words.split(prose) returns text {
+  claim if words.split(prose, catalog.compounds()) returns text {
     if mentions.find(catalog, text) returns names { succeeds and result.is_reading_of(text, names) }
   }
 
-  text = words.split(prose)
+  text = words.split(prose, catalog.compounds())
   read_around(text, mentions.find(catalog, text))
 }
 
@@ -132,7 +132,7 @@ fn Bill.read_word(edit self, text: [Word], at: Size, end: Size) {
 }
 
 fn quote(text: [Word]) -> Quote {
-  Quote { text: text.map(word => word.text).join(" "), line: text[0].line }
+  Quote { text: text.map(word => word.unwrapped()).join(" "), line: text[0].line }
 }
 
 const unit_kinds: List<Text> = ["tract", "tracts", "block", "blocks"]

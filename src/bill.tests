@@ -60,6 +60,16 @@ test "a heading that can't be read is kept, since it merges two districts" {
     == ["2nd District", "District Three"]
 }
 
+test "a name is found when it's wrapped after a hyphen, and a shorter one isn't found in it" {
+  catalog = catalog_files.read_catalog("name,population\nTract 1,1\nTract 1-A,1\nMiami-Dade,1")
+  prose = "District 1-\nTract 1-\nA, Tract 1-\n4 and Miami-\nDade\nDistrict 2, as it was"
+  [description] = read_bill(catalog, prose).descriptions else panic("District 2 opens no paragraph")
+  expect description.district == "1"
+  expect description.namings.map(named => (catalog.units.at(named.unit).name, named.line))
+    == [("Tract 1-A", 2), ("Miami-Dade", 4)]
+  expect description.unknown_names == [Quote { text: "Tract 1-4", line: 3 }]
+}
+
 test "any text can be read" (prose: Text) {
   expect read_bill(sample_catalog(), "District 1: {prose}").descriptions[0].district == "1"
 }

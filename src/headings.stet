@@ -86,5 +86,5 @@ fn introduces_list(text: [Word], end: Size) -> Bool {
 
 // Returns how many line breaks come just before a word. Each end of the text counts as one.
 fn lines_before(text: [Word], at: Size) -> Int {
-  if 0 < at < text.size { text[at].line - text[at - 1].line } else { 1 }
+  if 0 < at < text.size { text[at].line - text[at - 1].last_line() } else { 1 }
 }

@@ -5,30 +5,39 @@ import unicode
 // A run of letters and digits, or a single punctuation mark. `text` is spelled as in the source.
 pub data Word { text: Str, line: Size }
 
-pub fn split(prose: Str) -> List<Word> {
-  var words = List<Word>()
-  for index, line in prose.lines() {
-    var rest = line
-    loop {
-      (_, rest) = unicode.split_prefix_where(rest, is_gap)
-      if rest.is_empty() { break }
-      size = first_word_size(rest)
-      words.push(Word { text: rest[..size], line: index + 1 })
-      rest = rest[size..]
-    }
-  }
-
-  words
+// A word that's wrapped after a hyphen ends on the line after the one that it starts on.
+pub fn Word.last_line(self) -> Size {
+  if @text.has('\n') { @line + 1 } else { @line }
 }
 
-// Returns the form in which words are compared, which ignores case, invisible characters, and a
-// word processor's choice of hyphen or apostrophe.
+pub fn Word.unwrapped(self) -> Text { unicode.words(@text).join("") }
+
+// `compounds` has the keys of hyphenated words, such as "miami-dade", that may be wrapped.
+pub fn split(prose: Str, compounds: Set<Text> = Set()) -> List<Word> {
+  var words = List<Word>(), rest = prose, line: Size = 1
+  loop {
+    (gap, next) = unicode.split_prefix_where(rest, is_gap)
+    if next.is_empty() { return words }
+
+    size = first_word_size(next)
+    word = Word {
+      text: next[..wrapped_size(next, size, compounds) else size],
+      line: line + gap.count("\n"),
+    }
+
+    (rest, line) = (next[word.text.size..], word.last_line())
+    words.push(word)
+  }
+}
+
+// Returns the form in which words are compared, which ignores case, invisible characters, wrapping
+// and a word processor's choice of hyphen or apostrophe.
 pub fn Word.key(self) -> Text {
-  if @text.is_ascii() { return @text.lower_ascii() }
+  if @text.is_ascii() and not @text.has('\n') { return @text.lower_ascii() }
 
   var plain = ""
   for c in @text.chars {
-    if not unicode.is_default_ignorable(c) { plain.push_char(plain_form(c)) }
+    if not is_gap(c) { plain.push_char(plain_form(c)) }
   }
 
   unicode.name_key(plain)
@@ -58,6 +67,24 @@ fn first_word_size(text: Str) -> Size {
   }
 
   size
+}
+
+// If the first `head_size` bytes are a word that goes on after a hyphen and a line break, returns
+// the size of it all. A hyphen there may be a dash, as in "District 1-" above a list. So it only
+// joins a known compound, or a number with a suffix, as in 12-14 or 12-A.
+fn wrapped_size(text: Str, head_size: Size, compounds: Set<Text>) -> Size? {
+  (mark, width) = try text.decode_char(head_size)
+  if plain_form(mark) != '-' { return none }
+
+  (gap, next) = unicode.split_prefix_where(text[head_size + width..], is_gap)
+  if gap.count("\n") != 1 or next.is_empty() { return none }
+
+  tail = next[..first_word_size(next)]
+  size = head_size + width + gap.size + tail.size
+  is_suffix = tail[0].is_digit() or (tail.size == 1 and tail[0].is_letter())
+  is_joined =
+    (text[0].is_digit() and is_suffix) or compounds.has(Word { text: text[..size], line: 0 }.key())
+  if is_joined { size } else { none }
 }
 
 // Whether a mark holds one word together, as in 12.01 or 12-A. If it didn't, Tract 12 would be

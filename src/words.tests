@@ -7,6 +7,19 @@ test "punctuation is a word of its own, unless it holds a number or a word toget
   expect spellings(" \n\t") == ""
 }
 
+test "a word may be wrapped after a hyphen, if it's a known compound or a number with a suffix" {
+  wrap = each("-\n", "-\r\n  ", "\u{2010} \n")
+  text = split("Miami{wrap}Dade 12{wrap}14 12{wrap}A end", Set.of<Text>(["miami-dade"]))
+  expect text.map(word => (word.key(), word.line))
+    == [("miami-dade", 1), ("12-14", 2), ("12-a", 3), ("end", 4)]
+}
+
+test "any other hyphen at the end of a line is a word of its own" {
+  prose =
+    each("1-\nTract", "IV-\nLake", "following-\n1", "12-\n\n14", "12 -\n14", "12-\n(", "12-\n")
+  expect split(prose)[1].text == "-"
+}
+
 test "each word knows its line" {
   expect split("a b\r\n\r\nc\n").map(word => word.line) == [1, 1, 3]
 }
@@ -27,4 +40,11 @@ test "splitting loses nothing visible" (prose: Text) {
 // The search for names relies on this, since it puts a space between words.
 test "a word's key isn't empty and has no space" (prose: Text) {
   expect split(prose).all(word => not word.key().is_empty() and not word.key().contains(" "))
+}
+
+test "no character gives a key that's empty or has a space" {
+  for code in 0..=0x10ffff {
+    c = Char.of(u32(code)) else continue
+    expect split("{c}").all(word => not word.key().is_empty() and not word.key().contains(" "))
+  }
 }
