@@ -60,6 +60,31 @@ test "a heading that can't be read is kept, since it merges two districts" {
     == ["2nd District", "District Three"]
 }
 
+fn unread_headings_in(prose: Str) -> List<Text> {
+  bill = read_bill(sample_catalog(), "District 1: Tract 1.\n\n{prose}")
+  bill.descriptions[0].unread_headings.map(quote => quote.text)
+}
+
+test "a district whose number is spelled out is kept, whatever follows it" {
+  name = each(
+    "SECOND DISTRICT",
+    "DISTRICT TWO",
+    "District Twenty Two",
+    "District Twenty-Two",
+    "District Number Two",
+    "Twenty-First Senate District",
+    "Fourteenth District",
+    "22nd District",
+  )
+  expect unread_headings_in("{name}{each("\n\n", " takes in ", " consists of ")}Tract 2") == [name]
+}
+
+test "other words around a district are only kept if they introduce a list" {
+  expect unread_headings_in("North District: Tract 2") == ["North District"]
+  expect unread_headings_in("District North consists of Tract 2") == ["District North"]
+  expect unread_headings_in("The north district line is the edge of the district").is_empty()
+}
+
 test "a name is found when it's wrapped after a hyphen, and a shorter one isn't found in it" {
   catalog = catalog_files.read_catalog("name,population\nTract 1,1\nTract 1-A,1\nMiami-Dade,1")
   prose = "District 1-\nTract 1-\nA, Tract 1-\n4 and Miami-\nDade\nDistrict 2, as it was"

@@ -20,35 +20,73 @@ const describing_verbs: List<Text> = [
   "includes", "contain", "contains",
 ]
 
+const cardinals: List<Text> = [
+  "one", "two", "three", "four", "five", "six", "seven", "eight", "nine", "ten", "eleven", "twelve",
+  "thirteen", "fourteen", "fifteen", "sixteen", "seventeen", "eighteen", "nineteen", "twenty",
+  "thirty", "forty", "fifty", "sixty", "seventy", "eighty", "ninety", "hundred",
+]
+
+const ordinals: List<Text> = [
+  "first", "second", "third", "fourth", "fifth", "sixth", "seventh", "eighth", "ninth", "tenth",
+  "eleventh", "twelfth", "hundredth",
+]
+
 // Returns the district's name that starts at this word, if one does.
 pub fn district_at(text: [Word], start: Size) -> DistrictName? {
   claim if result is some(name) { start < name.end <= text.size }
 
   if not is_one_of(text, start, ["district"]) { return none }
 
-  var at = start + 1
-  if is_one_of(text, at, number_signs) {
-    at += if is_one_of(text, at + 1, ["."]) { 2 } else { 1 }
-  }
-
+  at = after_number_sign(text, start + 1)
   label = try label_of(try text.get(at))
   end = at + 1
-
-  var first = start
-  while is_one_of(text, first - 1, titles) { first -= 1 }
-
+  first = first_title(text, start)
   is_heading =
     opens_sentence(text, first) or fills_line(text, start, end) or introduces_list(text, end)
 
   DistrictName { label, end, is_heading }
 }
 
-// Returns the words around this one if they're worded like a heading, whatever its label is. That
-// finds headings that `district_at` can't read, as in "The Third District consists of".
+// Returns the words around this one if they may be a heading that `district_at` can't read. They
+// may if they spell a number, as in "Third District", or introduce a list, as in "North District:".
 pub fn heading_like_at(text: [Word], at: Size) -> [Word]? {
   if not is_one_of(text, at, ["district"]) { return none }
+
+  first = first_title(text, at)
+  if text.get(first - 1) is some(word) and is_ordinal(word) { return text[first - 1..at + 1] }
+
+  number_at = after_number_sign(text, at + 1)
+  var end = number_at
+  while text.get(end) is some(word) and is_cardinal(word) { end += 1 }
+  if end > number_at { return text[at..end] }
+
   if introduces_list(text, at + 1) { return text[max(at - 1, 0)..at + 1] }
   if introduces_list(text, at + 2) { text[at..at + 2] } else { none }
+}
+
+fn is_cardinal(word: Word) -> Bool { cardinals.has(word.key().cut('-').0) }
+
+// Such as 2nd, Second or Twenty-Second.
+fn is_ordinal(word: Word) -> Bool {
+  key = word.key()
+  (whole, after_hyphen) = key.cut_last('-')
+  last = after_hyphen else whole
+  ordinals.has(last)
+    or ["teenth", "tieth"].any(ending => last.ends_with(ending))
+    or (key[0].is_digit() and ["st", "nd", "rd", "th"].any(ending => key.ends_with(ending)))
+}
+
+// Steps over a "No.", "Number" or "#", if there's one here.
+fn after_number_sign(text: [Word], at: Size) -> Size {
+  if not is_one_of(text, at, number_signs) { return at }
+  at + if is_one_of(text, at + 1, ["."]) { 2 } else { 1 }
+}
+
+// Steps back over any titles, such as "The Senate", that come just before this word.
+fn first_title(text: [Word], at: Size) -> Size {
+  var first = at
+  while is_one_of(text, first - 1, titles) { first -= 1 }
+  first
 }
 
 // A label is a number such as 7, 07 or 12A, a capital letter, or a Roman numeral.

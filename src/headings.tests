@@ -37,3 +37,8 @@ test "labels" {
   expect districts_in("District 12a. District B. District XIV. District 00.") == "12A B XIV 0"
   expect districts_in("Each district a voter lives in. District lines. District No.") == ""
 }
+
+test "each end of the text counts as a line break" {
+  expect districts_in("Tract 1\nDistrict 4") == "4"
+  expect districts_in("Tract 1 District 4") == "(4)"
+}
