@@ -54,6 +54,18 @@ test "names that the catalog doesn't have are kept" {
     == ["Tract 1.05", "Tracts 1", "Block Group 4", "block 7"]
 }
 
+test "every kind of unit can be unknown" {
+  name = each("Tract 9", "Tracts 9", "Block 9", "Blocks 9", "Block Group 9", "Block Groups 9")
+  expect read_bill(sample_catalog(), "District 1: {name}").descriptions[0].unknown_names
+    == [Quote { text: name, line: 1 }]
+}
+
+test "a unit's name can't supply a heading's label or an unknown name's number" {
+  catalog = catalog_files.read_catalog("name,population\n2 Rivers,1")
+  bill = read_bill(catalog, "District 1: Block 2 Rivers. District 2 Rivers")
+  expect bill.descriptions.map(found => (found.namings.size, found.unknown_names.size)) == [(2, 0)]
+}
+
 test "a heading that can't be read is kept, since it merges two districts" {
   prose = "District 1: this district has Tract 1. The 2nd District consists of it. District Three:"
   expect read_bill(sample_catalog(), prose).descriptions[0].unread_headings.map(quote => quote.text)

@@ -27,6 +27,27 @@ test "a name that introduces a list is a heading" {
   expect districts_in("and the territory of District 4{after} Tract 2") == "4"
 }
 
+test "every title and every verb is known" {
+  titled =
+    "The State Senate Senatorial House Representative Assembly Legislative Congressional Council"
+  expect districts_in("Tract 1. {titled} District 4 takes in Tract 2") == "4"
+
+  verb = each(
+    "shall consist of",
+    "consists of",
+    "shall comprise",
+    "comprises",
+    "is comprised of",
+    "is hereby composed of",
+    "shall be made up of",
+    "shall also include",
+    "includes",
+    "shall contain",
+    "contains",
+  )
+  expect districts_in("and District 4 {verb} Tract 2") == "4"
+}
+
 test "any other name is a passing reference, even at the start of a line" {
   expect districts_in("Tract 1, which borders{each(" ", "\n")}District 4, and Tract 2") == "(4)"
   expect districts_in("the part not in District 4 is Tract 2") == "(4)"

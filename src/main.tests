@@ -136,6 +136,16 @@ test "a name can't send control characters to the terminal" with scenarios {
   expect_run(CommandResult { exit_code: 1, stdout }, "District 1: Lake", units, "unit,neighbor")
 }
 
+test "nor can a name in the list of a district's pieces" with scenarios {
+  scenarios.run(main, autostart: false, () => {
+    write_file("bill", "District 1: Lake, \u{1b}[2J")
+    write_file("units", "name,population\nLake,1\n\u{1b}[2J,1")
+    write_file("touching", "unit,neighbor")
+    expect run_command("bill units touching").stdout
+      .ends_with("  - Lake\n  - \u{fffd}[2J\n1 error.\n")
+  })
+}
+
 test "a catalog with no people has no percentages" with scenarios {
   stdout = """
     Total population: 0 in 1 unit

@@ -19,6 +19,10 @@ test "a longer name wins even if it starts later, and the earlier wins a tie" {
   expect names_in("a b c", ["b c", "a b"]) == ["a b"]
 }
 
+test "a name's length is in characters, not bytes" {
+  expect names_in("ññ x abc", ["ññ x", "x abc"]) == ["x abc"]
+}
+
 test "a name isn't found inside another word or number" {
   prose = each("Tract 123", "Tract 12.02", "Tract 12A", "Tract 12-14", "subtract 12", "")
   expect names_in(prose, ["Tract 12"]).is_empty()
