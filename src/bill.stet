@@ -53,6 +53,7 @@ fn read_around(text: [Word], names: [Mention]) -> Bill {
 
   var bill = Bill {}, at: Size = 0
   for index, name in names {
+    // Reading resumes just after the previous name.
     invariant at == if index == 0 { 0 } else { names[index - 1].end }
     invariant bill.has_read_up_to(text, names, at) and bill.has_placed(text, names, index)
 

@@ -23,12 +23,6 @@ pub spec fn Catalog.people_in(self, unit: Id<Unit>) -> Int {
 
 pub proof fn units_add_up(catalog: Catalog) {
   claim catalog.units.by_id.ids().sum(unit => catalog.people_in(unit)) == catalog.population
-
-  units = catalog.units.by_id
-  prove every at, id in units.ids() { id == units.id_at(at) }
-  prove every at, id in units.ids() { catalog.people_in(id) == units.values[at].population }
-  prove units.ids().map(id => catalog.people_in(id))
-    == units.values.map(unit => Int(unit.population))
 }
 
 pub type Refusal = blank_name | name_taken | too_many_people

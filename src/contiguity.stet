@@ -123,7 +123,6 @@ fn piece_around(catalog: Catalog, units: Units, start: Id<Unit>) -> Units {
     prove if catalog.touches.has(a, b) { neighbors(catalog, units, a).has(b) }
   }
 
-  prove every unit in piece { units.has(unit) }
   prove every side: Units {
     if is_cut_off(catalog, piece, side) {
       every unit in piece { side.has(unit) == side.has(start) }
@@ -166,8 +165,4 @@ proof fn search_stays_on_one_side(
 pub proof fn order_is_ignored(catalog: Catalog, units: Units, same: Units) {
   require every unit: Id<Unit> { same.has(unit) == units.has(unit) }
   claim if is_connected(catalog, units) { is_connected(catalog, same) }
-
-  prove every side: Units {
-    is_cut_off(catalog, units, side) == is_cut_off(catalog, same, side)
-  }
 }

@@ -38,11 +38,7 @@ pub fn Plan.of(take catalog: Catalog, descriptions: [Description]) -> Plan {
   claim result.labels() == distinct_labels(descriptions)
 
   var plan = Plan { catalog, districts: NamedIdMap.new(), namings: ManyToMany.new() }
-  for at, description in descriptions {
-    invariant plan.labels() == distinct_labels(descriptions[..at])
-
-    plan.add(description)
-  }
+  for description in descriptions { plan.add(description) }
 
   plan
 }
@@ -81,9 +77,6 @@ fn Plan.add(edit self, description: Description) {
   proof labels_are_found(self, description.district)
   district =
     @districts.find_or_add_by(description.district, _ => District { label: description.district })
-  prove if labels.has(description.district) {
-    @districts.by_id.values == old @districts.by_id.values
-  }
 
   prove if not labels.has(description.district) {
     @districts.by_id.values
@@ -176,11 +169,6 @@ pub proof fn districts_add_up(plan: Plan) {
 
   units = plan.catalog.units.by_id.ids()
   districts = plan.districts.by_id.ids()
-  prove every unit in units {
-    plan.catalog.people_in(unit) == districts.sum(district => plan.share(unit, district))
-  } by {
-    shares_add_up(plan, unit, districts)
-  }
 
   sum_by_rows_or_columns(
     districts,
@@ -189,7 +177,6 @@ pub proof fn districts_add_up(plan: Plan) {
     district => plan.people_for(district),
     unit => plan.catalog.people_in(unit),
   )
-  catalog.units_add_up(plan.catalog)
 }
 
 // Nobody is counted in two districts.

@@ -26,12 +26,6 @@ proof fn sum_of_own_units(plan: Plan, district: Id<District>, own: [Id<Unit>]) {
 
   units = plan.catalog.units.by_id.ids()
   sum_of_subset(own, units, unit => plan.catalog.people_in(unit))
-  sum_same(
-    units,
-    unit => if own.has(unit) { plan.catalog.people_in(unit) } else { 0 },
-    unit => plan.share(unit, district),
-  )
-  sum_le(units, unit => plan.share(unit, district), unit => plan.catalog.people_in(unit))
   catalog.units_add_up(plan.catalog)
 }
 
@@ -49,16 +43,6 @@ proof fn sum_of_subset(subset: [Id<Unit>], whole: [Id<Unit>], term: fn(Id<Unit>)
       unit => if subset.has(unit) { term(unit) } else { 0 },
       unit => if rest.has(unit) { term(unit) } else { 0 },
     )
-  }
-}
-
-proof fn shares_add_up(plan: Plan, unit: Id<Unit>, districts: [Id<District>]) {
-  require districts.all_distinct(district => district)
-  require any district in districts { plan.counts_for(unit, district) }
-  claim districts.sum(district => plan.share(unit, district)) == plan.catalog.people_in(unit)
-
-  if districts.find_where(district => plan.counts_for(unit, district)) is some(at) {
-    sum_differs_at(districts, at, district => plan.share(unit, district), _ => 0)
   }
 }
 
