@@ -13,6 +13,8 @@
 4. The ideal and the deviations are exact.
 5. A district is reported contiguous exactly when the touching list connects all its units, without passing through any other unit.
 6. No unit goes missing: each one counts for one district, or is reported as named by none or by several.
+7. Each name goes to the heading before it, and there's exactly one district for each label.
+8. A bill passes exactly when every unit counts for one district, every district has units and is contiguous, and no description has an unknown name.
 
 ## Other rules
 Names

@@ -29,18 +29,42 @@ A state with 675,000 blocks takes about 10 seconds and 1 GB of memory.
 
 ## The three files
 All three are UTF-8.
-- **The bill** is plain text, without line numbers in its margin. A description starts at a heading such as "District 4 consists of" or "District 4:", and runs to the next one. It has to name each unit in full, as the catalog does, though case, spacing and line breaks don't matter.
+- **The bill** is plain text, without line numbers in its margin. A description starts at a heading such as "District 4 consists of" or "District 4:", and runs to the next one. It has to name each unit in full, as the catalog does, though case doesn't matter, and nor do spacing and line breaks between words.
 - **The catalog** is CSV, with the columns `name` and `population`.
 - **The touching list** is CSV, with the columns `unit` and `neighbor`. A pair only has to be listed one way round.
 
 NOTES.md has the finer rules.
 
 ## What's proved
-- Of the names that were found, no two that are kept share a word, and one is only dropped for an overlapping name that's kept and is at least as long.
-- Given the names that were read under each heading, a unit counts for a district exactly when that district names it and no other does. So no unit counts twice. Any other unit yields an error.
-- A district's population is the sum over the units that count for it, and the total is the sum over the catalog.
-- The ideal and the deviations are exact, and a percentage is the nearest hundredth.
-- A district is judged contiguous exactly when no part of it is cut off from the rest, going by the touching list and using only its own units.
+The proofs start from the catalog and the touching list as they were read, and from the words, names and headings that were recognized in the bill. They cover every run that finishes.
+
+The verdict
+- The report ends with "No errors." exactly when each unit of the catalog is named under one district's label and no other, each district has units and is contiguous, and no description has an unknown name.
+- Once a bill has been checked, the command prints that report and nothing else. It exits with 0 for "No errors." and 1 otherwise, or with 3 if the report couldn't be written.
+
+Reading the bill
+- Of the names that were found, no two that are kept share a word. One is only dropped for an overlapping name that's kept, and that's longer, or as long and no later.
+- Each name that's kept goes to the district of the last heading before it, or to none if there's no such heading. A district gets no other names.
+- Every heading starts a description, unless it shares a word with a unit's name. An unknown name such as "Tract 99" anywhere in a description fails the bill, with the same exception.
+- There's exactly one district for each label, in the bill's order, and the deviations use that count.
+
+Units and people
+- Adding a unit to the catalog never replaces or changes another, and touching always goes both ways.
+- A unit counts for a district exactly when that district names it and no other does, so no unit counts twice. Each other unit has an error among the findings, which mentions every district that names it.
+- A district's number of units and its population are those of the units that count for it, and the total is the sum over the catalog. If every unit counts for a district, the districts add up to the total.
+- The ideal and the deviations are exact. A percentage is the nearest hundredth, and the even one in a tie.
+
+Contiguity
+- A district is judged contiguous exactly when no part of it is cut off from the rest, going by the touching list and using only its own units. Each split or empty district has an error among the findings.
+- Each of a district's units is in exactly one of its pieces. Each piece is connected, has only that district's units, and touches no other piece.
 
 ## What's only tested
-Reading the CSV files, splitting the prose into words, finding and measuring the names, recognizing headings, listing a district's separate pieces, and the report's text and exit code. The name search and the whole command are also compared with slow models on generated inputs, and the built program is run on a large state.
+- Reading the CSV files, and refusing an input that can't be used.
+- Splitting the prose into words, searching for the names and measuring them, and deciding which words are a heading or an unknown name. The proofs take those answers as given, so they wouldn't notice a misread heading.
+- The notes, and all line numbers.
+- Turning the figures, the findings and the pieces into the report's text, apart from whether it ends with "No errors."
+
+The name search is compared with a slow search. The whole report is compared with a model on generated bills, which have a preamble, seven forms of heading, repeated labels, passing references, and overlapping, wrapped and unknown names. The built program is also run on a large state.
+
+## What's checked at run time
+It isn't proved that the command never panics. It checks as it runs that each name that's found lies within the bill and belongs to the catalog, and that indexes and sums are in range. If one of those checks failed, it would exit with 101 and print no report.
