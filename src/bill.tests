@@ -107,6 +107,26 @@ test "a name is found when it's wrapped after a hyphen, and a shorter one isn't 
   expect description.unknown_names == [Quote { text: "Tract 1-4", line: 3 }]
 }
 
+// Lists each description's label and units, as in "1: Tract 1, Tract 2; 2: Tract 3".
+fn districts_in(prose: Str, catalog: Catalog = sample_catalog()) -> Text {
+  read_bill(catalog, prose).descriptions
+    .map(description => {
+      names = description.namings.map(named => catalog.units.at(named.unit).name)
+      "{description.district}: {names.join(", ")}"
+    })
+    .join("; ")
+}
+
+test "a dash with no spaces around it hides no name and no heading" {
+  second = each(
+    "District 2: in Adams County\u{2013}Tract 2",
+    "Section 2\u{2013}District 2 consists of Tract 2",
+    "District 2\u{2013}Adams County: Tract 2",
+    "District 2-Tract 2",
+  )
+  expect districts_in("District 1: Tract 1. {second}") == "1: Tract 1; 2: Tract 2"
+}
+
 test "any text can be read" (prose: Text) {
   expect read_bill(sample_catalog(), "District 1: {prose}").descriptions[0].district == "1"
 }
