@@ -127,6 +127,37 @@ test "a dash with no spaces around it hides no name and no heading" {
   expect districts_in("District 1: Tract 1. {second}") == "1: Tract 1; 2: Tract 2"
 }
 
+table Phrase | text: Str {
+  section    | "Section 2"
+  county     | "Adams County"
+  numbered   | "District 2"
+  lettered   | "District 12-A"
+  roman      | "District IV"
+  tract      | "Tract 1, in part"
+  unknown    | "Tract 9, in part"
+  precinct   | "Voting District 3"
+  park       | "Elm Park"
+  compound   | "Miami-Dade"
+}
+
+table Dash | text: Str {
+  hyphen   | "-"
+  en       | "\u{2013}"
+  em       | "\u{2014}"
+}
+
+test "a dash between phrases reads the same with spaces as without" (
+  phrases: List<Phrase>,
+  dash: Dash,
+) {
+  catalog = catalog_files.read_catalog(
+    "name,population\nTract 1,1\nVoting District 3,1\nElm Park,1\nMiami-Dade,1"
+  )
+  texts = phrases.map(phrase => phrase.text)
+  expect read_bill(catalog, "District 1: {texts.join(dash.text)}")
+    == read_bill(catalog, "District 1: {texts.join(" {dash.text} ")}")
+}
+
 test "any text can be read" (prose: Text) {
   expect read_bill(sample_catalog(), "District 1: {prose}").descriptions[0].district == "1"
 }
