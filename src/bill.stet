@@ -5,7 +5,7 @@ import idmap { Id }
 import ./catalog { Catalog, Unit }
 import ./headings
 import ./mentions { Mention }
-import ./words { Word, is_one_of }
+import ./words { Word, group_words, is_one_of, unit_kinds }
 
 pub data Bill {
   descriptions: List<Description> = [],
@@ -39,11 +39,11 @@ pub spec fn lists(namings: [Naming], unit: Id<Unit>) -> Bool {
 }
 
 pub fn read_bill(catalog: Catalog, prose: Str) -> Bill {
-  claim if words.split(prose, catalog.compounds()) returns text {
+  claim if words.split(prose) returns text {
     if mentions.find(catalog, text) returns names { succeeds and result.is_reading_of(text, names) }
   }
 
-  text = words.split(prose, catalog.compounds())
+  text = words.split(prose)
   read_around(text, mentions.find(catalog, text))
 }
 
@@ -133,11 +133,9 @@ fn Bill.read_word(edit self, text: [Word], at: Size, end: Size) {
 }
 
 fn quote(text: [Word]) -> Quote {
-  Quote { text: text.map(word => word.unwrapped()).join(" "), line: text[0].line }
+  spaced = text.map(word => word.unwrapped()).join(" ")
+  Quote { text: spaced.replace(" - ", "-"), line: text[0].line }
 }
-
-const unit_kinds: List<Text> = ["tract", "tracts", "block", "blocks"]
-const group_words: List<Text> = ["group", "groups"]
 
 // If something like "Tract 99" or "Block Group 2" starts at this word, returns where it ends.
 fn unit_like_end(text: [Word], start: Size) -> Size? {

@@ -65,20 +65,6 @@ pub fn Catalog.add(edit self, take unit: Unit) -> Id<Unit> {
 
 pub fn Catalog.find(self, name: Str) -> Id<Unit>? { @units.find(words.name_key(name)) }
 
-// Returns the keys of the hyphenated words in the units' names.
-pub fn Catalog.compounds(self) -> Set<Text> {
-  var found = Set<Text>()
-  for unit in @units.by_id.ids() {
-    key = @units.name_of(unit)
-    if not key.has('-') { continue }
-    for word in key.split(' ') {
-      if word.has('-') { found.add(word) }
-    }
-  }
-
-  found
-}
-
 // Records that two units touch each other. Recording it again changes nothing.
 pub fn Catalog.add_touch(edit self, a: Id<Unit>, b: Id<Unit>) {
   require @units.has(a) and @units.has(b)

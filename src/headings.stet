@@ -53,26 +53,32 @@ pub fn heading_like_at(text: [Word], at: Size) -> [Word]? {
   if not is_one_of(text, at, ["district"]) { return none }
 
   first = first_title(text, at)
-  if text.get(first - 1) is some(word) and is_ordinal(word) { return text[first - 1..at + 1] }
+  if text.get(first - 1) is some(word) and is_ordinal(word) {
+    start = if is_number_hyphen(text, first - 2) { first - 3 } else { first - 1 }
+    return text[start..at + 1]
+  }
 
   number_at = after_number_sign(text, at + 1)
   var end = number_at
-  while text.get(end) is some(word) and is_cardinal(word) { end += 1 }
+  while is_one_of(text, end, cardinals) or is_number_hyphen(text, end) { end += 1 }
   if end > number_at { return text[at..end] }
 
   if introduces_list(text, at + 1) { return text[max(at - 1, 0)..at + 1] }
   if introduces_list(text, at + 2) { text[at..at + 2] } else { none }
 }
 
-fn is_cardinal(word: Word) -> Bool { cardinals.has(word.key().cut('-').0) }
+// Whether this word is the hyphen in a number such as Twenty-Two or Twenty-Second.
+fn is_number_hyphen(text: [Word], at: Int) -> Bool {
+  is_one_of(text, at, ["-"])
+    and is_one_of(text, at - 1, cardinals)
+    and (is_one_of(text, at + 1, cardinals) or is_one_of(text, at + 1, ordinals))
+}
 
-// Such as 2nd, Second or Twenty-Second.
+// Such as 2nd or Second.
 fn is_ordinal(word: Word) -> Bool {
   key = word.key()
-  (whole, after_hyphen) = key.cut_last('-')
-  last = after_hyphen else whole
-  ordinals.has(last)
-    or ["teenth", "tieth"].any(ending => last.ends_with(ending))
+  ordinals.has(key)
+    or ["teenth", "tieth"].any(ending => key.ends_with(ending))
     or (key[0].is_digit() and ["st", "nd", "rd", "th"].any(ending => key.ends_with(ending)))
 }
 

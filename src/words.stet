@@ -5,26 +5,22 @@ import unicode
 // A run of letters and digits, or a single punctuation mark. `text` is spelled as in the source.
 pub data Word { text: Str, line: Size }
 
-// A word that's wrapped after a hyphen ends on the line after the one that it starts on.
-pub fn Word.last_line(self) -> Size {
-  if @text.has('\n') { @line + 1 } else { @line }
-}
+// The words that come before a census number, as in "Tract 12" and "Block Group 2".
+pub const unit_kinds: List<Text> = ["tract", "tracts", "block", "blocks"]
+pub const group_words: List<Text> = ["group", "groups"]
+
+// A word that's wrapped after a hyphen ends on a later line than the one that it starts on.
+pub fn Word.last_line(self) -> Size { @line + @text.count("\n") }
 
 pub fn Word.unwrapped(self) -> Text { unicode.words(@text).join("") }
 
-// `compounds` has the keys of hyphenated words, such as "miami-dade", that may be wrapped.
-pub fn split(prose: Str, compounds: Set<Text> = Set()) -> List<Word> {
+pub fn split(prose: Str) -> List<Word> {
   var words = List<Word>(), rest = prose, line: Size = 1
   loop {
     (gap, next) = unicode.split_prefix_where(rest, is_gap)
     if next.is_empty() { return words }
 
-    size = first_word_size(next)
-    word = Word {
-      text: next[..wrapped_size(next, size, compounds) else size],
-      line: line + gap.count("\n"),
-    }
-
+    word = Word { text: next[..word_size(next, words)], line: line + gap.count("\n") }
     (rest, line) = (next[word.text.size..], word.last_line())
     words.push(word)
   }
@@ -52,16 +48,21 @@ pub fn is_one_of(text: [Word], at: Int, keys: [Text]) -> Bool {
 }
 
 // Returns how many bytes the word at the start of `text` has.
-fn first_word_size(text: Str) -> Size {
+fn word_size(text: Str, earlier: [Word]) -> Size {
+  var size = part_size(text)
+  while size_with_suffix(text, size, earlier) is some(longer) { size = longer }
+  size
+}
+
+// Like `word_size`, but stops at a hyphen.
+fn part_size(text: Str) -> Size {
   var size: Size = 0, previous = ' '
   while text.decode_char(size) is some((c, width)) {
     if size == 0 and not is_in_word(c) { return width }
 
     size += width
     if unicode.is_default_ignorable(c) { continue }
-    if not is_in_word(c) and not joins(previous, plain_form(c), text[size..]) {
-      return size - width
-    }
+    if not is_in_word(c) and not is_inside_number(previous, c, text[size..]) { return size - width }
 
     previous = c
   }
@@ -69,33 +70,35 @@ fn first_word_size(text: Str) -> Size {
   size
 }
 
-// If the first `head_size` bytes are a word that goes on after a hyphen and a line break, returns
-// the size of it all. A hyphen there may be a dash, as in "District 1-" above a list. So it only
-// joins a known compound, or a number with a suffix, as in 12-14 or 12-A.
-fn wrapped_size(text: Str, head_size: Size, compounds: Set<Text>) -> Size? {
+// If the first `head_size` bytes are a number with a suffix after it, as in 12-14 or 12-A, returns
+// the size of it all. Any other hyphen may be a dash, as in "District 1-Adams County", so it's a
+// word of its own. Miami-Dade is then three words in both the bill and the catalog, and still
+// matches.
+fn size_with_suffix(text: Str, head_size: Size, earlier: [Word]) -> Size? {
   (mark, width) = try text.decode_char(head_size)
-  if plain_form(mark) != '-' { return none }
+  if plain_form(mark) != '-' or not text[0].is_digit() { return none }
 
   (gap, next) = unicode.split_prefix_where(text[head_size + width..], is_gap)
-  if gap.count("\n") != 1 or next.is_empty() { return none }
+  (first, _) = try next.decode_char(0)
+  is_spaced = gap.chars.any(c => c.is_space())
+  if not is_in_word(first) or (is_spaced and gap.count("\n") != 1) { return none }
 
-  tail = next[..first_word_size(next)]
-  size = head_size + width + gap.size + tail.size
-  is_suffix = tail[0].is_digit() or (tail.size == 1 and tail[0].is_letter())
-  is_joined =
-    (text[0].is_digit() and is_suffix) or compounds.has(Word { text: text[..size], line: 0 }.key())
-  if is_joined { size } else { none }
+  // Any word is a suffix to a census number, so that "Tract 12-North" can't pass for Tract 12.
+  tail = next[..part_size(next)]
+  is_suffix = tail[0].is_digit() or tail.size == 1 or expects_census_number(earlier)
+  if is_suffix { head_size + width + gap.size + tail.size } else { none }
 }
 
-// Whether a mark holds one word together, as in 12.01 or 12-A. If it didn't, Tract 12 would be
-// found in a "Tract 12.99" that the catalog doesn't have.
-fn joins(before: Char, mark: Char, rest: Str) -> Bool {
+fn expects_census_number(earlier: [Word]) -> Bool {
+  last = earlier.size - 1
+  is_one_of(earlier, last, unit_kinds) or is_one_of(earlier, last, group_words)
+}
+
+// Whether a mark holds one number together, as in 12.01. If it didn't, Tract 12 would be found in a
+// "Tract 12.99" that the catalog doesn't have.
+fn is_inside_number(before: Char, mark: Char, rest: Str) -> Bool {
   after = rest.chars.first_where(c => not unicode.is_default_ignorable(c)) else return false
-  match mark {
-    '.' | ',' => before.is_digit() and after.is_digit()
-    '-' => is_in_word(after)
-    else => false
-  }
+  mark is '.' | ',' and before.is_digit() and after.is_digit()
 }
 
 fn is_in_word(c: Char) -> Bool {

@@ -7,11 +7,20 @@ test "punctuation is a word of its own, unless it holds a number or a word toget
   expect spellings(" \n\t") == ""
 }
 
-test "a word may be wrapped after a hyphen, if it's a known compound or a number with a suffix" {
-  wrap = each("-\n", "-\r\n  ", "\u{2010} \n")
-  text = split("Miami{wrap}Dade 12{wrap}14 12{wrap}A end", Set.of<Text>(["miami-dade"]))
-  expect text.map(word => (word.key(), word.line))
-    == [("miami-dade", 1), ("12-14", 2), ("12-a", 3), ("end", 4)]
+test "a number with a suffix is one word, even if it's wrapped after the hyphen" {
+  hyphen = each("-", "-\n", "-\r\n  ", "\u{2010} \n")
+  expect name_key("12{hyphen}14 12{hyphen}A{hyphen}3 end") == "12-14 12-a-3 end"
+  expect split("12-\n14 12-\nA-\n3 end").map(word => word.line) == [1, 2, 4]
+}
+
+test "any word is a suffix to a census number" {
+  kind = each("tract", "blocks", "block group")
+  expect name_key("{kind} 12{each("-", "-\n")}North") == "{kind} 12-north"
+  expect name_key("Section 12-North") == "section 12 - north"
+}
+
+test "a hyphenated name has the same words when it's wrapped" {
+  expect name_key("Miami{each("-\n", "-\r\n  ", "\u{2010} \n")}Dade") == name_key("Miami-Dade")
 }
 
 test "any other hyphen at the end of a line is a word of its own" {
