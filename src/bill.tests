@@ -158,6 +158,11 @@ test "a dash between phrases reads the same with spaces as without" (
     == read_bill(catalog, "District 1: {texts.join(" {dash.text} ")}")
 }
 
+test "a tract's number may be wrapped over a blank line" {
+  catalog = catalog_files.read_catalog("name,population\nTract 12,1\nTract 12-14,1")
+  expect districts_in("District 1: Tract 12-\n\n14", catalog) == "1: Tract 12-14"
+}
+
 test "any text can be read" (prose: Text) {
   expect read_bill(sample_catalog(), "District 1: {prose}").descriptions[0].district == "1"
 }
