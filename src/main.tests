@@ -220,7 +220,7 @@ fn expect_as_modeled(world: World) {
 test "matches a slow model" (world: World) with scenarios { expect_as_modeled(world) }
 
 // Few generated bills name every unit once, so these are made to. Only contiguity can fail them.
-test "matches a slow model on carefully drafted bills" (world: World, homes: [u8; 6])
+test "matches a slow model on carefully drafted bills" (world: World, homes: [u8; 7])
     with scenarios {
   var careful = world
   for at, edit section in careful.sections {

@@ -5,6 +5,7 @@
 pub table Place | spelling: Str {
   tract         | "Tract 12"
   split         | "Tract 12.01"
+  hyphenated    | "Tract 12-14"
   short         | "Tract 1"
   block         | "Tract 12, Block 3"
   reversed      | "Block 3 of Tract 1"
@@ -31,6 +32,7 @@ pub table Form | before: Str         | word: Str      | after: Str {
 
 pub table Stranger | spelling: Str {
   suffixed         | "Tract 12.02"
+  lettered         | "Tract 12-A"
   longer           | "Tract 123"
   plural           | "Blocks 3"
   group            | "Block Group 4"
@@ -51,15 +53,23 @@ pub table Gap | text: Str {
   indented    | "\r\n  "
 }
 
+pub table Hyphen | text: Str {
+  plain          | "-"
+  wrapped        | "-\n"
+  double_spaced  | "-\r\n\r\n  "
+  page_break     | "-\n\n\n\u{c}"
+}
+
 pub data Section { form: Form, label: Label, items: List<Item> }
 pub type Sections = List<Section> where 1 <= it.size <= 5
 
 pub data World {
-  populations: [u8; 6],
+  populations: [u8; 7],
   touches: List<(Place, Place)>,
   preamble: List<Item>,
   sections: Sections,
   gaps: List<Gap>,  // used in turn between an item's words
+  hyphen: Hyphen,
 }
 
 pub fn World.catalog_file(self) -> Text {
@@ -77,6 +87,7 @@ data Naming { place: Place, label: Text, line: Int }
 pub type Draft {
   pub readonly prose: Text = "AN ACT about ",
   gaps: Deque<Gap>,
+  hyphen: Hyphen,
   label: Text? = none,
   labels: List<Text> = [],
   namings: List<Naming> = [],
@@ -86,7 +97,7 @@ pub type Draft {
 }
 
 pub fn World.draft(self) -> Draft {
-  var draft = Draft { gaps: Deque() }, headings_with_units = List<(Text, Int)>()
+  var draft = Draft { gaps: Deque(), hyphen: @hyphen }, headings_with_units = List<(Text, Int)>()
   for gap in @gaps { draft.gaps.push_back(gap) }
   draft.write_items(@preamble)
   for section in @sections {
@@ -118,7 +129,7 @@ fn Draft.write(edit self, phrase: Str) -> ignorable Int {
   for word in phrase.words() {
     gap = @gaps.pop_front() else :space
     @gaps.push_back(gap)
-    @prose.add("{word}{gap.text}")
+    @prose.add("{word.replace("-", @hyphen.text)}{gap.text}")
   }
 
   line
