@@ -80,12 +80,16 @@ fn size_with_suffix(text: Str, head_size: Size, earlier: [Word]) -> Size? {
 
   (gap, next) = unicode.split_prefix_where(text[head_size + width..], is_gap)
   (first, _) = try next.decode_char(0)
-  is_spaced = gap.chars.any(c => c.is_space())
-  if not is_in_word(first) or (is_spaced and gap.count("\n") != 1) { return none }
+  line_breaks = gap.count("\n")
+  if not is_in_word(first) or (line_breaks == 0 and gap.chars.any(c => c.is_space())) {
+    return none
+  }
 
   // Any word is a suffix to a census number, so that "Tract 12-North" can't pass for Tract 12.
+  // After other numbers, a blank line shows that it's a dash, as in "District 1-" above a list.
   tail = next[..part_size(next)]
-  is_suffix = tail[0].is_digit() or tail.size == 1 or expects_census_number(earlier)
+  is_suffix =
+    expects_census_number(earlier) or (line_breaks <= 1 and (tail[0].is_digit() or tail.size == 1))
   if is_suffix { head_size + width + gap.size + tail.size } else { none }
 }
 
