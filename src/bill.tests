@@ -91,6 +91,12 @@ test "a district whose number is spelled out is kept, whatever follows it" {
   expect unread_headings_in("{name}{each("\n\n", " takes in ", " consists of ")}Tract 2") == [name]
 }
 
+test "a title that isn't read as a heading is kept" {
+  expect unread_headings_in("NORTH DISTRICT\nTract 2") == ["NORTH DISTRICT"]
+  expect unread_headings_in("SECOND DISTRICT\n1. Tract 2") == ["SECOND DISTRICT"]
+  expect unread_headings_in("Subdistrict 2A consists of Tract 2") == ["Subdistrict 2A"]
+}
+
 test "other words around a district are only kept if they introduce a list" {
   expect unread_headings_in("North District: Tract 2") == ["North District"]
   expect unread_headings_in("District North consists of Tract 2") == ["District North"]
