@@ -97,6 +97,23 @@ test "a title that isn't read as a heading is kept" {
   expect unread_headings_in("Subdistrict 2A consists of Tract 2") == ["Subdistrict 2A"]
 }
 
+test "no title merges two districts without a note" {
+  noun = each("District", "DISTRICTS", "Subdistrict", "Dist.", "Dis-\ntrict")
+  title = each(
+    "North {noun}",
+    "2nd {noun}",
+    "Second Supervisorial {noun}",
+    "Adams County Council {noun}",
+    "{noun} 2",
+    "{noun} XC",
+    "{noun} at Large",
+  )
+  list = each("\nTract 2", "\n1. Tract 2", "\n\nA) Tract 2", " takes in Tract 2")
+  prose = "District 1: Tract 1{each("\n", ". ", " and ")}{title}{list}"
+  first = read_bill(sample_catalog(), prose).descriptions[0]
+  expect first.namings.size == 1 or first.references.size + first.unread_headings.size > 0
+}
+
 test "other words around a district are only kept if they introduce a list" {
   expect unread_headings_in("North District: Tract 2") == ["North District"]
   expect unread_headings_in("District North consists of Tract 2") == ["District North"]
