@@ -1,7 +1,7 @@
 # Notes
 
 ## Open questions
-- **How is a district's description marked?** The spec doesn't say. It starts at a heading such as "District 4 consists of", and runs to the next heading or the end of the bill. A title such as "NORTH DISTRICT", with no number and no colon, dash or verb after it, is read as ordinary prose and gets no note, so check the report's count of districts.
+- **How is a district's description marked?** The spec doesn't say. It starts at a heading such as "District 4 consists of", and runs to the next heading or the end of the bill. A title in another form, such as "NORTH DISTRICT", only gets a note.
 - **Should shorthand be expanded?** The spec says that units are listed by name, so "Tracts 1, 2 and 3", "Tract 1 through Tract 5" and "Block 7" under an earlier tract aren't expanded, and "except Tract 5" still names Tract 5. Units that shorthand leaves out are reported as named by no district.
 - **Can the catalog hold both a tract and its blocks?** It doesn't say what contains what, so its units are taken to be separate pieces of land. Listing both counts those people twice.
 - **Whose population is the ideal a share of?** The whole catalog's, including units that count for no district, so that a drafting slip doesn't move the target.
@@ -30,7 +30,7 @@ Names
 Headings
 - A district is named by "District", an optional "No.", "Number" or "#", and a label: a number such as 7 or 12A, a capital letter or a Roman numeral. 07 and 7 are the same district.
 - That name is a heading if it opens a sentence, a clause after ; : or ), or a paragraph; if it has a line to itself; or if a colon, a dash or a verb such as "consists", "includes" or "shall be composed" follows it. Titles such as "The Senate" may come before it.
-- Within a description, any other mention of another district gets a note, and so does what may be a heading in another form: "District" with an ordinal or a spelled number, as in "Third District" or "District Two", or with a list after it, as in "North District consists of".
+- Within a description, any other mention of another district gets a note, and so does what may be a heading in another form. That's any other "District", "Subdistrict", "Dist." or plural with a capital, and "district" with an ordinal, a spelled number or a list after it. A district may mention its own label without a note, unless a word such as "Second" or "School" comes first.
 - Words that are part of a unit's name, as in Voting District 3, are never a heading.
 - Headings with the same label are one district, with a note if it already had units. So a bill for two chambers has to be checked one chamber at a time.
 - A bill with no heading is refused.

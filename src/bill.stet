@@ -120,8 +120,13 @@ fn Bill.read_word(edit self, text: [Word], at: Size, end: Size) {
   if headings.district_at(text, at) is some(name) and name.end <= end {
     if name.is_heading {
       @descriptions.push(Description { district: name.label, line })
-    } else if edit @descriptions.last() is some(open) and open.district != name.label {
-      open.references.push(Quote { text: name.label, line })
+    } else if edit @descriptions.last() is some(open) {
+      if open.district != name.label {
+        open.references.push(Quote { text: name.label, line })
+      } else if headings.is_qualified(text, at)
+          and headings.heading_like_at(text, at) is some(title) {
+        open.unread_headings.push(quote(title))
+      }
     }
   } else if edit @descriptions.last() is some(open) {
     if unit_like_end(text, at) is some(name_end) and name_end <= end {

@@ -1,5 +1,6 @@
 // Recognizes a district's name in a bill, and tells a heading ("District 4 consists of") from a
 // passing reference ("Tract 9, which borders District 4").
+import unicode
 import ./words { Word, is_one_of }
 
 // `label` is the same for every spelling of one district, and `end` is the first word after it.
@@ -8,6 +9,11 @@ pub data DistrictName { label: Text, end: Size, is_heading: Bool }
 const titles: List<Text> = [
   "the", "state", "senate", "senatorial", "house", "representative", "assembly", "legislative",
   "congressional", "council",
+]
+
+// "Dis" is what's left of the word when a typesetter breaks it at the end of a line.
+const district_spellings: List<Text> = [
+  "district", "districts", "subdistrict", "subdistricts", "dist", "dis",
 ]
 
 const sentence_breaks: List<Text> = [".", ";", ":", ")"]
@@ -47,9 +53,32 @@ pub fn district_at(text: [Word], start: Size) -> DistrictName? {
   DistrictName { label, end, is_heading }
 }
 
-// Returns the words around this one if they may be a heading that `district_at` can't read. They
-// may if they spell a number, as in "Third District", or introduce a list, as in "North District:".
+// Returns the words around this one if they may be a heading that `district_at` can't read. A
+// heading that's missed merges two districts, so any "District" with a capital may be one.
 pub fn heading_like_at(text: [Word], at: Size) -> [Word]? {
+  if not is_one_of(text, at, district_spellings) { return none }
+  if wordy_heading_at(text, at) is some(heading) { return heading }
+  if not is_capitalized(text[at]) { return none }
+
+  start = if is_qualified(text, at) { first_title(text, at) - 1 } else { at }
+  has_label = lines_before(text, at + 1) == 0
+    and (is_capitalized(text[at + 1]) or text[at + 1].text[0].is_digit())
+  text[start..at + if has_label { 2 } else { 1 }]
+}
+
+// Whether a word such as "North" or "2nd" says which district this is. A number after it may then
+// be no label, but the first item of a list.
+pub fn is_qualified(text: [Word], at: Size) -> Bool {
+  first = first_title(text, at)
+  word = text.get(first - 1) else return false
+  is_ordinal(word) or (is_capitalized(word) and lines_before(text, first) == 0)
+}
+
+fn is_capitalized(word: Word) -> Bool { word.text.chars.first() is some(c) and unicode.is_upper(c) }
+
+// These look like headings even in lower case. They spell a number, as in "third district", or
+// introduce a list, as in "north district:".
+fn wordy_heading_at(text: [Word], at: Size) -> [Word]? {
   if not is_one_of(text, at, ["district"]) { return none }
 
   first = first_title(text, at)
