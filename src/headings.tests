@@ -17,6 +17,10 @@ test "a name that opens a sentence, an item or a paragraph is a heading" {
   expect districts_in("{before}District 4 takes in Tract 2") == "4"
 }
 
+test "the last words of one paragraph aren't titles in the next" {
+  expect districts_in("PLAN FOR THE SENATE\n\nDistrict 4 takes in Tract 2") == "4"
+}
+
 test "a name with a line to itself is a heading" {
   expect districts_in("Tract 1\n{each("", "SENATE ")}DISTRICT 4\nTract 2") == "4"
   expect districts_in("Plan of the House\nDistrict 4\nTract 2") == "4"
