@@ -60,7 +60,15 @@ pub table Hyphen | text: Str {
   page_break     | "-\n\n\n\u{c}"
 }
 
-pub data Section { form: Form, label: Label, items: List<Item> }
+// How the text just before a heading ends. Most of these end with what could be a heading's title.
+pub table Ending | text: Str {
+  plain          | "no other land"
+  state          | "no other land in this State"
+  chamber        | "no other land for the Senate"
+  wrapped        | "no other land for the\nHouse"
+}
+
+pub data Section { follows: Ending, form: Form, label: Label, items: List<Item> }
 pub type Sections = List<Section> where 1 <= it.size <= 5
 
 pub data World {
@@ -101,7 +109,7 @@ pub fn World.draft(self) -> Draft {
   for gap in @gaps { draft.gaps.push_back(gap) }
   draft.write_items(@preamble)
   for section in @sections {
-    draft.prose.add(section.form.before)
+    draft.prose.add("{section.follows.text}{section.form.before}")
     (label, line) = (section.label.shown, draft.line())
     draft.prose.add("{section.form.word} {section.label.spelling}{section.form.after}")
     draft.label = label
@@ -118,6 +126,7 @@ pub fn World.draft(self) -> Draft {
     }
   }
 
+  draft.prose.add("no other land")
   draft
 }
 
@@ -154,7 +163,6 @@ fn Draft.write_items(edit self, items: [Item]) {
     @write("and")
   }
 
-  @prose.add("no other land")
   @notes.append(replace(edit @unread_notes, []))
 }
 
