@@ -117,10 +117,11 @@ fn after_number_sign(text: [Word], at: Size) -> Size {
   at + if is_one_of(text, at + 1, ["."]) { 2 } else { 1 }
 }
 
-// Steps back over any titles, such as "The Senate", that come just before this word.
+// Steps back over any titles, such as "The Senate", that come just before this word in its
+// paragraph.
 fn first_title(text: [Word], at: Size) -> Size {
   var first = at
-  while is_one_of(text, first - 1, titles) { first -= 1 }
+  while lines_before(text, first) <= 1 and is_one_of(text, first - 1, titles) { first -= 1 }
   first
 }
 
