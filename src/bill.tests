@@ -186,6 +186,13 @@ test "a tract's number may be wrapped over a blank line" {
   expect districts_in("District 1: Tract 12-\n\n14", catalog) == "1: Tract 12-14"
 }
 
+test "a minus sign is a hyphen, and an invisible mark doesn't spoil a label" {
+  catalog = catalog_files.read_catalog("name,population\nTract 12,1\nTract 12-14,1")
+  expect districts_in("District 1: Tract 12\u{2212}14", catalog) == "1: Tract 12-14"
+  expect districts_in("District I: Tract 1. District II\u{200b}: Tract 2")
+    == "I: Tract 1; II: Tract 2"
+}
+
 test "any text can be read" (prose: Text) {
   expect read_bill(sample_catalog(), "District 1: {prose}").descriptions[0].district == "1"
 }
