@@ -193,6 +193,45 @@ test "a minus sign is a hyphen, and an invisible mark doesn't spoil a label" {
     == "I: Tract 1; II: Tract 2"
 }
 
+table Invisible | text: Str {
+  zero_width    | "\u{200b}"
+  soft_hyphen   | "\u{ad}"
+  left_to_right | "\u{200e}"
+  byte_order    | "\u{feff}"
+}
+
+const typeset_bill = """
+  District IV: Tract 1.01, Precinct 1-A and Precinct 1-
+  B. District B-O'Brien County. North District
+  takes in Tract 1-9, near District 07.
+  """
+
+fn expect_same_reading(retyped: Str) {
+  catalog = catalog_files.read_catalog(
+    "name,population\nTract 1,1\nTract 1.01,1\nPrecinct 1,1\nPrecinct 1-A,1\nO'Brien County,1"
+  )
+  expect outline(read_bill(catalog, retyped)) == outline(read_bill(catalog, typeset_bill))
+}
+
+// Leaves out the quotes' text, which is spelled as in the bill.
+fn outline(bill: Bill) -> List<(Text, List<Naming>, List<Size>)> {
+  bill.descriptions.map(found => {
+    quotes = found.unknown_names + found.references + found.unread_headings
+    (found.district, found.namings, quotes.map(quote => quote.line))
+  })
+}
+
+test "an invisible character changes nothing, wherever it is" {
+  at = each(0..typeset_bill.size + 1)
+  expect_same_reading("{typeset_bill[..at]}{each(Invisible.all).text}{typeset_bill[at..]}")
+}
+
+test "the style of a hyphen or an apostrophe changes nothing" {
+  hyphen = each("\u{2010}", "\u{2011}", "\u{2012}", "\u{2013}", "\u{2212}", "\u{fe63}", "\u{ff0d}")
+  apostrophe = each("\u{2018}", "\u{2019}", "\u{2bb}", "\u{2bc}")
+  expect_same_reading(typeset_bill.replace("-", hyphen).replace("'", apostrophe))
+}
+
 test "any text can be read" (prose: Text) {
   expect read_bill(sample_catalog(), "District 1: {prose}").descriptions[0].district == "1"
 }
