@@ -138,7 +138,7 @@ fn Bill.read_word(edit self, text: [Word], at: Size, end: Size) {
 }
 
 fn quote(text: [Word]) -> Quote {
-  spaced = text.map(word => word.unwrapped()).join(" ")
+  spaced = text.map(word => word.spelling()).join(" ")
   Quote { text: spaced.replace(" - ", "-"), line: text[0].line }
 }
 

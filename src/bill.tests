@@ -210,15 +210,7 @@ fn expect_same_reading(retyped: Str) {
   catalog = catalog_files.read_catalog(
     "name,population\nTract 1,1\nTract 1.01,1\nPrecinct 1,1\nPrecinct 1-A,1\nO'Brien County,1"
   )
-  expect outline(read_bill(catalog, retyped)) == outline(read_bill(catalog, typeset_bill))
-}
-
-// Leaves out the quotes' text, which is spelled as in the bill.
-fn outline(bill: Bill) -> List<(Text, List<Naming>, List<Size>)> {
-  bill.descriptions.map(found => {
-    quotes = found.unknown_names + found.references + found.unread_headings
-    (found.district, found.namings, quotes.map(quote => quote.line))
-  })
+  expect read_bill(catalog, retyped) == read_bill(catalog, typeset_bill)
 }
 
 test "an invisible character changes nothing, wherever it is" {

@@ -137,8 +137,9 @@ fn label_of(word: Word) -> Text? {
     return label[start..]
   }
 
-  is_capital = word.text.size == 1 and word.text[0] is 'A'..='Z'
-  if is_capital or word.text.bytes.all(byte => "IVXL".has(byte)) { label } else { none }
+  spelling = word.spelling()
+  is_capital = spelling.size == 1 and spelling[0] is 'A'..='Z'
+  if is_capital or spelling.bytes.all(byte => "IVXL".has(byte)) { label } else { none }
 }
 
 fn opens_sentence(text: [Word], first: Size) -> Bool {

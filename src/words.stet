@@ -12,8 +12,6 @@ pub const group_words: List<Text> = ["group", "groups"]
 // A word that's wrapped after a hyphen ends on a later line than the one that it starts on.
 pub fn Word.last_line(self) -> Size { @line + @text.count("\n") }
 
-pub fn Word.unwrapped(self) -> Text { unicode.words(@text).join("") }
-
 pub fn split(prose: Str) -> List<Word> {
   var words = List<Word>(), rest = prose, line: Size = 1
   loop {
@@ -26,17 +24,21 @@ pub fn split(prose: Str) -> List<Word> {
   }
 }
 
-// Returns the form in which words are compared, which ignores case, invisible characters, wrapping
-// and a word processor's choice of hyphen or apostrophe.
-pub fn Word.key(self) -> Text {
-  if @text.is_ascii() and not @text.has('\n') { return @text.lower_ascii() }
-
+// Returns the word without invisible characters, wrapping, or a word processor's choice of hyphen
+// or apostrophe. Use this or `key` to judge a word, and not `text`.
+pub fn Word.spelling(self) -> Text {
   var plain = ""
   for c in @text.chars {
     if not is_gap(c) { plain.push_char(plain_form(c)) }
   }
 
-  unicode.name_key(plain)
+  plain
+}
+
+// Returns the form in which words are compared, which ignores case as well.
+pub fn Word.key(self) -> Text {
+  if @text.is_ascii() and not @text.has('\n') { return @text.lower_ascii() }
+  unicode.name_key(@spelling())
 }
 
 // Returns the keys of a name's words, with a space between each two.
@@ -88,8 +90,8 @@ fn size_with_suffix(text: Str, head_size: Size, earlier: [Word]) -> Size? {
   // Any word is a suffix to a census number, so that "Tract 12-North" can't pass for Tract 12.
   // After other numbers, a blank line shows that it's a dash, as in "District 1-" above a list.
   tail = next[..part_size(next)]
-  is_suffix =
-    expects_census_number(earlier) or (line_breaks <= 1 and (tail[0].is_digit() or tail.size == 1))
+  is_short = tail[0].is_digit() or Word { text: tail, line: 0 }.spelling().size == 1
+  is_suffix = expects_census_number(earlier) or (is_short and line_breaks <= 1)
   if is_suffix { head_size + width + gap.size + tail.size } else { none }
 }
 
@@ -106,14 +108,16 @@ fn is_inside_number(before: Char, mark: Char, rest: Str) -> Bool {
 }
 
 fn is_in_word(c: Char) -> Bool {
-  unicode.is_letter(c)
+  unicode.is_letter(plain_form(c))
     or unicode.category(c) is :decimal_number | :other_number | :nonspacing_mark | :spacing_mark
 }
 
 fn is_gap(c: Char) -> Bool { c.is_space() or unicode.is_default_ignorable(c) }
 
+// Text from a PDF often has a minus sign, U+2212, for a hyphen. Unicode counts the last two
+// apostrophes as letters.
 table plain_form(c: Char) -> Char {
-  '\u{2010}'..='\u{2013}'  => '-'
-  '\u{2018}' or '\u{2019}' => '\''
-  else                     => c
+  '\u{2010}'..='\u{2013}' or '\u{2212}' or '\u{fe63}' or '\u{ff0d}' => '-'
+  '\u{2018}' or '\u{2019}' or '\u{2bb}' or '\u{2bc}' => '\''
+  else => c
 }
