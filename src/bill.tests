@@ -60,6 +60,11 @@ test "every kind of unit can be unknown" {
     == [Quote { text: name, line: 1 }]
 }
 
+test "a number sign doesn't hide an unknown name" {
+  bill = read_bill(sample_catalog(), "District 1: Tract 1. District 2: Tract 2 and Tract No. 1")
+  expect bill.descriptions[1].unknown_names == [Quote { text: "Tract No. 1", line: 1 }]
+}
+
 test "a unit's name can't supply a heading's label or an unknown name's number" {
   catalog = catalog_files.read_catalog("name,population\n2 Rivers,1")
   bill = read_bill(catalog, "District 1: Block 2 Rivers. District 2 Rivers")
