@@ -54,8 +54,10 @@ test "names that the catalog doesn't have are kept" {
     == ["Tract 1.05", "Tracts 1", "Block Group 4", "block 7"]
 }
 
-test "every kind of unit can be unknown" {
-  name = each("Tract 9", "Tracts 9", "Block 9", "Blocks 9", "Block Group 9", "Block Groups 9")
+test "every kind of unit can be unknown, however its number is introduced" {
+  kind = each("Tract", "Tracts", "Block", "Blocks", "Block Group", "Block Groups")
+  sign = each(" ", " No. ", " no ", " Nos. ", " Number ", " numbers ", " numbered ", " #")
+  name = "{kind}{sign}9"
   expect read_bill(sample_catalog(), "District 1: {name}").descriptions[0].unknown_names
     == [Quote { text: name, line: 1 }]
 }
