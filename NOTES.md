@@ -24,7 +24,7 @@ Names
 - A name may be wrapped after a hyphen. Only the number of a tract or a block stays one word across a blank line.
 - A name's length is its characters, not counting spaces. The longer of two that overlap wins even if it starts later, and the earlier wins a tie.
 - Naming a unit twice in one district isn't an error.
-- In a description, "Tract", "Block" or "Block Group" (or a plural) and a number is an error unless it's part of a name from the catalog.
+- In a description, "Tract", "Block" or "Block Group" (or a plural) and a number, with or without a sign such as "No." or "#", is an error unless it's part of a name from the catalog.
 - A unit that's named before the first heading gets a note, and that mention counts for nothing.
 
 Headings

@@ -5,7 +5,7 @@ import idmap { Id }
 import ./catalog { Catalog, Unit }
 import ./headings
 import ./mentions { Mention }
-import ./words { Word, group_words, is_one_of, unit_kinds }
+import ./words { Word, after_number_sign, group_words, is_one_of, unit_kinds }
 
 pub data Bill {
   descriptions: List<Description> = [],
@@ -139,13 +139,19 @@ fn Bill.read_word(edit self, text: [Word], at: Size, end: Size) {
 
 fn quote(text: [Word]) -> Quote {
   spaced = text.map(word => word.spelling()).join(" ")
-  Quote { text: spaced.replace(" - ", "-"), line: text[0].line }
+  Quote {
+    text: spaced.replace(" - ", "-").replace(" .", ".").replace("# ", "#"),
+    line: text[0].line,
+  }
 }
 
-// If something like "Tract 99" or "Block Group 2" starts at this word, returns where it ends.
+const number_signs: List<Text> = ["no", "nos", "number", "numbers", "numbered", "#"]
+
+// If something like "Tract No. 99" or "Block Group 2" starts at this word, returns where it ends.
 fn unit_like_end(text: [Word], start: Size) -> Size? {
   if not is_one_of(text, start, unit_kinds) { return none }
-  number_at = start + if is_one_of(text, start + 1, group_words) { 2 } else { 1 }
+  kind_end = start + if is_one_of(text, start + 1, group_words) { 2 } else { 1 }
+  number_at = after_number_sign(text, kind_end, number_signs)
   number = try text.get(number_at)
   if number.text[0].is_digit() { number_at + 1 } else { none }
 }

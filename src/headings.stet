@@ -1,7 +1,7 @@
 // Recognizes a district's name in a bill, and tells a heading ("District 4 consists of") from a
 // passing reference ("Tract 9, which borders District 4").
 import unicode
-import ./words { Word, is_one_of }
+import ./words { Word, after_number_sign, is_one_of }
 
 // `label` is the same for every spelling of one district, and `end` is the first word after it.
 pub data DistrictName { label: Text, end: Size, is_heading: Bool }
@@ -43,7 +43,7 @@ pub fn district_at(text: [Word], start: Size) -> DistrictName? {
 
   if not is_one_of(text, start, ["district"]) { return none }
 
-  at = after_number_sign(text, start + 1)
+  at = after_number_sign(text, start + 1, number_signs)
   label = try label_of(try text.get(at))
   end = at + 1
   first = first_title(text, start)
@@ -87,7 +87,7 @@ fn wordy_heading_at(text: [Word], at: Size) -> [Word]? {
     return text[start..at + 1]
   }
 
-  number_at = after_number_sign(text, at + 1)
+  number_at = after_number_sign(text, at + 1, number_signs)
   var end = number_at
   while is_one_of(text, end, cardinals) or is_number_hyphen(text, end) { end += 1 }
   if end > number_at { return text[at..end] }
@@ -109,12 +109,6 @@ fn is_ordinal(word: Word) -> Bool {
   ordinals.has(key)
     or ["teenth", "tieth"].any(ending => key.ends_with(ending))
     or (key[0].is_digit() and ["st", "nd", "rd", "th"].any(ending => key.ends_with(ending)))
-}
-
-// Steps over a "No.", "Number" or "#", if there's one here.
-fn after_number_sign(text: [Word], at: Size) -> Size {
-  if not is_one_of(text, at, number_signs) { return at }
-  at + if is_one_of(text, at + 1, ["."]) { 2 } else { 1 }
 }
 
 // Steps back over any titles, such as "The Senate", that come just before this word in its

@@ -49,6 +49,12 @@ pub fn is_one_of(text: [Word], at: Int, keys: [Text]) -> Bool {
   text.get(at) is some(word) and keys.has(word.key())
 }
 
+// Steps over one of these signs, such as "No." or "#", if there's one here.
+pub fn after_number_sign(text: [Word], at: Size, signs: [Text]) -> Size {
+  if not is_one_of(text, at, signs) { return at }
+  at + if is_one_of(text, at + 1, ["."]) { 2 } else { 1 }
+}
+
 // Returns how many bytes the word at the start of `text` has.
 fn word_size(text: Str, earlier: [Word]) -> Size {
   var size = part_size(text)
