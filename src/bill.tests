@@ -231,6 +231,10 @@ test "the style of a hyphen or an apostrophe changes nothing" {
   expect_same_reading(typeset_bill.replace("-", hyphen).replace("'", apostrophe))
 }
 
+test "a line may end with a carriage return alone" {
+  expect districts_in("District 1\rTract 1\rDistrict 2\rTract 2") == "1: Tract 1; 2: Tract 2"
+}
+
 test "any text can be read" (prose: Text) {
   expect read_bill(sample_catalog(), "District 1: {prose}").descriptions[0].district == "1"
 }
