@@ -235,6 +235,13 @@ test "a line may end with a carriage return alone" {
   expect districts_in("District 1\rTract 1\rDistrict 2\rTract 2") == "1: Tract 1; 2: Tract 2"
 }
 
+test "the style of a line break changes nothing" {
+  catalog = sample_catalog()
+  prose = "District 1\nTract\n1 by\nDistrict 3, Tract 1-\n\nA\n\nDistrict 2 takes in Tract 2-\n4\nDistrict 4\n"
+  ending = each("\r", "\r\n", "\r\r\n", "\n\u{c}", "\u{b}", "\u{85}", "\u{2028}", "\u{2029}")
+  expect read_bill(catalog, prose.replace("\n", ending)) == read_bill(catalog, prose)
+}
+
 test "any text can be read" (prose: Text) {
   expect read_bill(sample_catalog(), "District 1: {prose}").descriptions[0].district == "1"
 }
