@@ -10,7 +10,7 @@ pub const unit_kinds: List<Text> = ["tract", "tracts", "block", "blocks"]
 pub const group_words: List<Text> = ["group", "groups"]
 
 // A word that's wrapped after a hyphen ends on a later line than the one that it starts on.
-pub fn Word.last_line(self) -> Size { @line + @text.count("\n") }
+pub fn Word.last_line(self) -> Size { @line + line_breaks_in(@text) }
 
 pub fn split(prose: Str) -> List<Word> {
   var words = List<Word>(), rest = prose, line: Size = 1
@@ -18,7 +18,7 @@ pub fn split(prose: Str) -> List<Word> {
     (gap, next) = unicode.split_prefix_where(rest, is_gap)
     if next.is_empty() { return words }
 
-    word = Word { text: next[..word_size(next, words)], line: line + gap.count("\n") }
+    word = Word { text: next[..word_size(next, words)], line: line + line_breaks_in(gap) }
     (rest, line) = (next[word.text.size..], word.last_line())
     words.push(word)
   }
@@ -37,7 +37,7 @@ pub fn Word.spelling(self) -> Text {
 
 // Returns the form in which words are compared, which ignores case as well.
 pub fn Word.key(self) -> Text {
-  if @text.is_ascii() and not @text.has('\n') { return @text.lower_ascii() }
+  if @text.bytes.all(byte => byte is '!'..='~') { return @text.lower_ascii() }
   unicode.name_key(@spelling())
 }
 
@@ -88,7 +88,7 @@ fn size_with_suffix(text: Str, head_size: Size, earlier: [Word]) -> Size? {
 
   (gap, next) = unicode.split_prefix_where(text[head_size + width..], is_gap)
   (first, _) = try next.decode_char(0)
-  line_breaks = gap.count("\n")
+  line_breaks = line_breaks_in(gap)
   if not is_in_word(first) or (line_breaks == 0 and gap.chars.any(c => c.is_space())) {
     return none
   }
@@ -116,6 +116,12 @@ fn is_inside_number(before: Char, mark: Char, rest: Str) -> Bool {
 fn is_in_word(c: Char) -> Bool {
   unicode.is_letter(plain_form(c))
     or unicode.category(c) is :decimal_number | :other_number | :nonspacing_mark | :spacing_mark
+}
+
+// Where there's a line feed, any other kind of break goes with it, as in CR LF.
+fn line_breaks_in(text: Str) -> Size {
+  if text.has('\n') { return text.count("\n") }
+  text.chars.filter(c => c is '\r' | '\u{b}' | '\u{85}' | '\u{2028}' | '\u{2029}').size
 }
 
 fn is_gap(c: Char) -> Bool { c.is_space() or unicode.is_default_ignorable(c) }
