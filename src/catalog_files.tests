@@ -11,6 +11,10 @@ test "columns are found by name, and a spreadsheet's habits are accepted" {
   expect catalog.population == 40
 }
 
+test "columns that are ignored may have the same name" {
+  expect read_catalog("name,GEOID,population,geoid\nA,1,40,1").population == 40
+}
+
 test "a population has to be a whole number" {
   digits = each("", "-1", "1.5", "many", "9223372036854775808")
   expect catalog_refusal("A,{digits}")
