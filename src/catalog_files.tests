@@ -15,6 +15,25 @@ test "columns that are ignored may have the same name" {
   expect read_catalog("name,GEOID,population,geoid\nA,1,40,1").population == 40
 }
 
+table Column | header: Str  | cell: Str {
+  name       | "Name"       | "A"
+  population | "population" | "40"
+  code       | "GEOID"      | "1"
+  unnamed    | ""           | "2"
+}
+
+test "a header is accepted exactly when it has each needed column once" (columns: List<Column>) {
+  header = columns.map(column => column.header).join(",")
+  text = "{header}\n{columns.map(column => column.cell).join(",")}"
+  if [Column.name, Column.population].all(
+    needed => columns.count(column => column == needed) == 1
+  ) {
+    expect read_catalog(text).units.by_id.values == [Unit { name: "A", population: 40 }]
+  } else {
+    expect read_catalog(text) fails BadLine { .. }
+  }
+}
+
 test "a population has to be a whole number" {
   digits = each("", "-1", "1.5", "many", "9223372036854775808")
   expect catalog_refusal("A,{digits}")
