@@ -40,15 +40,31 @@ fn find_unit(catalog: Catalog, name: Str, line: Size) -> Id<Unit> {
   catalog.find(name) else fail BadLine { line, message: "\"{name}\" isn't in the catalog" }
 }
 
-// Passes each row's line number and its cells in two columns to `visit`.
+// Passes each row's line number and its cells in two columns to `visit`. This reads the header
+// itself, since `csv.named_reader` would refuse a repeated column that nothing here needs.
 fn each_row(text: Str, first: Str, second: Str, visit: fn(Size, Str, Str) fails BadLine) {
   {
-    var reader = csv.named_reader(text, ',')
-    reader.rename_columns(name => name.trim().lower_ascii())
-    (some(a), some(b)) = (reader.names.find(first), reader.names.find(second))
-      else fail BadLine { line: 1, message: "expected a header row such as \"{first},{second}\"" }
+    var reader = csv.reader(text, ',')
+    names: List<Text> = if reader.next() {
+      reader.row.map(name => name.trim().lower_ascii())
+    } else {
+      []
+    }
+
+    (some(a), some(b)) = (names.find(first), names.find(second)) else fail BadLine {
+      line: reader.line,
+      message: "expected a header row such as \"{first},{second}\"",
+    }
+
+    if names.count(name => name == first or name == second) > 2 {
+      fail csv.ParseError { line: reader.line, kind: :duplicate_column }
+    }
 
     while reader.next() {
+      if reader.row.size != names.size {
+        fail csv.ParseError { line: reader.line, kind: :wrong_cell_count }
+      }
+
       visit(reader.line, reader.row[a].trim(), reader.row[b].trim())
     }
   } catch csv.ParseError(e) {

@@ -46,7 +46,8 @@ test "a catalog that would give wrong totals is refused" {
   expect catalog_refusal("A,9223372036854775807\nB,0") == "accepted"
   expect catalog_refusal("A,9223372036854775807\nB,1")
     == "3: the total population isn't a whole number from 0 to 9223372036854775807"
-  expect catalog_refusal("A,1,200") == "2: a row has a different number of cells than the header"
+  expect catalog_refusal(each("A", "A,1,200"))
+    == "2: a row has a different number of cells than the header"
 }
 
 test "a file with no header is refused, so that its first row isn't lost" {
