@@ -42,6 +42,8 @@ fn load_catalog(options: Options) -> Catalog {
 }
 
 fn load_bill(options: Options, catalog: Catalog) -> Bill {
+  claim if succeeds { bill.read_bill(catalog: catalog) returned result }
+
   prose = read_text(options.bill)
   parsed = bill.read_bill(catalog, prose) catch _ {
     fail BadInput { message: "{options.catalog.path()}: a name is too long to search for" }
@@ -57,6 +59,11 @@ fn load_bill(options: Options, catalog: Catalog) -> Bill {
 }
 
 fn check(options: Options) -> Report {
+  // What's reviewed is just what was read.
+  claim before review.review(units, parsed_bill) {
+    load_catalog returned units and load_bill(catalog: units) returned parsed_bill
+  }
+
   catalog = load_catalog(options)
   parsed = load_bill(options, catalog)
   review.review(catalog, parsed)
