@@ -1,8 +1,9 @@
 # Notes
 
 ## Open questions
-- **How is a district's description marked?** The spec doesn't say. It starts at a heading such as "District 4 consists of", and runs to the next heading or the end of the bill. A title in another form, such as "NORTH DISTRICT", only gets a note.
-- **Should shorthand be expanded?** The spec says that units are listed by name, so "Tracts 1, 2 and 3", "Tract 1 through Tract 5" and "Block 7" under an earlier tract aren't expanded, and "except Tract 5" still names Tract 5. Units that shorthand leaves out are reported as named by no district.
+- **Should shorthand be expanded, or refused?** The spec says that units are listed by name, so "Tract 1, 2 and 3", "Tract 1 through Tract 5" and "Blocks: 7, 8" aren't expanded, and "except Tract 5" still names Tract 5. A unit that shorthand leaves out is reported only if no district names it. So a bill passes with no note if District 1 has "Tract 1 through Tract 3" and District 2 has Tract 2.
+- **How is a district's description marked?** The spec doesn't say. It starts at a heading such as "District 4 consists of", and runs to the next heading or the end of the bill. Other prose can pass for a heading, with no note: "Voting District 7:" if that's not in the catalog, "U.S. Congressional District 7", or a "District 7" that starts a line of a double-spaced bill. And "District 1-" just above a list that starts with "1." is District 1-1. So check the report's list of districts.
+- **Should a title that isn't read as a heading fail the bill?** "NORTH DISTRICT", "Subdistrict 2A", or "District 2 takes in" after a quotation mark or a bullet, gets only a note. Its units go to the district before, and the bill may still exit with 0.
 - **Can the catalog hold both a tract and its blocks?** It doesn't say what contains what, so its units are taken to be separate pieces of land. Listing both counts those people twice.
 - **Whose population is the ideal a share of?** The whole catalog's, including units that count for no district, so that a drafting slip doesn't move the target.
 
@@ -28,7 +29,7 @@ Names
 - A unit that's named before the first heading gets a note, and that mention counts for nothing.
 
 Headings
-- A district is named by "District", an optional "No.", "Number" or "#", and a label: a number such as 7 or 12A, a capital letter or a Roman numeral. 07 and 7 are the same district.
+- A district is named by "District", an optional "No.", "Number" or "#", and a label: a number such as 7 or 12A, a capital letter or a Roman numeral. 07 and 7 are the same district, and so are 7-North and 7-South.
 - That name is a heading if it opens a sentence, a clause after ; : or ), or a paragraph; if it has a line to itself; or if a colon, a dash or a verb such as "consists", "includes" or "shall be composed" follows it. Titles such as "The Senate" may come before it.
 - Within a description, any other mention of another district gets a note, and so does what may be a heading in another form. That's any other "District", "Subdistrict", "Dist." or plural with a capital, and "district" with an ordinal, a spelled number or a list after it. A district may mention its own label without a note, unless a word such as "Second" or "School" comes first.
 - Words that are part of a unit's name, as in Voting District 3, are never a heading.
@@ -45,6 +46,6 @@ The report
 - A district's largest piece is shown by its first unit and a count, and its other pieces in full.
 
 The CSV files
-- The header row is required. Its columns may be in any order and any case, and others are ignored.
+- The header row is required. Its two columns have to be there once each, in any order and any case, and others are ignored.
 - A population is written in digits alone, and the total has to be below 2^63.
 - A blank name, two names that would match the same words, or a touching pair with a unit that isn't in the catalog stops the run, with the file and the line.

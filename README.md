@@ -23,13 +23,13 @@ The example bill has mistakes in it:
       - Tract 14 Block 1002
     3 errors.
 
-It exits with 0 if the bill has no errors, 1 if it has some, 2 if an input can't be used, and 3 if the report couldn't be written. Read any `note:` lines too. They say how doubtful prose was read, and don't change the exit code.
+It exits with 0 if the bill has no errors, 1 if it has some, 2 if an input can't be used, and 3 if the report couldn't be written. Read any `note:` lines too. They say how doubtful prose was read, and don't change the exit code. Check too that the table has the districts that you expect.
 
 A state with 675,000 blocks takes about 10 seconds and 1 GB of memory.
 
 ## The three files
 All three are UTF-8.
-- **The bill** is plain text, without line numbers in its margin. A description starts at a heading such as "District 4 consists of" or "District 4:", and runs to the next one. It has to name each unit in full, as the catalog does, though case doesn't matter, and nor do spacing and line breaks between words.
+- **The bill** is plain text, without line numbers in its margin. A description starts at a heading such as "District 4 consists of" or "District 4:", and runs to the next one. It has to name each unit in full, as the catalog does, though case doesn't matter, and nor do spacing and line breaks between words. Words such as "through" and "except" aren't understood, so a range can hide a unit that's in two districts.
 - **The catalog** is CSV, with the columns `name` and `population`.
 - **The touching list** is CSV, with the columns `unit` and `neighbor`. A pair only has to be listed one way round.
 
@@ -64,7 +64,7 @@ Contiguity
 - The notes, and all line numbers.
 - Turning the figures, the findings and the pieces into the report's text, apart from whether it ends with "No errors."
 
-The name search is compared with a slow search. The whole report is compared with a model on generated bills, which have a preamble, seven forms of heading, repeated labels, passing references, and overlapping, wrapped and unknown names. The built program is also run on a large state.
+The name search is compared with a slow search. The whole report is compared with a model on generated bills, which have a preamble, seven forms of heading, repeated labels, passing references, and overlapping, wrapped and unknown names. A bill is also retyped with other dashes, invisible characters and line endings, and has to read the same. The built program is also run on a large state.
 
 ## What's checked at run time
 It isn't proved that the command never panics. It checks as it runs that each name that's found lies within the bill and belongs to the catalog, and that indexes and sums are in range. If one of those checks failed, it would exit with 101 and print no report.
