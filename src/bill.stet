@@ -16,13 +16,19 @@ pub data Description {
   district: Text,
   line: Size,
   namings: List<Naming> = [],
-  unknown_names: List<Quote> = [],    // what looks like a unit's name, but isn't in the catalog
-  references: List<Quote> = [],       // the labels of other districts that it refers to in passing
-  unread_headings: List<Quote> = [],  // what looks like a heading, but has no label that we know
+  unknown_names: List<Quote> = [],  // what looks like a unit's name, but isn't in the catalog
+  doubts: List<Doubt> = [],         // in the order of the text
 }
 
 pub data Naming { unit: Id<Unit>, line: Size }
 pub data Quote { text: Text, line: Size }
+
+// Words that may have been misread.
+pub data Doubt { kind: DoubtKind, quote: Quote }
+
+pub type DoubtKind =
+  | reference       // the label of another district that's referred to in passing
+  | unread_heading  // what looks like a heading, but has no label that we know
 
 pub spec fn Bill.has_only_known_names(self) -> Bool {
   every description in @descriptions { description.unknown_names.is_empty() }
@@ -122,19 +128,23 @@ fn Bill.read_word(edit self, text: [Word], at: Size, end: Size) {
       @descriptions.push(Description { district: name.label, line })
     } else if edit @descriptions.last() is some(open) {
       if open.district != name.label {
-        open.references.push(Quote { text: name.label, line })
+        open.add_doubt(:reference, Quote { text: name.label, line })
       } else if headings.is_qualified(text, at)
           and headings.heading_like_at(text, at) is some(title) {
-        open.unread_headings.push(quote(title))
+        open.add_doubt(:unread_heading, quote(title))
       }
     }
   } else if edit @descriptions.last() is some(open) {
     if unit_like_end(text, at) is some(name_end) and name_end <= end {
       open.unknown_names.push(quote(text[at..name_end]))
     } else if headings.heading_like_at(text, at) is some(heading) {
-      open.unread_headings.push(quote(heading))
+      open.add_doubt(:unread_heading, quote(heading))
     }
   }
+}
+
+fn Description.add_doubt(edit self, kind: DoubtKind, take quoted: Quote) {
+  @doubts.push(Doubt { kind, quote: quoted })
 }
 
 fn quote(text: [Word]) -> Quote {

@@ -8,6 +8,10 @@ fn naming(name: Str, line: Size) -> Naming {
   Naming { unit: sample_catalog().find(name) else panic("it's in the sample"), line }
 }
 
+fn Description.quotes(self, kind: DoubtKind) -> List<Text> {
+  @doubts.filter(doubt => doubt.kind == kind).map(doubt => doubt.quote.text)
+}
+
 test "each unit goes with the heading before it" {
   prose = """
     AN ACT that moves Tract 2 and Tract 9 out of District 1.
@@ -43,7 +47,7 @@ test "a passing reference is kept, and doesn't end the description" {
       district: "1",
       line: 1,
       namings: [naming("Tract 1", 1)],
-      references: [Quote { text: "2", line: 1 }],
+      doubts: [Doubt { kind: :reference, quote: Quote { text: "2", line: 1 } }],
     },
   ]
 }
@@ -75,13 +79,13 @@ test "a unit's name can't supply a heading's label or an unknown name's number" 
 
 test "a heading that can't be read is kept, since it merges two districts" {
   prose = "District 1: this district has Tract 1. The 2nd District consists of it. District Three:"
-  expect read_bill(sample_catalog(), prose).descriptions[0].unread_headings.map(quote => quote.text)
+  expect read_bill(sample_catalog(), prose).descriptions[0].quotes(:unread_heading)
     == ["2nd District", "District Three"]
 }
 
 fn unread_headings_in(prose: Str) -> List<Text> {
   bill = read_bill(sample_catalog(), "District 1: Tract 1.\n\n{prose}")
-  bill.descriptions[0].unread_headings.map(quote => quote.text)
+  bill.descriptions[0].quotes(:unread_heading)
 }
 
 test "a district whose number is spelled out is kept, whatever follows it" {
@@ -118,7 +122,8 @@ test "no title merges two districts without a note" {
   list = each("\nTract 2", "\n1. Tract 2", "\n\nA) Tract 2", " takes in Tract 2")
   prose = "District 1: Tract 1{each("\n", ". ", " and ")}{title}{list}"
   first = read_bill(sample_catalog(), prose).descriptions[0]
-  expect first.namings.size == 1 or first.references.size + first.unread_headings.size > 0
+  expect first.namings.size == 1
+    or first.quotes(:reference).size + first.quotes(:unread_heading).size > 0
 }
 
 test "other words around a district are only kept if they introduce a list" {

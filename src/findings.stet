@@ -1,6 +1,6 @@
 // What's wrong with a bill, and what a person should look at because it may have been misread.
 import idmap { Id }
-import ./bill { Bill }
+import ./bill { Bill, Doubt, DoubtKind }
 import ./catalog { Catalog, Unit }
 import ./contiguity { Units }
 import ./plan { District, Plan }
@@ -141,16 +141,20 @@ fn reading_notes(bill: Bill, catalog: Catalog) -> List<Finding> {
       first_lines[label] = description.line
     }
 
-    for reference in description.references {
-      message = "District {reference.text} is read as a passing reference, within District {label}"
-      notes.push(note(reference.line, message))
-    }
-
-    for heading in description.unread_headings {
-      message = "\"{heading.text}\" isn't read as a heading, so District {label} continues"
-      notes.push(note(heading.line, message))
+    for kind in [DoubtKind.reference, DoubtKind.unread_heading] {
+      for doubt in description.doubts {
+        if doubt.kind == kind { notes.push(note(doubt.quote.line, explain(doubt, label))) }
+      }
     }
   }
 
   notes
+}
+
+fn explain(doubt: Doubt, label: Str) -> Text {
+  quoted = doubt.quote.text
+  match doubt.kind {
+    :reference => "District {quoted} is read as a passing reference, within District {label}"
+    :unread_heading => "\"{quoted}\" isn't read as a heading, so District {label} continues"
+  }
 }
