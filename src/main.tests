@@ -119,6 +119,55 @@ test "notes say how doubtful prose was read, and don't fail the check" with scen
   expect_run(CommandResult { stdout }, prose)
 }
 
+const four_tracts = "name,population\nTract 1,100\nTract 2,110\nTract 3,120\nTract 4,130\n"
+const square = "unit,neighbor\nTract 1,Tract 2\nTract 1,Tract 3\nTract 2,Tract 4\nTract 3,Tract 4\n"
+
+test "a range is refused, since it can hide a unit that's in two districts" with scenarios {
+  prose = """
+    District 1 consists of Tract 1 through Tract 3.
+    District 2 consists of Tract 2 and Tract 4.
+    """
+
+  stdout = """
+    Total population: 460 in 4 units
+    Ideal population: 230 for 2 districts
+
+    District  Units  Population  Deviation  Percent  Contiguous
+    1             2         220        -10   -4.35%  yes
+    2             2         240        +10   +4.35%  yes
+
+    error: line 1: District 1 uses "through", which isn't understood: name each unit in full
+    1 error.
+
+    """
+
+  expect_run(CommandResult { exit_code: 1, stdout }, prose, four_tracts, square)
+}
+
+test "so are a list of bare numbers and an exception" with scenarios {
+  prose = """
+    District 1 consists of Tract 1, 2 and 3.
+    District 2 consists of Tract 2 and Tract 4,
+    EXCEPT Tract 3.
+    """
+
+  stdout = """
+    Total population: 460 in 4 units
+    Ideal population: 230 for 2 districts
+
+    District  Units  Population  Deviation  Percent  Contiguous
+    1             1         100       -130  -56.52%  yes
+    2             3         360       +130  +56.52%  yes
+
+    error: line 1: District 1 uses "2", which isn't understood: name each unit in full
+    error: line 3: District 2 uses "EXCEPT", which isn't understood: name each unit in full
+    2 errors.
+
+    """
+
+  expect_run(CommandResult { exit_code: 1, stdout }, prose, four_tracts, square)
+}
+
 test "a name can't send control characters to the terminal" with scenarios {
   stdout = """
     Total population: 2 in 2 units
