@@ -1,7 +1,7 @@
 // A slow model of the command. It writes a bill from a generated outline, and works out the report
 // from that outline, so it never reads prose and calls none of the program's code.
 
-// These names overlap, and one of them looks like a heading.
+// These names overlap. One of them looks like a heading, and one like shorthand.
 pub table Place | spelling: Str {
   tract         | "Tract 12"
   split         | "Tract 12.01"
@@ -10,6 +10,7 @@ pub table Place | spelling: Str {
   block         | "Tract 12, Block 3"
   reversed      | "Block 3 of Tract 1"
   precinct      | "Voting District 1"
+  ward          | "5th Ward Not Platted"
 }
 
 pub table Label | spelling: Str | shown: Str {
@@ -38,6 +39,34 @@ pub table Stranger | spelling: Str {
   group            | "Block Group 4"
 }
 
+// What stands between a name and a word that follows it.
+pub table Link | text: Str | makes_list: Bool {
+  nothing      | ""        | false
+  comma        | ","       | true
+  conjunction  | "and"     | true
+  both         | ", AND"   | true
+  swapped      | "and,"    | true
+  two_commas   | ", ,"     | false
+  alternative  | "or"      | false
+  more_words   | ", and a" | false
+}
+
+pub table Follower | spelling: Str | makes_range: Bool | is_number: Bool {
+  through          | "through"     | true              | false
+  thru             | "Thru"        | true              | false
+  to               | "TO"          | true              | false
+  number           | "2"           | false             | true
+  suffixed         | "14.01a"      | false             | true
+  other            | "toward"      | false             | false
+}
+
+pub table Exclusion | spelling: Str {
+  plain             | "except"
+  participle        | "Excepting"
+  shouted           | "EXCLUDING"
+  negation          | "not"
+}
+
 pub type Item =
   | name(Place)
   | shouted(Place)
@@ -45,6 +74,12 @@ pub type Item =
   | unknown(Stranger)
   | reference(Label)
   | unread_heading
+  | followed(Place, Link, Follower)
+  | exclusion(Exclusion)
+
+pub fn Item.names_a_place(self) -> Bool {
+  self is :name(_) | :shouted(_) | :overlapping | :followed(_, _, _)
+}
 
 pub table Gap | text: Str {
   space       | " "
@@ -72,7 +107,7 @@ pub data Section { follows: Ending, form: Form, label: Label, items: List<Item> 
 pub type Sections = List<Section> where 1 <= it.size <= 5
 
 pub data World {
-  populations: [u8; 7],
+  populations: [u8; 8],
   touches: List<(Place, Place)>,
   preamble: List<Item>,
   sections: Sections,
@@ -100,6 +135,7 @@ pub type Draft {
   labels: List<Text> = [],
   namings: List<Naming> = [],
   unknown_names: List<Text> = [],
+  misreadings: List<Text> = [],
   notes: List<Text> = [],
   unread_notes: List<Text> = [],  // These come after the other notes on their section.
 }
@@ -121,9 +157,7 @@ pub fn World.draft(self) -> Draft {
     }
 
     draft.write_items(section.items)
-    if section.items.any(item => item is :name(_) | :shouted(_) | :overlapping) {
-      headings_with_units.push((label, line))
-    }
+    if section.items.any(item => item.names_a_place()) { headings_with_units.push((label, line)) }
   }
 
   draft.prose.add("no other land")
@@ -158,15 +192,24 @@ fn Draft.write_name(edit self, place: Place, spelling: Str) {
 }
 
 fn Draft.write_items(edit self, items: [Item]) {
-  for item in items {
-    @write_item(item)
+  for at, item in items {
+    @write_item(item, precedes_unit: items[at + 1..].any(later => later.names_a_place()))
     @write("and")
   }
 
   @notes.append(replace(edit @unread_notes, []))
 }
 
-fn Draft.write_item(edit self, item: Item) {
+fn Draft.write_word(edit self, word: Str, is_shorthand: Bool) {
+  line = @write(word)
+  if is_shorthand and @label is some(label) {
+    @misreadings.push(
+      "error: line {line}: District {label} uses \"{word}\", which isn't understood: name each unit in full"
+    )
+  }
+}
+
+fn Draft.write_item(edit self, item: Item, precedes_unit: Bool) {
   match item {
     :name(place) => @write_name(place, place.spelling)
     :shouted(place) => @write_name(place, place.spelling.upper_ascii())
@@ -198,6 +241,14 @@ fn Draft.write_item(edit self, item: Item) {
         "note: line {line}: \"Third District\" isn't read as a heading, so District {label} continues"
       )
     }
+    :followed(place, link, follower) => {
+      @write_name(place, place.spelling)
+      @write(link.text)
+      is_range = link == :nothing and follower.makes_range
+      is_list = link.makes_list and follower.is_number
+      @write_word(follower.spelling, is_shorthand: is_range or is_list)
+    }
+    :exclusion(word) => @write_word(word.spelling, is_shorthand: precedes_unit)
   }
 }
 
@@ -297,6 +348,7 @@ pub fn World.expected(self, draft: Draft) -> (Int, List<Text>) {
   errors = draft.unknown_names
     + Place.all.flat_map(place => @unit_errors(place, draft.claims_on(place)))
     + draft.labels.flat_map(label => @district_errors(label, draft.places_of(label)))
+    + draft.misreadings
   error_count = errors.count(line => line.starts_with("error"))
 
   var lines: List<Text> = [
