@@ -1,7 +1,6 @@
 # Notes
 
 ## Open questions
-- **Should shorthand be expanded, or refused?** The spec says that units are listed by name, so "Tract 1, 2 and 3", "Tract 1 through Tract 5" and "Blocks: 7, 8" aren't expanded, and "except Tract 5" still names Tract 5. A unit that shorthand leaves out is reported only if no district names it. So a bill passes with no note if District 1 has "Tract 1 through Tract 3" and District 2 has Tract 2.
 - **How is a district's description marked?** The spec doesn't say. It starts at a heading such as "District 4 consists of", and runs to the next heading or the end of the bill. Other prose can pass for a heading, with no note: "Voting District 7:" if that's not in the catalog, "U.S. Congressional District 7", or a "District 7" that starts a line of a double-spaced bill. And "District 1-" just above a list that starts with "1." is District 1-1. So check the report's list of districts.
 - **Should a title that isn't read as a heading fail the bill?** "NORTH DISTRICT", "Subdistrict 2A", or "District 2 takes in" after a quotation mark or a bullet, gets only a note. Its units go to the district before, and the bill may still exit with 0.
 - **Can the catalog hold both a tract and its blocks?** It doesn't say what contains what, so its units are taken to be separate pieces of land. Listing both counts those people twice.
@@ -15,7 +14,7 @@
 5. A district is reported contiguous exactly when the touching list connects all its units, without passing through any other unit.
 6. No unit goes missing: each one counts for one district, or is reported as named by none or by several.
 7. Each name goes to the heading before it, and there's exactly one district for each label.
-8. A bill passes exactly when every unit counts for one district, every district has units and is contiguous, and no description has an unknown name.
+8. A bill passes exactly when every unit counts for one district, every district has units and is contiguous, and no description has an unknown name or shorthand.
 
 ## Other rules
 Names
@@ -27,6 +26,14 @@ Names
 - Naming a unit twice in one district isn't an error.
 - In a description, "Tract", "Block" or "Block Group" (or a plural) and a number, with or without a sign such as "No." or "#", is an error unless it's part of a name from the catalog.
 - A unit that's named before the first heading gets a note, and that mention counts for nothing.
+
+Shorthand
+- Shorthand is never expanded, so "Tract 1 through Tract 3" names two units, and "except Tract 3" names Tract 3.
+- In a description, each of these words is an error, whatever its case, unless it's part of a name from the catalog:
+  - "except", "excepting", "excluding" or "not", if a unit is named later in that description;
+  - "through", "thru" or "to", straight after a unit's name;
+  - a word that starts with a digit, if it follows a unit's name with just a comma, "and", or both (in either order) between them.
+- Only a name from the catalog counts as a unit here, so "Tract 99 through" is just an unknown name.
 
 Headings
 - A district is named by "District", an optional "No.", "Number" or "#", and a label: a number such as 7 or 12A, a capital letter or a Roman numeral. 07 and 7 are the same district, and so are 7-North and 7-South.

@@ -5,6 +5,7 @@ import idmap { Id }
 import ./catalog { Catalog, Unit }
 import ./headings
 import ./mentions { Mention }
+import ./shorthand
 import ./words { Word, after_number_sign, group_words, is_one_of, unit_kinds }
 
 pub data Bill {
@@ -23,15 +24,29 @@ pub data Description {
 pub data Naming { unit: Id<Unit>, line: Size }
 pub data Quote { text: Text, line: Size }
 
-// Words that may have been misread.
-pub data Doubt { kind: DoubtKind, quote: Quote }
+// Words that may have been misread. `namings_before` counts the names before them in their
+// description.
+pub data Doubt { kind: DoubtKind, quote: Quote, namings_before: Size }
 
 pub type DoubtKind =
+  | exclusion       // a word such as "except"
+  | range_or_list   // a word such as "through", or a bare number, after a unit's name
   | reference       // the label of another district that's referred to in passing
   | unread_heading  // what looks like a heading, but has no label that we know
 
 pub spec fn Bill.has_only_known_names(self) -> Bool {
   every description in @descriptions { description.unknown_names.is_empty() }
+}
+
+pub spec fn Description.has_shorthand(self) -> Bool {
+  any doubt in @doubts {
+    doubt.kind == :range_or_list
+      or (doubt.kind == :exclusion and doubt.namings_before < @namings.size)
+  }
+}
+
+pub spec fn Bill.may_be_misread(self) -> Bool {
+  any description in @descriptions { description.has_shorthand() }
 }
 
 pub spec fn describes(descriptions: [Description], label: Text, unit: Id<Unit>) -> Bool {
@@ -104,12 +119,12 @@ fn Bill.read_between_names(
   for at in start..end {
     invariant @has_read_up_to(text, names, at) and @has_same_names_as(old self)
 
-    @read_word(text, at, end)
+    @read_word(text, start, at, end)
   }
 }
 
-// Reads whatever starts at this word and stops by `end`.
-fn Bill.read_word(edit self, text: [Word], at: Size, end: Size) {
+// Reads whatever starts at this word and stops by `end`. The previous name ends at `start`.
+fn Bill.read_word(edit self, text: [Word], start: Size, at: Size, end: Size) {
   claim @labels()
     == if headings.district_at(text, at) is some(name) and name.is_heading and name.end <= end {
       (old self).labels() + [name.label]
@@ -139,12 +154,16 @@ fn Bill.read_word(edit self, text: [Word], at: Size, end: Size) {
       open.unknown_names.push(quote(text[at..name_end]))
     } else if headings.heading_like_at(text, at) is some(heading) {
       open.add_doubt(:unread_heading, quote(heading))
+    } else if shorthand.is_exclusion(text, at) {
+      open.add_doubt(:exclusion, quote(text[at..at + 1]))
+    } else if shorthand.extends_name(text, start, at) {
+      open.add_doubt(:range_or_list, quote(text[at..at + 1]))
     }
   }
 }
 
 fn Description.add_doubt(edit self, kind: DoubtKind, take quoted: Quote) {
-  @doubts.push(Doubt { kind, quote: quoted })
+  @doubts.push(Doubt { kind, quote: quoted, namings_before: @namings.size })
 }
 
 fn quote(text: [Word]) -> Quote {

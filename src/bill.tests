@@ -47,7 +47,7 @@ test "a passing reference is kept, and doesn't end the description" {
       district: "1",
       line: 1,
       namings: [naming("Tract 1", 1)],
-      doubts: [Doubt { kind: :reference, quote: Quote { text: "2", line: 1 } }],
+      doubts: [Doubt { kind: :reference, quote: Quote { text: "2", line: 1 }, namings_before: 0 }],
     },
   ]
 }
@@ -81,6 +81,27 @@ test "a heading that can't be read is kept, since it merges two districts" {
   prose = "District 1: this district has Tract 1. The 2nd District consists of it. District Three:"
   expect read_bill(sample_catalog(), prose).descriptions[0].quotes(:unread_heading)
     == ["2nd District", "District Three"]
+}
+
+fn ranges_and_lists_in(prose: Str) -> List<Text> {
+  catalog = catalog_files.read_catalog("name,population\nTract 1,1\nTo Lake,1\n5th Ward,1")
+  read_bill(catalog, prose).descriptions.flat_map(description => description.quotes(:range_or_list))
+}
+
+test "a range or a list is quoted as it's written, but on one line" {
+  expect ranges_and_lists_in("District 1: Tract 1,\n\n2-\nA and Tract 1 Th\u{ad}ru 4")
+    == ["2-A", "Thru"]
+}
+
+test "a word makes no range or list if it's in a name, or follows no name in its description" {
+  prose = each(
+    "District 1: Tract 1 To Lake, 5th Ward",
+    "District 1: Tract 9 through Tract 8, 7",
+    "Tract 1 to Tract 1, 2. District 1: to 2",
+    "District 1: Tract 1\nDistrict 2\nto 2",
+    "District 1:\n1. Tract 1\n2. To Lake",
+  )
+  expect ranges_and_lists_in(prose).is_empty()
 }
 
 fn unread_headings_in(prose: Str) -> List<Text> {

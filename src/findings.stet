@@ -1,6 +1,6 @@
 // What's wrong with a bill, and what a person should look at because it may have been misread.
 import idmap { Id }
-import ./bill { Bill, Doubt, DoubtKind }
+import ./bill { Bill, Description, Doubt, DoubtKind }
 import ./catalog { Catalog, Unit }
 import ./contiguity { Units }
 import ./plan { District, Plan }
@@ -19,6 +19,7 @@ pub spec fn has_error(findings: [Finding]) -> Bool {
 pub fn find(bill: Bill, plan: Plan, tallies: [Tally]) -> List<Finding> {
   claim has_error(result)
     == not (bill.has_only_known_names()
+      and not bill.may_be_misread()
       and plan.counts_every_unit()
       and every tally in tallies { tally.is_sound() })
 
@@ -34,13 +35,13 @@ pub fn find(bill: Bill, plan: Plan, tallies: [Tally]) -> List<Finding> {
   unknown_names(bill)
     + plan.catalog.units.by_id.ids().filter_map(unit => unit_error(plan, unit))
     + tallies.filter_map(tally => district_error(plan.catalog, tally))
-    + reading_notes(bill, plan.catalog)
+    + doubtful_readings(bill, plan.catalog)
 }
 
 fn error(take message: Text) -> Finding { Finding { severity: :error, message } }
 
-fn note(line: Size, message: Str) -> Finding {
-  Finding { severity: :note, message: "line {line}: {message}" }
+fn at_line(severity: Severity, line: Size, message: Str) -> Finding {
+  Finding { severity, message: "line {line}: {message}" }
 }
 
 fn unknown_names(bill: Bill) -> List<Finding> {
@@ -121,11 +122,14 @@ fn list_in_full(catalog: Catalog, piece: Units) -> Text {
   piece.map(unit => catalog.units.at(unit).name).join("; ")
 }
 
-fn reading_notes(bill: Bill, catalog: Catalog) -> List<Finding> {
-  claim not has_error(result)
+// The errors come first, in the order of the text.
+fn doubtful_readings(bill: Bill, catalog: Catalog) -> List<Finding> {
+  claim has_error(result) == bill.may_be_misread()
 
+  var errors = List<Finding>()
   var notes = bill.preamble.map(naming => {
-    note(
+    at_line(
+      :note,
       naming.line,
       "{catalog.units.at(naming.unit).name} comes before any district's heading, so it's ignored here",
     )
@@ -135,26 +139,45 @@ fn reading_notes(bill: Bill, catalog: Catalog) -> List<Finding> {
   for description in bill.descriptions {
     label = description.district
     if first_lines.get(label) is some(first) {
-      notes.push(note(description.line, "District {label} is read as continuing from line {first}"))
+      notes.push(
+        at_line(:note, description.line, "District {label} is read as continuing from line {first}")
+      )
     } else if not description.namings.is_empty() {
       // A bare title, just above "District 1 consists of", isn't worth a note.
       first_lines[label] = description.line
     }
 
+    for doubt in description.doubts {
+      if is_error(doubt, description) { errors.push(explain(:error, doubt, label)) }
+    }
+
     for kind in [DoubtKind.reference, DoubtKind.unread_heading] {
       for doubt in description.doubts {
-        if doubt.kind == kind { notes.push(note(doubt.quote.line, explain(doubt, label))) }
+        if doubt.kind == kind { notes.push(explain(:note, doubt, label)) }
       }
     }
   }
 
-  notes
+  errors + notes
 }
 
-fn explain(doubt: Doubt, label: Str) -> Text {
-  quoted = doubt.quote.text
+fn is_error(doubt: Doubt, description: Description) -> Bool {
+  precedes_unit = doubt.namings_before < description.namings.size
   match doubt.kind {
+    :range_or_list => true
+    :exclusion => precedes_unit
+    :reference | :unread_heading => false
+  }
+}
+
+fn explain(severity: Severity, doubt: Doubt, label: Str) -> Finding {
+  quoted = doubt.quote.text
+  message = match doubt.kind {
+    :exclusion | :range_or_list =>
+      "District {label} uses \"{quoted}\", which isn't understood: name each unit in full"
     :reference => "District {quoted} is read as a passing reference, within District {label}"
     :unread_heading => "\"{quoted}\" isn't read as a heading, so District {label} continues"
   }
+
+  at_line(severity, doubt.quote.line, message)
 }

@@ -13,6 +13,7 @@ import ./tally { Tally }
 // This is worded in terms of the bill and the catalog alone, so it shares nothing with a Plan.
 pub spec fn is_sound(catalog: Catalog, bill: Bill) -> Bool {
   bill.has_only_known_names()
+    and not bill.may_be_misread()
     and names_every_unit_once(catalog, bill.descriptions)
     and every description in bill.descriptions {
       is_one_piece(catalog, bill.descriptions, description.district)
