@@ -168,6 +168,102 @@ test "so are a list of bare numbers and an exception" with scenarios {
   expect_run(CommandResult { exit_code: 1, stdout }, prose, four_tracts, square)
 }
 
+test "an unread heading is an error if a unit comes after it" with scenarios {
+  prose = """
+    District 1 consists of Tract 1 and Tract 2.
+    The Second District consists of Tract 3 and Tract 4.
+    The clerk shall publish a map of each District.
+    """
+
+  stdout = """
+    Total population: 460 in 4 units
+    Ideal population: 460 for 1 district
+
+    District  Units  Population  Deviation  Percent  Contiguous
+    1             4         460          0    0.00%  yes
+
+    error: line 2: "Second District" isn't read as a heading, so District 1 continues
+    note: line 3: "District" isn't read as a heading, so District 1 continues
+    1 error.
+
+    """
+
+  expect_run(CommandResult { exit_code: 1, stdout }, prose, four_tracts, square)
+}
+
+test "so is a reference to a district that has no heading" with scenarios {
+  prose = """
+    District 1 consists of Tract 1 and Tract 2.
+    "District 2 takes in Tract 3
+    and not Tract 99, with Tract 3."
+    """
+
+  stdout = """
+    Total population: 460 in 4 units
+    Ideal population: 460 for 1 district
+
+    District  Units  Population  Deviation  Percent  Contiguous
+    1             3         330       -130  -28.26%  yes
+
+    error: line 3: District 1 names "Tract 99", which isn't in the catalog
+    error: Tract 4 (population 130) is named in no district
+    error: line 2: District 2 is read as a passing reference, within District 1
+    error: line 3: District 1 uses "not", which isn't understood: name each unit in full
+    4 errors.
+
+    """
+
+  expect_run(CommandResult { exit_code: 1, stdout }, prose, four_tracts, square)
+}
+
+test "so is a repeated heading" with scenarios {
+  prose = """
+    District 7-North consists of Tract 1 and Tract 2.
+    District 7-South consists of Tract 3 and Tract 4.
+    """
+
+  stdout = """
+    Total population: 460 in 4 units
+    Ideal population: 460 for 1 district
+
+    District  Units  Population  Deviation  Percent  Contiguous
+    7             4         460          0    0.00%  yes
+
+    error: line 2: District 7 is read as continuing from line 1
+    1 error.
+
+    """
+
+  expect_run(CommandResult { exit_code: 1, stdout }, prose, four_tracts, square)
+}
+
+test "a known district's name, an announced addition and a closing section only get notes"
+    with scenarios {
+  prose = """
+    District 1 consists of Tract 1.
+    District 2 consists of Tract 3, which borders District 1, and Tract 4.
+    District 1 shall also include Tract 2.
+    This act does not apply to the old District 9, except through 2030.
+    """
+
+  stdout = """
+    Total population: 460 in 4 units
+    Ideal population: 230 for 2 districts
+
+    District  Units  Population  Deviation  Percent  Contiguous
+    1             2         210        -20   -8.70%  yes
+    2             2         250        +20   +8.70%  yes
+
+    note: line 2: District 1 is read as a passing reference, within District 2
+    note: line 3: District 1 is read as continuing from line 1
+    note: line 4: District 9 is read as a passing reference, within District 1
+    No errors.
+
+    """
+
+  expect_run(CommandResult { stdout }, prose, four_tracts, square)
+}
+
 test "a name can't send control characters to the terminal" with scenarios {
   stdout = """
     Total population: 2 in 2 units
