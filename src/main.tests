@@ -366,13 +366,16 @@ test "matches a slow model" (world: World) with scenarios { expect_as_modeled(wo
 
 // Few generated bills name every unit once, so these are made to. Only contiguity or doubtful words
 // can fail them.
-test "matches a slow model on carefully drafted bills" (world: World, homes: [u8; 8])
+test "matches a slow model on carefully drafted bills" (world: World, homes: [u8; 8], start: u8)
     with scenarios {
   var careful = world
   for at, edit section in careful.sections {
     section.items.retain(item => item is :reference(_) | :unread_heading | :exclusion(_))
-    for place in Place.all {
-      if homes[Int(place)] % world.sections.size == at { section.items.push(:name(place)) }
+    position = start % (section.items.size + 1)
+    for place in reverse Place.all {
+      if homes[Int(place)] % world.sections.size == at {
+        section.items.insert(position, :name(place))
+      }
     }
   }
 

@@ -20,15 +20,20 @@ pub table Label | spelling: Str | shown: Str {
   lettered      | "12a"         | "12A"
 }
 
-// Each way to write a heading. None relies on how the text before it ends.
-pub table Form | before: Str         | word: Str      | after: Str {
-  sentence     | ". Sec. 2. "        | "District"     | " takes in "
-  item         | "; (b) The Senate " | "District No." | " takes in "
-  paragraph    | "\n\nHouse "        | "district"     | " takes in "
-  own_line     | "\nSENATE "         | "DISTRICT"     | "\n"
-  colon        | " and then "        | "District #"   | ": "
-  dash         | " and then "        | "District"     | "\u{2014}"
-  verb         | " and the land of " | "District"     | " shall be\ncomposed of "
+// Each way to write a heading. None relies on how the text before it ends. `adds` is whether it
+// announces an addition to a district.
+pub table Form | before: Str         | word: Str      | after: Str                  | adds: Bool {
+  sentence     | ". Sec. 2. "        | "District"     | " takes in "                | false
+  item         | "; (b) The Senate " | "District No." | " takes in "                | false
+  paragraph    | "\n\nHouse "        | "district"     | " takes in "                | false
+  own_line     | "\nSENATE "         | "DISTRICT"     | "\n"                        | false
+  colon        | " and then "        | "District #"   | ": "                        | false
+  dash         | " and then "        | "District"     | "\u{2014}"                  | false
+  verb         | " and the land of " | "District"     | " shall be\ncomposed of "   | false
+  also         | " and "             | "District"     | " shall also include "      | true
+  also_takes   | ". "                | "District No." | " ALSO\ntakes in "          | true
+  also_early   | " and also "        | "District"     | " includes "                | false
+  also_late    | ". "                | "District"     | " takes in, and also has, " | false
 }
 
 pub table Stranger | spelling: Str {
@@ -131,6 +136,7 @@ pub type Draft {
   pub readonly prose: Text = "AN ACT about ",
   gaps: Deque<Gap>,
   hyphen: Hyphen,
+  described: List<Text>,  // every label that has a heading, however late
   label: Text? = none,
   labels: List<Text> = [],
   namings: List<Naming> = [],
@@ -141,7 +147,9 @@ pub type Draft {
 }
 
 pub fn World.draft(self) -> Draft {
-  var draft = Draft { gaps: Deque(), hyphen: @hyphen }, headings_with_units = List<(Text, Int)>()
+  described = @sections.map(section => copy section.label.shown)
+  var draft = Draft { gaps: Deque(), hyphen: @hyphen, described }
+  var headings_with_units = List<(Text, Int)>()
   for gap in @gaps { draft.gaps.push_back(gap) }
   draft.write_items(@preamble)
   for section in @sections {
@@ -150,14 +158,18 @@ pub fn World.draft(self) -> Draft {
     draft.prose.add("{section.form.word} {section.label.spelling}{section.form.after}")
     draft.label = label
     draft.labels.push_unique(label)
+    has_units = section.items.any(item => item.names_a_place())
     if headings_with_units.first_where(heading => heading.0 == label) is some((_, first)) {
-      draft.notes.push(
-        "note: line {line}: District {label} is read as continuing from line {first}"
-      )
+      message = "line {line}: District {label} is read as continuing from line {first}"
+      if has_units and not section.form.adds {
+        draft.misreadings.push("error: {message}")
+      } else {
+        draft.notes.push("note: {message}")
+      }
     }
 
     draft.write_items(section.items)
-    if section.items.any(item => item.names_a_place()) { headings_with_units.push((label, line)) }
+    if has_units { headings_with_units.push((label, line)) }
   }
 
   draft.prose.add("no other land")
@@ -228,18 +240,26 @@ fn Draft.write_item(edit self, item: Item, precedes_unit: Bool) {
     :reference(other) => {
       @write("what borders")
       line = @write("District {other.spelling},")
-      if @label is some(label) and label != other.shown {
-        @notes.push(
-          "note: line {line}: District {other.shown} is read as a passing reference, within District {label}"
-        )
+      label = @label else return
+      if label == other.shown { return }
+
+      message = "line {line}: District {other.shown} is read as a passing reference, within District {label}"
+      if precedes_unit and not @described.has(other.shown) {
+        @misreadings.push("error: {message}")
+      } else {
+        @notes.push("note: {message}")
       }
     }
     :unread_heading => {
       line = @write("Third District consists of water")
       label = @label else return
-      @unread_notes.push(
-        "note: line {line}: \"Third District\" isn't read as a heading, so District {label} continues"
-      )
+      message =
+        "line {line}: \"Third District\" isn't read as a heading, so District {label} continues"
+      if precedes_unit {
+        @misreadings.push("error: {message}")
+      } else {
+        @unread_notes.push("note: {message}")
+      }
     }
     :followed(place, link, follower) => {
       @write_name(place, place.spelling)
