@@ -2,7 +2,7 @@
 
 ## Open questions
 - **How is a district's description marked?** The spec doesn't say. It starts at a heading such as "District 4 consists of", and runs to the next heading or the end of the bill. Other prose can pass for a heading, with no note: "Voting District 7:" if that's not in the catalog, "U.S. Congressional District 7", or a "District 7" that starts a line of a double-spaced bill. And "District 1-" just above a list that starts with "1." is District 1-1. So check the report's list of districts.
-- **Should a title that isn't read as a heading fail the bill?** "NORTH DISTRICT", "Subdistrict 2A", or "District 2 takes in" after a quotation mark or a bullet, gets only a note. Its units go to the district before, and the bill may still exit with 0.
+- **How far may "also" be from a heading's label?** Not every verb is known, so "also" only counts if a word follows it, and nothing comes before it but an aside between commas and words such as "shall", "will" and "hereby". So "District 1 of the Senate also includes" and "District 7-North also includes" are errors if they add units to a district that has some. I took the false alarm, since any other word may be the verb.
 - **Can the catalog hold both a tract and its blocks?** It doesn't say what contains what, so its units are taken to be separate pieces of land. Listing both counts those people twice.
 - **Whose population is the ideal a share of?** The whole catalog's, including units that count for no district, so that a drafting slip doesn't move the target.
 
@@ -14,7 +14,8 @@
 5. A district is reported contiguous exactly when the touching list connects all its units, without passing through any other unit.
 6. No unit goes missing: each one counts for one district, or is reported as named by none or by several.
 7. Each name goes to the heading before it, and there's exactly one district for each label.
-8. A bill passes exactly when every unit counts for one district, every district has units and is contiguous, and no description has an unknown name or shorthand.
+8. A bill passes exactly when every unit counts for one district, every district has units and is contiguous, and no description has an unknown name, shorthand or a doubtful heading that's an error.
+9. An error for shorthand or a doubtful heading changes no figure in the table, and hides no other error.
 
 ## Other rules
 Names
@@ -41,10 +42,12 @@ Headings
 - Within a description, any other mention of another district gets a note, and so does what may be a heading in another form. That's any other "District", "Subdistrict", "Dist." or plural with a capital, and "district" with an ordinal, a spelled number or a list after it. A district may mention its own label without a note, unless a word such as "Second" or "School" comes first.
 - Words that are part of a unit's name, as in Voting District 3, are never a heading.
 - Headings with the same label are one district, with a note if it already had units. So a bill for two chambers has to be checked one chamber at a time.
+- Each of those notes is an error, in the same words, if a unit is named after the doubtful words and before the next heading. But a passing reference stays a note if that district has a heading anywhere in the bill, and so does a repeated heading with "also" between its label and its verb.
 - A bill with no heading is refused.
 
 The report
 - Districts are in the bill's order, and the ideal is the total divided by how many the bill describes.
+- The errors for shorthand and doubtful headings come after the other errors and before the notes, together in the order of the text.
 - No deviation is an error, since the legal limit depends on the plan.
 - A percentage rounds a tie to the even hundredth, and has the sign of the exact deviation, as in -0.00%. It's "n/a" if the catalog has no people.
 - A unit that counts for no district connects nothing.

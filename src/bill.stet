@@ -16,6 +16,7 @@ pub data Bill {
 pub data Description {
   district: Text,
   line: Size,
+  says_also: Bool = false,  // as in "District 1 shall also include"
   namings: List<Naming> = [],
   unknown_names: List<Quote> = [],  // what looks like a unit's name, but isn't in the catalog
   doubts: List<Doubt> = [],         // in the order of the text
@@ -38,15 +39,37 @@ pub spec fn Bill.has_only_known_names(self) -> Bool {
   every description in @descriptions { description.unknown_names.is_empty() }
 }
 
-pub spec fn Description.has_shorthand(self) -> Bool {
-  any doubt in @doubts {
-    doubt.kind == :range_or_list
-      or (doubt.kind == :exclusion and doubt.namings_before < @namings.size)
+pub spec fn Bill.may_be_misread(self) -> Bool {
+  any at, description in @descriptions {
+    description.has_shorthand()
+      or description.may_hide_a_heading(@descriptions)
+      or description.repeats_a_heading(@descriptions[..at])
   }
 }
 
-pub spec fn Bill.may_be_misread(self) -> Bool {
-  any description in @descriptions { description.has_shorthand() }
+spec fn Description.has_shorthand(self) -> Bool {
+  any doubt in @doubts {
+    doubt.kind == :range_or_list or (doubt.kind == :exclusion and @names_a_unit_after(doubt))
+  }
+}
+
+spec fn Description.may_hide_a_heading(self, all: [Description]) -> Bool {
+  any doubt in @doubts {
+    @names_a_unit_after(doubt)
+      and (doubt.kind == :unread_heading
+        or (doubt.kind == :reference and every other in all { other.district != doubt.quote.text }))
+  }
+}
+
+// Whether it gives more units to a district that has some, without saying "also".
+spec fn Description.repeats_a_heading(self, earlier: [Description]) -> Bool {
+  @namings.size > 0
+    and not @says_also
+    and any other in earlier { other.district == @district and other.namings.size > 0 }
+}
+
+spec fn Description.names_a_unit_after(self, doubt: Doubt) -> Bool {
+  doubt.namings_before < @namings.size
 }
 
 pub spec fn describes(descriptions: [Description], label: Text, unit: Id<Unit>) -> Bool {
@@ -140,7 +163,8 @@ fn Bill.read_word(edit self, text: [Word], start: Size, at: Size, end: Size) {
   line = text[at].line
   if headings.district_at(text, at) is some(name) and name.end <= end {
     if name.is_heading {
-      @descriptions.push(Description { district: name.label, line })
+      says_also = headings.says_also(text[name.end..end])
+      @descriptions.push(Description { district: name.label, line, says_also })
     } else if edit @descriptions.last() is some(open) {
       if open.district != name.label {
         open.add_doubt(:reference, Quote { text: name.label, line })

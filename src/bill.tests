@@ -25,9 +25,33 @@ test "each unit goes with the heading before it" {
     descriptions: [
       Description { district: "1", line: 2, namings: [naming("Tract 1", 2)] },
       Description { district: "2", line: 3 },
-      Description { district: "1", line: 3, namings: [naming("Tract 2", 4)] },
+      Description { district: "1", line: 3, says_also: true, namings: [naming("Tract 2", 4)] },
     ],
   }
+}
+
+fn says_also(after_label: Str) -> Bool {
+  catalog = catalog_files.read_catalog("name,population\nTract 1,1\nAlso Lake,1")
+  read_bill(catalog, "District 1{after_label} Tract 1").descriptions[0].says_also
+}
+
+test "a heading may say also before any verb" {
+  lead = each("", " shall", " WILL", " is hereby", " shall be", ", as amended by Sec. 2,")
+  expect says_also("{lead} {each("also", "Also")} {each("include", "takes in", "be")}")
+}
+
+test "also counts only between the label and a verb" {
+  expect not says_also(
+    each(
+      " consists also of",
+      " takes in the lake and also includes",
+      ": also includes",
+      " also:",
+      " also",
+      " Also Lake includes",
+      ", also known as South, consists of",
+    )
+  )
 }
 
 test "a unit's name isn't a heading" {

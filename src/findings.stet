@@ -135,25 +135,31 @@ fn doubtful_readings(bill: Bill, catalog: Catalog) -> List<Finding> {
     )
   })
 
+  labels = Set.of(bill.descriptions.map(description => description.district))
   var first_lines = Map<Text, Size>()
   for description in bill.descriptions {
     label = description.district
     if first_lines.get(label) is some(first) {
-      notes.push(
-        at_line(:note, description.line, "District {label} is read as continuing from line {first}")
-      )
+      message = "District {label} is read as continuing from line {first}"
+      if description.says_also or description.namings.is_empty() {
+        notes.push(at_line(:note, description.line, message))
+      } else {
+        errors.push(at_line(:error, description.line, message))
+      }
     } else if not description.namings.is_empty() {
       // A bare title, just above "District 1 consists of", isn't worth a note.
       first_lines[label] = description.line
     }
 
     for doubt in description.doubts {
-      if is_error(doubt, description) { errors.push(explain(:error, doubt, label)) }
+      if is_error(doubt, description, labels) { errors.push(explain(:error, doubt, label)) }
     }
 
     for kind in [DoubtKind.reference, DoubtKind.unread_heading] {
       for doubt in description.doubts {
-        if doubt.kind == kind { notes.push(explain(:note, doubt, label)) }
+        if doubt.kind == kind and not is_error(doubt, description, labels) {
+          notes.push(explain(:note, doubt, label))
+        }
       }
     }
   }
@@ -161,12 +167,13 @@ fn doubtful_readings(bill: Bill, catalog: Catalog) -> List<Finding> {
   errors + notes
 }
 
-fn is_error(doubt: Doubt, description: Description) -> Bool {
+// `labels` has each district that has a heading anywhere in the bill.
+fn is_error(doubt: Doubt, description: Description, labels: Set<Text>) -> Bool {
   precedes_unit = doubt.namings_before < description.namings.size
   match doubt.kind {
     :range_or_list => true
-    :exclusion => precedes_unit
-    :reference | :unread_heading => false
+    :exclusion | :unread_heading => precedes_unit
+    :reference => precedes_unit and not labels.has(doubt.quote.text)
   }
 }
 

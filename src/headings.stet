@@ -20,6 +20,7 @@ const sentence_breaks: List<Text> = [".", ";", ":", ")"]
 const introducing_marks: List<Text> = [":", "-", "\u{2014}"]
 const number_signs: List<Text> = ["no", "number", "#"]
 const auxiliaries: List<Text> = ["shall", "is", "be", "also", "hereby"]
+const modals: List<Text> = ["will", "must", "may", "should"]
 
 const describing_verbs: List<Text> = [
   "consist", "consists", "comprise", "comprises", "comprised", "composed", "made", "include",
@@ -51,6 +52,27 @@ pub fn district_at(text: [Word], start: Size) -> DistrictName? {
     opens_sentence(text, first) or fills_line(text, start, end) or introduces_list(text, end)
 
   DistrictName { label, end, is_heading }
+}
+
+// Whether "also" stands before the verb in the words after a heading's label, as in "shall also
+// include" or ", as amended, also takes in". Any other word before "also" may be the verb itself.
+pub fn says_also(rest: [Word]) -> Bool {
+  var at = aside_size(rest)
+  while is_one_of(rest, at, auxiliaries) or is_one_of(rest, at, modals) {
+    if is_one_of(rest, at, ["also"]) {
+      return rest.get(at + 1) is some(verb) and verb.key()[0].is_letter()
+    }
+
+    at += 1
+  }
+
+  false
+}
+
+// If the text starts with words between two commas, returns how many there are, with the commas.
+fn aside_size(text: [Word]) -> Size {
+  if not is_one_of(text, 0, [","]) { return 0 }
+  if text[1..].find_where(word => word.key() == ",") is some(size) { size + 2 } else { 0 }
 }
 
 // Returns the words around this one if they may be a heading that `district_at` can't read. A
