@@ -264,6 +264,55 @@ test "a known district's name, an announced addition and a closing section only 
   expect_run(CommandResult { stdout }, prose, four_tracts, square)
 }
 
+test "a voting district that the catalog doesn't have is an unknown name, and no heading"
+    with scenarios {
+  prose = """
+    District 1 consists of Tract 1 and, in Voting District 7: Tract 2.
+    District 2 consists of Tract 3 and Tract 4.
+    """
+
+  stdout = """
+    Total population: 460 in 4 units
+    Ideal population: 230 for 2 districts
+
+    District  Units  Population  Deviation  Percent  Contiguous
+    1             2         210        -20   -8.70%  yes
+    2             2         250        +20   +8.70%  yes
+
+    error: line 1: District 1 names "Voting District 7", which isn't in the catalog
+    1 error.
+
+    """
+
+  expect_run(CommandResult { exit_code: 1, stdout }, prose, four_tracts, square)
+}
+
+test "words in a catalog's name or in the preamble aren't shorthand or unknown names"
+    with scenarios {
+  prose = """
+    AN ACT for the years 2027 through 2037, except as amended.
+    District 1 consists of Area Not Platted, 5th Ward.
+    District 2 is hereby made to take in Voting District 7 and Tract 4.
+    """
+
+  stdout = """
+    Total population: 460 in 4 units
+    Ideal population: 230 for 2 districts
+
+    District  Units  Population  Deviation  Percent  Contiguous
+    1             2         210        -20   -8.70%  yes
+    2             2         250        +20   +8.70%  yes
+
+    No errors.
+
+    """
+
+  units =
+    "name,population\nArea Not Platted,100\n5th Ward,110\nVoting District 7,120\nTract 4,130\n"
+  touching = "unit,neighbor\nArea Not Platted,5th Ward\n5th Ward,Voting District 7\nVoting District 7,Tract 4\n"
+  expect_run(CommandResult { stdout }, prose, units, touching)
+}
+
 test "a name can't send control characters to the terminal" with scenarios {
   stdout = """
     Total population: 2 in 2 units
