@@ -72,6 +72,12 @@ pub table Exclusion | spelling: Str {
   negation          | "not"
 }
 
+pub table Voting | spelling: Str {
+  plain          | "Voting"
+  lower          | "voting"
+  shouted        | "VOTING"
+}
+
 pub type Item =
   | name(Place)
   | shouted(Place)
@@ -81,6 +87,7 @@ pub type Item =
   | unread_heading
   | followed(Place, Link, Follower)
   | exclusion(Exclusion)
+  | voting_district(Form, Voting, Label)  // written as a heading would be, and not in the catalog
 
 pub fn Item.names_a_place(self) -> Bool {
   self is :name(_) | :shouted(_) | :overlapping | :followed(_, _, _)
@@ -203,6 +210,14 @@ fn Draft.write_name(edit self, place: Place, spelling: Str) {
   }
 }
 
+fn Draft.write_unknown_name(edit self, spelling: Str) {
+  line = @write(spelling)
+  label = @label else return
+  @unknown_names.push(
+    "error: line {line}: District {label} names \"{spelling}\", which isn't in the catalog"
+  )
+}
+
 fn Draft.write_items(edit self, items: [Item]) {
   for at, item in items {
     @write_item(item, precedes_unit: items[at + 1..].any(later => later.names_a_place()))
@@ -230,12 +245,13 @@ fn Draft.write_item(edit self, item: Item, precedes_unit: Bool) {
       @write("of")
       @write_name(:short, Place.short.spelling)
     }
-    :unknown(stranger) => {
-      line = @write(stranger.spelling)
-      label = @label else return
-      @unknown_names.push(
-        "error: line {line}: District {label} names \"{stranger.spelling}\", which isn't in the catalog"
-      )
+    :unknown(stranger) => @write_unknown_name(stranger.spelling)
+    :voting_district(form, voting, label) => {
+      // The catalog has Voting District 1.
+      number = if label == :number { "7" } else { label.spelling }
+      @prose.add(form.before)
+      @write_unknown_name("{voting.spelling} {form.word} {number}".replace("# ", "#"))
+      @prose.add("{form.after}water ")
     }
     :reference(other) => {
       @write("what borders")
