@@ -1,10 +1,7 @@
 # Notes
 
 ## Open questions
-- **How is a district's description marked?** The spec doesn't say. It starts at a heading such as "District 4 consists of", and runs to the next heading or the end of the bill. Other prose can pass for a heading, with no note: "Voting District 7:" if that's not in the catalog, "U.S. Congressional District 7", or a "District 7" that starts a line of a double-spaced bill. And "District 1-" just above a list that starts with "1." is District 1-1. So check the report's list of districts.
 - **How far may "also" be from a heading's label?** Not every verb is known, so "also" only counts if a word follows it, and nothing comes before it but an aside between commas and words such as "shall", "will" and "hereby". So "District 1 of the Senate also includes" and "District 7-North also includes" are errors if they add units to a district that has some. I took the false alarm, since any other word may be the verb.
-- **Can the catalog hold both a tract and its blocks?** It doesn't say what contains what, so its units are taken to be separate pieces of land. Listing both counts those people twice.
-- **Whose population is the ideal a share of?** The whole catalog's, including units that count for no district, so that a drafting slip doesn't move the target.
 
 ## Rules that must always hold
 1. Where names overlap in the bill, the longest wins, and no word is part of two names.
@@ -26,6 +23,7 @@ Names
 - A name's length is its characters, not counting spaces. The longer of two that overlap wins even if it starts later, and the earlier wins a tie.
 - Naming a unit twice in one district isn't an error.
 - In a description, "Tract", "Block" or "Block Group" (or a plural) and a number, with or without a sign such as "No." or "#", is an error unless it's part of a name from the catalog.
+- So is "Voting District" and a label, which is never a heading or a passing reference, and gets no other finding. That holds across a blank line, so a title that ends with "Voting" hides a "District 1" just below it.
 - A unit that's named before the first heading gets a note, and that mention counts for nothing.
 
 Shorthand
@@ -39,14 +37,15 @@ Shorthand
 Headings
 - A district is named by "District", an optional "No.", "Number" or "#", and a label: a number such as 7 or 12A, a capital letter or a Roman numeral. 07 and 7 are the same district, and so are 7-North and 7-South.
 - That name is a heading if it opens a sentence, a clause after ; : or ), or a paragraph; if it has a line to itself; or if a colon, a dash or a verb such as "consists", "includes" or "shall be composed" follows it. Titles such as "The Senate" may come before it.
+- So other prose can pass for a heading, with no note: "U.S. Congressional District 7", or a "District 7" that starts a line of a double-spaced bill. And "District 1-" just above a list that starts with "1." is District 1-1.
 - Within a description, any other mention of another district gets a note, and so does what may be a heading in another form. That's any other "District", "Subdistrict", "Dist." or plural with a capital, and "district" with an ordinal, a spelled number or a list after it. A district may mention its own label without a note, unless a word such as "Second" or "School" comes first.
-- Words that are part of a unit's name, as in Voting District 3, are never a heading.
+- Words that are part of a unit's name, as in Water District 3, are never a heading.
 - Headings with the same label are one district, with a note if it already had units. So a bill for two chambers has to be checked one chamber at a time.
 - Each of those notes is an error, in the same words, if a unit is named after the doubtful words and before the next heading. But a passing reference stays a note if that district has a heading anywhere in the bill, and so does a repeated heading with "also" between its label and its verb.
 - A bill with no heading is refused.
 
 The report
-- Districts are in the bill's order, and the ideal is the total divided by how many the bill describes.
+- Districts are in the bill's order, and the ideal is the total divided by how many the bill describes. The total is the whole catalog's, including units that count for no district.
 - The errors for shorthand and doubtful headings come after the other errors and before the notes, together in the order of the text.
 - No deviation is an error, since the legal limit depends on the plan.
 - A percentage rounds a tie to the even hundredth, and has the sign of the exact deviation, as in -0.00%. It's "n/a" if the catalog has no people.

@@ -6,7 +6,7 @@ import ./catalog { Catalog, Unit }
 import ./headings
 import ./mentions { Mention }
 import ./shorthand
-import ./words { Word, after_number_sign, group_words, is_one_of, unit_kinds }
+import ./words { Word, after_number_sign, group_words, is_one_of, unit_kinds, unit_number_signs }
 
 pub data Bill {
   descriptions: List<Description> = [],
@@ -126,7 +126,7 @@ fn Bill.add_naming(edit self, naming: Naming) {
   namings.push(naming)
 }
 
-// Reads words that are part of no unit's name, so a unit called Voting District 3 is no heading.
+// Reads words that are part of no unit's name, so a unit called Water District 3 is no heading.
 fn Bill.read_between_names(
   edit self,
   text: [Word],
@@ -198,13 +198,12 @@ fn quote(text: [Word]) -> Quote {
   }
 }
 
-const number_signs: List<Text> = ["no", "nos", "number", "numbers", "numbered", "#"]
-
-// If something like "Tract No. 99" or "Block Group 2" starts at this word, returns where it ends.
+// If something like "Tract No. 99", "Block Group 2" or "Voting District 7" starts at this word,
+// returns where it ends.
 fn unit_like_end(text: [Word], start: Size) -> Size? {
-  if not is_one_of(text, start, unit_kinds) { return none }
+  if not is_one_of(text, start, unit_kinds) { return headings.voting_district_end(text, start) }
   kind_end = start + if is_one_of(text, start + 1, group_words) { 2 } else { 1 }
-  number_at = after_number_sign(text, kind_end, number_signs)
+  number_at = after_number_sign(text, kind_end, unit_number_signs)
   number = try text.get(number_at)
   if number.text[0].is_digit() { number_at + 1 } else { none }
 }

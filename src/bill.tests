@@ -64,6 +64,12 @@ test "a unit's name isn't a heading" {
   ]
 }
 
+test "nor is a unit's name that has a district of another kind" {
+  catalog = catalog_files.read_catalog("name,population\nWater District 3,1\nTract 1,1")
+  expect districts_in("District 1: Water District 3: Tract 1", catalog)
+    == "1: Water District 3, Tract 1"
+}
+
 test "a passing reference is kept, and doesn't end the description" {
   bill = read_bill(sample_catalog(), "District 1: where District 1 meets District 2, Tract 1.")
   expect bill.descriptions == [
@@ -83,11 +89,23 @@ test "names that the catalog doesn't have are kept" {
 }
 
 test "every kind of unit can be unknown, however its number is introduced" {
-  kind = each("Tract", "Tracts", "Block", "Blocks", "Block Group", "Block Groups")
+  kind =
+    each("Tract", "Tracts", "Block", "Blocks", "Block Group", "Block Groups", "Voting District")
   sign = each(" ", " No. ", " no ", " Nos. ", " Number ", " numbers ", " numbered ", " #")
   name = "{kind}{sign}9"
   expect read_bill(sample_catalog(), "District 1: {name}").descriptions[0].unknown_names
     == [Quote { text: name, line: 1 }]
+}
+
+test "a voting district with any label is an unknown name, and nothing else" {
+  name = "Voting District {each("1", "Nos. 7", "B", "XIV")}"
+  expect read_bill(sample_catalog(), "District 1: {name}{each(":", " near")}").descriptions
+    == [Description { district: "1", line: 1, unknown_names: [Quote { text: name, line: 1 }] }]
+}
+
+test "a voting district with no label that we know may still be a heading" {
+  expect unread_headings_in("Voting District Seven: Tract 2") == ["District Seven"]
+  expect unread_headings_in("Voting Districts 7 and 8") == ["Voting Districts 7"]
 }
 
 test "a number sign doesn't hide an unknown name" {

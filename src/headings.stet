@@ -1,7 +1,7 @@
 // Recognizes a district's name in a bill, and tells a heading ("District 4 consists of") from a
 // passing reference ("Tract 9, which borders District 4").
 import unicode
-import ./words { Word, after_number_sign, is_one_of }
+import ./words { Word, after_number_sign, is_one_of, unit_number_signs }
 
 // `label` is the same for every spelling of one district, and `end` is the first word after it.
 pub data DistrictName { label: Text, end: Size, is_heading: Bool }
@@ -42,7 +42,7 @@ const ordinals: List<Text> = [
 pub fn district_at(text: [Word], start: Size) -> DistrictName? {
   claim if result is some(name) { start < name.end <= text.size }
 
-  if not is_one_of(text, start, ["district"]) { return none }
+  if not is_one_of(text, start, ["district"]) or is_in_voting_district(text, start) { return none }
 
   at = after_number_sign(text, start + 1, number_signs)
   label = try label_of(try text.get(at))
@@ -52,6 +52,22 @@ pub fn district_at(text: [Word], start: Size) -> DistrictName? {
     opens_sentence(text, first) or fills_line(text, start, end) or introduces_list(text, end)
 
   DistrictName { label, end, is_heading }
+}
+
+// If "Voting District" and a label start at this word, returns where they end. That's a census
+// unit, and not one of the bill's districts.
+pub fn voting_district_end(text: [Word], start: Size) -> Size? {
+  if not is_one_of(text, start, ["voting"]) or not is_one_of(text, start + 1, ["district"]) {
+    return none
+  }
+
+  at = after_number_sign(text, start + 2, unit_number_signs)
+  if label_of(try text.get(at)) is none { none } else { at + 1 }
+}
+
+// Whether this word is the "District" of such a name.
+fn is_in_voting_district(text: [Word], at: Size) -> Bool {
+  at > 0 and voting_district_end(text, at - 1) is not none
 }
 
 // Whether "also" stands before the verb in the words after a heading's label, as in "shall also
@@ -78,7 +94,7 @@ fn aside_size(text: [Word]) -> Size {
 // Returns the words around this one if they may be a heading that `district_at` can't read. A
 // heading that's missed merges two districts, so any "District" with a capital may be one.
 pub fn heading_like_at(text: [Word], at: Size) -> [Word]? {
-  if not is_one_of(text, at, district_spellings) { return none }
+  if not is_one_of(text, at, district_spellings) or is_in_voting_district(text, at) { return none }
   if wordy_heading_at(text, at) is some(heading) { return heading }
   if not is_capitalized(text[at]) { return none }
 

@@ -8,6 +8,7 @@ pub data Word { text: Str, line: Size }
 // The words that come before a census number, as in "Tract 12" and "Block Group 2".
 pub const unit_kinds: List<Text> = ["tract", "tracts", "block", "blocks"]
 pub const group_words: List<Text> = ["group", "groups"]
+pub const unit_number_signs: List<Text> = ["no", "nos", "number", "numbers", "numbered", "#"]
 
 // A word that's wrapped after a hyphen ends on a later line than the one that it starts on.
 pub fn Word.last_line(self) -> Size { @line + line_breaks_in(@text) }
