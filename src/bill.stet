@@ -40,11 +40,14 @@ pub spec fn Bill.has_only_known_names(self) -> Bool {
 }
 
 pub spec fn Bill.may_be_misread(self) -> Bool {
-  any at, description in @descriptions {
-    description.has_shorthand()
-      or description.may_hide_a_heading(@descriptions)
-      or description.repeats_a_heading(@descriptions[..at])
-  }
+  any at in 0..@descriptions.size { @may_be_misread_at(at) }
+}
+
+pub spec fn Bill.may_be_misread_at(self, at: Int) -> Bool {
+  description = @descriptions.get(at) else return false
+  description.has_shorthand()
+    or description.may_hide_a_heading(@descriptions)
+    or description.repeats_a_heading(@descriptions[..at])
 }
 
 spec fn Description.has_shorthand(self) -> Bool {
@@ -63,9 +66,13 @@ spec fn Description.may_hide_a_heading(self, all: [Description]) -> Bool {
 
 // Whether it gives more units to a district that has some, without saying "also".
 spec fn Description.repeats_a_heading(self, earlier: [Description]) -> Bool {
-  @namings.size > 0
-    and not @says_also
-    and any other in earlier { other.district == @district and other.namings.size > 0 }
+  @namings.size > 0 and not @says_also and has_units(earlier, @district)
+}
+
+pub spec fn has_units(descriptions: [Description], label: Text) -> Bool {
+  any description in descriptions {
+    description.district == label and description.namings.size > 0
+  }
 }
 
 spec fn Description.names_a_unit_after(self, doubt: Doubt) -> Bool {

@@ -1,6 +1,6 @@
 // What's wrong with a bill, and what a person should look at because it may have been misread.
 import idmap { Id }
-import ./bill { Bill, Description, Doubt, DoubtKind }
+import ./bill { Bill, Description, Doubt, has_units }
 import ./catalog { Catalog, Unit }
 import ./contiguity { Units }
 import ./plan { District, Plan }
@@ -24,6 +24,10 @@ pub fn find(bill: Bill, plan: Plan, tallies: [Tally]) -> List<Finding> {
       and every tally in tallies { tally.is_sound() })
 
   // One error never hides another.
+  claim if unknown_names(bill) returns errors {
+    every finding in errors { result.has(finding) }
+  }
+
   claim every unit in plan.catalog.units.by_id.ids() {
     if unit_error(plan, unit) returns some(finding) { result.has(finding) }
   }
@@ -126,8 +130,7 @@ fn list_in_full(catalog: Catalog, piece: Units) -> Text {
 fn doubtful_readings(bill: Bill, catalog: Catalog) -> List<Finding> {
   claim has_error(result) == bill.may_be_misread()
 
-  var errors = List<Finding>()
-  var notes = bill.preamble.map(naming => {
+  var found = bill.preamble.map(naming => {
     at_line(
       :note,
       naming.line,
@@ -137,34 +140,45 @@ fn doubtful_readings(bill: Bill, catalog: Catalog) -> List<Finding> {
 
   labels = Set.of(bill.descriptions.map(description => description.district))
   var first_lines = Map<Text, Size>()
-  for description in bill.descriptions {
-    label = description.district
-    if first_lines.get(label) is some(first) {
-      message = "District {label} is read as continuing from line {first}"
-      if description.says_also or description.namings.is_empty() {
-        notes.push(at_line(:note, description.line, message))
-      } else {
-        errors.push(at_line(:error, description.line, message))
-      }
+  for at, description in bill.descriptions {
+    invariant has_error(found) == any done in 0..at { bill.may_be_misread_at(done) }
+    invariant every label: Text {
+      first_lines.has(label) == has_units(bill.descriptions[..at], label)
+    }
+
+    if first_lines.get(description.district) is some(first) {
+      found.push(repeated_heading(description, first))
     } else if not description.namings.is_empty() {
       // A bare title, just above "District 1 consists of", isn't worth a note.
-      first_lines[label] = description.line
+      first_lines[description.district] = description.line
     }
 
-    for doubt in description.doubts {
-      if is_error(doubt, description, labels) { errors.push(explain(:error, doubt, label)) }
-    }
-
-    for kind in [DoubtKind.reference, DoubtKind.unread_heading] {
-      for doubt in description.doubts {
-        if doubt.kind == kind and not is_error(doubt, description, labels) {
-          notes.push(explain(:note, doubt, label))
-        }
-      }
-    }
+    found.append(doubtful_words(description, labels))
   }
 
-  errors + notes
+  found.sorted_by(finding => finding.severity == :note)
+}
+
+fn repeated_heading(description: Description, first_line: Size) -> Finding {
+  is_harmless = description.says_also or description.namings.is_empty()
+  at_line(
+    if is_harmless { :note } else { :error },
+    description.line,
+    "District {description.district} is read as continuing from line {first_line}",
+  )
+}
+
+// An exclusion that no unit follows is ordinary prose, and gets no note.
+fn doubtful_words(description: Description, labels: Set<Text>) -> List<Finding> {
+  claim has_error(result)
+    == any doubt in description.doubts { is_error(doubt, description, labels) }
+
+  errors = description.doubts.filter(doubt => is_error(doubt, description, labels))
+  others = description.doubts.filter(doubt => not is_error(doubt, description, labels))
+  notes = others.filter(doubt => doubt.kind == :reference)
+    + others.filter(doubt => doubt.kind == :unread_heading)
+  errors.map(doubt => explain(:error, doubt, description.district))
+    + notes.map(doubt => explain(:note, doubt, description.district))
 }
 
 // `labels` has each district that has a heading anywhere in the bill.
