@@ -23,23 +23,33 @@ The example bill has mistakes in it:
       - Tract 14 Block 1002
     3 errors.
 
-It exits with 0 if the bill has no errors, 1 if it has some, 2 if an input can't be used, and 3 if the report couldn't be written. Read any `note:` lines too. They say how doubtful prose was read, and don't change the exit code. Check too that the table has the districts that you expect.
+It exits with 0 if the bill has no errors, 1 if it has some, 2 if an input can't be used, and 3 if the report couldn't be written. Read any `note:` lines too. They say how doubtful prose was read, and don't change the exit code.
+
+A bill that may have been misread doesn't pass. These are errors:
+- Shorthand, such as "Tract 1 through Tract 3", "Tract 1, 2 and 3" or "except Tract 3".
+- Words that may start another district, if a unit is named after them and before the next heading. They are a title that isn't read as a heading, such as "The Second District", a reference to a district that has no heading, or a district's heading repeated without "also", as in "District 1 shall also include".
+- A "Voting District 7" that isn't in the catalog.
+
+These errors can be false alarms. To clear one, reword your copy of the bill and run the check again.
+
+Other prose, such as "U.S. Congressional District 7", may still pass for a heading, with no error or note. So check that the table has the districts that you expect.
 
 A state with 675,000 blocks takes about 10 seconds and 1 GB of memory.
 
 ## The three files
 All three are UTF-8.
-- **The bill** is plain text, without line numbers in its margin. A description starts at a heading such as "District 4 consists of" or "District 4:", and runs to the next one. It has to name each unit in full, as the catalog does, though case doesn't matter, and nor do spacing and line breaks between words. Words such as "through" and "except" aren't understood, so a range can hide a unit that's in two districts.
-- **The catalog** is CSV, with the columns `name` and `population`.
+- **The bill** is plain text, without line numbers in its margin. A description starts at a heading such as "District 4 consists of" or "District 4:", and runs to the next one. It has to name each unit in full, as the catalog does, though case doesn't matter, and nor do spacing and line breaks between words.
+- **The catalog** is CSV, with the columns `name` and `population`. Its units are separate pieces of land, so it mustn't list both a tract and that tract's blocks. That isn't checked, and would count those people twice.
 - **The touching list** is CSV, with the columns `unit` and `neighbor`. A pair only has to be listed one way round.
 
 NOTES.md has the finer rules.
 
 ## What's proved
-The proofs start from the catalog and the touching list as they were read, and from the words, names and headings that were recognized in the bill. They cover every run that finishes.
+The proofs start from the catalog and the touching list as they were read, and from the words, names, headings and doubtful words that were recognized in the bill. They cover every run that finishes.
 
 The verdict
-- The report ends with "No errors." exactly when each unit of the catalog is named under one district's label and no other, each district has units and is contiguous, and no description has an unknown name.
+- The report ends with "No errors." exactly when each unit of the catalog is named under one district's label and no other, each district has units and is contiguous, no description has an unknown name, and none of the doubtful words that were found is shorthand or may start another district, by the rules in NOTES.md. Finding those words is only tested.
+- Doubtful words hide no error about an unknown name, a unit or a district. The figures depend only on the catalog, the headings and the names.
 - Once a bill has been checked, the command prints that report and nothing else. It exits with 0 for "No errors." and 1 otherwise, or with 3 if the report couldn't be written.
 
 Reading the bill
@@ -61,10 +71,11 @@ Contiguity
 ## What's only tested
 - Reading the CSV files, and refusing an input that can't be used.
 - Splitting the prose into words, searching for the names and measuring them, and deciding which words are a heading or an unknown name. The proofs take those answers as given, so they wouldn't notice a misread heading.
-- The notes, and all line numbers.
+- Finding shorthand and doubtful headings, whether a unit is named after them, and whether a heading says "also".
+- The notes, the order of the findings, and all line numbers. Of the errors for doubtful words, it's only proved that there's at least one when there should be, and none otherwise.
 - Turning the figures, the findings and the pieces into the report's text, apart from whether it ends with "No errors."
 
-The name search is compared with a slow search. The whole report is compared with a model on generated bills, which have a preamble, seven forms of heading, repeated labels, passing references, and overlapping, wrapped and unknown names. A bill is also retyped with other dashes, invisible characters and line endings, and has to read the same. The built program is also run on a large state.
+The name search is compared with a slow search. The whole report is compared with a model on generated bills, which have a preamble, eleven forms of heading, repeated labels, passing references, shorthand, voting districts, and overlapping, wrapped and unknown names. A bill is also retyped with other dashes, invisible characters and line endings, and has to read the same. The built program is also run on a large state.
 
 ## What's checked at run time
 It isn't proved that the command never panics. It checks as it runs that each name that's found lies within the bill and belongs to the catalog, and that indexes and sums are in range. If one of those checks failed, it would exit with 101 and print no report.
