@@ -26,7 +26,7 @@ proof fn sum_of_own_units(plan: Plan, district: Id<District>, own: [Id<Unit>]) {
 
   units = plan.catalog.units.by_id.ids()
   sum_of_subset(own, units, unit => plan.catalog.people_in(unit))
-  catalog.units_add_up(plan.catalog)
+  catalog.units_add_up(plan.catalog)  // This is why no district has more people than the catalog.
 }
 
 proof fn sum_of_subset(subset: [Id<Unit>], whole: [Id<Unit>], term: fn(Id<Unit>) -> Int) {
