@@ -1,6 +1,7 @@
 # Notes
 
 ## Open questions
+- **Should other shorthand be refused too?** Only the ticket's words are. "Tract 1 - Tract 3", "other than Tract 3" and "Tract 1 or 2" get no finding, so they can still hide a unit that's in two districts.
 - **How far may "also" be from a heading's label?** Not every verb is known, so "also" only counts if a word follows it, and nothing comes before it but an aside between commas and words such as "shall", "will" and "hereby". So "District 1 of the Senate also includes" and "District 7-North also includes" are errors if they add units to a district that has some. I took the false alarm, since any other word may be the verb.
 
 ## Rules that must always hold

@@ -26,7 +26,7 @@ The example bill has mistakes in it:
 It exits with 0 if the bill has no errors, 1 if it has some, 2 if an input can't be used, and 3 if the report couldn't be written. Read any `note:` lines too. They say how doubtful prose was read, and don't change the exit code.
 
 A bill that may have been misread doesn't pass. These are errors:
-- Shorthand, such as "Tract 1 through Tract 3", "Tract 1, 2 and 3" or "except Tract 3".
+- Shorthand, such as "Tract 1 through Tract 3", "Tract 1, 2 and 3" or "except Tract 3". NOTES.md lists the words, and others, such as "other than", aren't noticed.
 - Words that may start another district, if a unit is named after them and before the next heading. They are a title that isn't read as a heading, such as "The Second District", a reference to a district that has no heading, or a district's heading repeated without "also", as in "District 1 shall also include".
 - A "Voting District 7" that isn't in the catalog.
 
