@@ -1,8 +1,8 @@
 # Notes
 
 ## Open questions
-- **Should other shorthand be refused too?** Only the ticket's words are. "Tract 1 - Tract 3", "other than Tract 3" and "Tract 1 or 2" get no finding, so they can still hide a unit that's in two districts.
-- **How far may "also" be from a heading's label?** Not every verb is known, so "also" only counts if a word follows it, and nothing comes before it but an aside between commas and words such as "shall", "will" and "hereby". So "District 1 of the Senate also includes" and "District 7-North also includes" are errors if they add units to a district that has some. I took the false alarm, since any other word may be the verb.
+- **Should a tract before the first heading get a note?** The ticket reads its forms "in a description", so I left the preamble as it was: only a unit's own name gets a note there.
+- **What is "any other name", which stops a list?** I took it to be any name but the listed block's own. So if block 1000 of Tract 12 is called just "Block 1000", then "Tract 12, Block 1000" names that block, and not the whole tract as well.
 
 ## Rules that must always hold
 1. Where names overlap in the bill, the longest wins, and no word is part of two names.
@@ -12,8 +12,11 @@
 5. A district is reported contiguous exactly when the touching list connects all its units, without passing through any other unit.
 6. No unit goes missing: each one counts for one district, or is reported as named by none or by several.
 7. Each name goes to the heading before it, and there's exactly one district for each label.
-8. A bill passes exactly when every unit counts for one district, every district has units and is contiguous, and no description has an unknown name, shorthand or a doubtful heading that's an error.
+8. A bill passes exactly when every unit counts for one district, every district has units and is contiguous, and no description has an unknown name, shorthand, a backward range or a doubtful heading that's an error.
 9. An error for shorthand or a doubtful heading changes no figure in the table, and hides no other error.
+10. Where whole tracts, lists and exceptions have no error, a bill gets the same report, but for line numbers, as if it named those units in full.
+11. An exception never takes a block from another mention.
+12. A bill with no tract's name and no tract list is read the same whether or not the catalog has tracts.
 
 ## Other rules
 Names
@@ -23,17 +26,28 @@ Names
 - A name may be wrapped after a hyphen. Only the number of a tract or a block stays one word across a blank line.
 - A name's length is its characters, not counting spaces. The longer of two that overlap wins even if it starts later, and the earlier wins a tie.
 - Naming a unit twice in one district isn't an error.
-- In a description, "Tract", "Block" or "Block Group" (or a plural) and a number, with or without a sign such as "No." or "#", is an error unless it's part of a name from the catalog.
+- In a description, "Tract", "Block" or "Block Group" (or a plural) and a number, with or without a sign such as "No." or "#", is an error unless it's part of a name from the catalog or of a list that's read.
 - So is "Voting District" and a label, which is never a heading or a passing reference, and gets no other finding. That holds across a blank line, so a title that ends with "Voting" hides a "District 1" just below it.
 - A unit that's named before the first heading gets a note, and that mention counts for nothing.
 
+Tracts and lists
+- A whole tract or a range names its blocks in the order of their numbers.
+- A list's separator may be "and," as well as ", and". A comma with a digit on each side is part of a number, so "Blocks 1000,1002" is an error.
+- Each item takes a suffix as any tract's or block's number does, so "Tracts 11 and 12-North" doesn't name Tract 12, and a range may be wrapped after its hyphen, even across a blank line.
+- A block's own name only starts a list if it's exactly its tract's name, an optional colon or comma, "Block" and its number. If nothing follows, it's read as any unit's name is.
+- A mention takes one exception. Leaving out a block of the tract that the mention doesn't name isn't an error.
+- An item of a tract list is looked up as "Tract" and that item, even after "Census Tracts".
+- An error quotes a number as the bill writes it. A backward range has the line of its first number.
+
 Shorthand
-- Shorthand is never expanded, so "Tract 1 through Tract 3" names two units, and "except Tract 3" names Tract 3.
-- In a description, each of these words is an error, whatever its case, unless it's part of a name from the catalog:
+- Other shorthand is never expanded, so "Tract 1 through Tract 3" names two units, and "except Tract 3" names Tract 3.
+- In a description, each of these words is an error, whatever its case, unless it's part of a name from the catalog or of a list or an exception that's read:
   - "except", "excepting", "excluding" or "not", if a unit is named later in that description;
   - "through", "thru" or "to", straight after a unit's name;
-  - a word that starts with a digit, if it follows a unit's name with just a comma, "and", or both (in either order) between them.
-- Only a name from the catalog counts as a unit here, so "Tract 99 through" is just an unknown name.
+  - a word that starts with a digit, if it follows a unit's name with just a comma, "and", or both (in either order) between them;
+  - "of", straight after a block list or an exception's list, unless that list is only part of a block's own name.
+- A tract's name or a list that's read counts as a unit's name here, even if it names no unit. Nothing else that the catalog lacks does, so "Tract 99 through" is just an unknown name, and so is a "Blocks 1, 2" that follows no tract.
+- No other shorthand is refused, so "Tract 1 - Tract 3", "other than Tract 3" and "Tract 1 or 2" get no finding.
 
 Headings
 - A district is named by "District", an optional "No.", "Number" or "#", and a label: a number such as 7 or 12A, a capital letter or a Roman numeral. 07 and 7 are the same district, and so are 7-North and 7-South.
@@ -43,11 +57,12 @@ Headings
 - Words that are part of a unit's name, as in Water District 3, are never a heading.
 - Headings with the same label are one district, with a note if it already had units. So a bill for two chambers has to be checked one chamber at a time.
 - Each of those notes is an error, in the same words, if a unit is named after the doubtful words and before the next heading. But a passing reference stays a note if that district has a heading anywhere in the bill, and so does a repeated heading with "also" between its label and its verb.
+- That "also" only counts if a word follows it, and nothing comes before it but an aside between commas and words such as "shall", "will" and "hereby". So it doesn't in "District 1 of the Senate also includes".
 - A bill with no heading is refused.
 
 The report
 - Districts are in the bill's order, and the ideal is the total divided by how many the bill describes. The total is the whole catalog's, including units that count for no district.
-- The errors for shorthand and doubtful headings come after the other errors and before the notes, together in the order of the text.
+- The errors for shorthand, backward ranges and doubtful headings come after the other errors and before the notes, together in the order of the text.
 - No deviation is an error, since the legal limit depends on the plan.
 - A percentage rounds a tie to the even hundredth, and has the sign of the exact deviation, as in -0.00%. It's "n/a" if the catalog has no people.
 - A unit that counts for no district connects nothing.
@@ -56,6 +71,7 @@ The report
 - A district's largest piece is shown by its first unit and a count, and its other pieces in full.
 
 The CSV files
-- The header row is required. Its two columns have to be there once each, in any order and any case, and others are ignored.
+- The header row is required. Its two columns have to be there once each, in any order and any case, and others are ignored. A catalog's `tract_name` and `block_number` have to be there once each, or not at all.
+- Tracts' names are compared as units' names are, and a tract is spelled as in its first row. A block's number may be of any length.
 - A population is written in digits alone, and the total has to be below 2^63.
 - A blank name, two names that would match the same words, or a touching pair with a unit that isn't in the catalog stops the run, with the file and the line.
