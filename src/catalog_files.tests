@@ -1,5 +1,5 @@
-fn catalog_refusal(rows: Str) -> Text {
-  _ = read_catalog("name,population\n{rows}") catch e { return "{e.line}: {e.message}" }
+fn catalog_refusal(rows: Str, header: Str = "name,population") -> Text {
+  _ = read_catalog("{header}\n{rows}") catch e { return "{e.line}: {e.message}" }
   "accepted"
 }
 
@@ -55,6 +55,43 @@ test "a file with no header is refused, so that its first row isn't lost" {
     line: 1,
     message: "expected a header row such as \"name,population\"",
   }
+}
+
+const with_tracts = "name,population,tract_name,block_number"
+
+test "a row with a tract and a number is a block of that tract, whatever its name" {
+  catalog = read_catalog("""
+    Block_Number,name,population, TRACT_NAME
+    1000,A,1,Tract  12
+     ,B,1,\u{a0}
+    0999,C,1,TRACT 12
+    1000,D,1,Tract 13
+    """)
+  [a, _, c, d] = catalog.units.by_id.ids() else panic("there are four units")
+  expect catalog.tracts.by_id.values.map(tract => (tract.name, tract.blocks.values()))
+    == [("Tract 12", [c, a]), ("Tract 13", [d])]
+}
+
+test "a tract and a number go together, in the header and in a row" {
+  expect catalog_refusal("A,1,1", "name,population,{each("tract_name", "block_number")}")
+    == "1: expected a header row such as \"{with_tracts}\""
+  expect catalog_refusal("A,1,,\nB,1,{each("T,", ",1", "\u{200b},1")}", with_tracts)
+    == "3: tract_name and block_number have to be both filled or both blank"
+  expect read_catalog("{with_tracts},block_number\nA,1,T,1,1") fails BadLine { line: 1, .. }
+}
+
+test "a block's number is digits alone, and is in its tract once" {
+  digits = each("1000A", "-1", "1.0")
+  expect catalog_refusal("A,1,T,{digits}", with_tracts)
+    == "2: the block number \"{digits}\" isn't digits alone"
+  expect catalog_refusal("A,1,T,7\nB,1,U,7\nC,1,t,007", with_tracts)
+    == "4: \"t\" already has a block 007"
+}
+
+test "a tract can't have a unit's name, whichever comes first" {
+  rows = each("A,1,T,1\nt,1,,", "T,1,,\nA,1,t,1", "A,1,,\nT,1,t,1", "A,1,T,1\nt,1,U,1")
+  expect catalog_refusal("{rows}\nB,1,T,2", with_tracts)
+    == "3: \"t\" is the name of both a tract and a unit"
 }
 
 test "touching goes both ways, and is only between units of the catalog" {

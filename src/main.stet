@@ -12,8 +12,9 @@ import ./review
 
 // Checks the population and contiguity of the districts that a bill describes.
 data Options {
-  bill: cli.File,      // the bill, as plain text
-  catalog: cli.File,   // a CSV file with the columns name and population
+  bill: cli.File,  // the bill, as plain text
+  // a CSV file with name and population, and perhaps tract_name and block_number
+  catalog: cli.File,
   touching: cli.File,  // a CSV file with the columns unit and neighbor
 }
 

@@ -371,6 +371,15 @@ test "a mistake in the catalog names its file and line" with scenarios {
   expect_run(refusal("units: line 7: the name is blank"), sound_bill, "{sample_catalog}\n,1")
 }
 
+test "so does a unit that has a tract's name" with scenarios {
+  expect_run(
+    refusal(`units: line 4: "TRACT 12" is the name of both a tract and a unit`),
+    "District 1 consists of Tract 12.\n",
+    "name,population,tract_name,block_number\nTract 12 Block 1000,20,Tract 12,1000\nTract 13,120,,\nTRACT 12,20,,\n",
+    "unit,neighbor\nTract 12 Block 1000,Tract 13\n",
+  )
+}
+
 test "a mistake in the touching list names its file and line" with scenarios {
   expect_run(
     refusal(`touching: line 2: "Tract 9" isn't in the catalog`),
