@@ -4,7 +4,8 @@ part reading_rules
 import idmap { Id }
 import ./catalog { Catalog, Unit }
 import ./headings
-import ./mentions { Mention }
+import ./mentions
+import ./passages { Naming, Passage }
 import ./shorthand
 import ./words { Word, after_number_sign, group_words, is_one_of, unit_kinds, unit_number_signs }
 
@@ -22,7 +23,6 @@ pub data Description {
   doubts: List<Doubt> = [],         // in the order of the text
 }
 
-pub data Naming { unit: Id<Unit>, line: Size }
 pub data Quote { text: Text, line: Size }
 
 // Words that may have been misread. `namings_before` counts the names before them in their
@@ -91,15 +91,19 @@ pub spec fn lists(namings: [Naming], unit: Id<Unit>) -> Bool {
 
 pub fn read_bill(catalog: Catalog, prose: Str) -> Bill {
   claim if words.split(prose) returns text {
-    if mentions.find(catalog, text) returns names { succeeds and result.is_reading_of(text, names) }
+    if mentions.find(catalog, text) returns names {
+      if passages.find(catalog, text, names) returns found {
+        succeeds and result.is_reading_of(text, found)
+      }
+    }
   }
 
   text = words.split(prose)
-  read_around(text, mentions.find(catalog, text))
+  read_around(text, passages.find(catalog, text, mentions.find(catalog, text)))
 }
 
-fn read_around(text: [Word], names: [Mention]) -> Bill {
-  proved require mentions.are_in_order(names, text.size)
+fn read_around(text: [Word], names: [Passage]) -> Bill {
+  proved require passages.are_in_order(names, text.size)
   claim result.is_reading_of(text, names)
 
   var bill = Bill {}, at: Size = 0
@@ -109,7 +113,7 @@ fn read_around(text: [Word], names: [Mention]) -> Bill {
     invariant bill.has_read_up_to(text, names, at) and bill.has_placed(text, names, index)
 
     bill.read_between_names(text, proof_only(names), at, name.start)
-    bill.add_naming(Naming { unit: name.unit, line: text[name.start].line })
+    bill.add_passage(name)
     proof no_heading_in_name(text, names, name, name.end)
     at = name.end
   }
@@ -118,26 +122,26 @@ fn read_around(text: [Word], names: [Mention]) -> Bill {
   bill
 }
 
-fn Bill.add_naming(edit self, naming: Naming) {
+fn Bill.add_passage(edit self, passage: Passage) {
   claim @labels() == (old self).labels()
   claim @has_only_known_names() == (old self).has_only_known_names()
   claim every label: Text? {
     every unit: Id<Unit> {
       @has_under(label, unit)
         == ((old self).has_under(label, unit)
-          or (label == @labels().last() and unit == naming.unit))
+          or (label == @labels().last() and lists(passage.namings, unit)))
     }
   }
 
   edit namings = if edit @descriptions.last() is some(open) { open.namings } else { @preamble }
-  namings.push(naming)
+  namings.extend(passage.namings)
 }
 
 // Reads words that are part of no unit's name, so a unit called Water District 3 is no heading.
 fn Bill.read_between_names(
   edit self,
   text: [Word],
-  names: ProofOnly<[Mention]>,
+  names: ProofOnly<[Passage]>,
   start: Size,
   end: Size,
 ) {

@@ -424,7 +424,7 @@ test "matches a slow model" (world: World) with scenarios { expect_as_modeled(wo
 
 // Few generated bills name every unit once, so these are made to. Only contiguity or doubtful words
 // can fail them.
-test "matches a slow model on carefully drafted bills" (world: World, homes: [u8; 8], start: u8)
+test "matches a slow model on carefully drafted bills" (world: World, homes: [u8; 12], start: u8)
     with scenarios {
   var careful = world
   for at, edit section in careful.sections {

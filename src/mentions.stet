@@ -1,12 +1,14 @@
 // Finds the catalog's names among a bill's words. Where names overlap, the longest wins.
 import idmap { Id }
 import extra/multi_search
-import ./catalog { Catalog, Unit }
+import ./catalog { Catalog, Tract, Unit }
 import ./words { Word }
 
-// A unit's name, in the words from `start` up to but not including `end`. `length` counts the
+pub type Place = unit(Id<Unit>) | tract(Id<Tract>)
+
+// A place's name, in the words from `start` up to but not including `end`. `length` counts the
 // name's characters, apart from spaces.
-pub data Mention { unit: Id<Unit>, start: Size, end: Size, length: Size } where start < end
+pub data Mention { place: Place, start: Size, end: Size, length: Size } where start < end
 
 pub data NameTooLong {}
 
@@ -51,8 +53,10 @@ spec fn are_winners(winners: [Mention], candidates: [Mention]) -> Bool {
 fn find_all(catalog: Catalog, text: [Word], batch_bytes: Int) -> List<Mention> {
   haystack = Haystack.of(text)
   var found = List<Mention>(), batch = List<Needle>(), bytes = 0
-  for unit in catalog.units.by_id.ids() {
-    needle = Needle { unit, text: " {catalog.units.name_of(unit)} " }
+  places = catalog.units.by_id.ids().map(unit => Place.unit(unit))
+    + catalog.tracts.by_id.ids().map(tract => Place.tract(tract))
+  for place in places {
+    needle = Needle { place, text: " {key_of(catalog, place)} " }
     bytes += needle.text.size
     batch.push(needle)
     if bytes >= batch_bytes {
@@ -65,8 +69,15 @@ fn find_all(catalog: Catalog, text: [Word], batch_bytes: Int) -> List<Mention> {
   found + haystack.search(batch)
 }
 
+fn key_of(catalog: Catalog, place: Place) -> Str {
+  match place {
+    :unit(unit) => catalog.units.name_of(unit)
+    :tract(tract) => catalog.tracts.name_of(tract)
+  }
+}
+
 // Both of these have a space on each side of every word's key, so only whole words can match.
-type Needle { unit: Id<Unit>, text: Text }
+type Needle { place: Place, text: Text }
 type Haystack { text: Text, spaces: List<Size> }  // spaces[i] is where the space before word i is.
 
 fn Haystack.of(words: [Word]) -> Haystack {
@@ -90,7 +101,7 @@ fn Haystack.search(self, needles: [Needle]) -> List<Mention> {
   searcher.each_end(@text.bytes, (end, index) => {
     needle = needles[index]
     found.push(Mention {
-      unit: needle.unit,
+      place: needle.place,
       start: @word_after(end - needle.text.size),
       end: @word_after(end - 1),
       length: needle.text.char_count() - needle.text.count(" "),

@@ -1,17 +1,25 @@
 // A slow model of the command. It writes a bill from a generated outline, and works out the report
 // from that outline, so it never reads prose and calls none of the program's code.
 
-// These names overlap. One of them looks like a heading, and one like shorthand.
-pub table Place | spelling: Str {
-  tract         | "Tract 12"
-  split         | "Tract 12.01"
-  hyphenated    | "Tract 12-14"
-  short         | "Tract 1"
-  block         | "Tract 12, Block 3"
-  reversed      | "Block 3 of Tract 1"
-  precinct      | "Voting District 1"
-  ward          | "5th Ward Not Platted"
+// These names overlap. One of them looks like a heading, and one like shorthand. Those that have a
+// number are the blocks of Tract 7.
+pub table Place | spelling: Str                       | number: Int? {
+  tract         | "Tract 12"                          | none
+  split         | "Tract 12.01"                       | none
+  hyphenated    | "Tract 12-14"                       | none
+  short         | "Tract 1"                           | none
+  block         | "Tract 12, Block 3"                 | none
+  reversed      | "Block 3 of Tract 1"                | none
+  precinct      | "Voting District 1"                 | none
+  ward          | "5th Ward Not Platted"              | none
+  last_block    | "Tract 7 Block 1003"                | 1003
+  first_block   | "Tract 7, Block 999"                | 999
+  long_block    | "Block 1000, Tract 7, Adams County" | 1000
+  other_block   | "Elm Park"                          | 1002
 }
+
+// In the order of their numbers.
+const blocks: List<Place> = [:first_block, :long_block, :other_block, :last_block]
 
 pub table Label | spelling: Str | shown: Str {
   number        | "1"           | "1"
@@ -88,9 +96,10 @@ pub type Item =
   | followed(Place, Link, Follower)
   | exclusion(Exclusion)
   | voting_district(Form, Voting, Label)  // written as a heading would be, and not in the catalog
+  | whole_tract
 
 pub fn Item.names_a_place(self) -> Bool {
-  self is :name(_) | :shouted(_) | :overlapping | :followed(_, _, _)
+  self is :name(_) | :shouted(_) | :overlapping | :followed(_, _, _) | :whole_tract
 }
 
 pub table Gap | text: Str {
@@ -119,7 +128,7 @@ pub data Section { follows: Ending, form: Form, label: Label, items: List<Item> 
 pub type Sections = List<Section> where 1 <= it.size <= 5
 
 pub data World {
-  populations: [u8; 8],
+  populations: [u8; 12],
   touches: List<(Place, Place)>,
   preamble: List<Item>,
   sections: Sections,
@@ -128,8 +137,12 @@ pub data World {
 }
 
 pub fn World.catalog_file(self) -> Text {
-  rows = Place.all.map(place => "\"{place.spelling}\",{@population([place])}\n")
-  "name,population\n{rows.join("")}"
+  rows = Place.all.map(place => {
+    block = if place.number is some(number) { "Tract 7,{number}" } else { "," }
+    "\"{place.spelling}\",{@population([place])},{block}\n"
+  })
+
+  "name,population,tract_name,block_number\n{rows.join("")}"
 }
 
 pub fn World.touching_file(self) -> Text {
@@ -197,13 +210,20 @@ fn Draft.write(edit self, phrase: Str) -> ignorable Int {
   line
 }
 
-fn Draft.write_name(edit self, place: Place, spelling: Str) {
-  line = @write(spelling)
-  if @label is some(label) {
+// Only a description names units this way.
+fn Draft.name(edit self, places: [Place], line: Int) {
+  label = @label else return
+  for place in places {
     if not @namings.any(naming => naming.place == place and naming.label == label) {
       @namings.push(Naming { place, label, line })
     }
-  } else {
+  }
+}
+
+fn Draft.write_name(edit self, place: Place, spelling: Str) {
+  line = @write(spelling)
+  @name([place], line)
+  if @label is none {
     @notes.push(
       "note: line {line}: {place.spelling} comes before any district's heading, so it's ignored here"
     )
@@ -284,6 +304,7 @@ fn Draft.write_item(edit self, item: Item, precedes_unit: Bool) {
       is_list = link.makes_list and follower.is_number
       @write_word(follower.spelling, is_shorthand: is_range or is_list)
     }
+    :whole_tract => @name(blocks, @write("Tract 7 in full"))
     :exclusion(word) => @write_word(word.spelling, is_shorthand: precedes_unit)
   }
 }

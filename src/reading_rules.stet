@@ -1,24 +1,25 @@
-// What it means to read a bill correctly, given its words and the units' names among them.
+// What it means to read a bill correctly, given its words and the passages among them that name
+// units, which are called `names` here.
 part of bill
 
 // Whether the bill has a description for each heading, each name is under the heading before it,
 // and no unknown name was passed over.
-spec fn Bill.is_reading_of(self, text: [Word], names: [Mention]) -> Bool {
+spec fn Bill.is_reading_of(self, text: [Word], names: [Passage]) -> Bool {
   @has_read_up_to(text, names, text.size) and @has_placed(text, names, names.size)
 }
 
-spec fn Bill.has_read_up_to(self, text: [Word], names: [Mention], end: Size) -> Bool {
+spec fn Bill.has_read_up_to(self, text: [Word], names: [Passage], end: Size) -> Bool {
   @labels() == labels_before(text, names, end)
     and @has_only_known_names() == every at in 0..end { not is_unknown_name_at(text, names, at) }
 }
 
 // Whether the bill has just the first `count` names, each under the latest label before it. The
 // preamble's label is none.
-spec fn Bill.has_placed(self, text: [Word], names: [Mention], count: Size) -> Bool {
+spec fn Bill.has_placed(self, text: [Word], names: [Passage], count: Size) -> Bool {
   every label: Text? {
     every unit: Id<Unit> {
       @has_under(label, unit) == any name in names.first_items(count) {
-        name.unit == unit and labels_before(text, names, name.start).last() == label
+        lists(name.namings, unit) and labels_before(text, names, name.start).last() == label
       }
     }
   }
@@ -40,33 +41,33 @@ spec fn Bill.has_under(self, label: Text?, unit: Id<Unit>) -> Bool {
   }
 }
 
-spec fn is_outside(names: [Mention], start: Int, end: Int) -> Bool {
+spec fn is_outside(names: [Passage], start: Int, end: Int) -> Bool {
   every name in names { name.end <= start or end <= name.start }
 }
 
 // The label of the heading that starts at this word, if one does and has no word of a unit's name.
-spec fn heading_at(text: [Word], names: [Mention], at: Size) -> Text? {
+spec fn heading_at(text: [Word], names: [Passage], at: Size) -> Text? {
   if not is_outside(names, at, at + 1) { return none }
   district = try headings.district_at(text, at)
   if district.is_heading and is_outside(names, at, district.end) { district.label } else { none }
 }
 
 // The labels of all the headings that start before this word.
-spec fn labels_before(text: [Word], names: [Mention], at: Size) -> [Text] {
+spec fn labels_before(text: [Word], names: [Passage], at: Size) -> [Text] {
   if at == 0 { return [] }
   earlier = labels_before(text, names, at - 1)
   if heading_at(text, names, at - 1) is some(label) { earlier + [label] } else { earlier }
 }
 
 // Whether a description has something like "Tract 99" at this word, with no word of a unit's name.
-spec fn is_unknown_name_at(text: [Word], names: [Mention], at: Size) -> Bool {
+spec fn is_unknown_name_at(text: [Word], names: [Passage], at: Size) -> Bool {
   is_outside(names, at, at + 1)
     and labels_before(text, names, at).size > 0
     and unit_like_end(text, at) is some(end)
     and is_outside(names, at, end)
 }
 
-proof fn no_heading_in_name(text: [Word], names: [Mention], name: Mention, at: Size) {
+proof fn no_heading_in_name(text: [Word], names: [Passage], name: Passage, at: Size) {
   require names.has(name), name.start <= at <= name.end
   claim labels_before(text, names, at) == labels_before(text, names, name.start)
 

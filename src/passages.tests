@@ -1,0 +1,62 @@
+import ./bill { Bill }
+import ./catalog_files
+
+// The rows are out of order, and the blocks' own names have several forms.
+const sample_catalog = """
+  name,population,tract_name,block_number
+  Tract 12 Block 1004,1,Tract 12,1004
+  Tract 12 Block 999,1,Tract 12,999
+  "Tract 12, Block 1000",1,Tract 12,1000
+  "Block 1001, Tract 12, Adams County",1,Tract 12,1001
+  Block 1003,1,Tract 12,1003
+  Tract 12.01 Block 7,1,Tract 12.01,7
+  Tract 13,1,,
+  Tract 12 Annex,1,,
+  5th Ward,1,,
+  """
+
+fn bill_of(prose: Str) -> Bill {
+  bill.read_bill(catalog_files.read_catalog(sample_catalog), prose)
+}
+
+// Shows a block of Tract 12 by its number, and any other unit by its name.
+fn shown(naming: Naming) -> Text {
+  catalog = catalog_files.read_catalog(sample_catalog)
+  block = catalog.tracts.by_id.values[0].blocks.pairs().first_where(((_, id)) => id == naming.unit)
+  if block is some((number, _)) { number.1 } else { catalog.units.at(naming.unit).name }
+}
+
+// Lists the units that a description names, then its unknown names, and then its doubtful words.
+fn reading(words: Str) -> Text {
+  [description] = bill_of("District 1: {words}").descriptions else panic("it has one heading")
+  parts = description.namings.map(naming => shown(naming))
+    + description.unknown_names.map(name => "unknown {name.text}")
+    + description.doubts.map(doubt => "doubt {doubt.quote.text}")
+  parts.join(", ")
+}
+
+fn lines(words: Str) -> List<Int> {
+  bill_of("District 1: {words}").descriptions[0].namings.map(naming => Int(naming.line))
+}
+
+const whole = "999, 1000, 1001, 1003, 1004"
+
+test "a tract's name alone names all its blocks, on the line where it starts" {
+  expect reading(each("Tract 12", "TRACT\n12.", "Tract 12 of Adams County")) == whole
+  expect lines("\nTract\n12") == [2, 2, 2, 2, 2]
+}
+
+test "the longest name wins, whether it's a tract's or a unit's" {
+  expect reading("Tract 12.01, Tract 12 Annex, Block 1001, Tract 12, Adams County")
+    == "Tract 12.01 Block 7, Tract 12 Annex, 1001"
+}
+
+test "shorthand after a tract's name is as doubtful as after a unit's" {
+  expect reading("Tract 12 through 14") == "{whole}, doubt through"
+  expect reading("Tract 12 and 13") == "{whole}, doubt 13"
+}
+
+test "before the first heading, only a unit's own name is read" {
+  prose = "AN ACT on District 1 to move Tract 12 and Tract 13. District 1: Tract 12"
+  expect bill_of(prose).preamble.map(naming => shown(naming)) == ["Tract 13"]
+}
