@@ -5,7 +5,8 @@ import idmap { Id }
 import ./catalog { Catalog, Unit }
 import ./headings
 import ./mentions
-import ./passages { Naming, Passage }
+import ./passages { Passage }
+import ./selection { Naming, Quote }
 import ./shorthand
 import ./words { Word, after_number_sign, group_words, is_one_of, unit_kinds, unit_number_signs }
 
@@ -19,19 +20,18 @@ pub data Description {
   line: Size,
   says_also: Bool = false,  // as in "District 1 shall also include"
   namings: List<Naming> = [],
+  passage_count: Size = 0,          // names and lists, even if they name no unit
   unknown_names: List<Quote> = [],  // what looks like a unit's name, but isn't in the catalog
   doubts: List<Doubt> = [],         // in the order of the text
 }
 
-pub data Quote { text: Text, line: Size }
-
-// Words that may have been misread. `namings_before` counts the names before them in their
-// description.
-pub data Doubt { kind: DoubtKind, quote: Quote, namings_before: Size }
+// Words that may have been misread. The counts are of what comes before them in their description.
+pub data Doubt { kind: DoubtKind, quote: Quote, namings_before: Size, passages_before: Size }
 
 pub type DoubtKind =
   | exclusion       // a word such as "except"
   | range_or_list   // a word such as "through", or a bare number, after a unit's name
+  | backward_range  // a range of blocks whose first number is the greater
   | reference       // the label of another district that's referred to in passing
   | unread_heading  // what looks like a heading, but has no label that we know
 
@@ -52,7 +52,9 @@ pub spec fn Bill.may_be_misread_at(self, at: Int) -> Bool {
 
 spec fn Description.has_shorthand(self) -> Bool {
   any doubt in @doubts {
-    doubt.kind == :range_or_list or (doubt.kind == :exclusion and @names_a_unit_after(doubt))
+    doubt.kind == :range_or_list
+      or doubt.kind == :backward_range
+      or (doubt.kind == :exclusion and doubt.passages_before < @passage_count)
   }
 }
 
@@ -124,7 +126,9 @@ fn read_around(text: [Word], names: [Passage]) -> Bill {
 
 fn Bill.add_passage(edit self, passage: Passage) {
   claim @labels() == (old self).labels()
-  claim @has_only_known_names() == (old self).has_only_known_names()
+  claim @has_only_known_names()
+    == ((old self).has_only_known_names()
+      and (@descriptions.is_empty() or passage.unknown_names.is_empty()))
   claim every label: Text? {
     every unit: Id<Unit> {
       @has_under(label, unit)
@@ -133,8 +137,11 @@ fn Bill.add_passage(edit self, passage: Passage) {
     }
   }
 
-  edit namings = if edit @descriptions.last() is some(open) { open.namings } else { @preamble }
-  namings.extend(passage.namings)
+  edit open = @descriptions.last() else return @preamble.extend(passage.namings)
+  open.namings.extend(passage.namings)
+  open.passage_count += 1
+  open.unknown_names.extend(passage.unknown_names)
+  for range in passage.backward_ranges { open.add_doubt(:backward_range, range) }
 }
 
 // Reads words that are part of no unit's name, so a unit called Water District 3 is no heading.
@@ -198,7 +205,12 @@ fn Bill.read_word(edit self, text: [Word], start: Size, at: Size, end: Size) {
 }
 
 fn Description.add_doubt(edit self, kind: DoubtKind, take quoted: Quote) {
-  @doubts.push(Doubt { kind, quote: quoted, namings_before: @namings.size })
+  @doubts.push(Doubt {
+    kind,
+    quote: quoted,
+    namings_before: @namings.size,
+    passages_before: @passage_count,
+  })
 }
 
 fn quote(text: [Word]) -> Quote {

@@ -185,8 +185,9 @@ fn doubtful_words(description: Description, labels: Set<Text>) -> List<Finding> 
 fn is_error(doubt: Doubt, description: Description, labels: Set<Text>) -> Bool {
   precedes_unit = doubt.namings_before < description.namings.size
   match doubt.kind {
-    :range_or_list => true
-    :exclusion | :unread_heading => precedes_unit
+    :range_or_list | :backward_range => true
+    :exclusion => doubt.passages_before < description.passage_count
+    :unread_heading => precedes_unit
     :reference => precedes_unit and not labels.has(doubt.quote.text)
   }
 }
@@ -196,6 +197,7 @@ fn explain(severity: Severity, doubt: Doubt, label: Str) -> Finding {
   message = match doubt.kind {
     :exclusion | :range_or_list =>
       "District {label} uses \"{quoted}\", which isn't understood: name each unit in full"
+    :backward_range => "District {label} has a backward range: {quoted}"
     :reference => "District {quoted} is read as a passing reference, within District {label}"
     :unread_heading => "\"{quoted}\" isn't read as a heading, so District {label} continues"
   }

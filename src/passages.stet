@@ -1,14 +1,19 @@
-// Works out which units each name in a bill stands for.
-import idmap { Id }
-import ./catalog { Catalog, Unit }
+// Works out which units each name in a bill stands for, with any list that follows it.
+import ./catalog { Catalog }
 import ./headings
+import ./list_reader
 import ./mentions { Mention }
+import ./selection { Naming, Quote }
 import ./words { Word }
 
-pub data Naming { unit: Id<Unit>, line: Size }
-
 // The words from `start` up to but not including `end`, and the units that they name.
-pub data Passage { start: Size, end: Size, namings: List<Naming> = [] } where start < end
+pub data Passage {
+  start: Size,
+  end: Size,
+  namings: List<Naming> = [],
+  unknown_names: List<Quote> = [],
+  backward_ranges: List<Quote> = [],
+} where start < end
 
 // Whether each passage ends before the next one starts, so no word is part of two.
 pub spec fn are_in_order(found: [Passage], word_count: Int) -> Bool {
@@ -22,16 +27,31 @@ pub fn find(catalog: Catalog, text: [Word], names: [Mention]) -> List<Passage> {
   claim are_in_order(result, text.size)
 
   body_start = preamble_size(text, names)
-  names.map(name => {
-    if name.start < body_start { in_full(text, name) } else { read(catalog, text, name) }
-  })
+  var found = List<Passage>()
+  for index, name in names {
+    later = names[index + 1..]
+    found.push(
+      if name.start < body_start { in_full(text, name) } else { read(catalog, text, name, later) }
+    )
+  }
+
+  found
 }
 
-fn read(catalog: Catalog, text: [Word], name: Mention) -> Passage {
-  :tract(tract) = name.place else return in_full(text, name)
-  line = text[name.start].line
-  namings = catalog.tracts.at(tract).blocks.values().map(unit => Naming { unit, line })
-  Passage { start: name.start, end: name.end, namings }
+// `later` has the names that come after this one.
+fn read(catalog: Catalog, text: [Word], name: Mention, later: [Mention]) -> Passage {
+  :tract(id) = name.place else return in_full(text, name)
+  tract = catalog.tracts.at(id)
+  room = text[..later.first()?.start else text.size]
+  list = list_reader.blocks_after(room, name.end)
+  items = list?.items else []
+  Passage {
+    start: name.start,
+    end: list?.end else name.end,
+    namings: selection.namings(tract, text[name.start].line, list?.items),
+    unknown_names: selection.unknown_names(tract, items),
+    backward_ranges: selection.backward_ranges(tract, items),
+  }
 }
 
 // Only a unit's own name names anything here.

@@ -56,7 +56,60 @@ test "shorthand after a tract's name is as doubtful as after a unit's" {
   expect reading("Tract 12 and 13") == "{whole}, doubt 13"
 }
 
+test "a list names just its blocks, however it's introduced and separated" {
+  (mark, link) = (each(" ", ": ", ", "), each(", ", " and ", ", AND ", " and, "))
+  (first, second) = (each("Blocks", "BLOCK"), each("", "Block ", "blocks "))
+  expect reading("Tract 12{mark}{first} 01003{link}{second}01000") == "1003, 1000"
+}
+
+test "a range has both its ends, and spans gaps" {
+  link = each(" through ", " THRU ", " to ", "-", "\u{2013}", "-\n", "-\n\n")
+  range = "1000{link}{each("", "Block ")}1004"
+  expect reading("Tract 12: Blocks {range}, 999") == "1000, 1001, 1003, 1004, 999"
+  expect reading("Tract 12: Blocks 999, {range}") == whole
+  expect reading("Tract 12: Blocks 999-999") == "999"
+}
+
+test "a block's line is that of its number, or of the start of its range" {
+  expect lines("Tract 12:\nBlocks\n999, 1000-\n1001, Blocks\n1003 to\n1004") == [3, 3, 3, 5, 5]
+}
+
+test "a list stops at what isn't an item, which may be shorthand" {
+  expect reading("Tract 12: Blocks 999, 1000A, 1001") == "999, doubt 1000A"
+  expect reading("Tract 12: Blocks 999, 1000-1001-1003") == "999, doubt 1000-1001-1003"
+  expect reading("Tract 12: Blocks 999 through 1000A") == "999, doubt through"
+  expect reading("Tract 12: Blocks 999-1000 to 1003") == "999, 1000, doubt to"
+  expect reading("Tract 12: Blocks 999{each(" - ", " -", "- ", "; ", " ", " or ")}1001") == "999"
+  expect reading("Tract 12: Blocks 1000,1001") == "{whole}, unknown Blocks 1000,1001"
+}
+
+test "a list has to follow a tract's name" {
+  expect reading("Tract 12; Blocks 999, 1000") == "{whole}, unknown Blocks 999"
+  expect reading("Tract 13: Blocks 999, 1000") == "Tract 13, unknown Blocks 999"
+}
+
+test "a list stops before any other name" {
+  expect reading("Tract 12: Blocks 999, 5th Ward") == "999, 5th Ward"
+  expect reading("Tract 12: Blocks 999 to Block 1001, Tract 12, Adams County")
+    == "999, 1001, doubt to"
+  expect reading("Tract 12.01, Block 1003") == "Tract 12.01 Block 7, 1003"
+}
+
+test "an unknown item or end names nothing, and the rest is still read" {
+  huge = "9".repeat(30)
+  expect reading("TRACT 12: Blocks 01002, 999-{huge}, 1005 to 1003, 1001")
+    == "1001, unknown Tract 12 Block 01002, unknown Tract 12 Block {huge}, unknown Tract 12 Block 1005"
+  expect bill_of("District 1: Tract 12: Blocks 1-\n2, 3 to\n4").descriptions[0].unknown_names
+      .map(name => Int(name.line))
+    == [1, 2, 2, 3]
+}
+
+test "so does a backward range" {
+  expect reading("Tract 12: Blocks 1000-999, 1004") == "1004, doubt 1000 to 999"
+}
+
 test "before the first heading, only a unit's own name is read" {
-  prose = "AN ACT on District 1 to move Tract 12 and Tract 13. District 1: Tract 12"
+  prose =
+    "AN ACT on District 1 to move Tract 12, Tract 12: Blocks 999 and Tract 13. District 1: Tract 12"
   expect bill_of(prose).preamble.map(naming => shown(naming)) == ["Tract 13"]
 }

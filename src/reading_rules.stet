@@ -59,12 +59,15 @@ spec fn labels_before(text: [Word], names: [Passage], at: Size) -> [Text] {
   if heading_at(text, names, at - 1) is some(label) { earlier + [label] } else { earlier }
 }
 
-// Whether a description has something like "Tract 99" at this word, with no word of a unit's name.
+// Whether a description has something like "Tract 99" at this word, with no word of a unit's name,
+// or a list that starts here and has an unknown item.
 spec fn is_unknown_name_at(text: [Word], names: [Passage], at: Size) -> Bool {
-  is_outside(names, at, at + 1)
-    and labels_before(text, names, at).size > 0
-    and unit_like_end(text, at) is some(end)
-    and is_outside(names, at, end)
+  labels_before(text, names, at).size > 0
+    and if is_outside(names, at, at + 1) {
+      unit_like_end(text, at) is some(end) and is_outside(names, at, end)
+    } else {
+      any name in names { name.start == at and name.unknown_names.size > 0 }
+    }
 }
 
 proof fn no_heading_in_name(text: [Word], names: [Passage], name: Passage, at: Size) {

@@ -3,7 +3,7 @@
 import ./words { Word, is_one_of }
 
 const exclusions: List<Text> = ["except", "excepting", "excluding", "not"]
-const range_words: List<Text> = ["through", "thru", "to"]
+pub const range_words: List<Text> = ["through", "thru", "to"]
 const list_links: List<Text> = [",", "and", ", and", "and ,"]
 
 pub fn is_exclusion(text: [Word], at: Size) -> Bool { is_one_of(text, at, exclusions) }

@@ -3,7 +3,7 @@
 import unicode
 
 // A run of letters and digits, or a single punctuation mark. `text` is spelled as in the source.
-pub data Word { text: Str, line: Size }
+pub data Word { text: Str, line: Size, follows_space: Bool = true }
 
 // The words that come before a census number, as in "Tract 12" and "Block Group 2".
 pub const unit_kinds: List<Text> = ["tract", "tracts", "block", "blocks"]
@@ -19,7 +19,12 @@ pub fn split(prose: Str) -> List<Word> {
     (gap, next) = unicode.split_prefix_where(rest, is_gap)
     if next.is_empty() { return words }
 
-    word = Word { text: next[..word_size(next, words)], line: line + line_breaks_in(gap) }
+    word = Word {
+      text: next[..word_size(next, words)],
+      line: line + line_breaks_in(gap),
+      follows_space: gap.chars.any(c => c.is_space()),
+    }
+
     (rest, line) = (next[word.text.size..], word.last_line())
     words.push(word)
   }
@@ -54,6 +59,29 @@ pub fn is_one_of(text: [Word], at: Int, keys: [Text]) -> Bool {
 pub fn after_number_sign(text: [Word], at: Size, signs: [Text]) -> Size {
   if not is_one_of(text, at, signs) { return at }
   at + if is_one_of(text, at + 1, ["."]) { 2 } else { 1 }
+}
+
+// If this word starts with a digit, returns its spelling as a census number, and where that ends.
+// `split` only knows a list's first number for one, so a later one may have lost its suffix.
+pub fn census_number_at(text: [Word], start: Size) -> (Text, Size)? {
+  first = try text.get(start)
+  var spelling = first.spelling(), end = start + 1
+  if not spelling[0].is_digit() { return none }
+
+  while text.get(end + 1) is some(next) and adds_suffix(text[end], next) {
+    spelling.add("-{next.spelling()}")
+    end += 2
+  }
+
+  (spelling, end)
+}
+
+fn adds_suffix(mark: Word, next: Word) -> Bool {
+  not mark.follows_space
+    and mark.key() == "-"
+    and (not next.follows_space or next.line > mark.line)
+    and next.text.chars.first() is some(c)
+    and is_in_word(c)
 }
 
 // Returns how many bytes the word at the start of `text` has.

@@ -29,6 +29,12 @@ test "any other hyphen at the end of a line is a word of its own" {
   expect split(prose)[1].text == "-"
 }
 
+test "a later number of a list has the same suffix as the first would" {
+  number = "12{each("", " ")}{each("-", "\u{2013}", "/")}{each("", " ", "\n", " \n\n")}{each("14", "North-2", "(")}"
+  expect census_number_at(split("Tracts 11, {number}"), 3)?.0
+    == split("Tracts {number}")[1].spelling()
+}
+
 test "each word knows its line" {
   expect split("a b\r\n\r\nc\n").map(word => word.line) == [1, 1, 3]
 }

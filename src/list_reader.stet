@@ -1,0 +1,78 @@
+// Reads the words of a list, such as "Blocks 1000, 1002 through 1005", without the catalog. A
+// caller stops a list early by cutting the text short.
+import ./block_numbers { BlockNumber }
+import ./shorthand { range_words }
+import ./words { Word, is_one_of }
+
+pub data Number { value: BlockNumber, written: Text, line: Size }
+
+// A range has a `last`.
+pub data Item { first: Number, last: Number? = none }
+
+// `end` is the first word after the list.
+pub data BlockList { items: List<Item>, end: Size }
+
+const block_words: List<Text> = ["block", "blocks"]
+const tract_marks: List<Text> = [":", ","]
+
+// Returns the list that follows a tract's name, which ends at `name_end`.
+pub fn blocks_after(text: [Word], name_end: Size) -> BlockList? {
+  block_list_at(text, after_any(text, name_end, tract_marks))
+}
+
+fn block_list_at(text: [Word], start: Size) -> BlockList? {
+  if not is_one_of(text, start, block_words) { return none }
+
+  (first, first_end) = try item_at(text, start)
+  var list = BlockList { items: [first], end: first_end }
+  while after_separator(text, list.end) is some(at) and item_at(text, at) is some((item, end)) {
+    list.items.push(item)
+    list.end = end
+  }
+
+  list
+}
+
+// Returns the item that starts at this word, and where it ends.
+fn item_at(text: [Word], start: Size) -> (Item, Size)? {
+  at = after_any(text, start, block_words)
+  (written, end) = try words.census_number_at(text, at)
+  (head, tail) = written.cut('-')
+  first = try number_of(head, text[at].line)
+  if tail is some(suffix) {
+    if not block_words.has(suffix.lower_ascii()) {
+      return (Item { first, last: try number_of(suffix, text[end - 1].last_line()) }, end)
+    }
+
+    // As in "Block 1002-Block 1005".
+    (last, range_end) = try number_at(text, end)
+    return (Item { first, last }, range_end)
+  }
+
+  if is_one_of(text, end, range_words)
+      and number_at(text, after_any(text, end + 1, block_words)) is some((last, range_end)) {
+    return (Item { first, last }, range_end)
+  }
+
+  (Item { first }, end)
+}
+
+fn number_at(text: [Word], at: Size) -> (Number, Size)? {
+  (written, end) = try words.census_number_at(text, at)
+  (try number_of(written, text[at].line), end)
+}
+
+fn number_of(written: Str, line: Size) -> Number? {
+  Number { value: try block_numbers.parse(written), written, line }
+}
+
+// Steps over a comma, "and", or both in either order. Returns none if there's neither.
+fn after_separator(text: [Word], at: Size) -> Size? {
+  if is_one_of(text, at, [","]) { return after_any(text, at + 1, ["and"]) }
+  if is_one_of(text, at, ["and"]) { after_any(text, at + 1, [","]) } else { none }
+}
+
+// Steps over a word with one of these keys, if there's one here.
+fn after_any(text: [Word], at: Size, keys: [Text]) -> Size {
+  if is_one_of(text, at, keys) { at + 1 } else { at }
+}
