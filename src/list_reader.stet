@@ -12,12 +12,18 @@ pub data Item { first: Number, last: Number? = none }
 // `end` is the first word after the list.
 pub data BlockList { items: List<Item>, end: Size }
 
-const block_words: List<Text> = ["block", "blocks"]
-const tract_marks: List<Text> = [":", ","]
+pub const block_words: List<Text> = ["block", "blocks"]
+pub const tract_marks: List<Text> = [":", ","]
 
 // Returns the list that follows a tract's name, which ends at `name_end`.
 pub fn blocks_after(text: [Word], name_end: Size) -> BlockList? {
   block_list_at(text, after_any(text, name_end, tract_marks))
+}
+
+// Returns the number if the text is only that, or "Block" and that.
+pub fn lone_number(text: [Word]) -> BlockNumber? {
+  at = after_any(text, 0, block_words)
+  if at + 1 == text.size { block_numbers.parse(text[at].spelling()) } else { none }
 }
 
 fn block_list_at(text: [Word], start: Size) -> BlockList? {

@@ -1,10 +1,11 @@
 // Works out which units each name in a bill stands for, with any list that follows it.
-import ./catalog { Catalog }
+import idmap { Id }
+import ./catalog { Catalog, Tract }
 import ./headings
-import ./list_reader
+import ./list_reader { block_words, tract_marks }
 import ./mentions { Mention }
 import ./selection { Naming, Quote }
-import ./words { Word }
+import ./words { Word, is_one_of }
 
 // The words from `start` up to but not including `end`, and the units that they name.
 pub data Passage {
@@ -29,6 +30,8 @@ pub fn find(catalog: Catalog, text: [Word], names: [Mention]) -> List<Passage> {
   body_start = preamble_size(text, names)
   var found = List<Passage>()
   for index, name in names {
+    if found.last() is some(previous) and name.start < previous.end { continue }
+
     later = names[index + 1..]
     found.push(
       if name.start < body_start { in_full(text, name) } else { read(catalog, text, name, later) }
@@ -40,18 +43,45 @@ pub fn find(catalog: Catalog, text: [Word], names: [Mention]) -> List<Passage> {
 
 // `later` has the names that come after this one.
 fn read(catalog: Catalog, text: [Word], name: Mention, later: [Mention]) -> Passage {
-  :tract(id) = name.place else return in_full(text, name)
+  (id, tract_end) = tract_at(catalog, text, name) else return in_full(text, name)
   tract = catalog.tracts.at(id)
-  room = text[..later.first()?.start else text.size]
-  list = list_reader.blocks_after(room, name.end)
+  stop = later.first_where(other => not is_block_of(tract, other, text[other.start..other.end]))
+  room = text[..stop?.start else text.size]
+  list = list_reader.blocks_after(room, tract_end)
+  end = list?.end else tract_end
+  if name.place is :unit(_) and end <= name.end { return in_full(text, name) }
+
   items = list?.items else []
   Passage {
     start: name.start,
-    end: list?.end else name.end,
+    end,
     namings: selection.namings(tract, text[name.start].line, list?.items),
     unknown_names: selection.unknown_names(tract, items),
     backward_ranges: selection.backward_ranges(tract, items),
   }
+}
+
+// If this is a tract's name, or a block's that reads as its tract's name and a list of just that
+// block, returns the tract and where the tract's name ends.
+fn tract_at(catalog: Catalog, text: [Word], name: Mention) -> (Id<Tract>, Size)? {
+  if name.place is :tract(tract) { return (tract, name.end) }
+
+  list_start = name.end - 2
+  if list_start <= name.start or not is_one_of(text, list_start, block_words) { return none }
+  end = if is_one_of(text, list_start - 1, tract_marks) { list_start - 1 } else { list_start }
+  tract = try catalog.tracts.find(words.key_of(text[name.start..end]))
+  if is_block_of(catalog.tracts.at(tract), name, text[list_start..name.end]) {
+    (tract, end)
+  } else {
+    none
+  }
+}
+
+// Whether these words, as an item of the tract's list, would name the same unit as `name` does.
+fn is_block_of(tract: Tract, name: Mention, item: [Word]) -> Bool {
+  name.place is :unit(unit)
+    and list_reader.lone_number(item) is some(number)
+    and tract.blocks.get(number) == unit
 }
 
 // Only a unit's own name names anything here.

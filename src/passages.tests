@@ -13,6 +13,7 @@ const sample_catalog = """
   Tract 13,1,,
   Tract 12 Annex,1,,
   5th Ward,1,,
+  Tract 12 Block 5,1,,
   """
 
 fn bill_of(prose: Str) -> Bill {
@@ -59,7 +60,7 @@ test "shorthand after a tract's name is as doubtful as after a unit's" {
 test "a list names just its blocks, however it's introduced and separated" {
   (mark, link) = (each(" ", ": ", ", "), each(", ", " and ", ", AND ", " and, "))
   (first, second) = (each("Blocks", "BLOCK"), each("", "Block ", "blocks "))
-  expect reading("Tract 12{mark}{first} 01003{link}{second}01000") == "1003, 1000"
+  expect reading("Tract 12{mark}{first} {each("1000", "01000")}{link}{second}1003") == "1000, 1003"
 }
 
 test "a range has both its ends, and spans gaps" {
@@ -95,6 +96,22 @@ test "a list stops before any other name" {
   expect reading("Tract 12.01, Block 1003") == "Tract 12.01 Block 7, 1003"
 }
 
+test "a block's own name may start a list, or be an item of its tract's" {
+  expect reading("Tract 12 Block 999 through 1001") == "999, 1000, 1001"
+  expect reading("Tract 12: Block 1003, 999 to Block 1003; Block 1003")
+    == "1003, 999, 1000, 1001, 1003, 1003"
+  expect lines("Tract 12\nBlock 999,\n1000") == [2, 3]
+}
+
+test "a block's own name with no more after it is read as any unit's is" {
+  expect lines("Tract 12\nBlock 999, Tract 12,\nBlock 1000") == [1, 2]
+  expect reading("Tract 12 Block 999 to Tract 12 Block 1004") == "999, 1004, doubt to"
+}
+
+test "a unit that's only named like a block starts no list" {
+  expect reading("Tract 12 Block 5, 999") == "Tract 12 Block 5, doubt 999"
+}
+
 test "an unknown item or end names nothing, and the rest is still read" {
   huge = "9".repeat(30)
   expect reading("TRACT 12: Blocks 01002, 999-{huge}, 1005 to 1003, 1001")
@@ -109,7 +126,6 @@ test "so does a backward range" {
 }
 
 test "before the first heading, only a unit's own name is read" {
-  prose =
-    "AN ACT on District 1 to move Tract 12, Tract 12: Blocks 999 and Tract 13. District 1: Tract 12"
-  expect bill_of(prose).preamble.map(naming => shown(naming)) == ["Tract 13"]
+  prose = "AN ACT on District 1 to move Tract 12, Tract 12 Block 999, 1000 and Block 1003. District 1: Tract 12"
+  expect bill_of(prose).preamble.map(naming => shown(naming)) == ["999", "1003"]
 }

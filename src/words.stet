@@ -48,7 +48,9 @@ pub fn Word.key(self) -> Text {
 }
 
 // Returns the keys of a name's words, with a space between each two.
-pub fn name_key(name: Str) -> Text { split(name).map(word => word.key()).join(" ") }
+pub fn name_key(name: Str) -> Text { key_of(split(name)) }
+
+pub fn key_of(name: [Word]) -> Text { name.map(word => word.key()).join(" ") }
 
 // Whether there's a word at this position, and it has one of these keys.
 pub fn is_one_of(text: [Word], at: Int, keys: [Text]) -> Bool {
