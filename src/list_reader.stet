@@ -14,10 +14,21 @@ pub data BlockList { items: List<Item>, end: Size }
 
 pub const block_words: List<Text> = ["block", "blocks"]
 pub const tract_marks: List<Text> = [":", ","]
+const exception_words: List<Text> = ["except", "excepting", "excluding"]
 
 // Returns the list that follows a tract's name, which ends at `name_end`.
 pub fn blocks_after(text: [Word], name_end: Size) -> BlockList? {
   block_list_at(text, after_any(text, name_end, tract_marks))
+}
+
+// Returns the list of an exception that follows a tract's name or its list, which ends at `end`.
+pub fn exception_after(text: [Word], end: Size) -> BlockList? {
+  at = after_any(text, end, [","])
+  if not is_one_of(text, at, exception_words) { return none }
+  block_list_at(
+    text,
+    if is_one_of(text, at, ["except"]) { after_any(text, at + 1, ["for"]) } else { at + 1 },
+  )
 }
 
 // Returns the number if the text is only that, or "Block" and that.

@@ -48,14 +48,17 @@ fn read(catalog: Catalog, text: [Word], name: Mention, later: [Mention]) -> Pass
   stop = later.first_where(other => not is_block_of(tract, other, text[other.start..other.end]))
   room = text[..stop?.start else text.size]
   list = list_reader.blocks_after(room, tract_end)
-  end = list?.end else tract_end
+  list_end = list?.end else tract_end
+  exception = list_reader.exception_after(room, list_end)
+  end = exception?.end else list_end
   if name.place is :unit(_) and end <= name.end { return in_full(text, name) }
 
-  items = list?.items else []
+  left_out = exception?.items else []
+  items = (list?.items else []) + left_out
   Passage {
     start: name.start,
     end,
-    namings: selection.namings(tract, text[name.start].line, list?.items),
+    namings: selection.namings(tract, text[name.start].line, list?.items, left_out),
     unknown_names: selection.unknown_names(tract, items),
     backward_ranges: selection.backward_ranges(tract, items),
   }

@@ -125,6 +125,31 @@ test "so does a backward range" {
   expect reading("Tract 12: Blocks 1000-999, 1004") == "1004, doubt 1000 to 999"
 }
 
+test "an exception leaves blocks out of a tract or a list" {
+  word = "{each(" ", ", ")}{each("except", "EXCEPT For", "excepting", "Excluding")}"
+  expect reading("Tract 12{word} Blocks 1000-1003") == "999, 1004"
+  expect reading("Tract 12: Blocks 999-1001{word} Block 1003 and 1000") == "999, 1001"
+  expect reading("Tract 12 Block 999{word} Block 999") == ""
+}
+
+test "an exception's bad items are errors, and leave nothing out" {
+  expect reading("Tract 12 except Blocks 1003-1000, 999-1002, 1004")
+    == "999, 1000, 1001, 1003, unknown Tract 12 Block 1002, doubt 1003 to 1000"
+}
+
+test "an exception takes nothing from another mention" {
+  expect reading("Block 1003; Tract 12 except Blocks 1000-1004; Tract 12: Blocks 1000")
+    == "1003, 999, 1000"
+}
+
+test "any other exception isn't read" {
+  expect reading("Tract 12 except Tract 12 Block 999") == "{whole}, 999, doubt except"
+  expect reading("Tract 12{each(": except", " excluding for")} Block 999")
+    .starts_with("{whole}, unknown Block 999, doubt exc")
+  expect reading("Tract 12 except Blocks 1000-1004, except Block 999")
+    == "999, unknown Block 999, doubt except"
+}
+
 test "before the first heading, only a unit's own name is read" {
   prose = "AN ACT on District 1 to move Tract 12, Tract 12 Block 999, 1000 and Block 1003. District 1: Tract 12"
   expect bill_of(prose).preamble.map(naming => shown(naming)) == ["999", "1003"]

@@ -1,4 +1,4 @@
-// Which of a tract's blocks a list names, and what's wrong with its items.
+// Which of a tract's blocks a list and an exception name, and what's wrong with their items.
 import idmap { Id }
 import ./catalog { Tract, Unit }
 import ./list_reader { Item, Number }
@@ -6,10 +6,17 @@ import ./list_reader { Item, Number }
 pub data Naming { unit: Id<Unit>, line: Size }
 pub data Quote { text: Text, line: Size }
 
-// With no list, this is the whole tract, whose name is on `line`.
-pub fn namings(tract: Tract, line: Size, list: [Item]?) -> List<Naming> {
-  items = list else return tract.blocks.values().map(unit => Naming { unit, line })
-  items.flat_map(item => blocks_of(tract, item).map(unit => Naming { unit, line: item.first.line }))
+// With no list, this starts from the whole tract, whose name is on `line`.
+pub fn namings(tract: Tract, line: Size, list: [Item]?, exception: [Item]) -> List<Naming> {
+  listed = if list is some(items) {
+    items.flat_map(item => blocks_of(tract, item)
+      .map(unit => Naming { unit, line: item.first.line }))
+  } else {
+    tract.blocks.values().map(unit => Naming { unit, line })
+  }
+
+  left_out = Set.of(exception.flat_map(item => blocks_of(tract, item)))
+  listed.filter(naming => not left_out.has(naming.unit))
 }
 
 // A range that's backward or has an unknown end has no blocks.
