@@ -30,7 +30,7 @@ pub data Doubt { kind: DoubtKind, quote: Quote, namings_before: Size, passages_b
 
 pub type DoubtKind =
   | exclusion       // a word such as "except"
-  | range_or_list   // a word such as "through", or a bare number, after a unit's name
+  | range_or_list   // a word such as "through", or a bare number, after a name or a list
   | backward_range  // a range of blocks whose first number is the greater
   | reference       // the label of another district that's referred to in passing
   | unread_heading  // what looks like a heading, but has no label that we know
@@ -142,6 +142,7 @@ fn Bill.add_passage(edit self, passage: Passage) {
   open.passage_count += 1
   open.unknown_names.extend(passage.unknown_names)
   for range in passage.backward_ranges { open.add_doubt(:backward_range, range) }
+  if passage.trailing_of is some(word) { open.add_doubt(:range_or_list, word) }
 }
 
 // Reads words that are part of no unit's name, so a unit called Water District 3 is no heading.

@@ -14,6 +14,7 @@ pub data Passage {
   namings: List<Naming> = [],
   unknown_names: List<Quote> = [],
   backward_ranges: List<Quote> = [],
+  trailing_of: Quote? = none,  // as in "Tract 11, Block 1000 of Tract 12"
 } where start < end
 
 // Whether each passage ends before the next one starts, so no word is part of two.
@@ -61,6 +62,11 @@ fn read(catalog: Catalog, text: [Word], name: Mention, later: [Mention]) -> Pass
     namings: selection.namings(tract, text[name.start].line, list?.items, left_out),
     unknown_names: selection.unknown_names(tract, items),
     backward_ranges: selection.backward_ranges(tract, items),
+    trailing_of: if end > tract_end and is_one_of(room, end, ["of"]) {
+      Quote { text: text[end].spelling(), line: text[end].line }
+    } else {
+      none
+    },
   }
 }
 

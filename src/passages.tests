@@ -13,6 +13,7 @@ const sample_catalog = """
   Tract 13,1,,
   Tract 12 Annex,1,,
   5th Ward,1,,
+  Of Lake,1,,
   Tract 12 Block 5,1,,
   """
 
@@ -148,6 +149,18 @@ test "any other exception isn't read" {
     .starts_with("{whole}, unknown Block 999, doubt exc")
   expect reading("Tract 12 except Blocks 1000-1004, except Block 999")
     == "999, unknown Block 999, doubt except"
+}
+
+test "of is shorthand straight after a block list" {
+  expect reading("Tract 12 Block 999, 1000 OF Tract 13") == "999, 1000, Tract 13, doubt OF"
+  expect reading("Tract 12: Block 999 of Adams County") == "999, doubt of"
+  expect reading("Tract 12 except Blocks 1000-1004 of Tract 13") == "999, Tract 13, doubt of"
+}
+
+test "but not after a block's own name, or in another name" {
+  expect reading("Tract 12 Block 999 of Adams County") == "999"
+  expect reading("Tract 12: Blocks 999 Of Lake") == "999, Of Lake"
+  expect reading("Tract 12: Blocks 999, of Adams County") == "999"
 }
 
 test "before the first heading, only a unit's own name is read" {
