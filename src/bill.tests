@@ -98,9 +98,9 @@ test "a passing reference is kept, and doesn't end the description" {
 }
 
 test "names that the catalog doesn't have are kept" {
-  prose = "District 1: each tract below: Tract 1.05, Tracts 1 and 2, Tract 2 Block Group 4, block 7"
+  prose = "District 1: each tract below: Tract 1.05, Tracts 9 and 2, Tract 2 Block Group 4, block 7"
   expect read_bill(sample_catalog(), prose).descriptions[0].unknown_names.map(name => name.text)
-    == ["Tract 1.05", "Tracts 1", "Block Group 4", "block 7"]
+    == ["Tract 1.05", "Tract 9", "Block Group 4", "block 7"]
 }
 
 test "every kind of unit can be unknown, however its number is introduced" {
@@ -108,8 +108,9 @@ test "every kind of unit can be unknown, however its number is introduced" {
     each("Tract", "Tracts", "Block", "Blocks", "Block Group", "Block Groups", "Voting District")
   sign = each(" ", " No. ", " no ", " Nos. ", " Number ", " numbers ", " numbered ", " #")
   name = "{kind}{sign}9"
+  quoted = if name == "Tracts 9" { "Tract 9" } else { name }  // That's a tract list.
   expect read_bill(sample_catalog(), "District 1: {name}").descriptions[0].unknown_names
-    == [Quote { text: name, line: 1 }]
+    == [Quote { text: quoted, line: 1 }]
 }
 
 test "a voting district with any label is an unknown name, and nothing else" {

@@ -11,6 +11,9 @@ pub data Item { first: Number, last: Number? = none }
 
 // `end` is the first word after the list.
 pub data BlockList { items: List<Item>, end: Size }
+pub data TractList { items: List<TractItem>, end: Size }
+
+pub data TractItem { written: Text, line: Size }
 
 pub const block_words: List<Text> = ["block", "blocks"]
 pub const tract_marks: List<Text> = [":", ","]
@@ -35,6 +38,20 @@ pub fn exception_after(text: [Word], end: Size) -> BlockList? {
 pub fn lone_number(text: [Word]) -> BlockNumber? {
   at = after_any(text, 0, block_words)
   if at + 1 == text.size { block_numbers.parse(text[at].spelling()) } else { none }
+}
+
+// Returns the list, such as "Tracts 11, 12.01 and 13", that starts at this word.
+pub fn tract_list_at(text: [Word], start: Size) -> TractList? {
+  if not is_one_of(text, start, ["tracts"]) { return none }
+
+  var list = TractList { items: [], end: start }, next: Size? = start + 1
+  while next is some(at) and words.census_number_at(text, at) is some((written, end)) {
+    list.items.push(TractItem { written, line: text[at].line })
+    list.end = end
+    next = after_separator(text, end)
+  }
+
+  if list.items.is_empty() { none } else { list }
 }
 
 fn block_list_at(text: [Word], start: Size) -> BlockList? {

@@ -1,8 +1,8 @@
-// Works out which units each name in a bill stands for, with any list that follows it.
+// Works out which units a bill's names and lists stand for.
 import idmap { Id }
 import ./catalog { Catalog, Tract }
 import ./headings
-import ./list_reader { block_words, tract_marks }
+import ./list_reader { TractList, block_words, tract_marks }
 import ./mentions { Mention }
 import ./selection { Naming, Quote }
 import ./words { Word, is_one_of }
@@ -29,17 +29,54 @@ pub fn find(catalog: Catalog, text: [Word], names: [Mention]) -> List<Passage> {
   claim are_in_order(result, text.size)
 
   body_start = preamble_size(text, names)
-  var found = List<Passage>()
+  var found = List<Passage>(), at: Size = 0
   for index, name in names {
-    if found.last() is some(previous) and name.start < previous.end { continue }
+    if name.start < at { continue }  // It's an item of the last list.
 
-    later = names[index + 1..]
-    found.push(
-      if name.start < body_start { in_full(text, name) } else { read(catalog, text, name, later) }
-    )
+    found.append(tract_lists(catalog, text[..name.start], max(at, body_start)))
+    passage = if name.start < body_start {
+      in_full(text, name)
+    } else {
+      read(catalog, text, name, names[index + 1..])
+    }
+
+    at = passage.end
+    found.push(passage)
+  }
+
+  found + tract_lists(catalog, text, max(at, body_start))
+}
+
+// Reads every tract list from this word on, where there's no name from the catalog.
+fn tract_lists(catalog: Catalog, text: [Word], start: Size) -> List<Passage> {
+  var found = List<Passage>(), at = start
+  while at < text.size {
+    if list_reader.tract_list_at(text, at) is some(list) {
+      found.push(read_tract_list(catalog, at, list))
+      at = list.end
+    } else {
+      at += 1
+    }
   }
 
   found
+}
+
+fn read_tract_list(catalog: Catalog, start: Size, list: TractList) -> Passage {
+  var passage = Passage { start, end: list.end }
+  for item in list.items {
+    (name, line) = ("Tract {item.written}", item.line)
+    key = words.name_key(name)
+    if catalog.units.find(key) is some(unit) {
+      passage.namings.push(Naming { unit, line })
+    } else if catalog.tracts.find(key) is some(tract) {
+      passage.namings.append(selection.namings(catalog.tracts.at(tract), line, none, []))
+    } else {
+      passage.unknown_names.push(Quote { text: name, line })
+    }
+  }
+
+  passage
 }
 
 // `later` has the names that come after this one.

@@ -163,7 +163,26 @@ test "but not after a block's own name, or in another name" {
   expect reading("Tract 12: Blocks 999, of Adams County") == "999"
 }
 
+test "a tract list names units and whole tracts, each on its own line" {
+  list = "{each("Tracts", "TRACTS")} 13{each(",", " and", ", And", " and,")}\n12"
+  expect reading("{list} of Adams County") == "Tract 13, {whole}"
+  expect lines(list) == [1, 2, 2, 2, 2, 2]
+  expect reading("Tracts 13 and Tracts 12.01, 5th Ward")
+    == "Tract 13, Tract 12.01 Block 7, 5th Ward"
+}
+
+test "a tract list's unknown item is an error, and the rest is still read" {
+  expect reading("tracts 99a, 12-North, 12-13 and 13")
+    == "Tract 13, unknown Tract 99a, unknown Tract 12-North, unknown Tract 12-13"
+}
+
+test "a tract list takes no range, block list or exception" {
+  expect reading("Tracts 13 through 14") == "Tract 13, doubt through"
+  expect reading("Tracts 12: Blocks 999") == "{whole}, unknown Blocks 999"
+  expect reading("Tracts 12 except Block 999") == "{whole}, unknown Block 999, doubt except"
+}
+
 test "before the first heading, only a unit's own name is read" {
-  prose = "AN ACT on District 1 to move Tract 12, Tract 12 Block 999, 1000 and Block 1003. District 1: Tract 12"
+  prose = "AN ACT on District 1 to move Tracts 12 and 13, Tract 12, Tract 12 Block 999, 1000 and Block 1003. District 1: Tract 12"
   expect bill_of(prose).preamble.map(naming => shown(naming)) == ["999", "1003"]
 }
