@@ -86,6 +86,100 @@ pub table Voting | spelling: Str {
   shouted        | "VOTING"
 }
 
+pub table Separator | text: Str {
+  comma             | ","
+  conjunction       | "and"
+  both              | ", AND"
+}
+
+pub table Numeral | spelling: Str | value: Int {
+  first           | "999"         | 999
+  second          | "1000"        | 1000
+  padded          | "01000"       | 1000
+  gap             | "1001"        | 1001
+  third           | "1002"        | 1002
+  last            | "1003"        | 1003
+}
+
+pub table BlockWord | text: Str {
+  singular          | "Block"
+  plural            | "BLOCKS"
+}
+
+pub table Joint | text: Str {
+  through       | "through"
+  thru          | "Thru"
+  to            | "to"
+  hyphen        | "-"
+}
+
+pub data Span { first: Numeral, rest: (Joint, BlockWord?, Numeral)? }
+pub type MoreSpans = List<(Separator, BlockWord?, Span)> where it.size <= 3
+pub data Listing { word: BlockWord, span: Span, more: MoreSpans }
+
+pub table Mark | text: Str {
+  nothing      | ""
+  colon        | ":"
+  comma        | ","
+}
+
+pub table Excepting | text: Str {
+  plain             | "except"
+  with_for          | ", Except for"
+  participle        | ", excepting"
+  shouted           | "EXCLUDING"
+}
+
+// What follows a tract or a list, so that the next item isn't read as more of it.
+pub table Closing | word: Str {
+  plain           | "only"
+  of              | "of"
+  range           | "through"
+}
+
+// A mention of Tract 7.
+pub data Portion { list: (Mark, Listing)?, exception: (Excepting, Listing)?, closing: Closing }
+
+pub table ListedTract | spelling: Str {
+  unit                | "12"
+  split               | "12.01"
+  hyphenated          | "12-14"
+  divided             | "7"
+  unknown             | "99"
+  suffixed            | "12-North"
+}
+
+pub type MoreTracts = List<(Separator, ListedTract)> where it.size <= 3
+
+fn ListedTract.places(self) -> List<Place> {
+  if self == :divided { return blocks }
+  Place.all.filter(place => place.spelling == "Tract {@spelling}")
+}
+
+fn Numeral.is_known(self) -> Bool { blocks.any(block => block.number == @value) }
+
+fn Span.places(self) -> List<Place> {
+  last = if @rest is some((_, _, numeral)) { numeral } else { @first }
+  if not @first.is_known() or not last.is_known() { return [] }
+  blocks.filter(block => block.number is some(number) and @first.value <= number <= last.value)
+}
+
+fn Listing.places(self) -> List<Place> {
+  @span.places() + @more.flat_map(((_, _, span)) => span.places())
+}
+
+fn Portion.keeps(self, place: Place) -> Bool {
+  not (@exception is some((_, listing)) and listing.places().has(place))
+}
+
+// The block whose own name the mention starts with.
+fn Portion.opening_block(self) -> Place? {
+  (mark, listing) = try @list
+  if listing.span.rest is some((:hyphen, _, _)) { return none }
+  opening = "Tract 7{mark.text} {listing.word.text} {listing.span.first.spelling}"
+  blocks.first_where(block => block.spelling == opening)
+}
+
 pub type Item =
   | name(Place)
   | shouted(Place)
@@ -96,10 +190,28 @@ pub type Item =
   | followed(Place, Link, Follower)
   | exclusion(Exclusion)
   | voting_district(Form, Voting, Label)  // written as a heading would be, and not in the catalog
-  | whole_tract
+  | portion(Portion)
+  | tract_list(ListedTract, MoreTracts, Closing)
 
-pub fn Item.names_a_place(self) -> Bool {
-  self is :name(_) | :shouted(_) | :overlapping | :followed(_, _, _) | :whole_tract
+fn Item.is_a_name(self) -> Bool {
+  self is :name(_)
+    | :shouted(_)
+    | :overlapping
+    | :followed(_, _, _)
+    | :portion(_)
+    | :tract_list(_, _, _)
+}
+
+fn Item.names_a_place(self) -> Bool {
+  match self {
+    :portion(portion) => {
+      listed = if portion.list is some((_, listing)) { listing.places() } else { blocks }
+      listed.any(place => portion.keeps(place))
+    }
+    :tract_list(first, more, _) =>
+      first.places().size + more.sum(((_, tract)) => tract.places().size) > 0
+    else => @is_a_name()
+  }
 }
 
 pub table Gap | text: Str {
@@ -221,7 +333,10 @@ fn Draft.name(edit self, places: [Place], line: Int) {
 }
 
 fn Draft.write_name(edit self, place: Place, spelling: Str) {
-  line = @write(spelling)
+  @name_in_full(place, @write(spelling))
+}
+
+fn Draft.name_in_full(edit self, place: Place, line: Int) {
   @name([place], line)
   if @label is none {
     @notes.push(
@@ -231,7 +346,10 @@ fn Draft.write_name(edit self, place: Place, spelling: Str) {
 }
 
 fn Draft.write_unknown_name(edit self, spelling: Str) {
-  line = @write(spelling)
+  @report_unknown(spelling, @write(spelling))
+}
+
+fn Draft.report_unknown(edit self, spelling: Str, line: Int) {
   label = @label else return
   @unknown_names.push(
     "error: line {line}: District {label} names \"{spelling}\", which isn't in the catalog"
@@ -240,7 +358,7 @@ fn Draft.write_unknown_name(edit self, spelling: Str) {
 
 fn Draft.write_items(edit self, items: [Item]) {
   for at, item in items {
-    @write_item(item, precedes_unit: items[at + 1..].any(later => later.names_a_place()))
+    @write_item(item, later: items[at + 1..])
     @write("and")
   }
 
@@ -256,7 +374,8 @@ fn Draft.write_word(edit self, word: Str, is_shorthand: Bool) {
   }
 }
 
-fn Draft.write_item(edit self, item: Item, precedes_unit: Bool) {
+fn Draft.write_item(edit self, item: Item, later: [Item]) {
+  precedes_unit = later.any(other => other.names_a_place())
   match item {
     :name(place) => @write_name(place, place.spelling)
     :shouted(place) => @write_name(place, place.spelling.upper_ascii())
@@ -304,9 +423,94 @@ fn Draft.write_item(edit self, item: Item, precedes_unit: Bool) {
       is_list = link.makes_list and follower.is_number
       @write_word(follower.spelling, is_shorthand: is_range or is_list)
     }
-    :whole_tract => @name(blocks, @write("Tract 7 in full"))
-    :exclusion(word) => @write_word(word.spelling, is_shorthand: precedes_unit)
+    :portion(portion) => @write_portion(portion)
+    :tract_list(first, more, closing) => {
+      @write("Tracts")
+      @write_listed_tract(first)
+      for (separator, tract) in more {
+        @write(separator.text)
+        @write_listed_tract(tract)
+      }
+
+      @write_word(closing.word, is_shorthand: closing == :range)
+    }
+    :exclusion(word) =>
+      @write_word(word.spelling, is_shorthand: later.any(other => other.is_a_name()))
   }
+}
+
+fn Draft.write_listed_tract(edit self, tract: ListedTract) {
+  line = @write(tract.spelling)
+  @name(tract.places(), line)
+  if tract.places().is_empty() { @report_unknown("Tract {tract.spelling}", line) }
+}
+
+fn Draft.write_portion(edit self, portion: Portion) {
+  tract_line = @write("Tract 7")
+  var listed = blocks.map(block => (block, tract_line))
+  if portion.list is some((mark, listing)) {
+    @write(mark.text)
+    listed = @write_listing(listing)
+  }
+
+  if portion.exception is some((excepting, listing)) {
+    @write(excepting.text)
+    _ = @write_listing(listing)
+  }
+
+  is_one_number = portion.exception is none
+    and portion.list is some((_, listing))
+    and listing.span.rest is none
+    and listing.more.is_empty()
+  var ends_with_list = portion.list is not none or portion.exception is not none
+  if portion.opening_block() is some(own) and (is_one_number or @label is none) {
+    @name_in_full(own, tract_line)
+    ends_with_list = false
+  }
+
+  for (place, line) in listed {
+    if portion.keeps(place) { @name([place], line) }
+  }
+
+  is_shorthand = portion.closing == :range or (portion.closing == :of and ends_with_list)
+  @write_word(portion.closing.word, is_shorthand)
+}
+
+// Returns each block that's listed, with its line.
+fn Draft.write_listing(edit self, listing: Listing) -> List<(Place, Int)> {
+  var listed = @write_span(listing.word, listing.span)
+  for (separator, word, span) in listing.more {
+    @write(separator.text)
+    listed.append(@write_span(word, span))
+  }
+
+  listed
+}
+
+fn Draft.write_span(edit self, word: BlockWord?, span: Span) -> List<(Place, Int)> {
+  @write(word?.text else "")
+  (first, line) = (span.first, @line())
+  if not first.is_known() { @report_unknown("Tract 7 Block {first.spelling}", line) }
+  if span.rest is some((joint, repeated, end)) {
+    if joint == :hyphen {
+      @prose.add("{first.spelling}{@hyphen.text}")
+    } else {
+      @write("{first.spelling} {joint.text}")
+    }
+
+    @write(repeated?.text else "")
+    last_line = @write(end.spelling)
+    if not end.is_known() { @report_unknown("Tract 7 Block {end.spelling}", last_line) }
+    if first.is_known() and end.is_known() and first.value > end.value and @label is some(label) {
+      @misreadings.push(
+        "error: line {line}: District {label} has a backward range: {first.spelling} to {end.spelling}"
+      )
+    }
+  } else {
+    @write(first.spelling)
+  }
+
+  span.places().map(place => (place, line))
 }
 
 fn Draft.claims_on(self, place: Place) -> List<Naming> {
