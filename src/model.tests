@@ -21,6 +21,8 @@ pub table Place | spelling: Str                       | number: Int? {
 // In the order of their numbers.
 const blocks: List<Place> = [:first_block, :long_block, :other_block, :last_block]
 
+fn Place.starts_a_list(self) -> Bool { self is :first_block | :last_block }
+
 pub table Label | spelling: Str | shown: Str {
   number        | "1"           | "1"
   padded        | "01"          | "1"
@@ -359,6 +361,14 @@ fn Draft.report_unknown(edit self, spelling: Str, line: Int) {
 fn Draft.write_items(edit self, items: [Item]) {
   for at, item in items {
     @write_item(item, later: items[at + 1..])
+
+    // Without this, a "Blocks 3" that comes next would be more of the block's list.
+    if item is :name(place) | :shouted(place)
+        and place.starts_a_list()
+        and items.get(at + 1) == :unknown(:plural) {
+      @write("only")
+    }
+
     @write("and")
   }
 
@@ -415,6 +425,13 @@ fn Draft.write_item(edit self, item: Item, later: [Item]) {
       } else {
         @unread_notes.push("note: {message}")
       }
+    }
+    :followed(place, link, :number) if place.starts_a_list() and link.makes_list => {
+      (opening, number) = place.spelling.cut_last(' ')
+      (name_line, number_line) = (@write(opening), @write(number else panic("it ends with one")))
+      @name_in_full(place, if @label is none { name_line } else { number_line })
+      @write(link.text)
+      @report_unknown("Tract 7 Block 2", @write("2 only"))
     }
     :followed(place, link, follower) => {
       @write_name(place, place.spelling)
