@@ -3,12 +3,16 @@
 #
 # Runs the built program on a state whose blocks are named as the Census Bureau names them. The
 # blocks form a grid, and each district is a band of rows. The default has enough names that they're
-# searched for in more than one batch.
+# searched for in more than one batch. The bill is then redrafted with tracts and lists, and has to get
+# the same report.
 import os
+import re
 import subprocess
 import sys
 import textwrap
+import time
 from fractions import Fraction
+from itertools import groupby
 
 DISTRICTS = int(sys.argv[1]) if len(sys.argv) > 1 else 6
 ROWS_EACH, COLUMNS = 5, 900
@@ -16,9 +20,16 @@ BLOCKS_EACH = ROWS_EACH * COLUMNS
 BLOCKS = DISTRICTS * BLOCKS_EACH
 
 
+def tract(block):
+    return f"{block // 400 + 1}" + ["", ".01", ".02", ".10"][block // 100 % 4]
+
+
+def block_number(block):
+    return 1000 + block % 100
+
+
 def name(block):
-    tract = f"{block // 400 + 1}" + ["", ".01", ".02", ".10"][block // 100 % 4]
-    return f"Block {1000 + block % 100}, Block Group 1, Census Tract {tract}, Example County"
+    return f"Block {block_number(block)}, Block Group 1, Census Tract {tract(block)}, Example County"
 
 
 def population(block):
@@ -26,10 +37,10 @@ def population(block):
 
 
 with open("units.csv", "w") as units, open("touching.csv", "w") as touching:
-    units.write("name,population\n")
+    units.write("name,population,tract_name,block_number\n")
     touching.write("unit,neighbor\n")
     for block in range(BLOCKS):
-        units.write(f'"{name(block)}",{population(block)}\n')
+        units.write(f'"{name(block)}",{population(block)},Tract {tract(block)},{block_number(block)}\n')
         if block % COLUMNS > 0:
             touching.write(f'"{name(block)}","{name(block - 1)}"\n')
         if block >= COLUMNS:
@@ -47,12 +58,19 @@ with open("bill.txt", "w") as bill:
         for at in range(0, len(band), 500):
             bill.write(textwrap.fill("; ".join(map(name, band[at:at + 500])), 72) + ";\n")
 
-run = subprocess.run(
-    [os.environ["PROGRAM"], "bill.txt", "units.csv", "touching.csv"], capture_output=True, text=True
-)
-assert (run.returncode, run.stderr) == (1, ""), (run.returncode, run.stderr)
 
-lines = run.stdout.splitlines()
+def check(bill):
+    start = time.monotonic()
+    run = subprocess.run(
+        [os.environ["PROGRAM"], bill, "units.csv", "touching.csv"], capture_output=True, text=True
+    )
+    print(f"{bill}: {time.monotonic() - start:.1f} s")
+    assert (run.returncode, run.stderr) == (1, ""), (run.returncode, run.stderr)
+    return run.stdout
+
+
+report = check("bill.txt")
+lines = report.splitlines()
 ideal = Fraction(sum(map(population, range(BLOCKS))), DISTRICTS)
 for number, band in enumerate(bands, 1):
     counted = [block for block in band if block != 0]
@@ -72,3 +90,27 @@ assert findings[1:] == [
     f"  - {name(BLOCKS - 1)}",
     "3 errors.",
 ], findings
+
+
+# Names some blocks of one tract. Whole tracts take each style in turn.
+def shorthand(blocks):
+    label, numbers = tract(blocks[0]), [block_number(block) for block in blocks]
+    listed = f"Tract {label}: Blocks " + ", ".join(map(str, numbers))
+    if len(blocks) < 100:
+        return listed
+
+    return [
+        listed,
+        f"Tract {label}",
+        f"Tracts {label}",
+        f"Tract {label} Block 1000 through 1049, and 1050-1099",
+        f"Tract {label} except Blocks 1098 and 1099; Tract {label}, Blocks 1098 to 1099",
+    ][blocks[0] // 100 % 5]
+
+
+with open("lists.txt", "w") as bill:
+    for number, band in enumerate(bands, 1):
+        mentions = "; ".join(shorthand(list(blocks)) for _, blocks in groupby(band, tract))
+        bill.write(textwrap.fill(f"SECTION {number}. District {number} consists of {mentions}.", 72) + "\n")
+
+assert re.sub(r"line \d+", "", check("lists.txt")) == re.sub(r"line \d+", "", report)
