@@ -10,7 +10,8 @@ pub type Population = Int where it >= 0
 pub data Unit { name: Text, population: Population }
 
 // A tract that's divided into blocks. Its blocks are units, and it isn't one itself.
-pub data Tract { name: Text, blocks: SortedMap<BlockNumber, Id<Unit>> }
+pub type Tract { pub readonly name: Text, pub readonly blocks: SortedMap<BlockNumber, Id<Unit>> }
+  claim @blocks.is_valid()
 
 pub type Catalog {
   pub readonly units: NamedIdMap<Text, Unit>,    // by `words.name_key`

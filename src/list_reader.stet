@@ -9,6 +9,8 @@ pub data Number { value: BlockNumber, written: Text, line: Size }
 // A range has a `last`.
 pub data Item { first: Number, last: Number? = none }
 
+pub fn Item.last_value(self) -> BlockNumber { @last?.value else @first.value }
+
 // `end` is the first word after the list.
 pub data BlockList { items: List<Item>, end: Size }
 pub data TractList { items: List<TractItem>, end: Size }
@@ -21,11 +23,15 @@ const exception_words: List<Text> = ["except", "excepting", "excluding"]
 
 // Returns the list that follows a tract's name, which ends at `name_end`.
 pub fn blocks_after(text: [Word], name_end: Size) -> BlockList? {
+  claim if result is some(list) { name_end < list.end <= text.size }
+
   block_list_at(text, after_any(text, name_end, tract_marks))
 }
 
 // Returns the list of an exception that follows a tract's name or its list, which ends at `end`.
 pub fn exception_after(text: [Word], end: Size) -> BlockList? {
+  claim if result is some(list) { end < list.end <= text.size }
+
   at = after_any(text, end, [","])
   if not is_one_of(text, at, exception_words) { return none }
   block_list_at(
@@ -42,6 +48,10 @@ pub fn lone_number(text: [Word]) -> BlockNumber? {
 
 // Returns the list, such as "Tracts 11, 12.01 and 13", that starts at this word.
 pub fn tract_list_at(text: [Word], start: Size) -> TractList? {
+  claim if result is some(list) {
+    start < list.end <= text.size and is_one_of(text, start, ["tracts"])
+  }
+
   if not is_one_of(text, start, ["tracts"]) { return none }
 
   var list = TractList { items: [], end: start }, next: Size? = start + 1
@@ -55,6 +65,8 @@ pub fn tract_list_at(text: [Word], start: Size) -> TractList? {
 }
 
 fn block_list_at(text: [Word], start: Size) -> BlockList? {
+  claim if result is some(list) { start < list.end <= text.size }
+
   if not is_one_of(text, start, block_words) { return none }
 
   (first, first_end) = try item_at(text, start)
@@ -69,6 +81,8 @@ fn block_list_at(text: [Word], start: Size) -> BlockList? {
 
 // Returns the item that starts at this word, and where it ends.
 fn item_at(text: [Word], start: Size) -> (Item, Size)? {
+  claim if result is some((_, end)) { start < end <= text.size }
+
   at = after_any(text, start, block_words)
   (written, end) = try words.census_number_at(text, at)
   (head, tail) = written.cut('-')

@@ -1,6 +1,6 @@
 // Works out which units a bill's names and lists stand for.
 import idmap { Id }
-import ./catalog { Catalog, Tract }
+import ./catalog { Catalog, Tract, Unit }
 import ./headings
 import ./list_reader { TractList, block_words, tract_marks }
 import ./mentions { Mention }
@@ -24,13 +24,60 @@ pub spec fn are_in_order(found: [Passage], word_count: Int) -> Bool {
   }
 }
 
+// Whether the passage is this unit's name, and names that unit alone.
+spec fn Passage.is_just(self, name: Mention) -> Bool {
+  @start == name.start
+    and @end == name.end
+    and @unknown_names.is_empty()
+    and @namings.size == 1
+    and name.place == :unit(@namings[0].unit)
+}
+
+// Whether the name is a tract's or one of its blocks'.
+spec fn is_of_a_tract(catalog: Catalog, name: Mention) -> Bool {
+  :unit(unit) = name.place else return true
+  any tract in catalog.tracts.by_id.values {
+    any block in tract.blocks.entries() { block.value == unit }
+  }
+}
+
+// Whether the name is read as its own unit, or else as a tract or a part of a tract's list.
+spec fn Passage.accounts_for(self, catalog: Catalog, name: Mention) -> Bool {
+  @is_just(name)
+    or (is_of_a_tract(catalog, name)
+      and @start <= name.start < @end
+      and (name.place is :tract(_) or @start < name.start or name.end < @end))
+}
+
+spec fn Passage.has_a_source(self, catalog: Catalog, text: [Word], names: [Mention]) -> Bool {
+  is_one_of(text, @start, ["tracts"])
+    or any name in names { name.start == @start and @accounts_for(catalog, name) }
+}
+
 pub fn find(catalog: Catalog, text: [Word], names: [Mention]) -> List<Passage> {
   proved require mentions.are_in_order(names, text.size)
   claim are_in_order(result, text.size)
 
+  // No name is lost, and nothing else is read but a tract list.
+  claim every name in names {
+    any passage in result { passage.accounts_for(catalog, name) }
+  }
+
+  claim every passage in result { passage.has_a_source(catalog, text, names) }
+
   body_start = preamble_size(text, names)
   var found = List<Passage>(), at: Size = 0
   for index, name in names {
+    invariant are_in_order(found, at) and at <= text.size
+    invariant every done in names[..index] {
+      any passage in found { passage.accounts_for(catalog, done) }
+    }
+
+    invariant every passage in found { passage.has_a_source(catalog, text, names) }
+    invariant every next in names[index..] {
+      next.start >= at or (found.last() is some(last) and last.accounts_for(catalog, next))
+    }
+
     if name.start < at { continue }  // It's an item of the last list.
 
     found.append(tract_lists(catalog, text[..name.start], max(at, body_start)))
@@ -49,8 +96,18 @@ pub fn find(catalog: Catalog, text: [Word], names: [Mention]) -> List<Passage> {
 
 // Reads every tract list from this word on, where there's no name from the catalog.
 fn tract_lists(catalog: Catalog, text: [Word], start: Size) -> List<Passage> {
+  claim are_in_order(result, text.size)
+  claim every passage in result {
+    start <= passage.start and is_one_of(text, passage.start, ["tracts"])
+  }
+
   var found = List<Passage>(), at = start
   while at < text.size {
+    invariant start <= at and are_in_order(found, min(at, text.size))
+    invariant every passage in found {
+      start <= passage.start and is_one_of(text, passage.start, ["tracts"])
+    }
+
     if list_reader.tract_list_at(text, at) is some(list) {
       found.push(read_tract_list(catalog, at, list))
       at = list.end
@@ -63,6 +120,8 @@ fn tract_lists(catalog: Catalog, text: [Word], start: Size) -> List<Passage> {
 }
 
 fn read_tract_list(catalog: Catalog, start: Size, list: TractList) -> Passage {
+  claim result.start == start and result.end == list.end
+
   var passage = Passage { start, end: list.end }
   for item in list.items {
     (name, line) = ("Tract {item.written}", item.line)
@@ -81,6 +140,15 @@ fn read_tract_list(catalog: Catalog, start: Size, list: TractList) -> Passage {
 
 // `later` has the names that come after this one.
 fn read(catalog: Catalog, text: [Word], name: Mention, later: [Mention]) -> Passage {
+  proved require name.end <= text.size and mentions.are_in_order(later, text.size)
+  proved require every next in later { name.end <= next.start }
+  claim result.start == name.start
+    and result.end <= text.size
+    and result.accounts_for(catalog, name)
+  claim every next in later {
+    next.start >= result.end or result.accounts_for(catalog, next)
+  }
+
   (id, tract_end) = tract_at(catalog, text, name) else return in_full(text, name)
   tract = catalog.tracts.at(id)
   stop = later.first_where(other => not is_block_of(tract, other, text[other.start..other.end]))
@@ -110,6 +178,8 @@ fn read(catalog: Catalog, text: [Word], name: Mention, later: [Mention]) -> Pass
 // If this is a tract's name, or a block's that reads as its tract's name and a list of just that
 // block, returns the tract and where the tract's name ends.
 fn tract_at(catalog: Catalog, text: [Word], name: Mention) -> (Id<Tract>, Size)? {
+  claim if result is some((_, end)) { end <= name.end and is_of_a_tract(catalog, name) }
+
   if name.place is :tract(tract) { return (tract, name.end) }
 
   list_start = name.end - 2
@@ -125,6 +195,10 @@ fn tract_at(catalog: Catalog, text: [Word], name: Mention) -> (Id<Tract>, Size)?
 
 // Whether these words, as an item of the tract's list, would name the same unit as `name` does.
 fn is_block_of(tract: Tract, name: Mention, item: [Word]) -> Bool {
+  claim if result {
+    any block in tract.blocks.entries() { name.place == :unit(block.value) }
+  }
+
   name.place is :unit(unit)
     and list_reader.lone_number(item) is some(number)
     and tract.blocks.get(number) == unit

@@ -66,6 +66,8 @@ pub fn after_number_sign(text: [Word], at: Size, signs: [Text]) -> Size {
 // If this word starts with a digit, returns its spelling as a census number, and where that ends.
 // `split` only knows a list's first number for one, so a later one may have lost its suffix.
 pub fn census_number_at(text: [Word], start: Size) -> (Text, Size)? {
+  claim if result is some((_, end)) { start < end <= text.size }
+
   first = try text.get(start)
   var spelling = first.spelling(), end = start + 1
   if not spelling[0].is_digit() { return none }
