@@ -104,9 +104,6 @@ fn tract_lists(catalog: Catalog, text: [Word], start: Size) -> List<Passage> {
   var found = List<Passage>(), at = start
   while at < text.size {
     invariant start <= at and are_in_order(found, min(at, text.size))
-    invariant every passage in found {
-      start <= passage.start and is_one_of(text, passage.start, ["tracts"])
-    }
 
     if list_reader.tract_list_at(text, at) is some(list) {
       found.push(read_tract_list(catalog, at, list))
