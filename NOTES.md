@@ -16,7 +16,7 @@
 9. An error for shorthand or a doubtful heading changes no figure in the table, and hides no other error.
 10. Where whole tracts, lists and exceptions have no error, a bill gets the same report, but for line numbers, as if it named those units in full.
 11. An exception never takes a block from another mention.
-12. A bill with no tract's name and no tract list is read the same whether or not the catalog has tracts.
+12. A bill with none of those forms is read the same whether or not the catalog has tracts.
 
 ## Other rules
 Names
@@ -34,7 +34,7 @@ Tracts and lists
 - A whole tract or a range names its blocks in the order of their numbers.
 - A list's separator may be "and," as well as ", and". A comma with a digit on each side is part of a number, so "Blocks 1000,1002" is an error.
 - Each item takes a suffix as any tract's or block's number does, so "Tracts 11 and 12-North" doesn't name Tract 12, and a range may be wrapped after its hyphen, even across a blank line.
-- A block's own name only starts a list if it's exactly its tract's name, an optional colon or comma, "Block" and its number. If nothing follows, it's read as any unit's name is.
+- A block's own name only starts a list if it's exactly its tract's name, an optional colon or comma, "Block" and its number. With no more items and no exception after it, it's read as any unit's name is. Otherwise that block has the line of its number.
 - A mention takes one exception. Leaving out a block of the tract that the mention doesn't name isn't an error.
 - An item of a tract list is looked up as "Tract" and that item, even after "Census Tracts".
 - An error quotes a number as the bill writes it. A backward range has the line of its first number.
@@ -46,7 +46,7 @@ Shorthand
   - "through", "thru" or "to", straight after a unit's name;
   - a word that starts with a digit, if it follows a unit's name with just a comma, "and", or both (in either order) between them;
   - "of", straight after a block list or an exception's list, unless that list is only part of a block's own name.
-- A tract's name or a list that's read counts as a unit's name here, even if it names no unit. Nothing else that the catalog lacks does, so "Tract 99 through" is just an unknown name, and so is a "Blocks 1, 2" that follows no tract.
+- A tract's name or a list that's read counts as a unit's name here, even if it names no unit, though it then makes no doubtful heading an error. Nothing else that the catalog lacks does, so "Tract 99 through" is just an unknown name, and so is a "Blocks 1, 2" that follows no tract.
 - No other shorthand is refused, so "Tract 1 - Tract 3", "other than Tract 3" and "Tract 1 or 2" get no finding.
 
 Headings
@@ -72,6 +72,7 @@ The report
 
 The CSV files
 - The header row is required. Its two columns have to be there once each, in any order and any case, and others are ignored. A catalog's `tract_name` and `block_number` have to be there once each, or not at all.
+- A touching pair can't have a tract that's divided into blocks, since that isn't a unit.
 - Tracts' names are compared as units' names are, and a tract is spelled as in its first row. A block's number may be of any length.
 - A population is written in digits alone, and the total has to be below 2^63.
 - A blank name, two names that would match the same words, or a touching pair with a unit that isn't in the catalog stops the run, with the file and the line.

@@ -26,7 +26,7 @@ The example bill has mistakes in it:
 It exits with 0 if the bill has no errors, 1 if it has some, 2 if an input can't be used, and 3 if the report couldn't be written. Read any `note:` lines too. They say how doubtful prose was read, and don't change the exit code.
 
 A bill that may have been misread doesn't pass. These are errors:
-- Shorthand, such as "Tract 1 through Tract 3", "Tract 1, 2 and 3" or "except Tract 3". NOTES.md lists the words, and others, such as "other than", aren't noticed.
+- Shorthand in any form but those under "Tracts and lists" below, such as "Tract 1 through Tract 3", "Tract 1, 2 and 3" or "except Tract 3". NOTES.md lists the words, and others, such as "other than", aren't noticed.
 - Words that may start another district, if a unit is named after them and before the next heading. They are a title that isn't read as a heading, such as "The Second District", a reference to a district that has no heading, or a district's heading repeated without "also", as in "District 1 shall also include".
 - A "Voting District 7" that isn't in the catalog.
 
@@ -34,28 +34,57 @@ These errors can be false alarms. To clear one, reword your copy of the bill and
 
 Other prose, such as "U.S. Congressional District 7", may still pass for a heading, with no error or note. So check that the table has the districts that you expect.
 
-A state with 675,000 blocks takes about 10 seconds and 1 GB of memory.
+A state with 675,000 blocks takes 10 to 15 seconds and about 1 GB of memory if each is named in full, and less if the bill uses tracts and lists.
 
 ## The three files
 All three are UTF-8.
-- **The bill** is plain text, without line numbers in its margin. A description starts at a heading such as "District 4 consists of" or "District 4:", and runs to the next one. It has to name each unit in full, as the catalog does, though case doesn't matter, and nor do spacing and line breaks between words.
+- **The bill** is plain text, without line numbers in its margin. A description starts at a heading such as "District 4 consists of" or "District 4:", and runs to the next one. It names each unit in full, as the catalog does, or in one of the forms below. Case doesn't matter, and nor do spacing and line breaks between words.
 - **The catalog** is CSV, with the columns `name` and `population`. Its units are separate pieces of land, so it mustn't list both a tract and that tract's blocks. That isn't checked, and would count those people twice.
+
+  It may also have the columns `tract_name` and `block_number`. A row that fills both is a block of that tract, whatever its own name, and other rows leave both blank. A block's number is digits alone, and is compared by value. The catalog is refused if it has one of the two without the other, a bad number, a number twice in one tract, or a tract with a unit's name.
 - **The touching list** is CSV, with the columns `unit` and `neighbor`. A pair only has to be listed one way round.
+
+## Tracts and lists
+A description may use these forms, in any case. All but the last need the catalog's `tract_name` and `block_number`.
+
+| Form | Example | What it names |
+|-|-|-|
+| A whole tract | Tract 12 | All its blocks |
+| A block list | Tract 12: Blocks 1000, 1002 through 1005, and Block 1009 | Just those blocks |
+| | Tract 12 Block 1000, 1002-1005 | Just those blocks, even if "Tract 12 Block 1000" is that block's own name |
+| An exception | Tract 12, except Blocks 1003 and 1004 | The tract's other blocks |
+| | Tract 12: Blocks 1000 to 1009 excluding Block 1003 | The list's other blocks |
+| A tract list | Tracts 11, 12.01 and 13 | Tract 11, Tract 12.01 and Tract 13, each a unit or a whole tract |
+
+- A tract's name is found as a unit's is, and the longest name still wins.
+- A block list follows a tract's name, directly or after a colon or a comma. It starts with "Block" or "Blocks", which may be repeated before any number.
+- Items are separated by a comma, "and", or both. A list stops before any other name from the catalog.
+- A range is two numbers joined by "through", "thru", "to" or an unspaced hyphen. It names the tract's blocks from one end to the other, inclusive, and may span gaps.
+- An exception is "except", "except for", "excepting" or "excluding", and then a block list. It follows a tract's name or its list, directly or after a comma, and leaves those blocks out of that mention alone.
+- A tract list's items are words that start with a digit. It takes no range, block list or exception.
+- A unit's line is that of the name, the number or the start of the range that names it.
+
+These are errors, and the rest of the list is still read:
+- An item or a range's end that the catalog doesn't have.
+- A backward range, such as "1005 to 1002". A range with either error names nothing, and in an exception it leaves nothing out.
+- "of" straight after a block list, as in "Tract 11, Block 1000 of Tract 12", unless that list is only part of a block's own name.
 
 NOTES.md has the finer rules.
 
 ## What's proved
-The proofs start from the catalog and the touching list as they were read, and from the words, names, headings and doubtful words that were recognized in the bill. They cover every run that finishes.
+The proofs start from the catalog and the touching list as they were read, and from the words, names, lists, headings and doubtful words that were recognized in the bill. They cover every run that finishes.
 
 The verdict
-- The report ends with "No errors." exactly when each unit of the catalog is named under one district's label and no other, each district has units and is contiguous, no description has an unknown name, and none of the doubtful words that were found is shorthand or may start another district, by the rules in NOTES.md. Finding those words is only tested.
-- Doubtful words hide no error about an unknown name, a unit or a district. The figures depend only on the catalog, the headings and the names.
+- The report ends with "No errors." exactly when each unit of the catalog is named under one district's label and no other, each district has units and is contiguous, no description has an unknown name, and none of the doubtful words that were found is shorthand, is a backward range or may start another district, by the rules in NOTES.md. Finding those words is only tested.
+- Doubtful words hide no error about an unknown name, a unit or a district. The figures depend only on the catalog, the headings, the names and the lists.
 - Once a bill has been checked, the command prints that report and nothing else. It exits with 0 for "No errors." and 1 otherwise, or with 3 if the report couldn't be written.
 
 Reading the bill
 - Of the names that were found, no two that are kept share a word. One is only dropped for an overlapping name that's kept, and that's longer, or as long and no later.
-- Each name that's kept goes to the district of the last heading before it, or to none if there's no such heading. A district gets no other names.
-- Every heading starts a description, unless it shares a word with a unit's name. An unknown name such as "Tract 99" anywhere in a description fails the bill, with the same exception.
+- A unit's name that's kept stands for just that unit, unless it's a block's name that's part of a longer mention of a tract. The only other mentions start at a tract's name or at "Tracts", and no two mentions share a word.
+- The units of each mention go to the district of the last heading before it, or to none if there's no such heading. A district names all of those units and no others, so an exception never takes a block from another mention.
+- Given a tract and the items of its list and its exception, the blocks that are chosen are exactly those that the list covers, or all of them if there's no list, less those that the exception covers. A range that's backward or has an unknown end covers nothing, and those errors are found exactly when an item has one. Reading the items, and passing them to that rule and its answers to the mention, are only tested.
+- Every heading starts a description, unless it shares a word with a name or a list. An unknown name such as "Tract 99" anywhere in a description fails the bill, with the same exception.
 - There's exactly one district for each label, in the bill's order, and the deviations use that count.
 
 Units and people
@@ -71,11 +100,12 @@ Contiguity
 ## What's only tested
 - Reading the CSV files, and refusing an input that can't be used.
 - Splitting the prose into words, searching for the names and measuring them, and deciding which words are a heading or an unknown name. The proofs take those answers as given, so they wouldn't notice a misread heading.
+- Reading lists and exceptions, comparing block numbers by value, looking up a tract list's items, and reading none of these before the first heading. So it's only tested that a bill with lists gets the same report as one in full.
 - Finding shorthand and doubtful headings, whether a unit is named after them, and whether a heading says "also".
 - The notes, the order of the findings, and all line numbers. Of the errors for doubtful words, it's only proved that there's at least one when there should be, and none otherwise.
 - Turning the figures, the findings and the pieces into the report's text, apart from whether it ends with "No errors."
 
-The name search is compared with a slow search. The whole report is compared with a model on generated bills, which have a preamble, eleven forms of heading, repeated labels, passing references, shorthand, voting districts, and overlapping, wrapped and unknown names. A bill is also retyped with other dashes, invisible characters and line endings, and has to read the same. The built program is also run on a large state.
+The name search is compared with a slow search. The whole report is compared with a model on generated bills, which have a preamble, eleven forms of heading, repeated labels, passing references, shorthand, voting districts, whole tracts, lists, exceptions, and overlapping, wrapped and unknown names. A bill is also retyped with other dashes, invisible characters and line endings, and has to read the same. The built program is also run on a large state, drafted both in full and with lists.
 
 ## What's checked at run time
 It isn't proved that the command never panics. It checks as it runs that each name that's found lies within the bill and belongs to the catalog, and that indexes and sums are in range. If one of those checks failed, it would exit with 101 and print no report.
