@@ -1,8 +1,8 @@
 # Notes
 
 ## Open questions
-- **Should a tract before the first heading get a note?** The ticket reads its forms "in a description", so I left the preamble as it was: only a unit's own name gets a note there.
-- **What is "any other name", which stops a list?** I took it to be any name but the listed block's own. So if block 1000 of Tract 12 is called just "Block 1000", then "Tract 12, Block 1000" names that block, and not the whole tract as well.
+- **What do two remainders of one tract name?** Each could be said to give the blocks "elsewhere" for the other. I let neither take from the other, so both name all the leftover blocks. In two districts those are then claimed twice, and count for neither. In one district it isn't an error. So rule 13 holds when all of a tract's remainders are written out together, and not one at a time.
+- **Should a list that's cut short be an error if its tract has a remainder?** "Blocks 1000 - 1005", with spaces, names only block 1000. Without a remainder, the others are reported as named in no district. With one, they're left over, and the bill may pass. I added no error, since rule 13 asks for the same report as in full.
 
 ## Rules that must always hold
 1. Where names overlap in the bill, the longest wins, and no word is part of two names.
@@ -12,11 +12,13 @@
 5. A district is reported contiguous exactly when the touching list connects all its units, without passing through any other unit.
 6. No unit goes missing: each one counts for one district, or is reported as named by none or by several.
 7. Each name goes to the heading before it, and there's exactly one district for each label.
-8. A bill passes exactly when every unit counts for one district, every district has units and is contiguous, and no description has an unknown name, shorthand, a backward range or a doubtful heading that's an error.
+8. A bill passes exactly when every unit counts for one district, every district has units and is contiguous, and no description has an unknown name, shorthand, a backward range, a remainder with nothing left or a doubtful heading that's an error.
 9. An error for shorthand or a doubtful heading changes no figure in the table, and hides no other error.
 10. Where whole tracts, lists and exceptions have no error, a bill gets the same report, but for line numbers, as if it named those units in full.
 11. An exception never takes a block from another mention.
-12. A bill with none of those forms is read the same whether or not the catalog has tracts.
+12. A bill with none of those forms, and no tract's name, is read the same whether or not the catalog has tracts.
+13. A remainder that has leftover blocks gives the same report, but for line numbers, as naming them in full in its place.
+14. The rules for remainders change no figure or error of a bill that has none.
 
 ## Other rules
 Names
@@ -28,16 +30,23 @@ Names
 - Naming a unit twice in one district isn't an error.
 - In a description, "Tract", "Block" or "Block Group" (or a plural) and a number, with or without a sign such as "No." or "#", is an error unless it's part of a name from the catalog or of a list that's read.
 - So is "Voting District" and a label, which is never a heading or a passing reference, and gets no other finding. That holds across a blank line, so a title that ends with "Voting" hides a "District 1" just below it.
-- A unit that's named before the first heading gets a note, and that mention counts for nothing.
+- Each unit's or tract's name before the first heading gets one note, with the catalog's spelling, and that mention counts for nothing. Lists and remainders aren't read there.
 
 Tracts and lists
-- A whole tract or a range names its blocks in the order of their numbers.
+- A whole tract, a remainder or a range names its blocks in the order of their numbers.
 - A list's separator may be "and," as well as ", and". A comma with a digit on each side is part of a number, so "Blocks 1000,1002" is an error.
 - Each item takes a suffix as any tract's or block's number does, so "Tracts 11 and 12-North" doesn't name Tract 12, and a range may be wrapped after its hyphen, even across a blank line.
 - A block's own name only starts a list if it's exactly its tract's name, an optional colon or comma, "Block" and its number. With no more items and no exception after it, it's read as any unit's name is. Otherwise that block has the line of its number.
+- A list doesn't stop at the listed block's own name. If block 1000 of Tract 12 is called just "Block 1000", then "Tract 12, Block 1000" names only that block.
 - A mention takes one exception. Leaving out a block of the tract that the mention doesn't name isn't an error.
 - An item of a tract list is looked up as "Tract" and that item, even after "Census Tracts".
 - An error quotes a number as the bill writes it. A backward range has the line of its first number.
+
+Remainders
+- A block isn't left over if any description names it other than by a remainder, even the remainder's own, and even if it counts for no district because two name it.
+- A block is still left over if it's only named before the first heading, in an exception, or by a range that has an error.
+- Words that are part of a name from the catalog start no remainder, so "Pilgrims Rest of Tract 12" names that unit and the whole tract.
+- No other wording is a remainder, so "the remainder of said Tract 12" and "the rest of Tracts 12 and 13" name whole tracts.
 
 Shorthand
 - Other shorthand is never expanded, so "Tract 1 through Tract 3" names two units, and "except Tract 3" names Tract 3.
@@ -46,7 +55,7 @@ Shorthand
   - "through", "thru" or "to", straight after a unit's name;
   - a word that starts with a digit, if it follows a unit's name with just a comma, "and", or both (in either order) between them;
   - "of", straight after a block list or an exception's list, unless that list is only part of a block's own name.
-- A tract's name or a list that's read counts as a unit's name here, even if it names no unit, though it then makes no doubtful heading an error. Nothing else that the catalog lacks does, so "Tract 99 through" is just an unknown name, and so is a "Blocks 1, 2" that follows no tract.
+- A tract's name, a remainder or a list that's read counts as a unit's name here, even if it names no unit, though it then makes no doubtful heading an error. Nothing else that the catalog lacks does, so "Tract 99 through" is just an unknown name, and so is a "Blocks 1, 2" that follows no tract.
 - No other shorthand is refused, so "Tract 1 - Tract 3", "other than Tract 3" and "Tract 1 or 2" get no finding.
 
 Headings
@@ -62,7 +71,7 @@ Headings
 
 The report
 - Districts are in the bill's order, and the ideal is the total divided by how many the bill describes. The total is the whole catalog's, including units that count for no district.
-- The errors for shorthand, backward ranges and doubtful headings come after the other errors and before the notes, together in the order of the text.
+- The errors for shorthand, backward ranges, remainders with nothing left and doubtful headings come after the other errors and before the notes, together in the order of the text.
 - No deviation is an error, since the legal limit depends on the plan.
 - A percentage rounds a tie to the even hundredth, and has the sign of the exact deviation, as in -0.00%. It's "n/a" if the catalog has no people.
 - A unit that counts for no district connects nothing.
