@@ -10,10 +10,10 @@ import ./selection { Naming, Quote }
 import ./shorthand
 import ./words { Word, after_number_sign, group_words, is_one_of, unit_kinds, unit_number_signs }
 
-pub data Bill {
-  descriptions: List<Description> = [],
-  preamble: List<Naming> = [],  // units that are named before the first heading
-}
+pub data Bill { descriptions: List<Description> = [], preamble: List<EarlyName> = [] }
+
+// A name that comes before the first heading. A tract's is quoted as the catalog spells it.
+pub type EarlyName = unit(Naming) | tract(Quote)
 
 pub data Description {
   district: Text,
@@ -137,7 +137,12 @@ fn Bill.add_passage(edit self, passage: Passage) {
     }
   }
 
-  edit open = @descriptions.last() else return @preamble.extend(passage.namings)
+  edit open = @descriptions.last() else {
+    @preamble.append(passage.namings.map(naming => EarlyName.unit(naming)))
+    if passage.early_tract is some(name) { @preamble.push(:tract(name)) }
+    return
+  }
+
   open.namings.extend(passage.namings)
   open.passage_count += 1
   open.unknown_names.extend(passage.unknown_names)

@@ -21,7 +21,7 @@ test "each unit goes with the heading before it" {
     """
 
   expect read_bill(sample_catalog(), prose) == Bill {
-    preamble: [naming("Tract 2", 1)],
+    preamble: [:unit(naming("Tract 2", 1))],
     descriptions: [
       Description { district: "1", line: 2, namings: [naming("Tract 1", 2)], passage_count: 1 },
       Description { district: "2", line: 3 },

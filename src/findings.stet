@@ -1,6 +1,6 @@
 // What's wrong with a bill, and what a person should look at because it may have been misread.
 import idmap { Id }
-import ./bill { Bill, Description, Doubt, has_units }
+import ./bill { Bill, Description, Doubt, EarlyName, has_units }
 import ./catalog { Catalog, Unit }
 import ./contiguity { Units }
 import ./plan { District, Plan }
@@ -130,14 +130,7 @@ fn list_in_full(catalog: Catalog, piece: Units) -> Text {
 fn doubtful_readings(bill: Bill, catalog: Catalog) -> List<Finding> {
   claim has_error(result) == bill.may_be_misread()
 
-  var found = bill.preamble.map(naming => {
-    at_line(
-      :note,
-      naming.line,
-      "{catalog.units.at(naming.unit).name} comes before any district's heading, so it's ignored here",
-    )
-  })
-
+  var found = bill.preamble.map(name => ignored_name(catalog, name))
   labels = Set.of(bill.descriptions.map(description => description.district))
   var first_lines = Map<Text, Size>()
   for at, description in bill.descriptions {
@@ -157,6 +150,15 @@ fn doubtful_readings(bill: Bill, catalog: Catalog) -> List<Finding> {
   }
 
   found.sorted_by(finding => finding.severity == :note)
+}
+
+fn ignored_name(catalog: Catalog, name: EarlyName) -> Finding {
+  (spelling, line) = match name {
+    :unit(naming) => (catalog.units.at(naming.unit).name, naming.line)
+    :tract(quote) => (quote.text, quote.line)
+  }
+
+  at_line(:note, line, "{spelling} comes before any district's heading, so it's ignored here")
 }
 
 fn repeated_heading(description: Description, first_line: Size) -> Finding {

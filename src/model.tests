@@ -340,9 +340,13 @@ fn Draft.write_name(edit self, place: Place, spelling: Str) {
 
 fn Draft.name_in_full(edit self, place: Place, line: Int) {
   @name([place], line)
+  @note_if_early(place.spelling, line)
+}
+
+fn Draft.note_if_early(edit self, spelling: Str, line: Int) {
   if @label is none {
     @notes.push(
-      "note: line {line}: {place.spelling} comes before any district's heading, so it's ignored here"
+      "note: line {line}: {spelling} comes before any district's heading, so it's ignored here"
     )
   }
 }
@@ -483,6 +487,8 @@ fn Draft.write_portion(edit self, portion: Portion) {
   if portion.opening_block() is some(own) and (is_one_number or @label is none) {
     @name_in_full(own, tract_line)
     ends_with_list = false
+  } else {
+    @note_if_early("Tract 7", tract_line)
   }
 
   for (place, line) in listed {

@@ -15,6 +15,7 @@ pub data Passage {
   unknown_names: List<Quote> = [],
   backward_ranges: List<Quote> = [],
   trailing_of: Quote? = none,  // as in "Tract 11, Block 1000 of Tract 12"
+  early_tract: Quote? = none,  // a tract's name before the first heading, which names nothing
 } where start < end
 
 // Whether each passage ends before the next one starts, so no word is part of two.
@@ -82,7 +83,7 @@ pub fn find(catalog: Catalog, text: [Word], names: [Mention]) -> List<Passage> {
 
     found.append(tract_lists(catalog, text[..name.start], max(at, body_start)))
     passage = if name.start < body_start {
-      in_full(text, name)
+      in_full(catalog, text, name)
     } else {
       read(catalog, text, name, names[index + 1..])
     }
@@ -146,7 +147,7 @@ fn read(catalog: Catalog, text: [Word], name: Mention, later: [Mention]) -> Pass
     next.start >= result.end or result.accounts_for(catalog, next)
   }
 
-  (id, tract_end) = tract_at(catalog, text, name) else return in_full(text, name)
+  (id, tract_end) = tract_at(catalog, text, name) else return in_full(catalog, text, name)
   tract = catalog.tracts.at(id)
   stop = later.first_where(other => not is_block_of(tract, other, text[other.start..other.end]))
   room = text[..stop?.start else text.size]
@@ -154,7 +155,7 @@ fn read(catalog: Catalog, text: [Word], name: Mention, later: [Mention]) -> Pass
   list_end = list?.end else tract_end
   exception = list_reader.exception_after(room, list_end)
   end = exception?.end else list_end
-  if name.place is :unit(_) and end <= name.end { return in_full(text, name) }
+  if name.place is :unit(_) and end <= name.end { return in_full(catalog, text, name) }
 
   left_out = exception?.items else []
   items = (list?.items else []) + left_out
@@ -202,13 +203,16 @@ fn is_block_of(tract: Tract, name: Mention, item: [Word]) -> Bool {
 }
 
 // Only a unit's own name names anything here.
-fn in_full(text: [Word], name: Mention) -> Passage {
-  namings: List<Naming> = match name.place {
-    :unit(unit) => [Naming { unit, line: text[name.start].line }]
-    :tract(_) => []
+fn in_full(catalog: Catalog, text: [Word], name: Mention) -> Passage {
+  (start, end, line) = (name.start, name.end, text[name.start].line)
+  match name.place {
+    :unit(unit) => Passage { start, end, namings: [Naming { unit, line }] }
+    :tract(tract) => Passage {
+      start,
+      end,
+      early_tract: Quote { text: catalog.tracts.at(tract).name, line },
+    }
   }
-
-  Passage { start: name.start, end: name.end, namings }
 }
 
 // Returns how many words come before the first heading.

@@ -37,7 +37,7 @@ spec fn Bill.has_under(self, label: Text?, unit: Id<Unit>) -> Bool {
   if label is some(district) {
     describes(@descriptions, district, unit)
   } else {
-    lists(@preamble, unit)
+    any name in @preamble { name is :unit(naming) and naming.unit == unit }
   }
 }
 
