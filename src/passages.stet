@@ -4,6 +4,7 @@ import ./catalog { Catalog, Tract, Unit }
 import ./headings
 import ./list_reader { TractList, block_words, tract_marks }
 import ./mentions { Mention }
+import ./remainders { Remainder }
 import ./selection { Naming, Quote }
 import ./words { Word, is_one_of }
 
@@ -16,6 +17,7 @@ pub data Passage {
   backward_ranges: List<Quote> = [],
   trailing_of: Quote? = none,  // as in "Tract 11, Block 1000 of Tract 12"
   early_tract: Quote? = none,  // a tract's name before the first heading, which names nothing
+  remainder: Remainder? = none,
 } where start < end
 
 // Whether each passage ends before the next one starts, so no word is part of two.
@@ -85,14 +87,16 @@ pub fn find(catalog: Catalog, text: [Word], names: [Mention]) -> List<Passage> {
     passage = if name.start < body_start {
       in_full(catalog, text, name)
     } else {
-      read(catalog, text, name, names[index + 1..])
+      read(catalog, text, found.last()?.end else 0, name, names[index + 1..])
     }
 
     at = passage.end
     found.push(passage)
   }
 
-  found + tract_lists(catalog, text, max(at, body_start))
+  found.append(tract_lists(catalog, text, max(at, body_start)))
+  remainders.fill(catalog, edit found, body_start)
+  found
 }
 
 // Reads every tract list from this word on, where there's no name from the catalog.
@@ -136,8 +140,15 @@ fn read_tract_list(catalog: Catalog, start: Size, list: TractList) -> Passage {
   passage
 }
 
-// `later` has the names that come after this one.
-fn read(catalog: Catalog, text: [Word], name: Mention, later: [Mention]) -> Passage {
+// The previous passage ends at `free_from`, and `later` has the names that come after this one. A
+// remainder names nothing yet, since that depends on the whole bill.
+fn read(
+  catalog: Catalog,
+  text: [Word],
+  free_from: Size,
+  name: Mention,
+  later: [Mention],
+) -> Passage {
   proved require name.end <= text.size and mentions.are_in_order(later, text.size)
   proved require every next in later { name.end <= next.start }
   claim result.start == name.start
@@ -157,12 +168,18 @@ fn read(catalog: Catalog, text: [Word], name: Mention, later: [Mention]) -> Pass
   end = exception?.end else list_end
   if name.place is :unit(_) and end <= name.end { return in_full(catalog, text, name) }
 
+  line = text[name.start].line
+  if end == name.end and remainders.opening(text[..name.start], free_from) is some(start) {
+    remainder = Remainder { tract: id, name: Quote { text: tract.name, line } }
+    return Passage { start, end, remainder }
+  }
+
   left_out = exception?.items else []
   items = (list?.items else []) + left_out
   Passage {
     start: name.start,
     end,
-    namings: selection.namings(tract, text[name.start].line, list?.items, left_out),
+    namings: selection.namings(tract, line, list?.items, left_out),
     unknown_names: selection.unknown_names(tract, items),
     backward_ranges: selection.backward_ranges(tract, items),
     trailing_of: if end > tract_end and is_one_of(room, end, ["of"]) {

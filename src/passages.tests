@@ -14,6 +14,8 @@ const sample_catalog = """
   Tract 12 Annex,1,,
   5th Ward,1,,
   Of Lake,1,,
+  Pilgrims Rest,1,,
+  Balance of Tract 12.01,1,,
   Tract 12 Block 5,1,,
   """
 
@@ -190,4 +192,66 @@ test "before the first heading, only a unit's or a tract's own name is read" {
   })
 
   expect names == ["Tract 12 on line 1", "999", "1003", "Tract 12 on line 2"]
+}
+
+// Lists the units that each description names.
+fn shares(prose: Str) -> List<Text> {
+  bill_of(prose).descriptions.map(found => found.namings.map(naming => shown(naming)).join(", "))
+}
+
+test "a remainder names the blocks that aren't named before it or after it" {
+  opening = "{each("the remainder", "BALANCE", "all the Rest")}{each(" of", "\nOF")}"
+  remainder = "{opening} {each("", "Census ", "CENSUS\n")}tract 12"
+  expect shares("District 1: Block 1003. District 2: {remainder}. District 3: Tract 12 Block 999")
+    == ["1003", "1000, 1001, 1004", "999"]
+}
+
+test "a remainder may be the whole tract, and has the line of the tract's name" {
+  expect reading("Tract 13, the rest of Tract 12, 5th Ward") == "Tract 13, {whole}, 5th Ward"
+  expect lines("the rest\nof Census\nTract\n12") == [3, 3, 3, 3, 3]
+}
+
+test "a block isn't left over if the same district names it, or two others do" {
+  expect reading("the rest of Tract 12 and Tract 12: Blocks 999-1001")
+    == "1003, 1004, 999, 1000, 1001"
+  expect shares("District 1: Block 1003. District 2: Block 1003. District 3: rest of Tract 12")
+    == ["1003", "1003", "999, 1000, 1001, 1004"]
+}
+
+test "a block is left over if it's only in the preamble, an exception or a bad range" {
+  expect shares("AN ACT on Block 1003 and the rest of Tract 12. District 1: rest of Tract 12")
+    == [whole]
+  expect shares("District 1: Tract 12 except Block 1000. District 2: rest of Tract 12")
+    == ["999, 1001, 1003, 1004", "1000"]
+  expect shares("District 1: Tract 12: Blocks 1000-999, 1001-1002. District 2: rest of Tract 12")
+    == ["", whole]
+}
+
+test "two remainders of one tract both name all that's left" {
+  prose = "District 1: rest of Tract 12. District 2: Tract 12: Blocks 999-1001; rest of Tract 12"
+  expect shares(prose) == ["1003, 1004", "999, 1000, 1001, 1003, 1004"]
+}
+
+test "a list, an exception or a unit's name makes no remainder" {
+  expect reading("Block 1003; rest of Tract 12: Blocks 1001-1003") == "1003, 1001, 1003"
+  expect reading("Block 1003; rest of Tract 12, except Blocks 999-1001") == "1003, 1003, 1004"
+  expect reading("Tract 12 Block 999; rest of Tract 12 Block 999") == "999, 999"
+  expect reading("Tract 13; rest of Tract 13") == "Tract 13, Tract 13"
+  expect reading("the balance of Tract 12.01") == "Balance of Tract 12.01"
+}
+
+test "nor does any other wording, or a word of another name" {
+  opening = each("rest", "of", "forest of", "rest of said", "rest, of", "rest Census", "rest in")
+  expect reading("Block 1003; {opening} Tract 12") == "1003, {whole}"
+  expect reading("Block 1003; rest of Tracts 12 and 13") == "1003, {whole}, Tract 13"
+  expect reading("Block 1003; Pilgrims Rest of Tract 12") == "1003, Pilgrims Rest, {whole}"
+  expect reading("Block 1003; Tracts 13, 9-rest of Tract 12")
+    == "1003, Tract 13, {whole}, unknown Tract 9-rest"
+}
+
+test "the words around a remainder are read as they are around a name" {
+  expect reading("rest of Tract 12 through 14") == "{whole}, doubt through"
+  expect reading("rest of Tract 12 except Tract 12 Block 999")
+    == "1000, 1001, 1003, 1004, 999, doubt except"
+  expect not bill_of("District 1 also rest of Tract 12").descriptions[0].says_also
 }
