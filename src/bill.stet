@@ -29,11 +29,12 @@ pub data Description {
 pub data Doubt { kind: DoubtKind, quote: Quote, namings_before: Size, passages_before: Size }
 
 pub type DoubtKind =
-  | exclusion       // a word such as "except"
-  | range_or_list   // a word such as "through", or a bare number, after a name or a list
-  | backward_range  // a range of blocks whose first number is the greater
-  | reference       // the label of another district that's referred to in passing
-  | unread_heading  // what looks like a heading, but has no label that we know
+  | exclusion        // a word such as "except"
+  | range_or_list    // a word such as "through", or a bare number, after a name or a list
+  | backward_range   // a range of blocks whose first number is the greater
+  | empty_remainder  // the name of a tract that has no blocks left for its remainder
+  | reference        // the label of another district that's referred to in passing
+  | unread_heading   // what looks like a heading, but has no label that we know
 
 pub spec fn Bill.has_only_known_names(self) -> Bool {
   every description in @descriptions { description.unknown_names.is_empty() }
@@ -54,6 +55,7 @@ spec fn Description.has_shorthand(self) -> Bool {
   any doubt in @doubts {
     doubt.kind == :range_or_list
       or doubt.kind == :backward_range
+      or doubt.kind == :empty_remainder
       or (doubt.kind == :exclusion and doubt.passages_before < @passage_count)
   }
 }
@@ -148,6 +150,9 @@ fn Bill.add_passage(edit self, passage: Passage) {
   open.unknown_names.extend(passage.unknown_names)
   for range in passage.backward_ranges { open.add_doubt(:backward_range, range) }
   if passage.trailing_of is some(word) { open.add_doubt(:range_or_list, word) }
+  if passage.remainder is some(remainder) and passage.namings.is_empty() {
+    open.add_doubt(:empty_remainder, remainder.name)
+  }
 }
 
 // Reads words that are part of no unit's name, so a unit called Water District 3 is no heading.

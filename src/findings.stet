@@ -187,7 +187,7 @@ fn doubtful_words(description: Description, labels: Set<Text>) -> List<Finding> 
 fn is_error(doubt: Doubt, description: Description, labels: Set<Text>) -> Bool {
   precedes_unit = doubt.namings_before < description.namings.size
   match doubt.kind {
-    :range_or_list | :backward_range => true
+    :range_or_list | :backward_range | :empty_remainder => true
     :exclusion => doubt.passages_before < description.passage_count
     :unread_heading => precedes_unit
     :reference => precedes_unit and not labels.has(doubt.quote.text)
@@ -200,6 +200,8 @@ fn explain(severity: Severity, doubt: Doubt, label: Str) -> Finding {
     :exclusion | :range_or_list =>
       "District {label} uses \"{quoted}\", which isn't understood: name each unit in full"
     :backward_range => "District {label} has a backward range: {quoted}"
+    :empty_remainder =>
+      "District {label} names the remainder of {quoted}, but nothing is left of it"
     :reference => "District {quoted} is read as a passing reference, within District {label}"
     :unread_heading => "\"{quoted}\" isn't read as a heading, so District {label} continues"
   }

@@ -536,6 +536,33 @@ test "a tract list needs no tract columns" with scenarios {
   expect_run(CommandResult { exit_code: 1, stdout }, prose, units, touching)
 }
 
+test "a remainder makes a doubtful heading an error only if something is left" with scenarios {
+  prose = """
+    District 1 consists of Tracts 12 and 13. The Second District takes the rest of Tract 12.
+    District 1 consists of the rest of Tract 12.
+    District 1 consists of what borders District 3, the rest of Tract 12.01.
+    """
+
+  stdout = """
+    Total population: 400 in 8 units
+    Ideal population: 400 for 1 district
+
+    District  Units  Population  Deviation  Percent  Contiguous
+    1             8         400          0    0.00%  yes
+
+    error: line 1: District 1 names the remainder of Tract 12, but nothing is left of it
+    error: line 2: District 1 names the remainder of Tract 12, but nothing is left of it
+    error: line 3: District 1 is read as continuing from line 1
+    error: line 3: District 3 is read as a passing reference, within District 1
+    note: line 1: "Second District" isn't read as a heading, so District 1 continues
+    note: line 2: District 1 is read as continuing from line 1
+    4 errors.
+
+    """
+
+  expect_run(CommandResult { exit_code: 1, stdout }, prose, twelve_catalog, twelve_touching)
+}
+
 test "a name can't send control characters to the terminal" with scenarios {
   stdout = """
     Total population: 2 in 2 units

@@ -255,3 +255,9 @@ test "the words around a remainder are read as they are around a name" {
     == "1000, 1001, 1003, 1004, 999, doubt except"
   expect not bill_of("District 1 also rest of Tract 12").descriptions[0].says_also
 }
+
+test "a remainder with nothing left is doubtful, in its place among the other words" {
+  expect reading("Tract 12 to the rest of TRACT 12 thru")
+    == "{whole}, doubt to, doubt Tract 12, doubt thru"
+  expect reading("Tract 12, but not the rest of Tract 12") == "{whole}, doubt not, doubt Tract 12"
+}
