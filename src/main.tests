@@ -536,6 +536,218 @@ test "a tract list needs no tract columns" with scenarios {
   expect_run(CommandResult { exit_code: 1, stdout }, prose, units, touching)
 }
 
+const split_catalog = """
+  name,population,tract_name,block_number
+  Tract 11,500,,
+  Tract 12 Block 1000,110,Tract 12,1000
+  Tract 12 Block 1001,70,Tract 12,1001
+  Tract 12 Block 1002,0,Tract 12,1002
+  Tract 12 Block 1003,235,Tract 12,1003
+  Tract 12 Block 1004,90,Tract 12,1004
+  Tract 12.01 Block 1000,160,Tract 12.01,1000
+  Tract 12.01 Block 1001,36,Tract 12.01,1001
+  """
+
+const split_touching = """
+  unit,neighbor
+  Tract 11,Tract 12 Block 1000
+  Tract 12 Block 1000,Tract 12 Block 1001
+  Tract 12 Block 1001,Tract 12 Block 1002
+  Tract 12 Block 1002,Tract 12 Block 1003
+  Tract 12 Block 1003,Tract 12 Block 1004
+  Tract 12 Block 1004,Tract 12.01 Block 1000
+  Tract 12.01 Block 1000,Tract 12.01 Block 1001
+  """
+
+test "one district lists its blocks, and the other has the remainder" with scenarios {
+  prose = """
+    District 1 consists of Tract 11 and Tract 12: Blocks 1000 and 1001.
+    District 2 consists of the remainder of Tract 12, and Tract 12.01.
+    """
+
+  stdout = """
+    Total population: 1,201 in 8 units
+    Ideal population: 600 1/2 for 2 districts
+
+    District  Units  Population  Deviation  Percent  Contiguous
+    1             3         680    +79 1/2  +13.24%  yes
+    2             5         521    -79 1/2  -13.24%  yes
+
+    No errors.
+
+    """
+
+  expect_run(CommandResult { stdout }, prose, split_catalog, split_touching)
+}
+
+test "a remainder may come before the blocks that it leaves" with scenarios {
+  prose = """
+    District 1 consists of the BALANCE
+    OF Census Tract 12.
+    District 2 consists of Tract 11 and Tract 12 Block 1000.
+    District 3 consists of Tract 12: Block 1004, and Tract 12.01.
+    """
+
+  stdout = """
+    Total population: 1,201 in 8 units
+    Ideal population: 400 1/3 for 3 districts
+
+    District  Units  Population  Deviation  Percent  Contiguous
+    1             3         305    -95 1/3  -23.81%  yes
+    2             2         610   +209 2/3  +52.37%  yes
+    3             3         286   -114 1/3  -28.56%  yes
+
+    No errors.
+
+    """
+
+  expect_run(CommandResult { stdout }, prose, split_catalog, split_touching)
+}
+
+test "a remainder may be an exception's blocks, or a whole tract" with scenarios {
+  prose = """
+    District 1 consists of Tract 11 and Tract 12, except Block 1004.
+    District 2 consists of the rest of Tract 12 and the rest of Tract 12.01.
+    """
+
+  stdout = """
+    Total population: 1,201 in 8 units
+    Ideal population: 600 1/2 for 2 districts
+
+    District  Units  Population  Deviation  Percent  Contiguous
+    1             5         915   +314 1/2  +52.37%  yes
+    2             3         286   -314 1/2  -52.37%  yes
+
+    No errors.
+
+    """
+
+  expect_run(CommandResult { stdout }, prose, split_catalog, split_touching)
+}
+
+test "a remainder may be in pieces" with scenarios {
+  prose = """
+    District 1 consists of Tract 12: Blocks 1001 through 1002.
+    District 2 consists of Tract 11 and the remainder of Tract 12.
+    """
+
+  stdout = """
+    Total population: 1,201 in 8 units
+    Ideal population: 600 1/2 for 2 districts
+
+    District  Units  Population  Deviation  Percent  Contiguous
+    1             2          70   -530 1/2  -88.34%  yes
+    2             4         935   +334 1/2  +55.70%  no
+
+    error: Tract 12.01 Block 1000 (population 160) is named in no district
+    error: Tract 12.01 Block 1001 (population 36) is named in no district
+    error: District 2 isn't contiguous: it's in 2 pieces
+      - Tract 11 and 1 other unit
+      - Tract 12 Block 1003; Tract 12 Block 1004
+    3 errors.
+
+    """
+
+  expect_run(CommandResult { exit_code: 1, stdout }, prose, split_catalog, split_touching)
+}
+
+test "an empty remainder is among the shorthand errors" with scenarios {
+  prose = """
+    District 1 consists of Tract 11 through Tract 12.
+    District 2 consists of the remainder of
+    TRACT 12, and
+    Tract 12.01: Blocks 1000, 1001 and 1001 to 1000.
+    """
+
+  stdout = """
+    Total population: 1,201 in 8 units
+    Ideal population: 600 1/2 for 2 districts
+
+    District  Units  Population  Deviation  Percent  Contiguous
+    1             6       1,005   +404 1/2  +67.36%  yes
+    2             2         196   -404 1/2  -67.36%  yes
+
+    error: line 1: District 1 uses "through", which isn't understood: name each unit in full
+    error: line 3: District 2 names the remainder of Tract 12, but nothing is left of it
+    error: line 4: District 2 has a backward range: 1001 to 1000
+    3 errors.
+
+    """
+
+  expect_run(CommandResult { exit_code: 1, stdout }, prose, split_catalog, split_touching)
+}
+
+test "a list, an exception or a unit's name is read as if there were no remainder" with scenarios {
+  prose = """
+    District 1 consists of the rest of Tract 11 and the remainder of Tract 12: Blocks 1000-1002.
+    District 2 consists of Tract 12 Block 1004 and the balance of Tract 12.01, except Block 1001.
+    """
+
+  stdout = """
+    Total population: 1,201 in 8 units
+    Ideal population: 600 1/2 for 2 districts
+
+    District  Units  Population  Deviation  Percent  Contiguous
+    1             4         680    +79 1/2  +13.24%  yes
+    2             2         250   -350 1/2  -58.37%  yes
+
+    error: Tract 12 Block 1003 (population 235) is named in no district
+    error: Tract 12.01 Block 1001 (population 36) is named in no district
+    2 errors.
+
+    """
+
+  expect_run(CommandResult { exit_code: 1, stdout }, prose, split_catalog, split_touching)
+}
+
+test "a tract's name before the first heading gets a note, and takes nothing from a remainder"
+    with scenarios {
+  prose = """
+    AN ACT to move Tract 12.01 Block 1001 and to divide
+    tract 12: Blocks 1000 through 1004.
+    District 1 consists of Tracts 11 and 12.
+    District 2 consists of the remainder of Tract 12.01.
+    """
+
+  stdout = """
+    Total population: 1,201 in 8 units
+    Ideal population: 600 1/2 for 2 districts
+
+    District  Units  Population  Deviation  Percent  Contiguous
+    1             6       1,005   +404 1/2  +67.36%  yes
+    2             2         196   -404 1/2  -67.36%  yes
+
+    note: line 1: Tract 12.01 Block 1001 comes before any district's heading, so it's ignored here
+    note: line 2: Tract 12 comes before any district's heading, so it's ignored here
+    No errors.
+
+    """
+
+  expect_run(CommandResult { stdout }, prose, split_catalog, split_touching)
+}
+
+test "two districts that ask for the same remainder both claim its blocks" with scenarios {
+  prose = """
+    District 1 consists of Tract 11, Tract 12: Blocks 1000-1003, and the rest of Tract 12.
+    District 2 consists of the balance of Tract 12, and Tract 12.01.
+    """
+
+  stdout = """
+    Total population: 1,201 in 8 units
+    Ideal population: 600 1/2 for 2 districts
+
+    District  Units  Population  Deviation  Percent  Contiguous
+    1             5         915   +314 1/2  +52.37%  yes
+    2             2         196   -404 1/2  -67.36%  yes
+
+    error: Tract 12 Block 1004 (population 90) is named in District 1 (line 1) and District 2 (line 2), and counts for neither
+    1 error.
+
+    """
+
+  expect_run(CommandResult { exit_code: 1, stdout }, prose, split_catalog, split_touching)
+}
+
 test "a remainder makes a doubtful heading an error only if something is left" with scenarios {
   prose = """
     District 1 consists of Tracts 12 and 13. The Second District takes the rest of Tract 12.
