@@ -1,6 +1,6 @@
 // These tests run the real main on a simulated machine.
 import server/scenarios { CommandResult, run_command, write_file }
-import ./model { Place, World }
+import ./model { Place, Portion, World }
 
 const sample_catalog = """
   name,population
@@ -900,4 +900,18 @@ test "matches a slow model on carefully drafted bills" (world: World, homes: [u8
   }
 
   expect_as_modeled(careful)
+}
+
+// Few generated bills have a remainder, and fewer have two, so these are given some.
+test "matches a slow model on bills with remainders" (world: World, spots: [(u8, u8)?; 3])
+    with scenarios {
+  var split = world
+  for spot in spots {
+    (section, position) = spot else continue
+    edit items = split.sections[section % world.sections.size].items
+    portion = Portion { lead: :remainder, list: none, exception: none, closing: :plain }
+    items.insert(position % (items.size + 1), :portion(portion))
+  }
+
+  expect_as_modeled(split)
 }

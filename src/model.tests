@@ -139,8 +139,27 @@ pub table Closing | word: Str {
   range           | "through"
 }
 
+// What comes before a tract's name.
+pub table Lead | text: Str           | asks_for_rest: Bool {
+  nothing      | ""                  | false
+  remainder    | "the remainder of"  | true
+  balance      | "BALANCE OF Census" | true
+  rest         | "Rest of"           | true
+  census       | "all of Census"     | false
+  said         | "the rest of said"  | false
+}
+
 // A mention of Tract 7.
-pub data Portion { list: (Mark, Listing)?, exception: (Excepting, Listing)?, closing: Closing }
+pub data Portion {
+  lead: Lead,
+  list: (Mark, Listing)?,
+  exception: (Excepting, Listing)?,
+  closing: Closing,
+}
+
+fn Portion.is_remainder(self) -> Bool {
+  @lead.asks_for_rest and @list is none and @exception is none
+}
 
 pub table ListedTract | spelling: Str {
   unit                | "12"
@@ -204,17 +223,21 @@ fn Item.is_a_name(self) -> Bool {
     | :tract_list(_, _, _)
 }
 
-fn Item.names_a_place(self) -> Bool {
+fn Item.places(self, leftovers: [Place]) -> List<Place> {
   match self {
+    :name(place) | :shouted(place) | :followed(place, _, _) => [place]
+    :overlapping => [:block, :short]
+    :portion(portion) if portion.is_remainder() => leftovers
     :portion(portion) => {
       listed = if portion.list is some((_, listing)) { listing.places() } else { blocks }
-      listed.any(place => portion.keeps(place))
+      listed.filter(place => portion.keeps(place))
     }
-    :tract_list(first, more, _) =>
-      first.places().size + more.sum(((_, tract)) => tract.places().size) > 0
-    else => @is_a_name()
+    :tract_list(first, more, _) => first.places() + more.flat_map(((_, tract)) => tract.places())
+    else => []
   }
 }
+
+fn Item.names_a_place(self, leftovers: [Place]) -> Bool { not @places(leftovers).is_empty() }
 
 pub table Gap | text: Str {
   space       | " "
@@ -250,6 +273,12 @@ pub data World {
   hyphen: Hyphen,
 }
 
+// The blocks that no section names, unless by a remainder.
+fn World.leftovers(self) -> List<Place> {
+  given = @sections.flat_map(section => section.items.flat_map(item => item.places(leftovers: [])))
+  blocks.filter(block => not given.has(block))
+}
+
 pub fn World.catalog_file(self) -> Text {
   rows = Place.all.map(place => {
     block = if place.number is some(number) { "Tract 7,{number}" } else { "," }
@@ -271,6 +300,7 @@ pub type Draft {
   gaps: Deque<Gap>,
   hyphen: Hyphen,
   described: List<Text>,  // every label that has a heading, however late
+  leftovers: List<Place>,
   label: Text? = none,
   labels: List<Text> = [],
   namings: List<Naming> = [],
@@ -282,7 +312,7 @@ pub type Draft {
 
 pub fn World.draft(self) -> Draft {
   described = @sections.map(section => copy section.label.shown)
-  var draft = Draft { gaps: Deque(), hyphen: @hyphen, described }
+  var draft = Draft { gaps: Deque(), hyphen: @hyphen, described, leftovers: @leftovers() }
   var headings_with_units = List<(Text, Int)>()
   for gap in @gaps { draft.gaps.push_back(gap) }
   draft.write_items(@preamble)
@@ -292,7 +322,7 @@ pub fn World.draft(self) -> Draft {
     draft.prose.add("{section.form.word} {section.label.spelling}{section.form.after}")
     draft.label = label
     draft.labels.push_unique(label)
-    has_units = section.items.any(item => item.names_a_place())
+    has_units = section.items.any(item => item.names_a_place(draft.leftovers))
     if headings_with_units.first_where(heading => heading.0 == label) is some((_, first)) {
       message = "line {line}: District {label} is read as continuing from line {first}"
       if has_units and not section.form.adds {
@@ -389,7 +419,7 @@ fn Draft.write_word(edit self, word: Str, is_shorthand: Bool) {
 }
 
 fn Draft.write_item(edit self, item: Item, later: [Item]) {
-  precedes_unit = later.any(other => other.names_a_place())
+  precedes_unit = later.any(other => other.names_a_place(@leftovers))
   match item {
     :name(place) => @write_name(place, place.spelling)
     :shouted(place) => @write_name(place, place.spelling.upper_ascii())
@@ -467,8 +497,18 @@ fn Draft.write_listed_tract(edit self, tract: ListedTract) {
 }
 
 fn Draft.write_portion(edit self, portion: Portion) {
+  @write(portion.lead.text)
   tract_line = @write("Tract 7")
   var listed = blocks.map(block => (block, tract_line))
+  if portion.is_remainder() {
+    listed = @leftovers.map(block => (block, tract_line))
+    if listed.is_empty() and @label is some(label) {
+      @misreadings.push(
+        "error: line {tract_line}: District {label} names the remainder of Tract 7, but nothing is left of it"
+      )
+    }
+  }
+
   if portion.list is some((mark, listing)) {
     @write(mark.text)
     listed = @write_listing(listing)
