@@ -3,8 +3,8 @@
 #
 # Runs the built program on a state whose blocks are named as the Census Bureau names them. The
 # blocks form a grid, and each district is a band of rows. The default has enough names that they're
-# searched for in more than one batch. The bill is then redrafted with tracts and lists, and has to get
-# the same report.
+# searched for in more than one batch. The bill is then redrafted with tracts and lists, and again
+# with remainders, and has to get the same report.
 import os
 import re
 import subprocess
@@ -108,9 +108,24 @@ def shorthand(blocks):
     ][blocks[0] // 100 % 5]
 
 
-with open("lists.txt", "w") as bill:
-    for number, band in enumerate(bands, 1):
-        mentions = "; ".join(shorthand(list(blocks)) for _, blocks in groupby(band, tract))
-        bill.write(textwrap.fill(f"SECTION {number}. District {number} consists of {mentions}.", 72) + "\n")
+# Like shorthand, but with a remainder. The first tract has none, as it would take the block that's
+# left out, and District 1 lists its one block of the last.
+def with_remainder(blocks):
+    if blocks[0] < 100 or len(blocks) == 1:
+        return shorthand(blocks)
 
-assert re.sub(r"line \d+", "", check("lists.txt")) == re.sub(r"line \d+", "", report)
+    label = tract(blocks[0])
+    return [
+        f"the remainder of Tract {label}",
+        f"Tract {label}: Blocks 1000-1049, and the balance of Census Tract {label}",
+        f"Tract {label} except Blocks 1050-1099, and the rest of Tract {label}",
+    ][blocks[0] // 100 % 3]
+
+
+for file, draft in [("lists.txt", shorthand), ("remainders.txt", with_remainder)]:
+    with open(file, "w") as bill:
+        for number, band in enumerate(bands, 1):
+            mentions = "; ".join(draft(list(blocks)) for _, blocks in groupby(band, tract))
+            bill.write(textwrap.fill(f"SECTION {number}. District {number} consists of {mentions}.", 72) + "\n")
+
+    assert re.sub(r"line \d+", "", check(file)) == re.sub(r"line \d+", "", report)
