@@ -4,7 +4,7 @@ import ./catalog { Catalog, Tract, Unit }
 import ./headings
 import ./list_reader { TractList, block_words, tract_marks }
 import ./mentions { Mention }
-import ./remainders { Remainder }
+import ./remainders { Remainder, remainder_words }
 import ./selection { Naming, Quote }
 import ./words { Word, is_one_of }
 
@@ -32,6 +32,7 @@ spec fn Passage.is_just(self, name: Mention) -> Bool {
   @start == name.start
     and @end == name.end
     and @unknown_names.is_empty()
+    and @remainder is none
     and @namings.size == 1
     and name.place == :unit(@namings[0].unit)
 }
@@ -53,6 +54,11 @@ spec fn Passage.accounts_for(self, catalog: Catalog, name: Mention) -> Bool {
 }
 
 spec fn Passage.has_a_source(self, catalog: Catalog, text: [Word], names: [Mention]) -> Bool {
+  if @remainder is some(remainder) {
+    return is_one_of(text, @start, remainder_words)
+      and any name in names { name.place == :tract(remainder.tract) and name.end == @end }
+  }
+
   is_one_of(text, @start, ["tracts"])
     or any name in names { name.start == @start and @accounts_for(catalog, name) }
 }
@@ -61,12 +67,13 @@ pub fn find(catalog: Catalog, text: [Word], names: [Mention]) -> List<Passage> {
   proved require mentions.are_in_order(names, text.size)
   claim are_in_order(result, text.size)
 
-  // No name is lost, and nothing else is read but a tract list.
+  // No name is lost, and nothing else is read but a tract list and a remainder's opening words.
   claim every name in names {
     any passage in result { passage.accounts_for(catalog, name) }
   }
 
   claim every passage in result { passage.has_a_source(catalog, text, names) }
+  claim if preamble_size(text, names) returns size { remainders.are_filled(catalog, result, size) }
 
   body_start = preamble_size(text, names)
   var found = List<Passage>(), at: Size = 0
@@ -103,7 +110,9 @@ pub fn find(catalog: Catalog, text: [Word], names: [Mention]) -> List<Passage> {
 fn tract_lists(catalog: Catalog, text: [Word], start: Size) -> List<Passage> {
   claim are_in_order(result, text.size)
   claim every passage in result {
-    start <= passage.start and is_one_of(text, passage.start, ["tracts"])
+    start <= passage.start
+      and is_one_of(text, passage.start, ["tracts"])
+      and passage.remainder is none
   }
 
   var found = List<Passage>(), at = start
@@ -122,7 +131,7 @@ fn tract_lists(catalog: Catalog, text: [Word], start: Size) -> List<Passage> {
 }
 
 fn read_tract_list(catalog: Catalog, start: Size, list: TractList) -> Passage {
-  claim result.start == start and result.end == list.end
+  claim result.start == start and result.end == list.end and result.remainder is none
 
   var passage = Passage { start, end: list.end }
   for item in list.items {
@@ -151,9 +160,16 @@ fn read(
 ) -> Passage {
   proved require name.end <= text.size and mentions.are_in_order(later, text.size)
   proved require every next in later { name.end <= next.start }
-  claim result.start == name.start
-    and result.end <= text.size
-    and result.accounts_for(catalog, name)
+  claim result.end <= text.size and result.accounts_for(catalog, name)
+  claim if result.remainder is some(remainder) {
+    free_from <= result.start
+      and is_one_of(text, result.start, remainder_words)
+      and name.place == :tract(remainder.tract)
+      and result.end == name.end
+  } else {
+    result.start == name.start
+  }
+
   claim every next in later {
     next.start >= result.end or result.accounts_for(catalog, next)
   }

@@ -1,5 +1,6 @@
 // Recognizes "the remainder of" a tract, and works out which of the tract's blocks are left over.
 import idmap { Id }
+import ./bill { lists }
 import ./catalog { Catalog, Tract, Unit }
 import ./passages { Passage }
 import ./selection { Naming, Quote }
@@ -8,18 +9,76 @@ import ./words { Word, is_one_of }
 // `name` has the catalog's spelling of the tract, and the line that the bill names it on.
 pub data Remainder { tract: Id<Tract>, name: Quote }
 
-const remainder_words: List<Text> = ["remainder", "balance", "rest"]
+pub const remainder_words: List<Text> = ["remainder", "balance", "rest"]
 
 // If the text ends with words such as "rest of" or "remainder of Census", returns where they start.
 // The words before `free_from` are already part of something else.
 pub fn opening(text: [Word], free_from: Size) -> Size? {
+  claim if result is some(start) {
+    free_from <= start < text.size and is_one_of(text, start, remainder_words)
+  }
+
   start = text.size - if is_one_of(text, text.size - 1, ["census"]) { 3 } else { 2 }
   if start < free_from or not is_one_of(text, start, remainder_words) { return none }
   if is_one_of(text, start + 1, ["of"]) { start } else { none }
 }
 
+// Whether a description names the unit, other than by a remainder.
+spec fn is_given(found: [Passage], body_start: Size, unit: Id<Unit>) -> Bool {
+  any passage in found {
+    passage.start >= body_start and passage.remainder is none and lists(passage.namings, unit)
+  }
+}
+
+spec fn has_block(tract: Tract, unit: Id<Unit>) -> Bool {
+  any block in tract.blocks.entries() { block.value == unit }
+}
+
+// Whether each remainder names just those of its tract's blocks that aren't given elsewhere.
+pub spec fn are_filled(catalog: Catalog, found: [Passage], body_start: Size) -> Bool {
+  every passage in found {
+    if passage.remainder is some(remainder) {
+      catalog.tracts.has(remainder.tract) and every unit: Id<Unit> {
+        lists(passage.namings, unit)
+          == (has_block(catalog.tracts.at(remainder.tract), unit)
+            and not is_given(found, body_start, unit))
+      }
+    }
+  }
+}
+
+// A remainder never puts a block in dispute with a district that names it, and leaves no block of
+// its tract without a district.
+pub proof fn splits_cleanly(
+  catalog: Catalog,
+  found: [Passage],
+  body_start: Size,
+  rest: Passage,
+  unit: Id<Unit>,
+) {
+  require are_filled(catalog, found, body_start), found.has(rest), rest.start >= body_start
+  claim if rest.remainder is not none and lists(rest.namings, unit) {
+    every other in found {
+      other.start < body_start or other.remainder is not none or not lists(other.namings, unit)
+    }
+  }
+
+  claim if rest.remainder is some(remainder)
+      and has_block(catalog.tracts.at(remainder.tract), unit) {
+    any passage in found { passage.start >= body_start and lists(passage.namings, unit) }
+  }
+}
+
 // Gives each remainder its leftover blocks. The descriptions start at the word `body_start`.
 pub fn fill(catalog: Catalog, edit found: [Passage], body_start: Size) {
+  claim are_filled(catalog, found, body_start)
+
+  // Nothing changes but the remainders' blocks.
+  claim every at, was in old found {
+    found[at]
+      == if was.remainder is none { was } else { Passage { ..was, namings: found[at].namings } }
+  }
+
   if found.all(passage => passage.remainder is none) { return }
 
   // No remainder takes from another, so two districts that ask for the same one both claim it.
@@ -32,6 +91,8 @@ pub fn fill(catalog: Catalog, edit found: [Passage], body_start: Size) {
 }
 
 fn given_units(found: [Passage], body_start: Size) -> Set<Id<Unit>> {
+  claim every unit: Id<Unit> { result.has(unit) == is_given(found, body_start, unit) }
+
   var given = Set<Id<Unit>>()
   for passage in found {
     if passage.start >= body_start and passage.remainder is none {
@@ -43,5 +104,9 @@ fn given_units(found: [Passage], body_start: Size) -> Set<Id<Unit>> {
 }
 
 fn leftovers(tract: Tract, line: Size, given: Set<Id<Unit>>) -> List<Naming> {
+  claim every unit: Id<Unit> {
+    lists(result, unit) == (has_block(tract, unit) and not given.has(unit))
+  }
+
   selection.namings(tract, line, none, []).filter(naming => not given.has(naming.unit))
 }
