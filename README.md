@@ -54,6 +54,7 @@ A description may use these forms, in any case. All but the last need the catalo
 | | Tract 12 Block 1000, 1002-1005 | Just those blocks, even if "Tract 12 Block 1000" is that block's own name |
 | An exception | Tract 12, except Blocks 1003 and 1004 | The tract's other blocks |
 | | Tract 12: Blocks 1000 to 1009 excluding Block 1003 | The list's other blocks |
+| A remainder | the remainder of Tract 12 | Its blocks that the bill doesn't give to a district elsewhere |
 | A tract list | Tracts 11, 12.01 and 13 | Tract 11, Tract 12.01 and Tract 13, each a unit or a whole tract |
 
 - A tract's name is found as a unit's is, and the longest name still wins.
@@ -61,30 +62,38 @@ A description may use these forms, in any case. All but the last need the catalo
 - Items are separated by a comma, "and", or both. A list stops before any other name from the catalog.
 - A range is two numbers joined by "through", "thru", "to" or an unspaced hyphen. It names the tract's blocks from one end to the other, inclusive, and may span gaps.
 - An exception is "except", "except for", "excepting" or "excluding", and then a block list. It follows a tract's name or its list, directly or after a comma, and leaves those blocks out of that mention alone.
+- A remainder is "remainder of", "balance of" or "rest of", an optional "Census", and a tract's name. If a block list or an exception follows that name, or the name is a unit's, it's read as if those words weren't there.
+- A tract's leftover blocks are those that no description names, before the remainder or after it, other than by a remainder. That may be all of them. So two districts that ask for one tract's remainder both claim its blocks.
 - A tract list's items are words that start with a digit. It takes no range, block list or exception.
-- A unit's line is that of the name, the number or the start of the range that names it.
+- A unit's line is that of the name, the number or the start of the range that names it. In a remainder, it's that of the tract's name.
+- Before the first heading, a tract's name gets a note, as a unit's does, and none of these forms is read.
 
 These are errors, and the rest of the list is still read:
 - An item or a range's end that the catalog doesn't have.
 - A backward range, such as "1005 to 1002". A range with either error names nothing, and in an exception it leaves nothing out.
 - "of" straight after a block list, as in "Tract 11, Block 1000 of Tract 12", unless that list is only part of a block's own name.
 
+A remainder with nothing left is an error too.
+
+A remainder also takes any block that a list was meant to have and doesn't, so that block isn't reported as named in no district. For example, "Blocks 1000 - 1005", with spaces, names only block 1000. So proofread the lists of a tract that has a remainder.
+
 NOTES.md has the finer rules.
 
 ## What's proved
-The proofs start from the catalog and the touching list as they were read, and from the words, names, lists, headings and doubtful words that were recognized in the bill. They cover every run that finishes.
+The proofs start from the catalog and the touching list as they were read, and from the words, names, lists, remainders, headings and doubtful words that were recognized in the bill. They cover every run that finishes.
 
 The verdict
-- The report ends with "No errors." exactly when each unit of the catalog is named under one district's label and no other, each district has units and is contiguous, no description has an unknown name, and none of the doubtful words that were found is shorthand, is a backward range or may start another district, by the rules in NOTES.md. Finding those words is only tested.
-- Doubtful words hide no error about an unknown name, a unit or a district. The figures depend only on the catalog, the headings, the names and the lists.
+- The report ends with "No errors." exactly when each unit of the catalog is named under one district's label and no other, each district has units and is contiguous, no description has an unknown name, and none of the doubtful words that were found is shorthand, is a backward range, is a remainder with nothing left or may start another district, by the rules in NOTES.md. Finding those words is only tested.
+- Doubtful words hide no error about an unknown name, a unit or a district. The figures depend only on the catalog, the headings, the names, the lists and the remainders.
 - Once a bill has been checked, the command prints that report and nothing else. It exits with 0 for "No errors." and 1 otherwise, or with 3 if the report couldn't be written.
 
 Reading the bill
 - Of the names that were found, no two that are kept share a word. One is only dropped for an overlapping name that's kept, and that's longer, or as long and no later.
-- A unit's name that's kept stands for just that unit, unless it's a block's name that's part of a longer mention of a tract. The only other mentions start at a tract's name or at "Tracts", and no two mentions share a word.
+- A unit's name that's kept stands for just that unit, unless it's a block's name that's part of a longer mention of a tract. The only other mentions start at a tract's name, at "Tracts" or at a remainder's first word, and no two mentions share a word.
 - The units of each mention go to the district of the last heading before it, or to none if there's no such heading. A district names all of those units and no others, so an exception never takes a block from another mention.
 - Given a tract and the items of its list and its exception, the blocks that are chosen are exactly those that the list covers, or all of them if there's no list, less those that the exception covers. A range that's backward or has an unknown end covers nothing, and those errors are found exactly when an item has one. Reading the items, and passing them to that rule and its answers to the mention, are only tested.
-- Every heading starts a description, unless it shares a word with a name or a list. An unknown name such as "Tract 99" anywhere in a description fails the bill, with the same exception.
+- A remainder names exactly those blocks of its tract that no mention names from the first heading on, other than a remainder. So it never disputes a block with such a mention, and leaves none of the tract's blocks unnamed. Working that out changes no other mention. Recognizing a remainder, finding the first heading for this rule, and reporting that nothing is left are only tested.
+- Every heading starts a description, unless it shares a word with a name, a list or a remainder. An unknown name such as "Tract 99" anywhere in a description fails the bill, with the same exception.
 - There's exactly one district for each label, in the bill's order, and the deviations use that count.
 
 Units and people
@@ -100,12 +109,12 @@ Contiguity
 ## What's only tested
 - Reading the CSV files, and refusing an input that can't be used.
 - Splitting the prose into words, searching for the names and measuring them, and deciding which words are a heading or an unknown name. The proofs take those answers as given, so they wouldn't notice a misread heading.
-- Reading lists and exceptions, comparing block numbers by value, looking up a tract list's items, and reading none of these before the first heading. So it's only tested that a bill with lists gets the same report as one in full.
+- Reading lists, exceptions and remainders, comparing block numbers by value, looking up a tract list's items, and reading none of these before the first heading. So it's only tested that a bill with lists or remainders gets the same report as one in full.
 - Finding shorthand and doubtful headings, whether a unit is named after them, and whether a heading says "also".
 - The notes, the order of the findings, and all line numbers. Of the errors for doubtful words, it's only proved that there's at least one when there should be, and none otherwise.
 - Turning the figures, the findings and the pieces into the report's text, apart from whether it ends with "No errors."
 
-The name search is compared with a slow search. The whole report is compared with a model on generated bills, which have a preamble, eleven forms of heading, repeated labels, passing references, shorthand, voting districts, whole tracts, lists, exceptions, and overlapping, wrapped and unknown names. A bill is also retyped with other dashes, invisible characters and line endings, and has to read the same. The built program is also run on a large state, drafted both in full and with lists.
+The name search is compared with a slow search. The whole report is compared with a model on generated bills, which have a preamble, eleven forms of heading, repeated labels, passing references, shorthand, voting districts, whole tracts, lists, exceptions, remainders, and overlapping, wrapped and unknown names. A bill is also retyped with other dashes, invisible characters and line endings, and has to read the same. The built program is also run on a large state, drafted in full, with lists and with remainders.
 
 ## What's checked at run time
 It isn't proved that the command never panics. It checks as it runs that each name that's found lies within the bill and belongs to the catalog, and that indexes and sums are in range. If one of those checks failed, it would exit with 101 and print no report.
