@@ -80,39 +80,47 @@ A remainder also takes any block that a list was meant to have and doesn't, so t
 NOTES.md has the finer rules.
 
 ## What's proved
-The proofs start from the catalog and the touching list as they were read, and from the words, names, lists, remainders, headings and doubtful words that were recognized in the bill. They cover every run that finishes.
+The proofs cover the middle of the job, in every run that finishes. They take as given the two CSV files as they were read, and the names, lists, remainders, headings and doubtful words that were recognized in the bill. So a bill that's misread can still pass. They cover the figures and errors that are worked out, but of the printed report, only whether it ends with "No errors."
+
+Below, a mention is a unit's name, or one of the forms under "Tracts and lists".
 
 The verdict
-- The report ends with "No errors." exactly when each unit of the catalog is named under one district's label and no other, each district has units and is contiguous, no description has an unknown name, and none of the doubtful words that were found is shorthand, is a backward range, is a remainder with nothing left or may start another district, by the rules in NOTES.md. Finding those words is only tested.
-- Doubtful words hide no error about an unknown name, a unit or a district. The figures depend only on the catalog, the headings, the names, the lists and the remainders.
-- Once a bill has been checked, the command prints that report and nothing else. It exits with 0 for "No errors." and 1 otherwise, or with 3 if the report couldn't be written.
+- The report ends with "No errors." exactly when all of these hold:
+  - Each unit of the catalog is named in exactly one district.
+  - Each district has units, and is contiguous.
+  - No description has an unknown name.
+  - Nothing that was found in a description is shorthand, a backward range, a remainder with nothing left, or words that may start another district, by the rules in NOTES.md.
+- An error for doubtful words hides no error about a unit or a district, and changes no figure.
+- Once a bill has been checked, the command prints the report and nothing else. It exits with 0 for "No errors." and 1 otherwise, or with 3 if the report couldn't be written.
 
 Reading the bill
-- Of the names that were found, no two that are kept share a word. One is only dropped for an overlapping name that's kept, and that's longer, or as long and no later.
-- A unit's name that's kept stands for just that unit, unless it's a block's name that's part of a longer mention of a tract. The only other mentions start at a tract's name, at "Tracts" or at a remainder's first word, and no two mentions share a word.
-- The units of each mention go to the district of the last heading before it, or to none if there's no such heading. A district names all of those units and no others, so an exception never takes a block from another mention.
-- Given a tract and the items of its list and its exception, the blocks that are chosen are exactly those that the list covers, or all of them if there's no list, less those that the exception covers. A range that's backward or has an unknown end covers nothing, and those errors are found exactly when an item has one. Reading the items, and passing them to that rule and its answers to the mention, are only tested.
-- A remainder names exactly those blocks of its tract that no mention names from the first heading on, other than a remainder. So it never disputes a block with such a mention, and leaves none of the tract's blocks unnamed. Working that out changes no other mention. Recognizing a remainder, finding the first heading for this rule, and reporting that nothing is left are only tested.
-- Every heading starts a description, unless it shares a word with a name, a list or a remainder. An unknown name such as "Tract 99" anywhere in a description fails the bill, with the same exception.
+- Where names overlap, the longest wins, and the earlier wins a tie. A name only loses to one that's kept, and no word is part of two names or two mentions.
+- A unit's name that's kept names just that unit, unless it's a block's name within a longer mention of a tract. Any other mention starts at a tract's name, at "Tracts", or at "remainder", "balance" or "rest".
+- A district gets exactly the units of the mentions under its headings. A mention before the first heading counts for no district.
+- A block list picks exactly the blocks that its items cover, and a tract with no list picks all of its blocks. An exception leaves out exactly those that it covers. A range that's backward or has an unknown end covers nothing, and is found to be an error. This rule is proved on its own, and applying it to each mention is only tested.
+- A remainder names exactly the blocks of its tract that no description names in another way. So it leaves none of them unnamed, and only another remainder can dispute them. Working it out changes no other mention.
+- Every heading starts a description, and an unknown name in a description, such as "Tract 99", fails the bill. Neither applies if it shares a word with a mention.
 - There's exactly one district for each label, in the bill's order, and the deviations use that count.
 
 Units and people
 - Adding a unit to the catalog never replaces or changes another, and touching always goes both ways.
-- A unit counts for a district exactly when that district names it and no other does, so no unit counts twice. Each other unit has an error among the findings, which mentions every district that names it.
+- A unit counts for a district exactly when that district names it and no other does, so no unit counts twice. Any other unit gets an error, which gives every district that names it.
 - A district's number of units and its population are those of the units that count for it, and the total is the sum over the catalog. If every unit counts for a district, the districts add up to the total.
 - The ideal and the deviations are exact. A percentage is the nearest hundredth, and the even one in a tie.
 
 Contiguity
-- A district is judged contiguous exactly when no part of it is cut off from the rest, going by the touching list and using only its own units. Each split or empty district has an error among the findings.
-- Each of a district's units is in exactly one of its pieces. Each piece is connected, has only that district's units, and touches no other piece.
+- A district is judged contiguous exactly when the touching list connects all its units, without passing through any other unit. A district that's split or empty gets an error.
+- Each of a district's units is in exactly one of its pieces. Each piece is connected, has only that district's units, and touches none of its other pieces.
 
 ## What's only tested
-- Reading the CSV files, and refusing an input that can't be used.
-- Splitting the prose into words, searching for the names and measuring them, and deciding which words are a heading or an unknown name. The proofs take those answers as given, so they wouldn't notice a misread heading.
-- Reading lists, exceptions and remainders, comparing block numbers by value, looking up a tract list's items, and reading none of these before the first heading. So it's only tested that a bill with lists or remainders gets the same report as one in full.
+- Reading the CSV files, including which blocks each tract has, and refusing an input that can't be used.
+- Splitting the prose into words, searching for the names and measuring them, and deciding which words are a heading or an unknown name.
+- Reading whole tracts, lists, exceptions and remainders, comparing block numbers by value, and reading none of these before the first heading. So it's only tested that an exception never takes a block from another mention, and that a bill in these forms gets the same report as one in full.
+- For a remainder, finding where the descriptions start, and noticing that nothing is left.
 - Finding shorthand and doubtful headings, whether a unit is named after them, and whether a heading says "also".
-- The notes, the order of the findings, and all line numbers. Of the errors for doubtful words, it's only proved that there's at least one when there should be, and none otherwise.
-- Turning the figures, the findings and the pieces into the report's text, apart from whether it ends with "No errors."
+- That each unknown name and each doubtful word gets its own error. It's proved that they fail the bill when they should.
+- The notes, the order of the errors and notes, and all line numbers.
+- Passing the figures, the errors and the pieces to the report, and printing them.
 
 The name search is compared with a slow search. The whole report is compared with a model on generated bills, which have a preamble, eleven forms of heading, repeated labels, passing references, shorthand, voting districts, whole tracts, lists, exceptions, remainders, and overlapping, wrapped and unknown names. A bill is also retyped with other dashes, invisible characters and line endings, and has to read the same. The built program is also run on a large state, drafted in full, with lists and with remainders.
 
