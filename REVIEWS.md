@@ -54,3 +54,53 @@ These follow README.md or NOTES.md, but could hurt a user. Each of 1 to 5 can en
 5. **Two inputs that README.md rules out aren't refused.** A catalog that has both a tract and its blocks, without the tract columns, counts those people twice. A line number in the bill's margin can cut a list short, as in item 1.
 6. **Some sound bills fail.** "The remainder of Tract 1, except Block 4" and "the rest of Tracts 1 and 2" start from whole tracts, so the blocks that another district lists are reported as claimed twice. The errors don't say that the wording is the cause.
 7. **"Block 1000 of Tract 12", written for every block, takes much more memory** than README.md's "about 1 GB", if the catalog names its blocks another way. The bill rightly fails. But 675,000 blocks took 3.5 GB in tracts of 100 blocks, and 22 GB in tracts of 1,000, so a laptop may give no report.
+
+## 2027-01-07, a second review, at 1543192
+
+The code hasn't changed since the review above, so its bugs and gaps are still open, and aren't repeated here. The examples use the same catalog, unless they give another.
+
+### What was tried
+- A sound bill, typeset in 3,042 ways: a line break, a page break, a page footer or another kind of space between each two words, and a hyphen or a soft hyphen between each two letters. Line breaks and spaces never gave a wrong pass. Hyphens and footers did, as in bug 3 and item 11.
+- 3,000 random plans, with totals of up to 19 digits, compared with a separate script that uses exact fractions. The ideal, the table's rows, the counts of pieces and errors, and the exit code all agreed.
+- About 150 inputs written by hand: headings in lower case and in other legal styles, voting districts, numbered paragraphs, footnote marks, accents, other ways to name blocks and tracts, and CSV files as spreadsheets save them. Each malformed CSV file was refused, with its line if it was UTF-8. A full or closed output gave exit 3.
+- States of 675,000 blocks, as one long chain and with one block that touches all the others, took 3 seconds. With 70-character names in 254 counties they took 22 to 30 seconds and about 1.2 GB, which is about twice the time that README.md gives.
+
+### Bugs
+**3. Two districts become one if a heading is hyphenated at the end of a line.**
+
+    Senate district 1 consists of Tract 1. Senate dis-
+    trict 2 consists of Tract 2.
+
+- Right answer: two districts of 400 people, as the bill gets without the break, or else an error and exit 1, as "Senate Dis-" gets with a capital. README.md says that a bill that may have been misread doesn't pass, and that a title that isn't read as a heading is an error if a unit is named after it. The bill has no mistake, and one such break is enough in a bill of any length.
+- What it did: it showed one district of 800 people, with a deviation of 0, and ended with "No errors." and exit 0. There was no note. A soft hyphen before the line break does the same, and so does any other break in the word but "Dis-" and "Dist-" with a capital.
+
+**4. Two districts become one under some titles with an ordinal.**
+
+    District 1 consists of Tract 1.
+    The second supervisorial district takes in Tract 2.
+
+- Right answer: an error and exit 1, as "The second senate district takes in" and "The 2nd district takes in" get. NOTES.md says that "district" with an ordinal may be a heading, and is an error if a unit is named after it.
+- What it did: the same as in bug 3, with no note. So did "The 2d district takes in", which is how legal writing spells 2nd, and "The second and third districts consist of".
+
+### For the owner to decide
+These follow README.md or NOTES.md, but could hurt a user. Each can end with "No errors.", and has no note unless it says so.
+
+8. **A district that's named after its units is merged into the one before.** This is a natural way to write the last district. The bill gets one district of 800 people, and a note. Should a district that has no heading be an error even if no unit follows it?
+
+       District 1 consists of Tract 1: Blocks 1 and 2.
+       The remainder of Tract 1 and Tract 2 shall constitute District 2.
+
+   Two more forms merge with no note: "The district numbered 2 consists of", and a quoted “District 1 takes in Tract 2.” within District 1, where District 2 was meant.
+9. **A list of voting districts is passed over.** "Tract 1 and voting districts 7 and 8" names only Tract 1, so it hides a second claim to Voting District 7 and 8. With capitals, at the end of a description, it gets only a note about headings, even if the catalog has neither. "Tract: 2" hides a second claim in the same way.
+10. **A tract list can name a tract that the bill doesn't.** With a catalog of Tract 1 to Tract 5, this gives Tract 2 to District 1, so nothing says that the bill left it out:
+
+        District 1 consists of:
+        1. Tracts 4 and 5, and
+        2. Tract 3.
+        District 2 consists of Tract 1.
+
+    And "Tracts 11 and 12 North" names Tract 12, though the catalog has the longer Tract 12 North. That hides both a second claim to the one and the absence of the other.
+11. **A page footer inside a heading changes the district.** A page number 7 between "District" and "2 consists of" makes it District 7. After a lower-case "district", "Page 7" merges it into the district before. README.md rules out line numbers, but not footers.
+12. **A catalog's `tract_name` may be a bare number,** and then any such number in the prose names that whole tract. With tracts called 1, 2 and 3, "SECTION 2." gives tract 2 to the district before it, and the only hint is a note about the 1 of "SECTION 1." If a tract's number is also a district's, that heading is lost, and the bill may be refused for having none. Should such a name be refused?
+13. **A block's own name can cut across two mentions.** If the blocks are called "Block 1, Tract 2" and so on, "Tract 1: Block 1, Tract 2" names all of Tract 1 and one block of Tract 2. It passes if another district has "the rest of Tract 2". A sound bill in the style "Tract 1, Block 1, Tract 2, Block 1" fails, with errors that don't point to the cause.
+14. **"Tract 1: Block(s) 1, 2" is read as the whole tract,** which is one more form of item 2.
