@@ -775,6 +775,84 @@ test "a remainder makes a doubtful heading an error only if something is left" w
   expect_run(CommandResult { exit_code: 1, stdout }, prose, twelve_catalog, twelve_touching)
 }
 
+test "a list that stops early is an error, though a remainder takes its other blocks"
+    with scenarios {
+  prose = """
+    District 1 consists of Tract 11 and Tract 12: Blocks 1000 - 1002.
+    District 2 consists of the remainder of Tract 12, and Tract 12.01.
+    """
+
+  stdout = """
+    Total population: 1,201 in 8 units
+    Ideal population: 600 1/2 for 2 districts
+
+    District  Units  Population  Deviation  Percent  Contiguous
+    1             2         610     +9 1/2   +1.58%  yes
+    2             6         591     -9 1/2   -1.58%  yes
+
+    error: line 1: District 1 uses "1002", which isn't understood: name each unit in full
+    1 error.
+
+    """
+
+  expect_run(CommandResult { exit_code: 1, stdout }, prose, split_catalog, split_touching)
+}
+
+test "only the first unread number after each name or list is an error" with scenarios {
+  prose = """
+    District 1 consists of Tracts 11 & 12, and Tract 12 Block 1000; 1001; 1002.
+    District 2 consists of Tract 12: Blocks 1001 through 1003, inclusive,
+    and 1004; and Tract 12.01: Block(s) 1000.
+    """
+
+  stdout = """
+    Total population: 1,201 in 8 units
+    Ideal population: 600 1/2 for 2 districts
+
+    District  Units  Population  Deviation  Percent  Contiguous
+    1             2         610     +9 1/2   +1.58%  yes
+    2             5         501    -99 1/2  -16.57%  no
+
+    error: Tract 12 Block 1004 (population 90) is named in no district
+    error: District 2 isn't contiguous: it's in 2 pieces
+      - Tract 12 Block 1001 and 2 other units
+      - Tract 12.01 Block 1000; Tract 12.01 Block 1001
+    error: line 1: District 1 uses "12", which isn't understood: name each unit in full
+    error: line 1: District 1 uses "1001", which isn't understood: name each unit in full
+    error: line 3: District 2 uses "1004", which isn't understood: name each unit in full
+    error: line 3: District 2 uses "1000", which isn't understood: name each unit in full
+    6 errors.
+
+    """
+
+  expect_run(CommandResult { exit_code: 1, stdout }, prose, split_catalog, split_touching)
+}
+
+test "a sound bill may number its sections and items, and speak of parts and districts"
+    with scenarios {
+  prose = """
+    AN ACT on the senate districts of 2027.
+    SECTION 1. District 1 consists of (1) Tract 11; and (2) that part of Tract 12: Blocks 1000 and 1001
+    SECTION 2. District 2 consists of the rest of Tract 12, which borders District 1, and Tract 12.01.
+    Each district dates from 2028.
+    """
+
+  stdout = """
+    Total population: 1,201 in 8 units
+    Ideal population: 600 1/2 for 2 districts
+
+    District  Units  Population  Deviation  Percent  Contiguous
+    1             3         680    +79 1/2  +13.24%  yes
+    2             5         521    -79 1/2  -13.24%  yes
+
+    note: line 3: District 1 is read as a passing reference, within District 2
+    No errors.
+
+    """
+
+  expect_run(CommandResult { stdout }, prose, split_catalog, split_touching)
+}
+
 test "a name can't send control characters to the terminal" with scenarios {
   stdout = """
     Total population: 2 in 2 units
