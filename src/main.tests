@@ -968,7 +968,9 @@ test "matches a slow model on carefully drafted bills" (world: World, homes: [u8
     with scenarios {
   var careful = world
   for at, edit section in careful.sections {
-    section.items.retain(item => item is :reference(_) | :unread_heading | :exclusion(_))
+    section.items.retain(
+      item => item is :reference(_) | :unread_heading | :exclusion(_) | :stray_number(_)
+    )
     position = start % (section.items.size + 1)
     for place in reverse Place.all {
       if homes[Int(place)] % world.sections.size == at {

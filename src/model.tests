@@ -75,6 +75,18 @@ pub table Follower | spelling: Str | makes_range: Bool | is_number: Bool {
   other            | "toward"      | false             | false
 }
 
+// The words around a number that belongs to no name and no list.
+pub table Stray | before: Str  | after: Str | counts: Bool {
+  semicolon     | ";"          | ""         | true
+  ampersand     | "&"          | ""         | true
+  dash          | "-"          | ""         | true
+  misspelled    | "Block(s)"   | ""         | true
+  aside         | "("          | "acres )"  | true
+  sections      | "Section of" | ""         | true
+  paragraph     | "("          | ")"        | false
+  section       | "SECTION"    | ""         | false
+}
+
 pub table Exclusion | spelling: Str {
   plain             | "except"
   participle        | "Excepting"
@@ -210,6 +222,8 @@ pub type Item =
   | unread_heading
   | followed(Place, Link, Follower)
   | exclusion(Exclusion)
+  | stray_number(Stray)
+  | full_stop
   | voting_district(Form, Voting, Label)  // written as a heading would be, and not in the catalog
   | portion(Portion)
   | tract_list(ListedTract, MoreTracts, Closing)
@@ -303,6 +317,7 @@ pub type Draft {
   leftovers: List<Place>,
   label: Text? = none,
   labels: List<Text> = [],
+  is_after_name: Bool = false,  // with no full stop, heading or unread number since
   namings: List<Naming> = [],
   unknown_names: List<Text> = [],
   misreadings: List<Text> = [],
@@ -321,6 +336,7 @@ pub fn World.draft(self) -> Draft {
     (label, line) = (section.label.shown, draft.line())
     draft.prose.add("{section.form.word} {section.label.spelling}{section.form.after}")
     draft.label = label
+    draft.is_after_name = false
     draft.labels.push_unique(label)
     has_units = section.items.any(item => item.names_a_place(draft.leftovers))
     if headings_with_units.first_where(heading => heading.0 == label) is some((_, first)) {
@@ -418,8 +434,19 @@ fn Draft.write_word(edit self, word: Str, is_shorthand: Bool) {
   }
 }
 
+fn Draft.write_unread_number(edit self, number: Str) {
+  @write_word(number, is_shorthand: @is_after_name)
+  @is_after_name = false
+}
+
+fn Draft.write_punctuated(edit self, words: Str) {
+  @prose.add(words)
+  if words.contains(".") { @is_after_name = false }
+}
+
 fn Draft.write_item(edit self, item: Item, later: [Item]) {
   precedes_unit = later.any(other => other.names_a_place(@leftovers))
+  if item.is_a_name() { @is_after_name = true }
   match item {
     :name(place) => @write_name(place, place.spelling)
     :shouted(place) => @write_name(place, place.spelling.upper_ascii())
@@ -432,7 +459,7 @@ fn Draft.write_item(edit self, item: Item, later: [Item]) {
     :voting_district(form, voting, label) => {
       // The catalog has Voting District 1.
       number = if label == :number { "7" } else { label.spelling }
-      @prose.add(form.before)
+      @write_punctuated(form.before)
       @write_unknown_name("{voting.spelling} {form.word} {number}".replace("# ", "#"))
       @prose.add("{form.after}water ")
     }
@@ -470,10 +497,18 @@ fn Draft.write_item(edit self, item: Item, later: [Item]) {
     :followed(place, link, follower) => {
       @write_name(place, place.spelling)
       @write(link.text)
-      is_range = link == :nothing and follower.makes_range
-      is_list = link.makes_list and follower.is_number
-      @write_word(follower.spelling, is_shorthand: is_range or is_list)
+      if follower.is_number {
+        @write_unread_number(follower.spelling)
+      } else {
+        @write_word(follower.spelling, is_shorthand: link == :nothing and follower.makes_range)
+      }
     }
+    :stray_number(stray) => {
+      @write(stray.before)
+      if stray.counts { @write_unread_number("14") } else { @write("14") }
+      @write(stray.after)
+    }
+    :full_stop => @write_punctuated("water. ")
     :portion(portion) => @write_portion(portion)
     :tract_list(first, more, closing) => {
       @write("Tracts")

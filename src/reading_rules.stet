@@ -3,9 +3,11 @@
 part of bill
 
 // Whether the bill has a description for each heading, each name is under the heading before it,
-// and no unknown name was passed over.
+// and no unknown name or unread number was passed over.
 spec fn Bill.is_reading_of(self, text: [Word], names: [Passage]) -> Bool {
-  @has_read_up_to(text, names, text.size) and @has_placed(text, names, names.size)
+  @has_read_up_to(text, names, text.size)
+    and @has_placed(text, names, names.size)
+    and @has_caught_numbers(text, names, names.size)
 }
 
 spec fn Bill.has_read_up_to(self, text: [Word], names: [Passage], end: Size) -> Bool {
@@ -22,6 +24,20 @@ spec fn Bill.has_placed(self, text: [Word], names: [Passage], count: Size) -> Bo
         lists(name.namings, unit) and labels_before(text, names, name.start).last() == label
       }
     }
+  }
+}
+
+// Whether the bill has shorthand if one of the first `count` names is in a description, and has an
+// unread number after it.
+spec fn Bill.has_caught_numbers(self, text: [Word], names: [Passage], count: Size) -> Bool {
+  @has_range_or_list() or every name in names.first_items(count) {
+    labels_before(text, names, name.end).size == 0 or not has_unread_number(text, names, name.end)
+  }
+}
+
+spec fn Bill.has_range_or_list(self) -> Bool {
+  any description in @descriptions {
+    any doubt in description.doubts { doubt.kind == :range_or_list }
   }
 }
 
@@ -68,6 +84,47 @@ spec fn is_unknown_name_at(text: [Word], names: [Passage], at: Size) -> Bool {
     } else {
       any name in names { name.start == at and name.unknown_names.size > 0 }
     }
+}
+
+// Whether there's an unread number from `start` on, before the next name, full stop or heading.
+spec fn has_unread_number(text: [Word], names: [Passage], start: Size) -> Bool {
+  any at in start..text.size {
+    is_outside(names, start, at + 1)
+      and is_unread_number(text, names, start, at)
+      and every earlier in start..at { not is_stop(text, names, start, earlier) }
+  }
+}
+
+spec fn is_unread_number(text: [Word], names: [Passage], start: Size, at: Size) -> Bool {
+  text.get(at) is some(word)
+    and word.key().get(0) is some('0'..='9')
+    and not is_in_other_name(text, names, start, at)
+    and not is_one_of(text, at - 1, ["section"])
+    and not (is_one_of(text, at - 1, ["("]) and is_one_of(text, at + 1, [")"]))
+}
+
+spec fn is_stop(text: [Word], names: [Passage], start: Size, at: Size) -> Bool {
+  heading_at(text, names, at) is not none
+    or (is_one_of(text, at, ["."]) and not is_in_other_name(text, names, start, at))
+}
+
+// Whether this word is in a district's name or an unknown one, which starts at `start` or later.
+spec fn is_in_other_name(text: [Word], names: [Passage], start: Size, at: Size) -> Bool {
+  any first in start..at + 1 {
+    (headings.district_at(text, first) is some(district)
+        and at < district.end
+        and is_outside(names, first, district.end))
+      or (unit_like_end(text, first) is some(end) and at < end and is_outside(names, first, end))
+  }
+}
+
+// A bill with an unread number in a description doesn't pass.
+pub proof fn unread_number_fails(bill: Bill, text: [Word], names: [Passage], name: Passage) {
+  require bill.is_reading_of(text, names), names.has(name)
+  claim if labels_before(text, names, name.end).size > 0
+      and has_unread_number(text, names, name.end) {
+    bill.may_be_misread()
+  }
 }
 
 proof fn no_heading_in_name(text: [Word], names: [Passage], name: Passage, at: Size) {
