@@ -1,8 +1,7 @@
 # Notes
 
 ## Open questions
-- **What do two remainders of one tract name?** Each could be said to give the blocks "elsewhere" for the other. I let neither take from the other, so both name all the leftover blocks. In two districts those are then claimed twice, and count for neither. In one district it isn't an error. So rule 13 holds when all of a tract's remainders are written out together, and not one at a time.
-- **Should a list that's cut short be an error if its tract has a remainder?** "Blocks 1000 - 1005", with spaces, names only block 1000. Without a remainder, the others are reported as named in no district. With one, they're left over, and the bill may pass. I added no error, since rule 13 asks for the same report as in full.
+- **Is the dot of an abbreviation a full stop?** I took any dot for one, unless it's in a number, a name or a district's name such as "District No. 2". So "Sec. 2" after a name is no error, but the 1001 of "Blocks 1000 and No. 1001" goes unnoticed too.
 
 ## Rules that must always hold
 1. Where names overlap in the bill, the longest wins, and no word is part of two names.
@@ -17,8 +16,9 @@
 10. Where whole tracts, lists and exceptions have no error, a bill gets the same report, but for line numbers, as if it named those units in full.
 11. An exception never takes a block from another mention.
 12. A bill with none of those forms, and no tract's name, is read the same whether or not the catalog has tracts.
-13. A remainder that has leftover blocks gives the same report, but for line numbers, as naming them in full in its place.
+13. A remainder that has leftover blocks gives the same report, but for line numbers, as naming them in full in its place. If a tract has several remainders, that holds when they're written out together.
 14. The rules for remainders change no figure or error of a bill that has none.
+15. A bill doesn't pass if a description has an unread number after a name, a remainder or a list, and before the next of those, full stop or heading.
 
 ## Other rules
 Names
@@ -44,6 +44,7 @@ Tracts and lists
 
 Remainders
 - A block isn't left over if any description names it other than by a remainder, even the remainder's own, and even if it counts for no district because two name it.
+- No remainder takes from another, so two of one tract both name all its leftover blocks. In one district that isn't an error.
 - A block is still left over if it's only named before the first heading, in an exception, or by a range that has an error.
 - Words that are part of a name from the catalog start no remainder, so "Pilgrims Rest of Tract 12" names that unit and the whole tract.
 - No other wording is a remainder, so "the remainder of said Tract 12" and "the rest of Tracts 12 and 13" name whole tracts.
@@ -53,10 +54,10 @@ Shorthand
 - In a description, each of these words is an error, whatever its case, unless it's part of a name from the catalog or of a list or an exception that's read:
   - "except", "excepting", "excluding" or "not", if a unit is named later in that description;
   - "through", "thru" or "to", straight after a unit's name;
-  - a word that starts with a digit, if it follows a unit's name with just a comma, "and", or both (in either order) between them;
+  - the first unread number after a unit's name, as README.md defines it, even if an unknown name or a passing reference comes between;
   - "of", straight after a block list or an exception's list, unless that list is only part of a block's own name.
 - A tract's name, a remainder or a list that's read counts as a unit's name here, even if it names no unit, though it then makes no doubtful heading an error. Nothing else that the catalog lacks does, so "Tract 99 through" is just an unknown name, and so is a "Blocks 1, 2" that follows no tract.
-- No other shorthand is refused, so "Tract 1 - Tract 3", "other than Tract 3" and "Tract 1 or 2" get no finding.
+- No other shorthand is refused, so "Tract 1 - Tract 3" and "other than Tract 3" get no finding.
 
 Headings
 - A district is named by "District", an optional "No.", "Number" or "#", and a label: a number such as 7 or 12A, a capital letter or a Roman numeral. 07 and 7 are the same district, and so are 7-North and 7-South.

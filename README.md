@@ -27,6 +27,7 @@ It exits with 0 if the bill has no errors, 1 if it has some, 2 if an input can't
 
 A bill that may have been misread doesn't pass. These are errors:
 - Shorthand in any form but those under "Tracts and lists" below, such as "Tract 1 through Tract 3", "Tract 1, 2 and 3" or "except Tract 3". NOTES.md lists the words, and others, such as "other than", aren't noticed.
+- An unread number, such as the last one in "Blocks 1000 - 1002", "Blocks 1000; 1001", "Block(s) 1000" or "Tracts 11 & 12". That's a word that starts with a digit, and isn't part of a name (known or unknown), a list or a district's label. One that's alone in parentheses, or straight after "Section", doesn't count. In a description, the first one after a unit's name, a tract's name, a remainder or a list is an error, if it comes before the next of those, full stop or heading.
 - Words that may start another district, if a unit is named after them and before the next heading. They are a title that isn't read as a heading, such as "The Second District", a reference to a district that has no heading, or a district's heading repeated without "also", as in "District 1 shall also include".
 - A "Voting District 7" that isn't in the catalog.
 
@@ -75,7 +76,7 @@ These are errors, and the rest of the list is still read:
 
 A remainder with nothing left is an error too.
 
-A remainder also takes any block that a list was meant to have and doesn't, so that block isn't reported as named in no district. For example, "Blocks 1000 - 1005", with spaces, names only block 1000. So proofread the lists of a tract that has a remainder.
+A remainder also takes any block that a list was meant to have and doesn't, so that block isn't reported as named in no district. A number that the list leaves unread is an error, but not one that's missing, or that comes after a full stop. So proofread the lists of a tract that has a remainder.
 
 NOTES.md has the finer rules.
 

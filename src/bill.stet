@@ -30,7 +30,7 @@ pub data Doubt { kind: DoubtKind, quote: Quote, namings_before: Size, passages_b
 
 pub type DoubtKind =
   | exclusion        // a word such as "except"
-  | range_or_list    // a word such as "through", or a bare number, after a name or a list
+  | range_or_list    // a word such as "through", or an unread number, after a name or a list
   | backward_range   // a range of blocks whose first number is the greater
   | empty_remainder  // the name of a tract that has no blocks left for its remainder
   | reference        // the label of another district that's referred to in passing
@@ -115,6 +115,7 @@ fn read_around(text: [Word], names: [Passage]) -> Bill {
     // Reading resumes just after the previous name.
     invariant at == if index == 0 { 0 } else { names[index - 1].end }
     invariant bill.has_read_up_to(text, names, at) and bill.has_placed(text, names, index)
+    invariant bill.has_caught_numbers(text, names, max(index - 1, 0))
 
     bill.read_between_names(text, proof_only(names), at, name.start)
     bill.add_passage(name)
@@ -128,6 +129,7 @@ fn read_around(text: [Word], names: [Passage]) -> Bill {
 
 fn Bill.add_passage(edit self, passage: Passage) {
   claim @labels() == (old self).labels()
+  claim if (old self).has_range_or_list() { @has_range_or_list() }
   claim @has_only_known_names()
     == ((old self).has_only_known_names()
       and (@descriptions.is_empty() or passage.unknown_names.is_empty()))
@@ -167,12 +169,69 @@ fn Bill.read_between_names(
   proved require end == text.size or any name in names { name.start == end }
   proved require @has_read_up_to(text, names, start)
   claim @has_read_up_to(text, names, end) and @has_same_names_as(old self)
+  claim if (old self).has_range_or_list() { @has_range_or_list() }
+  claim if (old @descriptions).size > 0 and has_unread_number(text, names, start) {
+    @has_range_or_list()
+  }
 
+  unread_number = first_unread_number(text, names, start, end)
   for at in start..end {
     invariant @has_read_up_to(text, names, at) and @has_same_names_as(old self)
+    invariant @descriptions.size >= (old @descriptions).size
+    invariant if (old self).has_range_or_list() { @has_range_or_list() }
+    invariant if (old @descriptions).size > 0 and unread_number is some(number) and number < at {
+      @has_range_or_list()
+    }
 
+    if unread_number == at { @doubt_word(:range_or_list, text, at) }
     @read_word(text, start, at, end)
   }
+}
+
+// Returns the first number between two names that nothing reads, unless a full stop or a heading
+// comes before it.
+fn first_unread_number(text: [Word], names: ProofOnly<[Passage]>, start: Size, end: Size) -> Size? {
+  proved require start <= end <= text.size and is_outside(names, start, end)
+  proved require end == text.size or any name in names { name.start == end }
+  claim (result is not none) == has_unread_number(text, names, start)
+  claim if result is some(at) { start <= at < end }
+
+  var read_to = start  // the end of the latest district's name or unknown name
+  for at in start..end {
+    invariant every word in at..end {
+      (word < read_to) == any first in start..at { other_name_covers(text, names, first, word) }
+    }
+
+    invariant every earlier in start..at {
+      not is_stop(text, names, start, earlier) and not is_unread_number(text, names, start, earlier)
+    }
+
+    if headings.district_at(text, at) is some(name) and name.end <= end {
+      if name.is_heading { return none }
+      read_to = max(read_to, name.end)
+    }
+
+    if unit_like_end(text, at) is some(name_end) and name_end <= end {
+      read_to = max(read_to, name_end)
+    }
+
+    if at < read_to { continue }
+    if is_one_of(text, at, ["."]) { return none }
+    if shorthand.is_bare_number(text, at) { return at }
+  }
+
+  none
+}
+
+// The preamble has no doubts, so this does nothing there.
+fn Bill.doubt_word(edit self, kind: DoubtKind, text: [Word], at: Size) {
+  claim @labels() == (old self).labels() and @has_same_names_as(old self)
+  claim @has_only_known_names() == (old self).has_only_known_names()
+  claim if (old self).has_range_or_list() or (kind == :range_or_list and @descriptions.size > 0) {
+    @has_range_or_list()
+  }
+
+  if edit @descriptions.last() is some(open) { open.add_doubt(kind, quote(text[at..at + 1])) }
 }
 
 // Reads whatever starts at this word and stops by `end`. The previous name ends at `start`.
@@ -188,6 +247,7 @@ fn Bill.read_word(edit self, text: [Word], start: Size, at: Size, end: Size) {
     (old @descriptions).size > 0 and unit_like_end(text, at) is some(name_end) and name_end <= end
   claim @has_only_known_names() == ((old self).has_only_known_names() and not is_unknown_name)
   claim @has_same_names_as(old self)
+  claim if (old self).has_range_or_list() { @has_range_or_list() }
 
   line = text[at].line
   if headings.district_at(text, at) is some(name) and name.end <= end {
@@ -209,7 +269,7 @@ fn Bill.read_word(edit self, text: [Word], start: Size, at: Size, end: Size) {
       open.add_doubt(:unread_heading, quote(heading))
     } else if shorthand.is_exclusion(text, at) {
       open.add_doubt(:exclusion, quote(text[at..at + 1]))
-    } else if shorthand.extends_name(text, start, at) {
+    } else if shorthand.starts_range(text, start, at) {
       open.add_doubt(:range_or_list, quote(text[at..at + 1]))
     }
   }

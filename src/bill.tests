@@ -148,7 +148,7 @@ fn ranges_and_lists_in(prose: Str) -> List<Text> {
 
 test "a range or a list is quoted as it's written, but on one line" {
   expect ranges_and_lists_in("District 1: Tract 1,\n\n2-\nA and Tract 1 Th\u{ad}ru 4")
-    == ["2-A", "Thru"]
+    == ["2-A", "Thru", "4"]
 }
 
 test "a word makes no range or list if it's in a name, or follows no name in its description" {
@@ -157,9 +157,26 @@ test "a word makes no range or list if it's in a name, or follows no name in its
     "District 1: Tract 9 through Tract 8, 7",
     "Tract 1 to Tract 1, 2. District 1: to 2",
     "District 1: Tract 1\nDistrict 2\nto 2",
-    "District 1:\n1. Tract 1\n2. To Lake",
+    "District 1:\n1. Tract 1.\n2. To Lake",
   )
   expect ranges_and_lists_in(prose).is_empty()
+}
+
+test "a number isn't unread in an unknown name or a label, and their dots aren't full stops" {
+  other =
+    each("Tract No. 9", "Block Group 2", "Voting District No. 7", "District No. 2", "District 1")
+  expect ranges_and_lists_in("District 1: Tract 1 by {other} or 3, 4") == ["3"]
+}
+
+test "a number is unread if the word before it belongs to a unit's name" {
+  kind = each("Big Tract", "Water District", "Adams Co.")
+  catalog = catalog_files.read_catalog("name,population\n{kind},1")
+  expect read_bill(catalog, "District 1: {kind} 3").descriptions[0].quotes(:range_or_list) == ["3"]
+}
+
+test "the number of a section or a paragraph is passed over, and hides no other" {
+  expect ranges_and_lists_in("District 1: Tract 1 (2) section 3 (4 and 5)") == ["4"]
+  expect ranges_and_lists_in("District 1:\n1. Tract 1\n2. To Lake") == ["2"]
 }
 
 fn unread_headings_in(prose: Str) -> List<Text> {

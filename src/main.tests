@@ -502,8 +502,9 @@ test "shorthand that isn't read stays an error" with scenarios {
 
     error: line 1: District 1 uses "of", which isn't understood: name each unit in full
     error: line 2: District 2 uses "through", which isn't understood: name each unit in full
+    error: line 2: District 2 uses "14", which isn't understood: name each unit in full
     error: line 2: District 2 uses "not", which isn't understood: name each unit in full
-    3 errors.
+    4 errors.
 
     """
 

@@ -56,7 +56,7 @@ test "the longest name wins, whether it's a tract's or a unit's" {
 }
 
 test "shorthand after a tract's name is as doubtful as after a unit's" {
-  expect reading("Tract 12 through 14") == "{whole}, doubt through"
+  expect reading("Tract 12 through 14") == "{whole}, doubt through, doubt 14"
   expect reading("Tract 12 and 13") == "{whole}, doubt 13"
 }
 
@@ -81,15 +81,16 @@ test "a block's line is that of its number, or of the start of its range" {
 test "a list stops at what isn't an item, which may be shorthand" {
   expect reading("Tract 12: Blocks 999, 1000A, 1001") == "999, doubt 1000A"
   expect reading("Tract 12: Blocks 999, 1000-1001-1003") == "999, doubt 1000-1001-1003"
-  expect reading("Tract 12: Blocks 999 through 1000A") == "999, doubt through"
-  expect reading("Tract 12: Blocks 999-1000 to 1003") == "999, 1000, doubt to"
-  expect reading("Tract 12: Blocks 999{each(" - ", " -", "- ", "; ", " ", " or ")}1001") == "999"
+  expect reading("Tract 12: Blocks 999 through 1000A") == "999, doubt through, doubt 1000A"
+  expect reading("Tract 12: Blocks 999-1000 to 1003") == "999, 1000, doubt to, doubt 1003"
+  expect reading("Tract 12: Blocks 999{each(" - ", " -", "- ", "; ", " ", " or ")}1001")
+    == "999, doubt 1001"
   expect reading("Tract 12: Blocks 1000,1001") == "{whole}, unknown Blocks 1000,1001"
 }
 
 test "a list has to follow a tract's name" {
-  expect reading("Tract 12; Blocks 999, 1000") == "{whole}, unknown Blocks 999"
-  expect reading("Tract 13: Blocks 999, 1000") == "Tract 13, unknown Blocks 999"
+  expect reading("Tract 12; Blocks 999, 1000") == "{whole}, unknown Blocks 999, doubt 1000"
+  expect reading("Tract 13: Blocks 999, 1000") == "Tract 13, unknown Blocks 999, doubt 1000"
 }
 
 test "a list stops before any other name" {
@@ -179,7 +180,7 @@ test "a tract list's unknown item is an error, and the rest is still read" {
 }
 
 test "a tract list takes no range, block list or exception" {
-  expect reading("Tracts 13 through 14") == "Tract 13, doubt through"
+  expect reading("Tracts 13 through 14") == "Tract 13, doubt through, doubt 14"
   expect reading("Tracts 12: Blocks 999") == "{whole}, unknown Blocks 999"
   expect reading("Tracts 12 except Block 999") == "{whole}, unknown Block 999, doubt except"
 }
@@ -250,7 +251,7 @@ test "nor does any other wording, or a word of another name" {
 }
 
 test "the words around a remainder are read as they are around a name" {
-  expect reading("rest of Tract 12 through 14") == "{whole}, doubt through"
+  expect reading("rest of Tract 12 through 14") == "{whole}, doubt through, doubt 14"
   expect reading("rest of Tract 12 except Tract 12 Block 999")
     == "1000, 1001, 1003, 1004, 999, doubt except"
   expect not bill_of("District 1 also rest of Tract 12").descriptions[0].says_also

@@ -110,12 +110,14 @@ spec fn is_stop(text: [Word], names: [Passage], start: Size, at: Size) -> Bool {
 
 // Whether this word is in a district's name or an unknown one, which starts at `start` or later.
 spec fn is_in_other_name(text: [Word], names: [Passage], start: Size, at: Size) -> Bool {
-  any first in start..at + 1 {
-    (headings.district_at(text, first) is some(district)
-        and at < district.end
-        and is_outside(names, first, district.end))
-      or (unit_like_end(text, first) is some(end) and at < end and is_outside(names, first, end))
-  }
+  any first in start..at + 1 { other_name_covers(text, names, first, at) }
+}
+
+spec fn other_name_covers(text: [Word], names: [Passage], first: Size, at: Size) -> Bool {
+  (headings.district_at(text, first) is some(district)
+      and at < district.end
+      and is_outside(names, first, district.end))
+    or (unit_like_end(text, first) is some(end) and at < end and is_outside(names, first, end))
 }
 
 // A bill with an unread number in a description doesn't pass.

@@ -4,17 +4,17 @@ import ./words { Word, is_one_of }
 
 const exclusions: List<Text> = ["except", "excepting", "excluding", "not"]
 pub const range_words: List<Text> = ["through", "thru", "to"]
-const list_links: List<Text> = [",", "and", ", and", "and ,"]
 
 pub fn is_exclusion(text: [Word], at: Size) -> Bool { is_one_of(text, at, exclusions) }
 
-// Whether this word makes a range or a list of the name that ends at `name_end`, as in
-// "Tract 1 through" or "Tract 1, 2".
-pub fn extends_name(text: [Word], name_end: Size, at: Size) -> Bool {
-  between = text[name_end..at]
-  if between.is_empty() { return is_one_of(text, at, range_words) }
+// Whether this word makes a range of the name that ends at `name_end`, as in "Tract 1 through".
+pub fn starts_range(text: [Word], name_end: Size, at: Size) -> Bool {
+  at == name_end and is_one_of(text, at, range_words)
+}
 
-  between.size <= 2
-    and text[at].key()[0].is_digit()
-    and list_links.has(between.map(word => word.key()).join(" "))
+// Whether this word is a number that may stand for a unit. Those in "(2)" and "Section 2" don't.
+pub fn is_bare_number(text: [Word], at: Size) -> Bool {
+  text[at].key()[0].is_digit()
+    and not is_one_of(text, at - 1, ["section"])
+    and not (is_one_of(text, at - 1, ["("]) and is_one_of(text, at + 1, [")"]))
 }
