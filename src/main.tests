@@ -854,6 +854,30 @@ test "a sound bill may number its sections and items, and speak of parts and dis
   expect_run(CommandResult { stdout }, prose, split_catalog, split_touching)
 }
 
+test "part of a tract is an error, since it's read as all of it" with scenarios {
+  prose = """
+    District 1 consists of Tract 11 and the part of Tract 12 north of Main Street.
+    District 2 consists of PORTIONS of
+    Census Tract 12.01.
+    """
+
+  stdout = """
+    Total population: 1,201 in 8 units
+    Ideal population: 600 1/2 for 2 districts
+
+    District  Units  Population  Deviation  Percent  Contiguous
+    1             6       1,005   +404 1/2  +67.36%  yes
+    2             2         196   -404 1/2  -67.36%  yes
+
+    error: line 1: District 1 uses "part", which isn't understood: name each unit in full
+    error: line 2: District 2 uses "PORTIONS", which isn't understood: name each unit in full
+    2 errors.
+
+    """
+
+  expect_run(CommandResult { exit_code: 1, stdout }, prose, split_catalog, split_touching)
+}
+
 test "a name can't send control characters to the terminal" with scenarios {
   stdout = """
     Total population: 2 in 2 units
