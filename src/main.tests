@@ -1,6 +1,6 @@
 // These tests run the real main on a simulated machine.
 import server/scenarios { CommandResult, run_command, write_file }
-import ./model { Place, Portion, World }
+import ./model { Place, Portion, Share, World }
 
 const sample_catalog = """
   name,population
@@ -1005,6 +1005,17 @@ test "matches a slow model on carefully drafted bills" (world: World, homes: [u8
   }
 
   expect_as_modeled(careful)
+}
+
+// Few generated bills have words such as "part of" just before a name, so these are given some.
+test "matches a slow model on bills that ask for parts" (world: World, shares: [Share; 3])
+    with scenarios {
+  var partial = world
+  for edit section in partial.sections {
+    for at in reverse 0..section.items.size { section.items.insert(at, :share(shares[at % 3])) }
+  }
+
+  expect_as_modeled(partial)
 }
 
 // Few generated bills have a remainder, and fewer have two, so these are given some.

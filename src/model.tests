@@ -87,6 +87,17 @@ pub table Stray | before: Str  | after: Str | counts: Bool {
   section       | "SECTION"    | ""         | false
 }
 
+// Words before a mention that may ask for only some of it.
+pub table Share | word: Str  | link: Str    | is_partial: Bool {
+  part          | "part"     | "of"         | true
+  parts         | "Parts"    | "OF the"     | true
+  portion       | "PORTION"  | "of Census"  | true
+  portions      | "portions" | "of"         | true
+  whole         | "all"      | "of the"     | false
+  unlinked      | "part"     | "water, and" | false
+  longer        | "rampart"  | "of"         | false
+}
+
 pub table Exclusion | spelling: Str {
   plain             | "except"
   participle        | "Excepting"
@@ -213,6 +224,15 @@ fn Portion.opening_block(self) -> Place? {
   blocks.first_where(block => block.spelling == opening)
 }
 
+// Whether the mention is a block's own name, and no more.
+fn Portion.is_one_name(self) -> Bool {
+  @opening_block() is not none
+    and @exception is none
+    and @list is some((_, listing))
+    and listing.span.rest is none
+    and listing.more.is_empty()
+}
+
 pub type Item =
   | name(Place)
   | shouted(Place)
@@ -224,6 +244,7 @@ pub type Item =
   | exclusion(Exclusion)
   | stray_number(Stray)
   | full_stop
+  | share(Share)                          // of the next item
   | voting_district(Form, Voting, Label)  // written as a heading would be, and not in the catalog
   | portion(Portion)
   | tract_list(ListedTract, MoreTracts, Closing)
@@ -235,6 +256,25 @@ fn Item.is_a_name(self) -> Bool {
     | :followed(_, _, _)
     | :portion(_)
     | :tract_list(_, _, _)
+}
+
+// Whether the share's words lead to this item's name, and no list says which blocks they mean.
+fn Item.is_taken_whole_after(self, share: Share) -> Bool {
+  match self {
+    :followed(place, link, :number) if place.starts_a_list() and link.makes_list => false
+    :portion(portion) => {
+      is_adjacent = match portion.lead {
+        :nothing => true
+        :remainder => share.link.lower_ascii() == "of"
+        :balance | :rest => not share.link.ends_with("Census")
+        :census | :said => false
+      }
+
+      has_list = portion.list is not none or portion.exception is not none
+      is_adjacent and (not has_list or portion.is_one_name())
+    }
+    else => @is_a_name()
+  }
 }
 
 fn Item.places(self, leftovers: [Place]) -> List<Place> {
@@ -411,6 +451,7 @@ fn Draft.report_unknown(edit self, spelling: Str, line: Int) {
 fn Draft.write_items(edit self, items: [Item]) {
   for at, item in items {
     @write_item(item, later: items[at + 1..])
+    if item is :share(_) { continue }
 
     // Without this, a "Blocks 3" that comes next would be more of the block's list.
     if item is :name(place) | :shouted(place)
@@ -520,6 +561,11 @@ fn Draft.write_item(edit self, item: Item, later: [Item]) {
 
       @write_word(closing.word, is_shorthand: closing == :range)
     }
+    :share(share) => {
+      is_misread = later.first() is some(next) and next.is_taken_whole_after(share)
+      @write_word(share.word, is_shorthand: share.is_partial and is_misread)
+      @write(share.link)
+    }
     :exclusion(word) =>
       @write_word(word.spelling, is_shorthand: later.any(other => other.is_a_name()))
   }
@@ -554,12 +600,8 @@ fn Draft.write_portion(edit self, portion: Portion) {
     _ = @write_listing(listing)
   }
 
-  is_one_number = portion.exception is none
-    and portion.list is some((_, listing))
-    and listing.span.rest is none
-    and listing.more.is_empty()
   var ends_with_list = portion.list is not none or portion.exception is not none
-  if portion.opening_block() is some(own) and (is_one_number or @label is none) {
+  if portion.opening_block() is some(own) and (portion.is_one_name() or @label is none) {
     @name_in_full(own, tract_line)
     ends_with_list = false
   } else {
