@@ -13,7 +13,7 @@
 7. Each name goes to the heading before it, and there's exactly one district for each label.
 8. A bill passes exactly when every unit counts for one district, every district has units and is contiguous, and no description has an unknown name, shorthand, a backward range, a remainder with nothing left or a doubtful heading that's an error.
 9. An error for shorthand or a doubtful heading changes no figure in the table, and hides no other error.
-10. Where whole tracts, lists and exceptions have no error, a bill gets the same report, but for line numbers, as if it named those units in full.
+10. Where whole tracts, lists and exceptions have no error, a bill gets the same report, but for line numbers, as if it named those units in full. A "part of" before a block list or an exception is replaced along with it.
 11. An exception never takes a block from another mention.
 12. A bill with none of those forms, and no tract's name, is read the same whether or not the catalog has tracts.
 13. A remainder that has leftover blocks gives the same report, but for line numbers, as naming them in full in its place. If a tract has several remainders, that holds when they're written out together.
@@ -55,6 +55,7 @@ Shorthand
   - "except", "excepting", "excluding" or "not", if a unit is named later in that description;
   - "through", "thru" or "to", straight after a unit's name;
   - the first unread number after a unit's name, as README.md defines it, even if an unknown name or a passing reference comes between;
+  - "part", "portion" or a plural, as README.md says, even with both "the" and "Census", or with a "rest of" that starts no remainder. A block's own name with no more items isn't a list, so "part of Tract 12 Block 1000" is an error;
   - "of", straight after a block list or an exception's list, unless that list is only part of a block's own name.
 - A tract's name, a remainder or a list that's read counts as a unit's name here, even if it names no unit, though it then makes no doubtful heading an error. Nothing else that the catalog lacks does, so "Tract 99 through" is just an unknown name, and so is a "Blocks 1, 2" that follows no tract.
 - No other shorthand is refused, so "Tract 1 - Tract 3" and "other than Tract 3" get no finding.

@@ -28,6 +28,7 @@ It exits with 0 if the bill has no errors, 1 if it has some, 2 if an input can't
 A bill that may have been misread doesn't pass. These are errors:
 - Shorthand in any form but those under "Tracts and lists" below, such as "Tract 1 through Tract 3", "Tract 1, 2 and 3" or "except Tract 3". NOTES.md lists the words, and others, such as "other than", aren't noticed.
 - An unread number, such as the last one in "Blocks 1000 - 1002", "Blocks 1000; 1001", "Block(s) 1000" or "Tracts 11 & 12". That's a word that starts with a digit, and isn't part of a name (known or unknown), a list or a district's label. One that's alone in parentheses, or straight after "Section", doesn't count. In a description, the first one after a unit's name, a tract's name, a remainder or a list is an error, if it comes before the next of those, full stop or heading.
+- Part of a unit or a tract, as in "the part of Tract 12 north of Main Street". That's "part", "portion" or a plural, then "of", an optional "the" or "Census", and a unit's name, a tract's name, a remainder or a tract list. It's no error if a block list or an exception is read with that name, or if those words belong to a name in the catalog.
 - Words that may start another district, if a unit is named after them and before the next heading. They are a title that isn't read as a heading, such as "The Second District", a reference to a district that has no heading, or a district's heading repeated without "also", as in "District 1 shall also include".
 - A "Voting District 7" that isn't in the catalog.
 

@@ -31,6 +31,7 @@ pub data Doubt { kind: DoubtKind, quote: Quote, namings_before: Size, passages_b
 pub type DoubtKind =
   | exclusion        // a word such as "except"
   | range_or_list    // a word such as "through", or an unread number, after a name or a list
+  | part_of          // a word such as "part", before a name that's read as a whole
   | backward_range   // a range of blocks whose first number is the greater
   | empty_remainder  // the name of a tract that has no blocks left for its remainder
   | reference        // the label of another district that's referred to in passing
@@ -54,6 +55,7 @@ pub spec fn Bill.may_be_misread_at(self, at: Int) -> Bool {
 spec fn Description.has_shorthand(self) -> Bool {
   any doubt in @doubts {
     doubt.kind == :range_or_list
+      or doubt.kind == :part_of
       or doubt.kind == :backward_range
       or doubt.kind == :empty_remainder
       or (doubt.kind == :exclusion and doubt.passages_before < @passage_count)
@@ -118,6 +120,10 @@ fn read_around(text: [Word], names: [Passage]) -> Bill {
     invariant bill.has_caught_numbers(text, names, max(index - 1, 0))
 
     bill.read_between_names(text, proof_only(names), at, name.start)
+    if not name.lists_blocks and shorthand.part_opening(text[..name.start], at) is some(start) {
+      bill.doubt_word(:part_of, text, start)
+    }
+
     bill.add_passage(name)
     proof no_heading_in_name(text, names, name, name.end)
     at = name.end

@@ -187,7 +187,7 @@ fn doubtful_words(description: Description, labels: Set<Text>) -> List<Finding> 
 fn is_error(doubt: Doubt, description: Description, labels: Set<Text>) -> Bool {
   precedes_unit = doubt.namings_before < description.namings.size
   match doubt.kind {
-    :range_or_list | :backward_range | :empty_remainder => true
+    :range_or_list | :part_of | :backward_range | :empty_remainder => true
     :exclusion => doubt.passages_before < description.passage_count
     :unread_heading => precedes_unit
     :reference => precedes_unit and not labels.has(doubt.quote.text)
@@ -197,7 +197,7 @@ fn is_error(doubt: Doubt, description: Description, labels: Set<Text>) -> Bool {
 fn explain(severity: Severity, doubt: Doubt, label: Str) -> Finding {
   quoted = doubt.quote.text
   message = match doubt.kind {
-    :exclusion | :range_or_list =>
+    :exclusion | :range_or_list | :part_of =>
       "District {label} uses \"{quoted}\", which isn't understood: name each unit in full"
     :backward_range => "District {label} has a backward range: {quoted}"
     :empty_remainder =>

@@ -13,6 +13,7 @@ pub data Passage {
   start: Size,
   end: Size,
   namings: List<Naming> = [],
+  lists_blocks: Bool = false,  // whether a block list or an exception was read
   unknown_names: List<Quote> = [],
   backward_ranges: List<Quote> = [],
   trailing_of: Quote? = none,  // as in "Tract 11, Block 1000 of Tract 12"
@@ -196,6 +197,7 @@ fn read(
     start: name.start,
     end,
     namings: selection.namings(tract, line, list?.items, left_out),
+    lists_blocks: end > tract_end,
     unknown_names: selection.unknown_names(tract, items),
     backward_ranges: selection.backward_ranges(tract, items),
     trailing_of: if end > tract_end and is_one_of(room, end, ["of"]) {

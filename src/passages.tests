@@ -262,3 +262,30 @@ test "a remainder with nothing left is doubtful, in its place among the other wo
     == "{whole}, doubt to, doubt Tract 12, doubt thru"
   expect reading("Tract 12, but not the rest of Tract 12") == "{whole}, doubt not, doubt Tract 12"
 }
+
+test "part of a name, a remainder or a tract list is doubtful, and names all of it" {
+  word = each("part", "Parts", "PORTION", "portions")
+  opening = "{word} {each("of", "OF the", "of\nCensus", "of the Census")}"
+  expect reading("{opening} {each("Tract 12", "rest of Tract 12", "Tracts 12")}")
+    == "{whole}, doubt {word}"
+  expect reading("{opening} {each("", "rest of ")}Tract 12 Block 999") == "999, doubt {word}"
+}
+
+test "part of a tract isn't doubtful if its blocks are listed" {
+  expect reading("that part of Tract 12{each(": Block 999", " except Blocks 1000-1004")}") == "999"
+  expect reading("that part of Tract 12 Block 999, 1000") == "999, 1000"
+}
+
+test "nor are other words, or those of a catalog's name" {
+  opening = each("part", "part in", "part, of", "part of said", "rampart of", "in part, all of")
+  expect reading("{opening} Tract 12") == whole
+
+  catalog = catalog_files.read_catalog("name,population\nAsh,1\nNorth Part,1\nPart of Elm,1\nElm,1")
+  prose = "District 1: North Part of Ash, and Part of Elm"
+  expect bill.read_bill(catalog, prose).descriptions[0].doubts.is_empty()
+}
+
+test "part of an empty remainder is doubtful twice, in the order of the text" {
+  expect reading("Tract 12 or 2, part of the rest of Tract 12")
+    == "{whole}, doubt 2, doubt part, doubt Tract 12"
+}
