@@ -878,6 +878,52 @@ test "part of a tract is an error, since it's read as all of it" with scenarios 
   expect_run(CommandResult { exit_code: 1, stdout }, prose, split_catalog, split_touching)
 }
 
+test "a heading may be hyphenated at the end of a line" with scenarios {
+  prose = """
+    Senate district 1 consists of Tract 11. Senate dis-
+    trict 2 consists of Tract 12. Senate Dis\u{ad}
+    trict 3 consists of Tract 12.01.
+    """
+
+  stdout = """
+    Total population: 1,201 in 8 units
+    Ideal population: 400 1/3 for 3 districts
+
+    District  Units  Population  Deviation  Percent  Contiguous
+    1             1         500    +99 2/3  +24.90%  yes
+    2             5         505   +104 2/3  +26.14%  yes
+    3             2         196   -204 1/3  -51.04%  yes
+
+    No errors.
+
+    """
+
+  expect_run(CommandResult { stdout }, prose, split_catalog, split_touching)
+}
+
+test "any other district before a unit is an error, since it may be a heading" with scenarios {
+  prose = """
+    District 1 consists of Tract 11.
+    The second supervisorial district takes in Tract 12.
+    The 3d district takes in Tract 12.01.
+    """
+
+  stdout = """
+    Total population: 1,201 in 8 units
+    Ideal population: 1,201 for 1 district
+
+    District  Units  Population  Deviation  Percent  Contiguous
+    1             8       1,201          0    0.00%  yes
+
+    error: line 2: "district" isn't read as a heading, so District 1 continues
+    error: line 3: "district" isn't read as a heading, so District 1 continues
+    2 errors.
+
+    """
+
+  expect_run(CommandResult { exit_code: 1, stdout }, prose, split_catalog, split_touching)
+}
+
 test "a name can't send control characters to the terminal" with scenarios {
   stdout = """
     Total population: 2 in 2 units
