@@ -1,4 +1,5 @@
 import ./catalog_files
+import ./review
 
 fn sample_catalog() -> Catalog {
   catalog_files.read_catalog("name,population\nTract 1,1\nTract 2,1\nVoting District 3,1")
@@ -220,6 +221,39 @@ test "no title merges two districts without a note" {
   first = read_bill(sample_catalog(), prose).descriptions[0]
   expect first.namings.size == 1
     or first.quotes(:reference).size + first.quotes(:unread_heading).size > 0
+}
+
+table TitleWord | text: Str {
+  article       | "The"
+  ordinal       | "second"
+  legal_ordinal | "2d"
+  chamber       | "senate"
+  kind          | "supervisorial"
+  voting        | "voting"
+  label         | "2"
+  sign          | "No."
+  verb          | "takes in"
+  colon         | ":"
+  line_break    | "\n"
+}
+
+test "a bill that may have merged two districts doesn't pass, whatever the title" (
+  before: List<TitleWord>,
+  after: List<TitleWord>,
+  is_plural: Bool,
+  is_capital: Bool,
+  cut: u8,
+  is_soft: Bool,
+) {
+  noun = "{if is_capital { "D" } else { "d" }}istrict{if is_plural { "s" } else { "" }}"
+  at = cut % noun.size
+  mark = if at == 0 { "" } else if is_soft { "\u{ad}\n" } else { "-\n" }
+  (lead, tail) = (before.map(word => word.text).join(" "), after.map(word => word.text).join(" "))
+  var catalog = catalog_files.read_catalog("name,population\nTract 1,1\nTract 2,1")
+  catalog_files.read_touches(edit catalog, "unit,neighbor\nTract 1,Tract 2")
+  bill =
+    read_bill(catalog, "District 1: Tract 1. {lead} {noun[..at]}{mark}{noun[at..]} {tail} Tract 2")
+  expect bill.descriptions.size == 2 or review.review(catalog, bill).has_errors
 }
 
 test "other words around a district are only kept if they introduce a list" {

@@ -1040,7 +1040,11 @@ test "matches a slow model on carefully drafted bills" (world: World, homes: [u8
   var careful = world
   for at, edit section in careful.sections {
     section.items.retain(
-      item => item is :reference(_) | :unread_heading | :exclusion(_) | :stray_number(_)
+      item => item is :reference(_)
+        | :unread_heading(_)
+        | :district_word(_, _)
+        | :exclusion(_)
+        | :stray_number(_)
     )
     position = start % (section.items.size + 1)
     for place in reverse Place.all {

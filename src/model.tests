@@ -30,6 +30,30 @@ pub table Label | spelling: Str | shown: Str {
   lettered      | "12a"         | "12A"
 }
 
+// What a typesetter puts in a word that it breaks.
+pub table Break | text: Str {
+  hyphen        | "-\n"
+  soft          | "\u{ad}\n"
+  typeset       | "\u{2010} \r\n  "
+  page_break    | "\u{ad}\n\n\u{c}"
+}
+
+// Where a word is broken, if it is.
+pub type Wrap = (Break, u8)?
+
+fn wrapped(word: Str, wrap: Wrap) -> Text {
+  (mark, position) = wrap else return word
+  at = 1 + position % (word.size - 1)
+  "{word[..at]}{mark.text}{word[at..]}"
+}
+
+// Prose that has no label, and isn't known as a title.
+pub table Title | before: Str                | word: Str {
+  ordinal       | "the second supervisorial" | "district"
+  plural        | "the second and third"     | "districts"
+  plain         | "each"                     | "district"
+}
+
 // Each way to write a heading. None relies on how the text before it ends. `adds` is whether it
 // announces an addition to a district.
 pub table Form | before: Str         | word: Str      | after: Str                  | adds: Bool {
@@ -239,7 +263,8 @@ pub type Item =
   | overlapping  // "Tract 12, Block 3 of Tract 1", where the earlier name wins a tie
   | unknown(Stranger)
   | reference(Label)
-  | unread_heading
+  | unread_heading(Wrap)
+  | district_word(Title, Wrap)
   | followed(Place, Link, Follower)
   | exclusion(Exclusion)
   | stray_number(Stray)
@@ -315,7 +340,7 @@ pub table Ending | text: Str {
   wrapped        | "no other land for the\nHouse"
 }
 
-pub data Section { follows: Ending, form: Form, label: Label, items: List<Item> }
+pub data Section { follows: Ending, form: Form, wrap: Wrap, label: Label, items: List<Item> }
 pub type Sections = List<Section> where 1 <= it.size <= 5
 
 pub data World {
@@ -374,7 +399,9 @@ pub fn World.draft(self) -> Draft {
   for section in @sections {
     draft.prose.add("{section.follows.text}{section.form.before}")
     (label, line) = (section.label.shown, draft.line())
-    draft.prose.add("{section.form.word} {section.label.spelling}{section.form.after}")
+    (noun, sign) = section.form.word.cut(' ')
+    draft.prose.add("{wrapped(noun, section.wrap)} {sign else ""} ")
+    draft.prose.add("{section.label.spelling}{section.form.after}")
     draft.label = label
     draft.is_after_name = false
     draft.labels.push_unique(label)
@@ -485,6 +512,22 @@ fn Draft.write_punctuated(edit self, words: Str) {
   if words.contains(".") { @is_after_name = false }
 }
 
+fn Draft.write_wrapped(edit self, word: Str, wrap: Wrap) -> Int {
+  line = @line()
+  @prose.add("{wrapped(word, wrap)} ")
+  line
+}
+
+fn Draft.doubt_heading(edit self, quoted: Str, line: Int, precedes_unit: Bool) {
+  label = @label else return
+  message = "line {line}: \"{quoted}\" isn't read as a heading, so District {label} continues"
+  if precedes_unit {
+    @misreadings.push("error: {message}")
+  } else {
+    @unread_notes.push("note: {message}")
+  }
+}
+
 fn Draft.write_item(edit self, item: Item, later: [Item]) {
   precedes_unit = later.any(other => other.names_a_place(@leftovers))
   if item.is_a_name() { @is_after_name = true }
@@ -517,16 +560,21 @@ fn Draft.write_item(edit self, item: Item, later: [Item]) {
         @notes.push("note: {message}")
       }
     }
-    :unread_heading => {
-      line = @write("Third District consists of water")
-      label = @label else return
-      message =
-        "line {line}: \"Third District\" isn't read as a heading, so District {label} continues"
-      if precedes_unit {
-        @misreadings.push("error: {message}")
+    :unread_heading(wrap) => {
+      title_line = @write("Third")
+      word_line = @write_wrapped("District", wrap)
+      @write("consists of water")
+      if precedes_unit and wrap is not none {
+        @doubt_heading("District", word_line, precedes_unit)
       } else {
-        @unread_notes.push("note: {message}")
+        @doubt_heading("Third District", title_line, precedes_unit)
       }
+    }
+    :district_word(title, wrap) => {
+      @write(title.before)
+      line = @write_wrapped(title.word, wrap)
+      @write("takes in water")
+      if precedes_unit { @doubt_heading(title.word, line, precedes_unit) }
     }
     :followed(place, link, :number) if place.starts_a_list() and link.makes_list => {
       (opening, number) = place.spelling.cut_last(' ')
