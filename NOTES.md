@@ -25,7 +25,7 @@ Names
 - A name matches whole words only. Tract 12 isn't found in "Tract 123", "Tract 12.02", "Tract 12A" or "Tract 12-14".
 - Punctuation has to match, so "Tract 1, Block 2" isn't Tract 1 Block 2. Invisible characters, and the style of a hyphen or an apostrophe, don't matter. Nor does spacing, unless it splits a word, as in "12 - A" for 12-A.
 - A hyphen makes one word of a number and then a number or a single letter, as in 12-14 or 12-A. After the number of a tract or a block it joins any word, as in "Tract 12-North". Any other hyphen parts words as a dash does, so "Adams County-Tract 2" names Tract 2, and "Miami-Dade" names Dade unless the catalog has the longer name.
-- A name may be wrapped after a hyphen. Only the number of a tract or a block stays one word across a blank line.
+- A name may be wrapped after a hyphen. Only the number of a tract or a block stays one word across a blank line, and so does a broken "district" or "districts", even in a name. No other word that a typesetter has broken is mended.
 - A name's length is its characters, not counting spaces. The longer of two that overlap wins even if it starts later, and the earlier wins a tie.
 - Naming a unit twice in one district isn't an error.
 - In a description, "Tract", "Block" or "Block Group" (or a plural) and a number, with or without a sign such as "No." or "#", is an error unless it's part of a name from the catalog or of a list that's read.
@@ -68,6 +68,7 @@ Headings
 - Words that are part of a unit's name, as in Water District 3, are never a heading.
 - Headings with the same label are one district, with a note if it already had units. So a bill for two chambers has to be checked one chamber at a time.
 - Each of those notes is an error, in the same words, if a unit is named after the doubtful words and before the next heading. But a passing reference stays a note if that district has a heading anywhere in the bill, and so does a repeated heading with "also" between its label and its verb.
+- A "district" or "districts" that gets no such note is only ever an error, on the same condition. If one that's broken over a line looks like a heading, its note quotes the whole title, but its error quotes just that word, in one piece.
 - That "also" only counts if a word follows it, and nothing comes before it but an aside between commas and words such as "shall", "will" and "hereby". So it doesn't in "District 1 of the Senate also includes".
 - A bill with no heading is refused.
 

@@ -30,6 +30,7 @@ A bill that may have been misread doesn't pass. These are errors:
 - An unread number, such as the last one in "Blocks 1000 - 1002", "Blocks 1000; 1001", "Block(s) 1000" or "Tracts 11 & 12". That's a word that starts with a digit, and isn't part of a name (known or unknown), a list or a district's label. One that's alone in parentheses, or straight after "Section", doesn't count. In a description, the first one after a unit's name, a tract's name, a remainder or a list is an error, if it comes before the next of those, full stop or heading.
 - Part of a unit or a tract, as in "the part of Tract 12 north of Main Street". That's "part", "portion" or a plural, then "of", an optional "the" or "Census", and a unit's name, a tract's name, a remainder or a tract list. It's no error if a block list or an exception is read with that name, or if those words belong to a name in the catalog.
 - Words that may start another district, if a unit is named after them and before the next heading. They are a title that isn't read as a heading, such as "The Second District", a reference to a district that has no heading, or a district's heading repeated without "also", as in "District 1 shall also include".
+- Any other "district" or "districts" in a description, if a unit is named after it and before the next heading, as in "The second supervisorial district takes in". That leaves out headings, references by label, and names.
 - A "Voting District 7" that isn't in the catalog.
 
 These errors can be false alarms. To clear one, reword your copy of the bill and run the check again.
@@ -40,7 +41,7 @@ A state with 675,000 blocks takes 10 to 15 seconds and about 1 GB of memory if e
 
 ## The three files
 All three are UTF-8.
-- **The bill** is plain text, without line numbers in its margin. A description starts at a heading such as "District 4 consists of" or "District 4:", and runs to the next one. It names each unit in full, as the catalog does, or in one of the forms below. Case doesn't matter, and nor do spacing and line breaks between words.
+- **The bill** is plain text, without line numbers in its margin. A description starts at a heading such as "District 4 consists of" or "District 4:", and runs to the next one. It names each unit in full, as the catalog does, or in one of the forms below. Case doesn't matter, and nor do spacing and line breaks between words. "District" or "districts" may be broken at a line's end by a hyphen, soft or not.
 - **The catalog** is CSV, with the columns `name` and `population`. Its units are separate pieces of land, so it mustn't list both a tract and that tract's blocks. That isn't checked, and would count those people twice.
 
   It may also have the columns `tract_name` and `block_number`. A row that fills both is a block of that tract, whatever its own name, and other rows leave both blank. A block's number is digits alone, and is compared by value. The catalog is refused if it has one of the two without the other, a bad number, a number twice in one tract, or a tract with a unit's name.

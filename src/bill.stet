@@ -8,7 +8,9 @@ import ./mentions
 import ./passages { Passage }
 import ./selection { Naming, Quote }
 import ./shorthand
-import ./words { Word, after_number_sign, group_words, is_one_of, unit_kinds, unit_number_signs }
+import ./words {
+  Word, after_number_sign, district_words, group_words, is_one_of, unit_kinds, unit_number_signs,
+}
 
 pub data Bill { descriptions: List<Description> = [], preamble: List<EarlyName> = [] }
 
@@ -36,6 +38,9 @@ pub type DoubtKind =
   | empty_remainder  // the name of a tract that has no blocks left for its remainder
   | reference        // the label of another district that's referred to in passing
   | unread_heading   // what looks like a heading, but has no label that we know
+  // Any other "district" or "districts". One that's broken may be in a title, which its note
+  // quotes.
+  | district_word(title: Quote?)
 
 pub spec fn Bill.has_only_known_names(self) -> Bool {
   every description in @descriptions { description.unknown_names.is_empty() }
@@ -65,7 +70,7 @@ spec fn Description.has_shorthand(self) -> Bool {
 spec fn Description.may_hide_a_heading(self, all: [Description]) -> Bool {
   any doubt in @doubts {
     @names_a_unit_after(doubt)
-      and (doubt.kind == :unread_heading
+      and (doubt.kind is :unread_heading | :district_word(_)
         or (doubt.kind == :reference and every other in all { other.district != doubt.quote.text }))
   }
 }
@@ -271,8 +276,11 @@ fn Bill.read_word(edit self, text: [Word], start: Size, at: Size, end: Size) {
   } else if edit @descriptions.last() is some(open) {
     if unit_like_end(text, at) is some(name_end) and name_end <= end {
       open.unknown_names.push(quote(text[at..name_end]))
-    } else if headings.heading_like_at(text, at) is some(heading) {
+    } else if headings.heading_like_at(text, at) is some(heading) and not text[at].is_broken {
       open.add_doubt(:unread_heading, quote(heading))
+    } else if is_one_of(text, at, district_words) and not is_in_unknown_name(text, start, at, end) {
+      title = headings.heading_like_at(text, at).map(heading => quote(heading))
+      open.add_doubt(:district_word(title), quote(text[at..at + 1]))
     } else if shorthand.is_exclusion(text, at) {
       open.add_doubt(:exclusion, quote(text[at..at + 1]))
     } else if shorthand.starts_range(text, start, at) {
@@ -306,4 +314,9 @@ fn unit_like_end(text: [Word], start: Size) -> Size? {
   number_at = after_number_sign(text, kind_end, unit_number_signs)
   number = try text.get(number_at)
   if number.text[0].is_digit() { number_at + 1 } else { none }
+}
+
+// Whether this is the second word of an unknown name, which lies between `start` and `end`.
+fn is_in_unknown_name(text: [Word], start: Size, at: Size, end: Size) -> Bool {
+  at > start and unit_like_end(text, at - 1) is some(name_end) and name_end <= end
 }

@@ -220,7 +220,9 @@ test "no title merges two districts without a note" {
   prose = "District 1: Tract 1{each("\n", ". ", " and ")}{title}{list}"
   first = read_bill(sample_catalog(), prose).descriptions[0]
   expect first.namings.size == 1
-    or first.quotes(:reference).size + first.quotes(:unread_heading).size > 0
+    or first.doubts.any(
+      doubt => doubt.kind is :reference | :unread_heading | :district_word(some(_))
+    )
 }
 
 table TitleWord | text: Str {
@@ -254,6 +256,31 @@ test "a bill that may have merged two districts doesn't pass, whatever the title
   bill =
     read_bill(catalog, "District 1: Tract 1. {lead} {noun[..at]}{mark}{noun[at..]} {tail} Tract 2")
   expect bill.descriptions.size == 2 or review.review(catalog, bill).has_errors
+}
+
+fn district_words_in(prose: Str) -> List<Text> {
+  doubts = read_bill(sample_catalog(), "District 1: Tract 1 {prose}").descriptions[0].doubts
+  doubts.filter(doubt => doubt.kind is :district_word(_)).map(doubt => doubt.quote.text)
+}
+
+test "any other district is kept by itself, and so is a broken one" {
+  expect district_words_in("and voting districts 7 and 8, by the district line")
+    == ["districts", "district"]
+  expect district_words_in("and the North Dis-\ntrict") == ["District"]
+}
+
+test "but not one in a name or a reference, or one that's kept already" {
+  word = each("district", "dis-\ntrict")
+  prose =
+    each("near {word} 1", "near {word} 2", "voting {word} 3", "voting {word} 9", "2nd district")
+  expect district_words_in(prose).is_empty()
+}
+
+test "a unit's name that ends with Voting doesn't hide the district after it" {
+  catalog = catalog_files.read_catalog("name,population\nEarly Voting,1")
+  [description] = read_bill(catalog, "District 1: Early Voting District 2").descriptions
+    else panic("a voting district is no heading")
+  expect description.quotes(:district_word(none)) == ["District"]
 }
 
 test "other words around a district are only kept if they introduce a list" {

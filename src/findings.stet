@@ -170,17 +170,23 @@ fn repeated_heading(description: Description, first_line: Size) -> Finding {
   )
 }
 
-// An exclusion that no unit follows is ordinary prose, and gets no note.
+// An exclusion or a plain "district" that no unit follows is ordinary prose, and gets no note.
 fn doubtful_words(description: Description, labels: Set<Text>) -> List<Finding> {
   claim has_error(result)
     == any doubt in description.doubts { is_error(doubt, description, labels) }
 
   errors = description.doubts.filter(doubt => is_error(doubt, description, labels))
   others = description.doubts.filter(doubt => not is_error(doubt, description, labels))
-  notes = others.filter(doubt => doubt.kind == :reference)
-    + others.filter(doubt => doubt.kind == :unread_heading)
+  notes =
+    others.filter(doubt => doubt.kind == :reference) + others.filter_map(doubt => as_title(doubt))
   errors.map(doubt => explain(:error, doubt, description.district))
     + notes.map(doubt => explain(:note, doubt, description.district))
+}
+
+// If the doubt is about what looks like a heading, returns it with all of that quoted.
+fn as_title(doubt: Doubt) -> Doubt? {
+  if doubt.kind is :district_word(title) { return Doubt { ..doubt, quote: try title } }
+  if doubt.kind == :unread_heading { doubt } else { none }
 }
 
 // `labels` has each district that has a heading anywhere in the bill.
@@ -189,7 +195,7 @@ fn is_error(doubt: Doubt, description: Description, labels: Set<Text>) -> Bool {
   match doubt.kind {
     :range_or_list | :part_of | :backward_range | :empty_remainder => true
     :exclusion => doubt.passages_before < description.passage_count
-    :unread_heading => precedes_unit
+    :unread_heading | :district_word(_) => precedes_unit
     :reference => precedes_unit and not labels.has(doubt.quote.text)
   }
 }
@@ -203,7 +209,8 @@ fn explain(severity: Severity, doubt: Doubt, label: Str) -> Finding {
     :empty_remainder =>
       "District {label} names the remainder of {quoted}, but nothing is left of it"
     :reference => "District {quoted} is read as a passing reference, within District {label}"
-    :unread_heading => "\"{quoted}\" isn't read as a heading, so District {label} continues"
+    :unread_heading | :district_word(_) =>
+      "\"{quoted}\" isn't read as a heading, so District {label} continues"
   }
 
   at_line(severity, doubt.quote.line, message)

@@ -11,7 +11,7 @@ const titles: List<Text> = [
   "congressional", "council",
 ]
 
-// "Dis" is what's left of the word when a typesetter breaks it at the end of a line.
+// "Dis" is what's left of a broken word that can't be mended, as when a page's footer is inside it.
 const district_spellings: List<Text> = [
   "district", "districts", "subdistrict", "subdistricts", "dist", "dis",
 ]

@@ -3,12 +3,21 @@
 import unicode
 
 // A run of letters and digits, or a single punctuation mark. `text` is spelled as in the source.
-pub data Word { text: Str, line: Size, follows_space: Bool = true }
+pub data Word {
+  text: Str,
+  line: Size,
+  follows_space: Bool = true,
+  is_broken: Bool = false,  // by a hyphen at a line's end, which isn't part of its spelling
+}
 
 // The words that come before a census number, as in "Tract 12" and "Block Group 2".
 pub const unit_kinds: List<Text> = ["tract", "tracts", "block", "blocks"]
 pub const group_words: List<Text> = ["group", "groups"]
 pub const unit_number_signs: List<Text> = ["no", "nos", "number", "numbers", "numbered", "#"]
+
+pub const district_words: List<Text> = ["district", "districts"]
+
+const soft_hyphen = '\u{ad}'
 
 // A word that's wrapped after a hyphen ends on a later line than the one that it starts on.
 pub fn Word.last_line(self) -> Size { @line + line_breaks_in(@text) }
@@ -19,10 +28,12 @@ pub fn split(prose: Str) -> List<Word> {
     (gap, next) = unicode.split_prefix_where(rest, is_gap)
     if next.is_empty() { return words }
 
+    broken_size = broken_district_size(next)
     word = Word {
-      text: next[..word_size(next, words)],
+      text: next[..broken_size else word_size(next, words)],
       line: line + line_breaks_in(gap),
       follows_space: gap.chars.any(c => c.is_space()),
+      is_broken: broken_size is not none,
     }
 
     (rest, line) = (next[word.text.size..], word.last_line())
@@ -38,7 +49,7 @@ pub fn Word.spelling(self) -> Text {
     if not is_gap(c) { plain.push_char(plain_form(c)) }
   }
 
-  plain
+  if @is_broken { plain.replace("-", "") } else { plain }
 }
 
 // Returns the form in which words are compared, which ignores case as well.
@@ -86,6 +97,27 @@ fn adds_suffix(mark: Word, next: Word) -> Bool {
     and (not next.follows_space or next.line > mark.line)
     and next.text.chars.first() is some(c)
     and is_in_word(c)
+}
+
+// If the text starts with "district" or "districts", broken at a line's end by a hyphen, returns
+// how many bytes that has. No other word is mended, since its hyphen may be a real one.
+fn broken_district_size(text: Str) -> Size? {
+  if text[0].lower_ascii() != 'd' { return none }
+
+  head = text[..part_size(text)]
+  var rest = text[head.size..]
+  if rest.decode_char(0) is some((mark, width)) and plain_form(mark) == '-' {
+    rest = rest[width..]
+  } else if head.chars.filter(c => c == soft_hyphen or not is_gap(c)).last() != soft_hyphen {
+    return none
+  }
+
+  (gap, tail) = unicode.split_prefix_where(rest, is_gap)
+  if line_breaks_in(gap) == 0 or not is_in_word(try tail.chars.first()) { return none }
+
+  size = text.size - tail.size + part_size(tail)
+  whole = Word { text: text[..size], line: 0, is_broken: true }
+  if district_words.has(whole.key()) { size } else { none }
 }
 
 // Returns how many bytes the word at the start of `text` has.

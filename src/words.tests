@@ -29,6 +29,28 @@ test "any other hyphen at the end of a line is a word of its own" {
   expect split(prose)[1].text == "-"
 }
 
+test "district is one word when a hyphen breaks it at the end of a line" {
+  (word, at) = (each("district", "DISTRICTS"), each(1..8))
+  mark = each("-", "\u{2010}", "\u{ad}", "\u{ad}\u{200b}", "\u{ad}-")
+  text = split("{word[..at]}{mark}{each("\n", " \r\n  ")}{word[at..]} 2")
+  expect text.map(found => (found.spelling(), Int(found.line))) == [(copy word, 1), ("2", 2)]
+}
+
+test "nothing else is mended" {
+  prose = each(
+    "dis-trict",
+    "dis- trict",
+    "dis\ntrict",
+    "d\u{ad}is\ntrict",
+    "dis -\ntrict",
+    "dis-\ntricting",
+    "district-\n-",
+    "district\u{ad}\n2",
+    "dis-\n",
+  )
+  expect split(prose).all(word => not word.is_broken)
+}
+
 test "a later number of a list has the same suffix as the first would" {
   number = "12{each("", " ")}{each("-", "\u{2013}", "/")}{each("", " ", "\n", " \n\n")}{each("14", "North-2", "(")}"
   expect census_number_at(split("Tracts 11, {number}"), 3)?.0
