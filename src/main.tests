@@ -924,6 +924,30 @@ test "any other district before a unit is an error, since it may be a heading" w
   expect_run(CommandResult { exit_code: 1, stdout }, prose, split_catalog, split_touching)
 }
 
+test "a name or a listed tract before the first heading is an error" with scenarios {
+  prose = """
+    The First District consists of Tract 12: Blocks 1000 and 1001,
+    and Tracts 11, 99 and 12.01.
+    District 2 consists of Tract 11, the remainder of Tract 12, and Tract 12.01.
+    """
+
+  stdout = """
+    Total population: 1,201 in 8 units
+    Ideal population: 1,201 for 1 district
+
+    District  Units  Population  Deviation  Percent  Contiguous
+    2             8       1,201          0    0.00%  yes
+
+    error: line 1: Tract 12 comes before any district's heading, so it's ignored here
+    error: line 2: Tract 11 comes before any district's heading, so it's ignored here
+    error: line 2: Tract 12.01 comes before any district's heading, so it's ignored here
+    3 errors.
+
+    """
+
+  expect_run(CommandResult { exit_code: 1, stdout }, prose, split_catalog, split_touching)
+}
+
 test "a name can't send control characters to the terminal" with scenarios {
   stdout = """
     Total population: 2 in 2 units
