@@ -47,7 +47,7 @@ pub spec fn Bill.has_only_known_names(self) -> Bool {
 }
 
 pub spec fn Bill.may_be_misread(self) -> Bool {
-  any at in 0..@descriptions.size { @may_be_misread_at(at) }
+  @preamble.size > 0 or any at in 0..@descriptions.size { @may_be_misread_at(at) }
 }
 
 pub spec fn Bill.may_be_misread_at(self, at: Int) -> Bool {
@@ -123,6 +123,7 @@ fn read_around(text: [Word], names: [Passage]) -> Bill {
     invariant at == if index == 0 { 0 } else { names[index - 1].end }
     invariant bill.has_read_up_to(text, names, at) and bill.has_placed(text, names, index)
     invariant bill.has_caught_numbers(text, names, max(index - 1, 0))
+    invariant bill.has_caught_early_names(text, names, index)
 
     bill.read_between_names(text, proof_only(names), at, name.start)
     if not name.lists_blocks and shorthand.part_opening(text[..name.start], at) is some(start) {
@@ -140,6 +141,10 @@ fn read_around(text: [Word], names: [Passage]) -> Bill {
 
 fn Bill.add_passage(edit self, passage: Passage) {
   claim @labels() == (old self).labels()
+  claim (@preamble.size > 0)
+    == ((old @preamble).size > 0
+      or (@descriptions.is_empty()
+        and (passage.namings.size > 0 or passage.early_tract is not none)))
   claim if (old self).has_range_or_list() { @has_range_or_list() }
   claim @has_only_known_names()
     == ((old self).has_only_known_names()

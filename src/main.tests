@@ -1057,11 +1057,16 @@ fn expect_as_modeled(world: World) {
 
 test "matches a slow model" (world: World) with scenarios { expect_as_modeled(world) }
 
-// Few generated bills name every unit once, so these are made to. Only contiguity or doubtful words
-// can fail them.
-test "matches a slow model on carefully drafted bills" (world: World, homes: [u8; 12], start: u8)
-    with scenarios {
+// Few generated bills name every unit once, so these are made to. Only contiguity, doubtful words
+// or the preamble can fail them.
+test "matches a slow model on carefully drafted bills" (
+  world: World,
+  homes: [u8; 12],
+  start: u8,
+  has_preamble: Bool,
+) with scenarios {
   var careful = world
+  if not has_preamble { careful.preamble.clear() }
   for at, edit section in careful.sections {
     section.items.retain(
       item => item is :reference(_)

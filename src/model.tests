@@ -453,13 +453,13 @@ fn Draft.write_name(edit self, place: Place, spelling: Str) {
 
 fn Draft.name_in_full(edit self, place: Place, line: Int) {
   @name([place], line)
-  @note_if_early(place.spelling, line)
+  @report_if_early(place.spelling, line)
 }
 
-fn Draft.note_if_early(edit self, spelling: Str, line: Int) {
+fn Draft.report_if_early(edit self, spelling: Str, line: Int) {
   if @label is none {
-    @notes.push(
-      "note: line {line}: {spelling} comes before any district's heading, so it's ignored here"
+    @misreadings.push(
+      "error: line {line}: {spelling} comes before any district's heading, so it's ignored here"
     )
   }
 }
@@ -622,7 +622,8 @@ fn Draft.write_item(edit self, item: Item, later: [Item]) {
 fn Draft.write_listed_tract(edit self, tract: ListedTract) {
   line = @write(tract.spelling)
   @name(tract.places(), line)
-  if tract.places().is_empty() { @report_unknown("Tract {tract.spelling}", line) }
+  name = "Tract {tract.spelling}"
+  if tract.places().is_empty() { @report_unknown(name, line) } else { @report_if_early(name, line) }
 }
 
 fn Draft.write_portion(edit self, portion: Portion) {
@@ -653,7 +654,7 @@ fn Draft.write_portion(edit self, portion: Portion) {
     @name_in_full(own, tract_line)
     ends_with_list = false
   } else {
-    @note_if_early("Tract 7", tract_line)
+    @report_if_early("Tract 7", tract_line)
   }
 
   for (place, line) in listed {

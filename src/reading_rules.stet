@@ -3,11 +3,12 @@
 part of bill
 
 // Whether the bill has a description for each heading, each name is under the heading before it,
-// and no unknown name or unread number was passed over.
+// and no unknown name, unread number or name before the first heading was passed over.
 spec fn Bill.is_reading_of(self, text: [Word], names: [Passage]) -> Bool {
   @has_read_up_to(text, names, text.size)
     and @has_placed(text, names, names.size)
     and @has_caught_numbers(text, names, names.size)
+    and @has_caught_early_names(text, names, names.size)
 }
 
 spec fn Bill.has_read_up_to(self, text: [Word], names: [Passage], end: Size) -> Bool {
@@ -35,6 +36,17 @@ spec fn Bill.has_caught_numbers(self, text: [Word], names: [Passage], count: Siz
   }
 }
 
+// Whether the preamble has a name just if one of the first `count` names is an early one.
+spec fn Bill.has_caught_early_names(self, text: [Word], names: [Passage], count: Size) -> Bool {
+  (@preamble.size > 0) == any name in names.first_items(count) { is_early(text, names, name) }
+}
+
+// Whether the passage names a unit or a tract, and has no heading before it.
+spec fn is_early(text: [Word], names: [Passage], name: Passage) -> Bool {
+  labels_before(text, names, name.start).size == 0
+    and (name.namings.size > 0 or name.early_tract is not none)
+}
+
 spec fn Bill.has_range_or_list(self) -> Bool {
   any description in @descriptions {
     any doubt in description.doubts { doubt.kind == :range_or_list }
@@ -42,7 +54,7 @@ spec fn Bill.has_range_or_list(self) -> Bool {
 }
 
 spec fn Bill.has_same_names_as(self, other: Bill) -> Bool {
-  every label: Text? {
+  @preamble == other.preamble and every label: Text? {
     every unit: Id<Unit> { @has_under(label, unit) == other.has_under(label, unit) }
   }
 }
@@ -127,6 +139,12 @@ pub proof fn unread_number_fails(bill: Bill, text: [Word], names: [Passage], nam
       and has_unread_number(text, names, name.end) {
     bill.may_be_misread()
   }
+}
+
+// Nor does a bill that names a unit or a tract before its first heading.
+pub proof fn early_name_fails(bill: Bill, text: [Word], names: [Passage], name: Passage) {
+  require bill.is_reading_of(text, names), names.has(name)
+  claim if is_early(text, names, name) { bill.may_be_misread() }
 }
 
 proof fn no_heading_in_name(text: [Word], names: [Passage], name: Passage, at: Size) {
