@@ -11,8 +11,8 @@
 5. A district is reported contiguous exactly when the touching list connects all its units, without passing through any other unit.
 6. No unit goes missing: each one counts for one district, or is reported as named by none or by several.
 7. Each name goes to the heading before it, and there's exactly one district for each label.
-8. A bill passes exactly when every unit counts for one district, every district has units and is contiguous, and no description has an unknown name, shorthand, a backward range, a remainder with nothing left or a doubtful heading that's an error.
-9. An error for shorthand or a doubtful heading changes no figure in the table, and hides no other error.
+8. A bill passes exactly when every unit counts for one district, every district has units and is contiguous, no unit or tract is named before the first heading, and no description has an unknown name, shorthand, a backward range, a remainder with nothing left or a doubtful heading that's an error.
+9. An error for shorthand, a doubtful heading or a name before the first heading changes no figure in the table, and hides no other error.
 10. Where whole tracts, lists and exceptions have no error, a bill gets the same report, but for line numbers, as if it named those units in full. A "part of" before a block list or an exception is replaced along with it.
 11. An exception never takes a block from another mention.
 12. A bill with none of those forms, and no tract's name, is read the same whether or not the catalog has tracts.
@@ -30,7 +30,7 @@ Names
 - Naming a unit twice in one district isn't an error.
 - In a description, "Tract", "Block" or "Block Group" (or a plural) and a number, with or without a sign such as "No." or "#", is an error unless it's part of a name from the catalog or of a list that's read.
 - So is "Voting District" and a label, which is never a heading or a passing reference, and gets no other finding. That holds across a blank line, so a title that ends with "Voting" hides a "District 1" just below it.
-- Each unit's or tract's name before the first heading gets one note, with the catalog's spelling, and that mention counts for nothing. Lists and remainders aren't read there.
+- Each unit's or tract's name before the first heading gets one error, with the catalog's spelling, and so does each item of a tract list there that the catalog has. An unknown name there gets no finding.
 
 Tracts and lists
 - A whole tract, a remainder or a range names its blocks in the order of their numbers.
@@ -74,7 +74,7 @@ Headings
 
 The report
 - Districts are in the bill's order, and the ideal is the total divided by how many the bill describes. The total is the whole catalog's, including units that count for no district.
-- The errors for shorthand, backward ranges, remainders with nothing left and doubtful headings come after the other errors and before the notes, together in the order of the text.
+- The errors for names before the first heading, shorthand, backward ranges, remainders with nothing left and doubtful headings come after the other errors and before the notes, together in the order of the text.
 - No deviation is an error, since the legal limit depends on the plan.
 - A percentage rounds a tie to the even hundredth, and has the sign of the exact deviation, as in -0.00%. It's "n/a" if the catalog has no people.
 - A unit that counts for no district connects nothing.

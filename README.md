@@ -31,6 +31,7 @@ A bill that may have been misread doesn't pass. These are errors:
 - Part of a unit or a tract, as in "the part of Tract 12 north of Main Street". That's "part", "portion" or a plural, then "of", an optional "the" or "Census", and a unit's name, a tract's name, a remainder or a tract list. It's no error if a block list or an exception is read with that name, or if those words belong to a name in the catalog.
 - Words that may start another district, if a unit is named after them and before the next heading. They are a title that isn't read as a heading, such as "The Second District", a reference to a district that has no heading, or a district's heading repeated without "also", as in "District 1 shall also include".
 - Any other "district" or "districts" in a description, if a unit is named after it and before the next heading, as in "The second supervisorial district takes in". That leaves out headings, references by label, and names.
+- A unit's or a tract's name before the first heading, or an item of a tract list there that the catalog has. It may belong to a district whose title wasn't read, such as "The First District".
 - A "Voting District 7" that isn't in the catalog.
 
 These errors can be false alarms. To clear one, reword your copy of the bill and run the check again.
@@ -69,7 +70,7 @@ A description may use these forms, in any case. All but the last need the catalo
 - A tract's leftover blocks are those that no description names, before the remainder or after it, other than by a remainder. That may be all of them. So two districts that ask for one tract's remainder both claim its blocks.
 - A tract list's items are words that start with a digit. It takes no range, block list or exception.
 - A unit's line is that of the name, the number or the start of the range that names it. In a remainder, it's that of the tract's name.
-- Before the first heading, a tract's name gets a note, as a unit's does, and none of these forms is read.
+- Before the first heading, a mention counts for nothing, and block lists, exceptions and remainders aren't read.
 
 These are errors, and the rest of the list is still read:
 - An item or a range's end that the catalog doesn't have.

@@ -14,7 +14,8 @@ import ./words {
 
 pub data Bill { descriptions: List<Description> = [], preamble: List<EarlyName> = [] }
 
-// A name that comes before the first heading. A tract's is quoted as the catalog spells it.
+// A name that comes before the first heading. A tract's, alone or in a list, is quoted as the
+// catalog spells it.
 pub type EarlyName = unit(Naming) | tract(Quote)
 
 pub data Description {
@@ -143,8 +144,7 @@ fn Bill.add_passage(edit self, passage: Passage) {
   claim @labels() == (old self).labels()
   claim (@preamble.size > 0)
     == ((old @preamble).size > 0
-      or (@descriptions.is_empty()
-        and (passage.namings.size > 0 or passage.early_tract is not none)))
+      or (@descriptions.is_empty() and (passage.namings.size > 0 or passage.early_tracts.size > 0)))
   claim if (old self).has_range_or_list() { @has_range_or_list() }
   claim @has_only_known_names()
     == ((old self).has_only_known_names()
@@ -159,7 +159,7 @@ fn Bill.add_passage(edit self, passage: Passage) {
 
   edit open = @descriptions.last() else {
     @preamble.append(passage.namings.map(naming => EarlyName.unit(naming)))
-    if passage.early_tract is some(name) { @preamble.push(:tract(name)) }
+    @preamble.append(passage.early_tracts.map(name => EarlyName.tract(name)))
     return
   }
 

@@ -134,7 +134,8 @@ fn doubtful_readings(bill: Bill, catalog: Catalog) -> List<Finding> {
   labels = Set.of(bill.descriptions.map(description => description.district))
   var first_lines = Map<Text, Size>()
   for at, description in bill.descriptions {
-    invariant has_error(found) == any done in 0..at { bill.may_be_misread_at(done) }
+    invariant has_error(found)
+      == (bill.preamble.size > 0 or any done in 0..at { bill.may_be_misread_at(done) })
     invariant every label: Text {
       first_lines.has(label) == has_units(bill.descriptions[..at], label)
     }
@@ -158,7 +159,7 @@ fn ignored_name(catalog: Catalog, name: EarlyName) -> Finding {
     :tract(quote) => (quote.text, quote.line)
   }
 
-  at_line(:note, line, "{spelling} comes before any district's heading, so it's ignored here")
+  at_line(:error, line, "{spelling} comes before any district's heading, so it's ignored here")
 }
 
 fn repeated_heading(description: Description, first_line: Size) -> Finding {

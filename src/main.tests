@@ -93,7 +93,7 @@ test "each kind of error" with scenarios {
 
 test "notes say how doubtful prose was read, and don't fail the check" with scenarios {
   prose = """
-    AN ACT to move Tract 13.
+    AN ACT to move a tract.
     DISTRICT 1
     District 1 consists of Tract 12, which is far from District 2, and Tract 12.01.
     District 2 consists of Block 1001 and Block 1002.
@@ -108,7 +108,6 @@ test "notes say how doubtful prose was read, and don't fail the check" with scen
     1             3       2,350   +549 1/2  +30.52%  yes
     2             2       1,251   -549 1/2  -30.52%  yes
 
-    note: line 1: Tract 13 comes before any district's heading, so it's ignored here
     note: line 3: District 2 is read as a passing reference, within District 1
     note: line 5: District 1 is read as continuing from line 3
     note: line 5: "Third District" isn't read as a heading, so District 1 continues
@@ -701,7 +700,7 @@ test "a list, an exception or a unit's name is read as if there were no remainde
   expect_run(CommandResult { exit_code: 1, stdout }, prose, split_catalog, split_touching)
 }
 
-test "a tract's name before the first heading gets a note, and takes nothing from a remainder"
+test "a tract's name before the first heading is an error, and takes nothing from a remainder"
     with scenarios {
   prose = """
     AN ACT to move Tract 12.01 Block 1001 and to divide
@@ -718,13 +717,13 @@ test "a tract's name before the first heading gets a note, and takes nothing fro
     1             6       1,005   +404 1/2  +67.36%  yes
     2             2         196   -404 1/2  -67.36%  yes
 
-    note: line 1: Tract 12.01 Block 1001 comes before any district's heading, so it's ignored here
-    note: line 2: Tract 12 comes before any district's heading, so it's ignored here
-    No errors.
+    error: line 1: Tract 12.01 Block 1001 comes before any district's heading, so it's ignored here
+    error: line 2: Tract 12 comes before any district's heading, so it's ignored here
+    2 errors.
 
     """
 
-  expect_run(CommandResult { stdout }, prose, split_catalog, split_touching)
+  expect_run(CommandResult { exit_code: 1, stdout }, prose, split_catalog, split_touching)
 }
 
 test "two districts that ask for the same remainder both claim its blocks" with scenarios {

@@ -16,8 +16,8 @@ pub data Passage {
   lists_blocks: Bool = false,  // whether a block list or an exception was read
   unknown_names: List<Quote> = [],
   backward_ranges: List<Quote> = [],
-  trailing_of: Quote? = none,  // as in "Tract 11, Block 1000 of Tract 12"
-  early_tract: Quote? = none,  // a tract's name before the first heading, which names nothing
+  trailing_of: Quote? = none,      // as in "Tract 11, Block 1000 of Tract 12"
+  early_tracts: List<Quote> = [],  // those before the first heading, which name nothing
   remainder: Remainder? = none,
 } where start < end
 
@@ -91,7 +91,7 @@ pub fn find(catalog: Catalog, text: [Word], names: [Mention]) -> List<Passage> {
 
     if name.start < at { continue }  // It's an item of the last list.
 
-    found.append(tract_lists(catalog, text[..name.start], max(at, body_start)))
+    found.append(tract_lists(catalog, text[..name.start], at, body_start))
     passage = if name.start < body_start {
       in_full(catalog, text, name)
     } else {
@@ -102,13 +102,13 @@ pub fn find(catalog: Catalog, text: [Word], names: [Mention]) -> List<Passage> {
     found.push(passage)
   }
 
-  found.append(tract_lists(catalog, text, max(at, body_start)))
+  found.append(tract_lists(catalog, text, at, body_start))
   remainders.fill(catalog, edit found, body_start)
   found
 }
 
 // Reads every tract list from this word on, where there's no name from the catalog.
-fn tract_lists(catalog: Catalog, text: [Word], start: Size) -> List<Passage> {
+fn tract_lists(catalog: Catalog, text: [Word], start: Size, body_start: Size) -> List<Passage> {
   claim are_in_order(result, text.size)
   claim every passage in result {
     start <= passage.start
@@ -120,8 +120,17 @@ fn tract_lists(catalog: Catalog, text: [Word], start: Size) -> List<Passage> {
   while at < text.size {
     invariant start <= at and are_in_order(found, min(at, text.size))
 
-    if list_reader.tract_list_at(text, at) is some(list) {
-      found.push(read_tract_list(catalog, at, list))
+    // An early list stops at the first heading, so that it can't take "District" for a suffix.
+    is_early = at < body_start
+    room = if is_early { text.first_items(body_start) } else { text }
+    if list_reader.tract_list_at(room, at) is some(list) {
+      found.push(
+        if is_early {
+          early_tract_list(catalog, at, list)
+        } else {
+          read_tract_list(catalog, at, list)
+        }
+      )
       at = list.end
     } else {
       at += 1
@@ -148,6 +157,22 @@ fn read_tract_list(catalog: Catalog, start: Size, list: TractList) -> Passage {
   }
 
   passage
+}
+
+// Before the first heading, a list only says which of the catalog's tracts it mentions.
+fn early_tract_list(catalog: Catalog, start: Size, list: TractList) -> Passage {
+  early_tracts = list.items.filter_map(item => {
+    key = words.name_key("Tract {item.written}")
+    name = if catalog.units.find(key) is some(unit) {
+      catalog.units.at(unit).name
+    } else {
+      catalog.tracts.at(try catalog.tracts.find(key)).name
+    }
+
+    Quote { text: name, line: item.line }
+  })
+
+  Passage { start, end: list.end, early_tracts }
 }
 
 // The previous passage ends at `free_from`, and `later` has the names that come after this one. A
@@ -245,7 +270,7 @@ fn in_full(catalog: Catalog, text: [Word], name: Mention) -> Passage {
     :tract(tract) => Passage {
       start,
       end,
-      early_tract: Quote { text: catalog.tracts.at(tract).name, line },
+      early_tracts: [Quote { text: catalog.tracts.at(tract).name, line }],
     }
   }
 }

@@ -44,7 +44,7 @@ spec fn Bill.has_caught_early_names(self, text: [Word], names: [Passage], count:
 // Whether the passage names a unit or a tract, and has no heading before it.
 spec fn is_early(text: [Word], names: [Passage], name: Passage) -> Bool {
   labels_before(text, names, name.start).size == 0
-    and (name.namings.size > 0 or name.early_tract is not none)
+    and (name.namings.size > 0 or name.early_tracts.size > 0)
 }
 
 spec fn Bill.has_range_or_list(self) -> Bool {
