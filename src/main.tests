@@ -947,6 +947,32 @@ test "a name or a listed tract before the first heading is an error" with scenar
   expect_run(CommandResult { exit_code: 1, stdout }, prose, split_catalog, split_touching)
 }
 
+test "a number keeps its suffix after a sign, and in a voting district" with scenarios {
+  prose = """
+    District 1 consists of Tract No. 11, Tract No. 12-North and
+    Voting District 7-East.
+    """
+
+  stdout = """
+    Total population: 400 in 3 units
+    Ideal population: 400 for 1 district
+
+    District  Units  Population  Deviation  Percent  Contiguous
+    1             1         100       -300  -75.00%  yes
+
+    error: line 1: District 1 names "Tract No. 12-North", which isn't in the catalog
+    error: line 2: District 1 names "Voting District 7-East", which isn't in the catalog
+    error: Tract No. 12 (population 120) is named in no district
+    error: Voting District 7 (population 180) is named in no district
+    4 errors.
+
+    """
+
+  units = "name,population\nTract No. 11,100\nTract No. 12,120\nVoting District 7,180\n"
+  touching = "unit,neighbor\nTract No. 11,Tract No. 12\nTract No. 12,Voting District 7\n"
+  expect_run(CommandResult { exit_code: 1, stdout }, prose, units, touching)
+}
+
 test "a name can't send control characters to the terminal" with scenarios {
   stdout = """
     Total population: 2 in 2 units
