@@ -114,6 +114,22 @@ test "every kind of unit can be unknown, however its number is introduced" {
     == [Quote { text: quoted, line: 1 }]
 }
 
+test "no kind of unit is taken for another whose number lacks its suffix" {
+  kind = each("Tract", "Census Tract", "Block", "Block Group", "Voting District")
+  sign = each(" ", " No. ", " no ", " Nos. ", " Number ", " numbered ", " #")
+  (short, suffix) = ("{kind}{sign}12", each("North", "A", "14"))
+  prose = "District 1: {short}{each("-", "\u{2013}", "-\n", "-\n\n")}{suffix}"
+
+  lacking = catalog_files.read_catalog("name,population\n{short},1")
+  description = read_bill(lacking, prose).descriptions[0]
+  expect description.namings.is_empty()
+  expect description.unknown_names.map(name => name.text)
+    == ["{short.trim_prefix("Census ")}-{suffix}"]
+
+  having = catalog_files.read_catalog("name,population\n{short},1\n{short}-{suffix},1")
+  expect districts_in(prose, having) == "1: {short}-{suffix}"
+}
+
 test "a voting district with any label is an unknown name, and nothing else" {
   name = "Voting District {each("1", "Nos. 7", "B", "XIV")}"
   expect read_bill(sample_catalog(), "District 1: {name}{each(":", " near")}").descriptions

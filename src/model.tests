@@ -76,6 +76,8 @@ pub table Stranger | spelling: Str {
   longer           | "Tract 123"
   plural           | "Blocks 3"
   group            | "Block Group 4"
+  signed           | "Tract No. 12-North"
+  precinct         | "Voting District 1-East"
 }
 
 // What stands between a name and a word that follows it.
