@@ -24,8 +24,8 @@
 Names
 - A name matches whole words only. Tract 12 isn't found in "Tract 123", "Tract 12.02", "Tract 12A" or "Tract 12-14".
 - Punctuation has to match, so "Tract 1, Block 2" isn't Tract 1 Block 2. Invisible characters, and the style of a hyphen or an apostrophe, don't matter. Nor does spacing, unless it splits a word, as in "12 - A" for 12-A.
-- A hyphen makes one word of a number and then a number or a single letter, as in 12-14 or 12-A. After the number of a tract or a block it joins any word, as in "Tract 12-North". Any other hyphen parts words as a dash does, so "Adams County-Tract 2" names Tract 2, and "Miami-Dade" names Dade unless the catalog has the longer name.
-- A name may be wrapped after a hyphen. Only the number of a tract or a block stays one word across a blank line, and so does a broken "district" or "districts", even in a name. No other word that a typesetter has broken is mended.
+- A hyphen makes one word of a number and then a number or a single letter, as in 12-14 or 12-A. After the number of a tract, a block or a voting district, with or without a sign such as "No." or "#", it joins any word, as in "Tract 12-North". A label in letters isn't a number, so "Voting District B-East" names Voting District B. Any other hyphen parts words as a dash does, so "Adams County-Tract 2" names Tract 2, and "Miami-Dade" names Dade unless the catalog has the longer name.
+- A name may be wrapped after a hyphen. Only the number of a tract, a block or a voting district stays one word across a blank line, and so does a broken "district" or "districts", even in a name. No other word that a typesetter has broken is mended.
 - A name's length is its characters, not counting spaces. The longer of two that overlap wins even if it starts later, and the earlier wins a tie.
 - Naming a unit twice in one district isn't an error.
 - In a description, "Tract", "Block" or "Block Group" (or a plural) and a number, with or without a sign such as "No." or "#", is an error unless it's part of a name from the catalog or of a list that's read.

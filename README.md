@@ -33,6 +33,7 @@ A bill that may have been misread doesn't pass. These are errors:
 - Any other "district" or "districts" in a description, if a unit is named after it and before the next heading, as in "The second supervisorial district takes in". That leaves out headings, references by label, and names.
 - A unit's or a tract's name before the first heading, or an item of a tract list there that the catalog has. It may belong to a district whose title wasn't read, such as "The First District".
 - A "Voting District 7" that isn't in the catalog.
+- A suffix that the catalog doesn't have, as in "Tract No. 12-North" or "Voting District 7-East". A hyphen joins any word to the number of a tract, a block or a voting district, with or without a sign such as "No." or "#".
 
 These errors can be false alarms. To clear one, reword your copy of the bill and run the check again.
 

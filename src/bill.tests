@@ -343,7 +343,7 @@ table Phrase | text: Str {
   roman      | "District IV"
   tract      | "Tract 1, in part"
   unknown    | "Tract 9, in part"
-  precinct   | "Voting District 3"
+  precinct   | "Voting District 3, in part"
   park       | "Elm Park"
   compound   | "Miami-Dade"
 }

@@ -166,9 +166,14 @@ fn size_with_suffix(text: Str, head_size: Size, earlier: [Word]) -> Size? {
   if is_suffix { head_size + width + gap.size + tail.size } else { none }
 }
 
+// Whether these words end with a kind of unit, and perhaps a sign such as "No." or "#".
 fn expects_census_number(earlier: [Word]) -> Bool {
   last = earlier.size - 1
-  is_one_of(earlier, last, unit_kinds) or is_one_of(earlier, last, group_words)
+  sign = if is_one_of(earlier, last, ["."]) { last - 1 } else { last }
+  kind = if is_one_of(earlier, sign, unit_number_signs) { sign - 1 } else { last }
+  is_one_of(earlier, kind, unit_kinds)
+    or is_one_of(earlier, kind, group_words)
+    or (is_one_of(earlier, kind, district_words) and is_one_of(earlier, kind - 1, ["voting"]))
 }
 
 // Whether a mark holds one number together, as in 12.01. If it didn't, Tract 12 would be found in a

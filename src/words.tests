@@ -17,6 +17,8 @@ test "any word is a suffix to a census number" {
   kind = each("tract", "blocks", "block group")
   expect name_key("{kind} 12{each("-", "-\n")}North") == "{kind} 12-north"
   expect name_key("Section 12-North") == "section 12 - north"
+  expect name_key("{each("District", "District No.", "No.", "Tract.")} 12-North")
+    .ends_with(" - north")
 }
 
 test "a hyphenated name has the same words when it's wrapped" {
