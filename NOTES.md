@@ -2,6 +2,7 @@
 
 ## Open questions
 - **Is the dot of an abbreviation a full stop?** I took any dot for one, unless it's in a number, a name or a district's name such as "District No. 2". So "Sec. 2" after a name is no error, but the 1001 of "Blocks 1000 and No. 1001" goes unnoticed too.
+- **Should "part of the rest of Tract 11" be an error if Tract 11 is a unit?** Those words are no remainder, and rule 14 keeps a remainder's rules out of such a bill, so it isn't one. The whole unit is counted.
 
 ## Rules that must always hold
 1. Where names overlap in the bill, the longest wins, and no word is part of two names.
@@ -55,7 +56,7 @@ Shorthand
   - "except", "excepting", "excluding" or "not", if a unit is named later in that description;
   - "through", "thru" or "to", straight after a unit's name;
   - the first unread number after a unit's name, as README.md defines it, even if an unknown name or a passing reference comes between;
-  - "part", "portion" or a plural, as README.md says, even with both "the" and "Census", or with a "rest of" that starts no remainder. A block's own name with no more items isn't a list, so "part of Tract 12 Block 1000" is an error;
+  - "part", "portion" or a plural, as README.md says, even with both "the" and "Census". A block's own name with no more items isn't a list, so "part of Tract 12 Block 1000" is an error;
   - "of", straight after a block list or an exception's list, unless that list is only part of a block's own name.
 - A tract's name, a remainder or a list that's read counts as a unit's name here, even if it names no unit, though it then makes no doubtful heading an error. Nothing else that the catalog lacks does, so "Tract 99 through" is just an unknown name, and so is a "Blocks 1, 2" that follows no tract.
 - No other shorthand is refused, so "Tract 1 - Tract 3" and "other than Tract 3" get no finding.

@@ -292,8 +292,8 @@ fn Item.is_taken_whole_after(self, share: Share) -> Bool {
     :portion(portion) => {
       is_adjacent = match portion.lead {
         :nothing => true
-        :remainder => share.link.lower_ascii() == "of"
-        :balance | :rest => not share.link.ends_with("Census")
+        :remainder => portion.is_remainder() and share.link.lower_ascii() == "of"
+        :balance | :rest => portion.is_remainder()
         :census | :said => false
       }
 

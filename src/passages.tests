@@ -277,7 +277,7 @@ test "part of a name, a remainder or a tract list is doubtful, and names all of 
   opening = "{word} {each("of", "OF the", "of\nCensus", "of the Census")}"
   expect reading("{opening} {each("Tract 12", "rest of Tract 12", "Tracts 12")}")
     == "{whole}, doubt {word}"
-  expect reading("{opening} {each("", "rest of ")}Tract 12 Block 999") == "999, doubt {word}"
+  expect reading("{opening} Tract 12 Block 999") == "999, doubt {word}"
 }
 
 test "part of a tract isn't doubtful if its blocks are listed" {
@@ -288,6 +288,7 @@ test "part of a tract isn't doubtful if its blocks are listed" {
 test "nor are other words, or those of a catalog's name" {
   opening = each("part", "part in", "part, of", "part of said", "rampart of", "in part, all of")
   expect reading("{opening} Tract 12") == whole
+  expect reading("part of the rest of Tract 13") == "Tract 13"  // That's no remainder.
 
   catalog = catalog_files.read_catalog("name,population\nAsh,1\nNorth Part,1\nPart of Elm,1\nElm,1")
   prose = "District 1: North Part of Ash, and Part of Elm"

@@ -1,6 +1,5 @@
 // Recognizes words that add or take away units without listing them, so that a description means
 // something other than the names in it.
-import ./remainders
 import ./words { Word, is_one_of }
 
 const exclusions: List<Text> = ["except", "excepting", "excluding", "not"]
@@ -24,8 +23,7 @@ pub fn is_bare_number(text: [Word], at: Size) -> Bool {
 // If the text ends with words such as "part of" or "portions of the", returns where they start. The
 // words before `free_from` are already part of something else.
 pub fn part_opening(text: [Word], free_from: Size) -> Size? {
-  // A "rest of" that starts no remainder is read as if it weren't there.
-  var end: Int = remainders.opening(text, free_from) else text.size
+  var end: Int = text.size
   if is_one_of(text, end - 1, ["census"]) { end -= 1 }
   if is_one_of(text, end - 1, ["the"]) { end -= 1 }
 
