@@ -35,11 +35,18 @@ A bill that may have been misread doesn't pass. These are errors:
 - A "Voting District 7" that isn't in the catalog.
 - A suffix that the catalog doesn't have, as in "Tract No. 12-North" or "Voting District 7-East". A hyphen joins any word to the number of a tract, a block or a voting district, with or without a sign such as "No." or "#".
 
-These errors can be false alarms. To clear one, reword your copy of the bill and run the check again.
+These errors can be false alarms, as for a year, a page number or an item's "2." after a name, "the district line" in the middle of a description, or a tract in the act's title. To clear one, reword your copy of the bill and run the check again.
 
-Other prose, such as "U.S. Congressional District 7", may still pass for a heading, with no error or note. So check that the table has the districts that you expect.
+A misread bill can still pass. These go unnoticed, with no error or note:
+- Part of a tract in other words, such as "Tract 12 north of Main Street" or "part of said Tract 12". The whole tract is counted.
+- A title without the word "district", such as "SD 2:". Its units go to the district before it.
+- Other prose that passes for a heading, such as "U.S. Congressional District 7".
+- A number that's spelled out, is alone in parentheses, or comes after a full stop, even an abbreviation's, as in "Blocks 1000 and No. 1001".
+- A suffix after a spaced dash or a label in letters, as in "Tract 12 - North" or "Voting District B-East".
 
-A state with 675,000 blocks takes 10 to 15 seconds and about 1 GB of memory if each is named in full, and less if the bill uses tracts and lists.
+So check that the table has the districts that you expect.
+
+A state with 675,000 blocks takes 10 to 30 seconds and about 1 GB of memory if each is named in full, and less if the bill uses tracts and lists.
 
 ## The three files
 All three are UTF-8.
@@ -94,14 +101,17 @@ The verdict
   - Each unit of the catalog is named in exactly one district.
   - Each district has units, and is contiguous.
   - No description has an unknown name.
+  - No unit or tract was found before the first heading.
   - Nothing that was found in a description is shorthand, a backward range, a remainder with nothing left, or words that may start another district, by the rules in NOTES.md.
-- An error for doubtful words hides no error about a unit or a district, and changes no figure.
+- An error for doubtful words, or for a name before the first heading, hides no error about a unit or a district, and changes no figure.
 - Once a bill has been checked, the command prints the report and nothing else. It exits with 0 for "No errors." and 1 otherwise, or with 3 if the report couldn't be written.
 
 Reading the bill
 - Where names overlap, the longest wins, and the earlier wins a tie. A name only loses to one that's kept, and no word is part of two names or two mentions.
 - A unit's name that's kept names just that unit, unless it's a block's name within a longer mention of a tract. Any other mention starts at a tract's name, at "Tracts", or at "remainder", "balance" or "rest".
 - A district gets exactly the units of the mentions under its headings. A mention before the first heading counts for no district.
+- A unit's name before the first heading fails the bill, unless it's within a longer mention. So does any other mention there in which a unit or a tract was found. Finding those is only tested.
+- An unread number after a mention in a description, and before the next mention, full stop or heading, fails the bill.
 - A block list picks exactly the blocks that its items cover, and a tract with no list picks all of its blocks. An exception leaves out exactly those that it covers. A range that's backward or has an unknown end covers nothing, and is found to be an error. This rule is proved on its own, and applying it to each mention is only tested.
 - A remainder names exactly the blocks of its tract that no description names in another way. So it leaves none of them unnamed, and only another remainder can dispute them. Working it out changes no other mention.
 - Every heading starts a description, and an unknown name in a description, such as "Tract 99", fails the bill. Neither applies if it shares a word with a mention.
@@ -119,15 +129,15 @@ Contiguity
 
 ## What's only tested
 - Reading the CSV files, including which blocks each tract has, and refusing an input that can't be used.
-- Splitting the prose into words, searching for the names and measuring them, and deciding which words are a heading or an unknown name.
-- Reading whole tracts, lists, exceptions and remainders, comparing block numbers by value, and reading none of these before the first heading. So it's only tested that an exception never takes a block from another mention, and that a bill in these forms gets the same report as one in full.
+- Splitting the prose into words, which includes joining suffixes and mending a broken "district". Also searching for the names and measuring them, and deciding which words are a heading or an unknown name.
+- Reading whole tracts, lists, exceptions and remainders, comparing block numbers by value, and reading only names and tract lists before the first heading. So it's only tested that an exception never takes a block from another mention, and that a bill in these forms gets the same report as one in full.
 - For a remainder, finding where the descriptions start, and noticing that nothing is left.
-- Finding shorthand and doubtful headings, whether a unit is named after them, and whether a heading says "also".
-- That each unknown name and each doubtful word gets its own error. It's proved that they fail the bill when they should.
+- Finding "part of", other shorthand but for unread numbers, doubtful headings and any other "district", whether a unit is named after them, and whether a heading says "also".
+- That each unknown name, each name before the first heading and each doubtful word gets its own error, and that only the first unread number does. It's proved that they fail the bill when they should.
 - The notes, the order of the errors and notes, and all line numbers.
 - Passing the figures, the errors and the pieces to the report, and printing them.
 
-The name search is compared with a slow search. The whole report is compared with a model on generated bills, which have a preamble, eleven forms of heading, repeated labels, passing references, shorthand, voting districts, whole tracts, lists, exceptions, remainders, and overlapping, wrapped and unknown names. A bill is also retyped with other dashes, invisible characters and line endings, and has to read the same. The built program is also run on a large state, drafted in full, with lists and with remainders.
+The name search is compared with a slow search. The whole report is compared with a model on generated bills, which have a preamble, eleven forms of heading, repeated labels, passing references, broken words, shorthand, unread numbers, parts of tracts, voting districts, whole tracts, lists, exceptions, remainders, and overlapping, wrapped and unknown names. A bill is also retyped with other dashes, invisible characters and line endings, and has to read the same. The built program is also run on a large state, drafted in full, with lists and with remainders.
 
 ## What's checked at run time
 It isn't proved that the command never panics. It checks as it runs that each name that's found lies within the bill and belongs to the catalog, and that indexes and sums are in range. If one of those checks failed, it would exit with 101 and print no report.
