@@ -58,7 +58,7 @@ Shorthand
   - the first unread number after a unit's name, as README.md defines it, even if an unknown name or a passing reference comes between;
   - "part", "portion" or a plural, as README.md says, even with both "the" and "Census". A block's own name with no more items isn't a list, so "part of Tract 12 Block 1000" is an error;
   - "of", straight after a block list or an exception's list, unless that list is only part of a block's own name.
-- A tract's name, a remainder or a list that's read counts as a unit's name here, even if it names no unit, though it then makes no doubtful heading an error. Nothing else that the catalog lacks does, so "Tract 99 through" is just an unknown name, and so is a "Blocks 1, 2" that follows no tract.
+- A tract's name, a remainder or a list that's read counts as a unit's name here, even if it names no unit, though it then makes no doubtful heading an error. Nothing else that the catalog lacks does, so "Tract 99 through" is just an unknown name, and so is a "Blocks 1, 2" that opens a sentence.
 - No other shorthand is refused, so "Tract 1 - Tract 3" and "other than Tract 3" get no finding.
 
 Headings

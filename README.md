@@ -39,7 +39,7 @@ These errors can be false alarms, as for a year, a page number or an item's "2."
 
 A misread bill can still pass. These go unnoticed, with no error or note:
 - Part of a tract in other words, such as "Tract 12 north of Main Street" or "part of said Tract 12". The whole tract is counted.
-- A title without the word "district", such as "SD 2:". Its units go to the district before it.
+- A title without the word "district", such as "SD 2:" at the start of a sentence. Its units go to the district before it.
 - Other prose that passes for a heading, such as "U.S. Congressional District 7".
 - A number that's spelled out, is alone in parentheses, or comes after a full stop, even an abbreviation's, as in "Blocks 1000 and No. 1001".
 - A suffix after a spaced dash or a label in letters, as in "Tract 12 - North" or "Voting District B-East".
