@@ -1,25 +1,21 @@
 # Notes
 
-## Open questions
-- **Is the dot of an abbreviation a full stop?** I took any dot for one, unless it's in a number, a name or a district's name such as "District No. 2". So "Sec. 2" after a name is no error, but the 1001 of "Blocks 1000 and No. 1001" goes unnoticed too.
-- **Should "part of the rest of Tract 11" be an error if Tract 11 is a unit?** Those words are no remainder, and rule 14 keeps a remainder's rules out of such a bill, so it isn't one. The whole unit is counted.
-
 ## Rules that must always hold
 1. Where names overlap in the bill, the longest wins, and no word is part of two names.
-2. A unit that's named in two districts is an error that names both, and counts for neither.
+2. No unit goes missing. Each one counts for one district, or is an error because no district names it or several do. If several do, the error names them all, and the unit counts for none of them.
 3. A district's population is the sum of the populations of its units, each counted once.
 4. The ideal and the deviations are exact.
 5. A district is reported contiguous exactly when the touching list connects all its units, without passing through any other unit.
-6. No unit goes missing: each one counts for one district, or is reported as named by none or by several.
-7. Each name goes to the heading before it, and there's exactly one district for each label.
-8. A bill passes exactly when every unit counts for one district, every district has units and is contiguous, no unit or tract is named before the first heading, and no description has an unknown name, shorthand, a backward range, a remainder with nothing left or a doubtful heading that's an error.
-9. An error for shorthand, a doubtful heading or a name before the first heading changes no figure in the table, and hides no other error.
-10. Where whole tracts, lists and exceptions have no error, a bill gets the same report, but for line numbers, as if it named those units in full. A "part of" before a block list or an exception is replaced along with it.
-11. An exception never takes a block from another mention.
-12. A bill with none of those forms, and no tract's name, is read the same whether or not the catalog has tracts.
-13. A remainder that has leftover blocks gives the same report, but for line numbers, as naming them in full in its place. If a tract has several remainders, that holds when they're written out together.
-14. The rules for remainders change no figure or error of a bill that has none.
-15. A bill doesn't pass if a description has an unread number after a name, a remainder or a list, and before the next of those, full stop or heading.
+6. Each mention goes to the heading before it, and there's exactly one district for each label.
+7. A bill passes exactly when all of these hold:
+   - Every unit counts for one district, and every district has units and is contiguous.
+   - No unit or tract is named before the first heading.
+   - No description has an unknown name, shorthand, a backward range, a remainder with nothing left or a doubtful heading that's an error.
+   - No description has an unread number after a mention, and before the next mention, full stop or heading.
+8. An error for shorthand, an unread number, a doubtful heading or a name before the first heading changes no figure in the table, and hides no other error.
+9. Where whole tracts, lists, exceptions and remainders have no error, a bill gets the same report, but for line numbers, as if it named those units in full. A "part of" before a block list or an exception is replaced along with it, and a tract's remainders are all written out together.
+10. An exception never takes a block from another mention.
+11. A catalog's tract columns only matter to a bill that has a tract's name or one of those forms.
 
 ## Other rules
 Names

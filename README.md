@@ -41,7 +41,8 @@ A misread bill can still pass. These go unnoticed, with no error or note:
 - Part of a tract in other words, such as "Tract 12 north of Main Street" or "part of said Tract 12". The whole tract is counted.
 - A title without the word "district", such as "SD 2:" at the start of a sentence. Its units go to the district before it.
 - Other prose that passes for a heading, such as "U.S. Congressional District 7".
-- A number that's spelled out, is alone in parentheses, or comes after a full stop, even an abbreviation's, as in "Blocks 1000 and No. 1001".
+- A number that's spelled out, is alone in parentheses, or comes after a full stop. An abbreviation's dot is a full stop, unless it's in a name or a district's label, so the 1001 of "Blocks 1000 and No. 1001" goes unnoticed.
+- "Part of the rest of Tract 11", if Tract 11 is a unit. The whole unit is counted.
 - A suffix after a spaced dash or a label in letters, as in "Tract 12 - North" or "Voting District B-East".
 
 So check that the table has the districts that you expect.
@@ -94,7 +95,7 @@ NOTES.md has the finer rules.
 ## What's proved
 The proofs cover the middle of the job, in every run that finishes. They take as given the two CSV files as they were read, and the names, lists, remainders, headings and doubtful words that were recognized in the bill. So a bill that's misread can still pass. They cover the figures and errors that are worked out, but of the printed report, only whether it ends with "No errors."
 
-Below, a mention is a unit's name, or one of the forms under "Tracts and lists".
+Below and in NOTES.md, a mention is a unit's name, or one of the forms under "Tracts and lists".
 
 The verdict
 - The report ends with "No errors." exactly when all of these hold:
