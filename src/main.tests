@@ -973,6 +973,191 @@ test "a number keeps its suffix after a sign, and in a voting district" with sce
   expect_run(CommandResult { exit_code: 1, stdout }, prose, units, touching)
 }
 
+test "a label is the same however it's spelled, and a unit in three districts counts for none"
+    with scenarios {
+  prose = """
+    District No. 07: Tract 1 and Tract 4.
+    District IV consists of Tract 2 and Tract 4.
+    District #12a includes Tract 4.
+    District 7 shall also include Tract 3.
+    """
+
+  stdout = """
+    Total population: 460 in 4 units
+    Ideal population: 153 1/3 for 3 districts
+
+    District  Units  Population  Deviation   Percent  Contiguous
+    7             2         220    +66 2/3   +43.48%  yes
+    IV            1         110    -43 1/3   -28.26%  yes
+    12A           0           0   -153 1/3  -100.00%  yes
+
+    error: Tract 4 (population 130) is named in District 7 (line 1) and District IV (line 2) and District 12A (line 3), and counts for none of them
+    error: District 12A has no units that count for it
+    note: line 4: District 7 is read as continuing from line 1
+    2 errors.
+
+    """
+
+  expect_run(CommandResult { exit_code: 1, stdout }, prose, four_tracts, square)
+}
+
+test "files from a spreadsheet are read, and a name that loses an overlap leaves a shorter one"
+    with scenarios {
+  prose = "District 1 consists of Elm Park Ridge, East.\r\nDistrict 2 consists of Elm\r\nPark.\r\n"
+
+  stdout = """
+    Total population: 40,000 in 3 units
+    Ideal population: 20,000 for 2 districts
+
+    District  Units  Population  Deviation  Percent  Contiguous
+    1             2      20,001         +1   +0.00%  yes
+    2             1      19,999         -1   -0.00%  yes
+
+    No errors.
+
+    """
+
+  units = "\u{feff}GEOID,Population,Name\r\n1,20000,Elm\r\n2,19999,Elm Park\r\n3,1,\"Park Ridge, East\"\r\n"
+  touching = "Neighbor,Unit\r\n\"park ridge, east\",ELM\r\n"
+  expect_run(CommandResult { stdout }, prose, units, touching)
+}
+
+test "a broken title is quoted in full in a note, and as one word in an error" with scenarios {
+  prose = """
+    District 1 consists of Tract 1 and, in the North Dis-
+    trict, Tract 2, near the South Dis-
+    trict and the Third District, by District 2, on the district line.
+    District 2 consists of Tract 3 and Tract 4.
+    """
+
+  stdout = """
+    Total population: 460 in 4 units
+    Ideal population: 230 for 2 districts
+
+    District  Units  Population  Deviation  Percent  Contiguous
+    1             2         210        -20   -8.70%  yes
+    2             2         250        +20   +8.70%  yes
+
+    error: line 1: "District" isn't read as a heading, so District 1 continues
+    note: line 3: District 2 is read as a passing reference, within District 1
+    note: line 2: "South District" isn't read as a heading, so District 1 continues
+    note: line 3: "Third District" isn't read as a heading, so District 1 continues
+    1 error.
+
+    """
+
+  expect_run(CommandResult { exit_code: 1, stdout }, prose, four_tracts, square)
+}
+
+test "a mention that names no unit makes an exclusion an error, but not a title" with scenarios {
+  prose = """
+    District 1 consists of Tracts 11, 12 and 12.01, but not what
+    the Second District has in Tract 12 except Blocks 1000-1004.
+    """
+
+  stdout = """
+    Total population: 1,201 in 8 units
+    Ideal population: 1,201 for 1 district
+
+    District  Units  Population  Deviation  Percent  Contiguous
+    1             8       1,201          0    0.00%  yes
+
+    error: line 1: District 1 uses "not", which isn't understood: name each unit in full
+    note: line 2: "Second District" isn't read as a heading, so District 1 continues
+    1 error.
+
+    """
+
+  expect_run(CommandResult { exit_code: 1, stdout }, prose, split_catalog, split_touching)
+}
+
+test "each name before the first heading is one error, with the catalog's spelling" with scenarios {
+  prose = """
+    AN ACT on TRACT 11, Tract 99, part of the rest of tract 12.01,
+    and Tract 12 Block 1000, 1001, but not Tracts 99 and
+    11.
+    District 1 consists of Tract 11 and the rest of Tract 12.
+    District 2 consists of Tract 12.01.
+    """
+
+  stdout = """
+    Total population: 1,201 in 8 units
+    Ideal population: 600 1/2 for 2 districts
+
+    District  Units  Population  Deviation  Percent  Contiguous
+    1             6       1,005   +404 1/2  +67.36%  yes
+    2             2         196   -404 1/2  -67.36%  yes
+
+    error: line 1: Tract 11 comes before any district's heading, so it's ignored here
+    error: line 1: Tract 12.01 comes before any district's heading, so it's ignored here
+    error: line 2: Tract 12 Block 1000 comes before any district's heading, so it's ignored here
+    error: line 3: Tract 11 comes before any district's heading, so it's ignored here
+    4 errors.
+
+    """
+
+  expect_run(CommandResult { exit_code: 1, stdout }, prose, split_catalog, split_touching)
+}
+
+test "a later item of a list takes a suffix, and may be wrapped over a blank line" with scenarios {
+  prose = """
+    District 1 consists of Tracts 11 and 12-North, and Tract 12: Blocks 1000, 1001-
+
+    1003.
+    District 2 consists of Tract 12 Block 1004 and Adams County-Tract 12.01.
+    """
+
+  stdout = """
+    Total population: 1,201 in 8 units
+    Ideal population: 600 1/2 for 2 districts
+
+    District  Units  Population  Deviation  Percent  Contiguous
+    1             5         915   +314 1/2  +52.37%  yes
+    2             3         286   -314 1/2  -52.37%  yes
+
+    error: line 1: District 1 names "Tract 12-North", which isn't in the catalog
+    1 error.
+
+    """
+
+  expect_run(CommandResult { exit_code: 1, stdout }, prose, split_catalog, split_touching)
+}
+
+test "\"the\" may follow \"part of\" but not \"rest of\", and \"not\" starts no exception"
+    with scenarios {
+  prose = """
+    District 1 consists of Tract 11 and Tract 12: Block 1000, not Block 1002.
+    District 2 consists of the rest of the Tract 12 and part of the Census Tract 12.01.
+    """
+
+  stdout = """
+    Total population: 1,201 in 8 units
+    Ideal population: 600 1/2 for 2 districts
+
+    District  Units  Population  Deviation  Percent  Contiguous
+    1             1         500   -100 1/2  -16.74%  yes
+    2             6         591     -9 1/2   -1.58%  yes
+
+    error: line 1: District 1 names "Block 1002", which isn't in the catalog
+    error: Tract 12 Block 1000 (population 110) is named in District 1 (line 1) and District 2 (line 2), and counts for neither
+    error: line 2: District 2 uses "part", which isn't understood: name each unit in full
+    3 errors.
+
+    """
+
+  expect_run(CommandResult { exit_code: 1, stdout }, prose, split_catalog, split_touching)
+}
+
+test "a bill whose titles are all unread is refused" with scenarios {
+  prose = """
+    The First District consists of Tract 11.
+    The Second District consists of Tracts 12 and 12.01.
+    """
+
+  expected = refusal(`bill: found no heading such as "District 1 consists of"`)
+  expect_run(expected, prose, split_catalog, split_touching)
+}
+
 test "a name can't send control characters to the terminal" with scenarios {
   stdout = """
     Total population: 2 in 2 units
