@@ -4,7 +4,7 @@ part reading_rules
 import idmap { Id }
 import ./catalog { Catalog, Unit }
 import ./headings
-import ./mentions
+import ./name_search
 import ./passages { Passage }
 import ./selection { Naming, Quote }
 import ./shorthand
@@ -103,7 +103,7 @@ pub spec fn lists(namings: [Naming], unit: Id<Unit>) -> Bool {
 
 pub fn read_bill(catalog: Catalog, prose: Str) -> Bill {
   claim if words.split(prose) returns text {
-    if mentions.find(catalog, text) returns names {
+    if name_search.find(catalog, text) returns names {
       if passages.find(catalog, text, names) returns found {
         succeeds and result.is_reading_of(text, found)
       }
@@ -111,7 +111,7 @@ pub fn read_bill(catalog: Catalog, prose: Str) -> Bill {
   }
 
   text = words.split(prose)
-  read_around(text, passages.find(catalog, text, mentions.find(catalog, text)))
+  read_around(text, passages.find(catalog, text, name_search.find(catalog, text)))
 }
 
 fn read_around(text: [Word], names: [Passage]) -> Bill {

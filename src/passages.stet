@@ -3,7 +3,7 @@ import idmap { Id }
 import ./catalog { Catalog, Tract, Unit }
 import ./headings
 import ./list_reader { TractList, block_words, tract_marks }
-import ./mentions { Mention }
+import ./name_search { Name }
 import ./remainders { Remainder, remainder_words }
 import ./selection { Naming, Quote }
 import ./words { Word, is_one_of }
@@ -29,7 +29,7 @@ pub spec fn are_in_order(found: [Passage], word_count: Int) -> Bool {
 }
 
 // Whether the passage is this unit's name, and names that unit alone.
-spec fn Passage.is_just(self, name: Mention) -> Bool {
+spec fn Passage.is_just(self, name: Name) -> Bool {
   @start == name.start
     and @end == name.end
     and @unknown_names.is_empty()
@@ -39,7 +39,7 @@ spec fn Passage.is_just(self, name: Mention) -> Bool {
 }
 
 // Whether the name is a tract's or one of its blocks'.
-spec fn is_of_a_tract(catalog: Catalog, name: Mention) -> Bool {
+spec fn is_of_a_tract(catalog: Catalog, name: Name) -> Bool {
   :unit(unit) = name.place else return true
   any tract in catalog.tracts.by_id.values {
     any block in tract.blocks.entries() { block.value == unit }
@@ -47,14 +47,14 @@ spec fn is_of_a_tract(catalog: Catalog, name: Mention) -> Bool {
 }
 
 // Whether the name is read as its own unit, or else as a tract or a part of a tract's list.
-spec fn Passage.accounts_for(self, catalog: Catalog, name: Mention) -> Bool {
+spec fn Passage.accounts_for(self, catalog: Catalog, name: Name) -> Bool {
   @is_just(name)
     or (is_of_a_tract(catalog, name)
       and @start <= name.start < @end
       and (name.place is :tract(_) or @start < name.start or name.end < @end))
 }
 
-spec fn Passage.has_a_source(self, catalog: Catalog, text: [Word], names: [Mention]) -> Bool {
+spec fn Passage.has_a_source(self, catalog: Catalog, text: [Word], names: [Name]) -> Bool {
   if @remainder is some(remainder) {
     return is_one_of(text, @start, remainder_words)
       and any name in names { name.place == :tract(remainder.tract) and name.end == @end }
@@ -64,8 +64,8 @@ spec fn Passage.has_a_source(self, catalog: Catalog, text: [Word], names: [Menti
     or any name in names { name.start == @start and @accounts_for(catalog, name) }
 }
 
-pub fn find(catalog: Catalog, text: [Word], names: [Mention]) -> List<Passage> {
-  proved require mentions.are_in_order(names, text.size)
+pub fn find(catalog: Catalog, text: [Word], names: [Name]) -> List<Passage> {
+  proved require name_search.are_in_order(names, text.size)
   claim are_in_order(result, text.size)
 
   // No name is lost, and nothing else is read but a tract list and a remainder's opening words.
@@ -177,14 +177,8 @@ fn early_tract_list(catalog: Catalog, start: Size, list: TractList) -> Passage {
 
 // The previous passage ends at `free_from`, and `later` has the names that come after this one. A
 // remainder names nothing yet, since that depends on the whole bill.
-fn read(
-  catalog: Catalog,
-  text: [Word],
-  free_from: Size,
-  name: Mention,
-  later: [Mention],
-) -> Passage {
-  proved require name.end <= text.size and mentions.are_in_order(later, text.size)
+fn read(catalog: Catalog, text: [Word], free_from: Size, name: Name, later: [Name]) -> Passage {
+  proved require name.end <= text.size and name_search.are_in_order(later, text.size)
   proved require every next in later { name.end <= next.start }
   claim result.end <= text.size and result.accounts_for(catalog, name)
   claim if result.remainder is some(remainder) {
@@ -235,7 +229,7 @@ fn read(
 
 // If this is a tract's name, or a block's that reads as its tract's name and a list of just that
 // block, returns the tract and where the tract's name ends.
-fn tract_at(catalog: Catalog, text: [Word], name: Mention) -> (Id<Tract>, Size)? {
+fn tract_at(catalog: Catalog, text: [Word], name: Name) -> (Id<Tract>, Size)? {
   claim if result is some((_, end)) { end <= name.end and is_of_a_tract(catalog, name) }
 
   if name.place is :tract(tract) { return (tract, name.end) }
@@ -252,7 +246,7 @@ fn tract_at(catalog: Catalog, text: [Word], name: Mention) -> (Id<Tract>, Size)?
 }
 
 // Whether these words, as an item of the tract's list, would name the same unit as `name` does.
-fn is_block_of(tract: Tract, name: Mention, item: [Word]) -> Bool {
+fn is_block_of(tract: Tract, name: Name, item: [Word]) -> Bool {
   claim if result {
     any block in tract.blocks.entries() { name.place == :unit(block.value) }
   }
@@ -263,7 +257,7 @@ fn is_block_of(tract: Tract, name: Mention, item: [Word]) -> Bool {
 }
 
 // Only a unit's own name names anything here.
-fn in_full(catalog: Catalog, text: [Word], name: Mention) -> Passage {
+fn in_full(catalog: Catalog, text: [Word], name: Name) -> Passage {
   (start, end, line) = (name.start, name.end, text[name.start].line)
   match name.place {
     :unit(unit) => Passage { start, end, namings: [Naming { unit, line }] }
@@ -276,7 +270,7 @@ fn in_full(catalog: Catalog, text: [Word], name: Mention) -> Passage {
 }
 
 // Returns how many words come before the first heading.
-fn preamble_size(text: [Word], names: [Mention]) -> Size {
+fn preamble_size(text: [Word], names: [Name]) -> Size {
   var start: Size = 0
   for name in names {
     if first_heading(text, start, name.start) is some(at) { return at }

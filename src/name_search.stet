@@ -8,7 +8,7 @@ pub type Place = unit(Id<Unit>) | tract(Id<Tract>)
 
 // A place's name, in the words from `start` up to but not including `end`. `length` counts the
 // name's characters, apart from spaces.
-pub data Mention { place: Place, start: Size, end: Size, length: Size } where start < end
+pub data Name { place: Place, start: Size, end: Size, length: Size } where start < end
 
 pub data NameTooLong {}
 
@@ -16,12 +16,8 @@ pub data NameTooLong {}
 // large state's blocks. So the names are searched for in batches of about this size.
 const default_batch_bytes = 1 << 20
 
-// Returns the mentions that win, in the order of the text.
-pub fn find(
-  catalog: Catalog,
-  text: [Word],
-  batch_bytes: Int = default_batch_bytes,
-) -> List<Mention> {
+// Returns the names that win, in the order of the text.
+pub fn find(catalog: Catalog, text: [Word], batch_bytes: Int = default_batch_bytes) -> List<Name> {
   claim if succeeds { are_in_order(result, text.size) }
 
   // The search itself is only tested. This says what becomes of the names that it finds.
@@ -29,11 +25,11 @@ pub fn find(
     succeeds and are_winners(result, candidates)
   }
 
-  keep_longest(find_all(catalog, text, batch_bytes), text.size).sorted_by(mention => mention.start)
+  keep_longest(find_all(catalog, text, batch_bytes), text.size).sorted_by(name => name.start)
 }
 
-// Whether each mention ends before the next one starts, so no word is part of two names.
-pub spec fn are_in_order(found: [Mention], word_count: Int) -> Bool {
+// Whether each name ends before the next one starts, so no word is part of two names.
+pub spec fn are_in_order(found: [Name], word_count: Int) -> Bool {
   every j, later in found {
     later.end <= word_count and every i in 0..j { found[i].end <= later.start }
   }
@@ -41,7 +37,7 @@ pub spec fn are_in_order(found: [Mention], word_count: Int) -> Bool {
 
 // Whether a name only loses to a longer one that overlaps it and is kept, or an earlier one as
 // long.
-spec fn are_winners(winners: [Mention], candidates: [Mention]) -> Bool {
+spec fn are_winners(winners: [Name], candidates: [Name]) -> Bool {
   (every kept in winners { candidates.has(kept) }) and every candidate in candidates {
     any kept in winners {
       overlap(kept, candidate) and ranks_with_or_above(kept, candidate)
@@ -49,10 +45,10 @@ spec fn are_winners(winners: [Mention], candidates: [Mention]) -> Bool {
   }
 }
 
-// Returns every mention, including those that overlap.
-fn find_all(catalog: Catalog, text: [Word], batch_bytes: Int) -> List<Mention> {
+// Returns every name, including those that overlap.
+fn find_all(catalog: Catalog, text: [Word], batch_bytes: Int) -> List<Name> {
   haystack = Haystack.of(text)
-  var found = List<Mention>(), batch = List<Needle>(), bytes = 0
+  var found = List<Name>(), batch = List<Needle>(), bytes = 0
   places = catalog.units.by_id.ids().map(unit => Place.unit(unit))
     + catalog.tracts.by_id.ids().map(tract => Place.tract(tract))
   for place in places {
@@ -93,14 +89,14 @@ fn Haystack.of(words: [Word]) -> Haystack {
 
 fn Haystack.word_after(self, space: Int) -> Size { @spaces.partition_point(at => at < space) }
 
-fn Haystack.search(self, needles: [Needle]) -> List<Mention> {
+fn Haystack.search(self, needles: [Needle]) -> List<Name> {
   searcher = multi_search.compile(needles.map(needle => needle.text.bytes), :overlapping, false)
     else fail NameTooLong {}
 
-  var found = List<Mention>()
+  var found = List<Name>()
   searcher.each_end(@text.bytes, (end, index) => {
     needle = needles[index]
-    found.push(Mention {
+    found.push(Name {
       place: needle.place,
       start: @word_after(end - needle.text.size),
       end: @word_after(end - 1),
@@ -111,14 +107,14 @@ fn Haystack.search(self, needles: [Needle]) -> List<Mention> {
   found
 }
 
-spec fn overlap(a: Mention, b: Mention) -> Bool { a.start < b.end and b.start < a.end }
+spec fn overlap(a: Name, b: Name) -> Bool { a.start < b.end and b.start < a.end }
 
-spec fn ranks_with_or_above(a: Mention, b: Mention) -> Bool {
+spec fn ranks_with_or_above(a: Name, b: Name) -> Bool {
   a.length > b.length or (a.length == b.length and a.start <= b.start)
 }
 
-fn keep_longest(candidates: [Mention], word_count: Size) -> List<Mention> {
-  require candidates.all(mention => mention.end <= word_count)
+fn keep_longest(candidates: [Name], word_count: Size) -> List<Name> {
+  require candidates.all(name => name.end <= word_count)
 
   claim are_winners(result, candidates)
 
@@ -127,9 +123,9 @@ fn keep_longest(candidates: [Mention], word_count: Size) -> List<Mention> {
     every i in 0..j { not overlap(result[i], result[j]) }
   }
 
-  ranked = candidates.sorted_by(mention => (-mention.length, mention.start))
-  var winners = List<Mention>(), is_taken = List.filled(word_count, false)
-  for at, mention in ranked {
+  ranked = candidates.sorted_by(name => (-name.length, name.start))
+  var winners = List<Name>(), is_taken = List.filled(word_count, false)
+  for at, name in ranked {
     invariant every word in 0..word_count {
       is_taken[word] == any kept in winners { kept.start <= word < kept.end }
     }
@@ -140,29 +136,29 @@ fn keep_longest(candidates: [Mention], word_count: Size) -> List<Mention> {
       any kept in winners { overlap(kept, done) and ranks_with_or_above(kept, done) }
     }
 
-    // Two mentions that overlap both have the word where the later one starts.
+    // Two names that overlap both have the word where the later one starts.
     prove every kept in winners {
-      if overlap(kept, mention) { is_taken[max(kept.start, mention.start)] }
+      if overlap(kept, name) { is_taken[max(kept.start, name.start)] }
     }
 
-    if take_if_free(edit is_taken, mention) { winners.push(mention) }
+    if take_if_free(edit is_taken, name) { winners.push(name) }
   }
 
   winners
 }
 
-// Marks a mention's words as taken and returns true, unless one of them already is.
-fn take_if_free(edit is_taken: [Bool], mention: Mention) -> Bool {
-  require mention.end <= is_taken.size
-  claim result == every word in mention.start..mention.end { not (old is_taken)[word] }
+// Marks a name's words as taken and returns true, unless one of them already is.
+fn take_if_free(edit is_taken: [Bool], name: Name) -> Bool {
+  require name.end <= is_taken.size
+  claim result == every word in name.start..name.end { not (old is_taken)[word] }
   claim every word in 0..is_taken.size {
-    is_taken[word] == ((old is_taken)[word] or (result and mention.start <= word < mention.end))
+    is_taken[word] == ((old is_taken)[word] or (result and name.start <= word < name.end))
   }
 
-  for word in mention.start..mention.end {
+  for word in name.start..name.end {
     if is_taken[word] { return false }
   }
 
-  for word in mention.start..mention.end { is_taken[word] = true }
+  for word in name.start..name.end { is_taken[word] = true }
   true
 }

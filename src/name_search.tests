@@ -3,8 +3,8 @@ import ./words
 fn names_in(prose: Str, names: [Text], batch_bytes: Int = default_batch_bytes) -> List<Text> {
   var catalog = Catalog.new()
   for name in names { _ = catalog.add(Unit { name, population: 1 }) }
-  find(catalog, words.split(prose), batch_bytes).map(mention => {
-    :unit(unit) = mention.place else panic("there are no tracts")
+  find(catalog, words.split(prose), batch_bytes).map(found => {
+    :unit(unit) = found.place else panic("there are no tracts")
     catalog.units.at(unit).name
   })
 }
