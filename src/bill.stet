@@ -5,7 +5,7 @@ import idmap { Id }
 import ./catalog { Catalog, Unit }
 import ./headings
 import ./name_search
-import ./passages { Passage }
+import ./mention_reader { Mention }
 import ./selection { Naming, Quote }
 import ./shorthand
 import ./words {
@@ -23,13 +23,13 @@ pub data Description {
   line: Size,
   says_also: Bool = false,  // as in "District 1 shall also include"
   namings: List<Naming> = [],
-  passage_count: Size = 0,          // names and lists, even if they name no unit
+  mention_count: Size = 0,          // even those that name no unit
   unknown_names: List<Quote> = [],  // what looks like a unit's name, but isn't in the catalog
   doubts: List<Doubt> = [],         // in the order of the text
 }
 
 // Words that may have been misread. The counts are of what comes before them in their description.
-pub data Doubt { kind: DoubtKind, quote: Quote, namings_before: Size, passages_before: Size }
+pub data Doubt { kind: DoubtKind, quote: Quote, namings_before: Size, mentions_before: Size }
 
 pub type DoubtKind =
   | exclusion        // a word such as "except"
@@ -64,7 +64,7 @@ spec fn Description.has_shorthand(self) -> Bool {
       or doubt.kind == :part_of
       or doubt.kind == :backward_range
       or doubt.kind == :empty_remainder
-      or (doubt.kind == :exclusion and doubt.passages_before < @passage_count)
+      or (doubt.kind == :exclusion and doubt.mentions_before < @mention_count)
   }
 }
 
@@ -104,95 +104,96 @@ pub spec fn lists(namings: [Naming], unit: Id<Unit>) -> Bool {
 pub fn read_bill(catalog: Catalog, prose: Str) -> Bill {
   claim if words.split(prose) returns text {
     if name_search.find(catalog, text) returns names {
-      if passages.find(catalog, text, names) returns found {
+      if mention_reader.find(catalog, text, names) returns found {
         succeeds and result.is_reading_of(text, found)
       }
     }
   }
 
   text = words.split(prose)
-  read_around(text, passages.find(catalog, text, name_search.find(catalog, text)))
+  read_around(text, mention_reader.find(catalog, text, name_search.find(catalog, text)))
 }
 
-fn read_around(text: [Word], names: [Passage]) -> Bill {
-  proved require passages.are_in_order(names, text.size)
-  claim result.is_reading_of(text, names)
+fn read_around(text: [Word], mentions: [Mention]) -> Bill {
+  proved require mention_reader.are_in_order(mentions, text.size)
+  claim result.is_reading_of(text, mentions)
 
   var bill = Bill {}, at: Size = 0
-  for index, name in names {
-    // Reading resumes just after the previous name.
-    invariant at == if index == 0 { 0 } else { names[index - 1].end }
-    invariant bill.has_read_up_to(text, names, at) and bill.has_placed(text, names, index)
-    invariant bill.has_caught_numbers(text, names, max(index - 1, 0))
-    invariant bill.has_caught_early_names(text, names, index)
+  for index, mention in mentions {
+    // Reading resumes just after the previous mention.
+    invariant at == if index == 0 { 0 } else { mentions[index - 1].end }
+    invariant bill.has_read_up_to(text, mentions, at) and bill.has_placed(text, mentions, index)
+    invariant bill.has_caught_numbers(text, mentions, max(index - 1, 0))
+    invariant bill.has_caught_early_names(text, mentions, index)
 
-    bill.read_between_names(text, proof_only(names), at, name.start)
-    if not name.lists_blocks and shorthand.part_opening(text[..name.start], at) is some(start) {
+    bill.read_between_mentions(text, proof_only(mentions), at, mention.start)
+    if not mention.lists_blocks
+        and shorthand.part_opening(text[..mention.start], at) is some(start) {
       bill.doubt_word(:part_of, text, start)
     }
 
-    bill.add_passage(name)
-    proof no_heading_in_name(text, names, name, name.end)
-    at = name.end
+    bill.add_mention(mention)
+    proof no_heading_in_mention(text, mentions, mention, mention.end)
+    at = mention.end
   }
 
-  bill.read_between_names(text, proof_only(names), at, text.size)
+  bill.read_between_mentions(text, proof_only(mentions), at, text.size)
   bill
 }
 
-fn Bill.add_passage(edit self, passage: Passage) {
+fn Bill.add_mention(edit self, mention: Mention) {
   claim @labels() == (old self).labels()
   claim (@preamble.size > 0)
     == ((old @preamble).size > 0
-      or (@descriptions.is_empty() and (passage.namings.size > 0 or passage.early_tracts.size > 0)))
+      or (@descriptions.is_empty() and (mention.namings.size > 0 or mention.early_tracts.size > 0)))
   claim if (old self).has_range_or_list() { @has_range_or_list() }
   claim @has_only_known_names()
     == ((old self).has_only_known_names()
-      and (@descriptions.is_empty() or passage.unknown_names.is_empty()))
+      and (@descriptions.is_empty() or mention.unknown_names.is_empty()))
   claim every label: Text? {
     every unit: Id<Unit> {
       @has_under(label, unit)
         == ((old self).has_under(label, unit)
-          or (label == @labels().last() and lists(passage.namings, unit)))
+          or (label == @labels().last() and lists(mention.namings, unit)))
     }
   }
 
   edit open = @descriptions.last() else {
-    @preamble.append(passage.namings.map(naming => EarlyName.unit(naming)))
-    @preamble.append(passage.early_tracts.map(name => EarlyName.tract(name)))
+    @preamble.append(mention.namings.map(naming => EarlyName.unit(naming)))
+    @preamble.append(mention.early_tracts.map(name => EarlyName.tract(name)))
     return
   }
 
-  open.namings.extend(passage.namings)
-  open.passage_count += 1
-  open.unknown_names.extend(passage.unknown_names)
-  for range in passage.backward_ranges { open.add_doubt(:backward_range, range) }
-  if passage.trailing_of is some(word) { open.add_doubt(:range_or_list, word) }
-  if passage.remainder is some(remainder) and passage.namings.is_empty() {
+  open.namings.extend(mention.namings)
+  open.mention_count += 1
+  open.unknown_names.extend(mention.unknown_names)
+  for range in mention.backward_ranges { open.add_doubt(:backward_range, range) }
+  if mention.trailing_of is some(word) { open.add_doubt(:range_or_list, word) }
+  if mention.remainder is some(remainder) and mention.namings.is_empty() {
     open.add_doubt(:empty_remainder, remainder.name)
   }
 }
 
-// Reads words that are part of no unit's name, so a unit called Water District 3 is no heading.
-fn Bill.read_between_names(
+// Reads words that are part of no mention, so a unit called Water District 3 is no heading.
+fn Bill.read_between_mentions(
   edit self,
   text: [Word],
-  names: ProofOnly<[Passage]>,
+  mentions: ProofOnly<[Mention]>,
   start: Size,
   end: Size,
 ) {
-  proved require start <= end <= text.size and is_outside(names, start, end)
-  proved require end == text.size or any name in names { name.start == end }
-  proved require @has_read_up_to(text, names, start)
-  claim @has_read_up_to(text, names, end) and @has_same_names_as(old self)
+  proved require start <= end <= text.size and is_outside(mentions, start, end)
+  proved require end == text.size or any mention in mentions { mention.start == end }
+  proved require @has_read_up_to(text, mentions, start)
+  claim @has_read_up_to(text, mentions, end) and @has_same_units_as(old self)
   claim if (old self).has_range_or_list() { @has_range_or_list() }
-  claim if (old @descriptions).size > 0 and has_unread_number(text, names, start) {
+  claim if (old @descriptions).size > 0 and has_unread_number(text, mentions, start) {
     @has_range_or_list()
   }
 
-  unread_number = first_unread_number(text, names, start, end)
+  unread_number = first_unread_number(text, mentions, start, end)
   for at in start..end {
-    invariant @has_read_up_to(text, names, at) and @has_same_names_as(old self)
+    invariant @has_read_up_to(text, mentions, at) and @has_same_units_as(old self)
     invariant @descriptions.size >= (old @descriptions).size
     invariant if (old self).has_range_or_list() { @has_range_or_list() }
     invariant if (old @descriptions).size > 0 and unread_number is some(number) and number < at {
@@ -204,22 +205,28 @@ fn Bill.read_between_names(
   }
 }
 
-// Returns the first number between two names that nothing reads, unless a full stop or a heading
+// Returns the first number between two mentions that nothing reads, unless a full stop or a heading
 // comes before it.
-fn first_unread_number(text: [Word], names: ProofOnly<[Passage]>, start: Size, end: Size) -> Size? {
-  proved require start <= end <= text.size and is_outside(names, start, end)
-  proved require end == text.size or any name in names { name.start == end }
-  claim (result is not none) == has_unread_number(text, names, start)
+fn first_unread_number(
+  text: [Word],
+  mentions: ProofOnly<[Mention]>,
+  start: Size,
+  end: Size,
+) -> Size? {
+  proved require start <= end <= text.size and is_outside(mentions, start, end)
+  proved require end == text.size or any mention in mentions { mention.start == end }
+  claim (result is not none) == has_unread_number(text, mentions, start)
   claim if result is some(at) { start <= at < end }
 
   var read_to = start  // the end of the latest district's name or unknown name
   for at in start..end {
     invariant every word in at..end {
-      (word < read_to) == any first in start..at { other_name_covers(text, names, first, word) }
+      (word < read_to) == any first in start..at { other_name_covers(text, mentions, first, word) }
     }
 
     invariant every earlier in start..at {
-      not is_stop(text, names, start, earlier) and not is_unread_number(text, names, start, earlier)
+      not is_stop(text, mentions, start, earlier)
+        and not is_unread_number(text, mentions, start, earlier)
     }
 
     if headings.district_at(text, at) is some(name) and name.end <= end {
@@ -241,7 +248,7 @@ fn first_unread_number(text: [Word], names: ProofOnly<[Passage]>, start: Size, e
 
 // The preamble has no doubts, so this does nothing there.
 fn Bill.doubt_word(edit self, kind: DoubtKind, text: [Word], at: Size) {
-  claim @labels() == (old self).labels() and @has_same_names_as(old self)
+  claim @labels() == (old self).labels() and @has_same_units_as(old self)
   claim @has_only_known_names() == (old self).has_only_known_names()
   claim if (old self).has_range_or_list() or (kind == :range_or_list and @descriptions.size > 0) {
     @has_range_or_list()
@@ -250,7 +257,7 @@ fn Bill.doubt_word(edit self, kind: DoubtKind, text: [Word], at: Size) {
   if edit @descriptions.last() is some(open) { open.add_doubt(kind, quote(text[at..at + 1])) }
 }
 
-// Reads whatever starts at this word and stops by `end`. The previous name ends at `start`.
+// Reads whatever starts at this word and stops by `end`. The previous mention ends at `start`.
 fn Bill.read_word(edit self, text: [Word], start: Size, at: Size, end: Size) {
   claim @labels()
     == if headings.district_at(text, at) is some(name) and name.is_heading and name.end <= end {
@@ -262,7 +269,7 @@ fn Bill.read_word(edit self, text: [Word], start: Size, at: Size, end: Size) {
   spec is_unknown_name =
     (old @descriptions).size > 0 and unit_like_end(text, at) is some(name_end) and name_end <= end
   claim @has_only_known_names() == ((old self).has_only_known_names() and not is_unknown_name)
-  claim @has_same_names_as(old self)
+  claim @has_same_units_as(old self)
   claim if (old self).has_range_or_list() { @has_range_or_list() }
 
   line = text[at].line
@@ -299,7 +306,7 @@ fn Description.add_doubt(edit self, kind: DoubtKind, take quoted: Quote) {
     kind,
     quote: quoted,
     namings_before: @namings.size,
-    passages_before: @passage_count,
+    mentions_before: @mention_count,
   })
 }
 

@@ -24,14 +24,14 @@ test "each unit goes with the heading before it" {
   expect read_bill(sample_catalog(), prose) == Bill {
     preamble: [:unit(naming("Tract 2", 1))],
     descriptions: [
-      Description { district: "1", line: 2, namings: [naming("Tract 1", 2)], passage_count: 1 },
+      Description { district: "1", line: 2, namings: [naming("Tract 1", 2)], mention_count: 1 },
       Description { district: "2", line: 3 },
       Description {
         district: "1",
         line: 3,
         says_also: true,
         namings: [naming("Tract 2", 4)],
-        passage_count: 1,
+        mention_count: 1,
       },
     ],
   }
@@ -67,7 +67,7 @@ test "a unit's name isn't a heading" {
       district: "1",
       line: 1,
       namings: [naming("Voting District 3", 1), naming("Tract 1", 1)],
-      passage_count: 2,
+      mention_count: 2,
     },
   ]
 }
@@ -85,13 +85,13 @@ test "a passing reference is kept, and doesn't end the description" {
       district: "1",
       line: 1,
       namings: [naming("Tract 1", 1)],
-      passage_count: 1,
+      mention_count: 1,
       doubts: [
         Doubt {
           kind: :reference,
           quote: Quote { text: "2", line: 1 },
           namings_before: 0,
-          passages_before: 0,
+          mentions_before: 0,
         },
       ],
     },

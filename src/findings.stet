@@ -195,7 +195,7 @@ fn is_error(doubt: Doubt, description: Description, labels: Set<Text>) -> Bool {
   precedes_unit = doubt.namings_before < description.namings.size
   match doubt.kind {
     :range_or_list | :part_of | :backward_range | :empty_remainder => true
-    :exclusion => doubt.passages_before < description.passage_count
+    :exclusion => doubt.mentions_before < description.mention_count
     :unread_heading | :district_word(_) => precedes_unit
     :reference => precedes_unit and not labels.has(doubt.quote.text)
   }

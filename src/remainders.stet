@@ -2,7 +2,7 @@
 import idmap { Id }
 import ./bill { lists }
 import ./catalog { Catalog, Tract, Unit }
-import ./passages { Passage }
+import ./mention_reader { Mention }
 import ./selection { Naming, Quote }
 import ./words { Word, is_one_of }
 
@@ -24,9 +24,9 @@ pub fn opening(text: [Word], free_from: Size) -> Size? {
 }
 
 // Whether a description names the unit, other than by a remainder.
-spec fn is_given(found: [Passage], body_start: Size, unit: Id<Unit>) -> Bool {
-  any passage in found {
-    passage.start >= body_start and passage.remainder is none and lists(passage.namings, unit)
+spec fn is_given(found: [Mention], body_start: Size, unit: Id<Unit>) -> Bool {
+  any mention in found {
+    mention.start >= body_start and mention.remainder is none and lists(mention.namings, unit)
   }
 }
 
@@ -35,11 +35,11 @@ spec fn has_block(tract: Tract, unit: Id<Unit>) -> Bool {
 }
 
 // Whether each remainder names just those of its tract's blocks that aren't given elsewhere.
-pub spec fn are_filled(catalog: Catalog, found: [Passage], body_start: Size) -> Bool {
-  every passage in found {
-    if passage.remainder is some(remainder) {
+pub spec fn are_filled(catalog: Catalog, found: [Mention], body_start: Size) -> Bool {
+  every mention in found {
+    if mention.remainder is some(remainder) {
       catalog.tracts.has(remainder.tract) and every unit: Id<Unit> {
-        lists(passage.namings, unit)
+        lists(mention.namings, unit)
           == (has_block(catalog.tracts.at(remainder.tract), unit)
             and not is_given(found, body_start, unit))
       }
@@ -51,9 +51,9 @@ pub spec fn are_filled(catalog: Catalog, found: [Passage], body_start: Size) -> 
 // its tract without a district.
 pub proof fn splits_cleanly(
   catalog: Catalog,
-  found: [Passage],
+  found: [Mention],
   body_start: Size,
-  rest: Passage,
+  rest: Mention,
   unit: Id<Unit>,
 ) {
   require are_filled(catalog, found, body_start), found.has(rest), rest.start >= body_start
@@ -65,38 +65,38 @@ pub proof fn splits_cleanly(
 
   claim if rest.remainder is some(remainder)
       and has_block(catalog.tracts.at(remainder.tract), unit) {
-    any passage in found { passage.start >= body_start and lists(passage.namings, unit) }
+    any mention in found { mention.start >= body_start and lists(mention.namings, unit) }
   }
 }
 
 // Gives each remainder its leftover blocks. The descriptions start at the word `body_start`.
-pub fn fill(catalog: Catalog, edit found: [Passage], body_start: Size) {
+pub fn fill(catalog: Catalog, edit found: [Mention], body_start: Size) {
   claim are_filled(catalog, found, body_start)
 
   // Nothing changes but the remainders' blocks.
   claim every at, was in old found {
     found[at]
-      == if was.remainder is none { was } else { Passage { ..was, namings: found[at].namings } }
+      == if was.remainder is none { was } else { Mention { ..was, namings: found[at].namings } }
   }
 
-  if found.all(passage => passage.remainder is none) { return }
+  if found.all(mention => mention.remainder is none) { return }
 
   // No remainder takes from another, so two districts that ask for the same one both claim it.
   given = given_units(found, body_start)
-  for edit passage in found {
-    if passage.remainder is some(remainder) {
-      passage.namings = leftovers(catalog.tracts.at(remainder.tract), remainder.name.line, given)
+  for edit mention in found {
+    if mention.remainder is some(remainder) {
+      mention.namings = leftovers(catalog.tracts.at(remainder.tract), remainder.name.line, given)
     }
   }
 }
 
-fn given_units(found: [Passage], body_start: Size) -> Set<Id<Unit>> {
+fn given_units(found: [Mention], body_start: Size) -> Set<Id<Unit>> {
   claim every unit: Id<Unit> { result.has(unit) == is_given(found, body_start, unit) }
 
   var given = Set<Id<Unit>>()
-  for passage in found {
-    if passage.start >= body_start and passage.remainder is none {
-      given.extend(passage.namings.map(naming => naming.unit))
+  for mention in found {
+    if mention.start >= body_start and mention.remainder is none {
+      given.extend(mention.namings.map(naming => naming.unit))
     }
   }
 

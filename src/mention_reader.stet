@@ -1,4 +1,4 @@
-// Works out which units a bill's names and lists stand for.
+// Finds a bill's mentions, and works out which units each stands for.
 import idmap { Id }
 import ./catalog { Catalog, Tract, Unit }
 import ./headings
@@ -8,8 +8,9 @@ import ./remainders { Remainder, remainder_words }
 import ./selection { Naming, Quote }
 import ./words { Word, is_one_of }
 
-// The words from `start` up to but not including `end`, and the units that they name.
-pub data Passage {
+// A unit's name, a whole tract, a tract with a block list or an exception, a remainder or a tract
+// list. It has the words from `start` up to but not including `end`.
+pub data Mention {
   start: Size,
   end: Size,
   namings: List<Naming> = [],
@@ -21,15 +22,15 @@ pub data Passage {
   remainder: Remainder? = none,
 } where start < end
 
-// Whether each passage ends before the next one starts, so no word is part of two.
-pub spec fn are_in_order(found: [Passage], word_count: Int) -> Bool {
+// Whether each mention ends before the next one starts, so no word is part of two.
+pub spec fn are_in_order(found: [Mention], word_count: Int) -> Bool {
   every j, later in found {
     later.end <= word_count and every i in 0..j { found[i].end <= later.start }
   }
 }
 
-// Whether the passage is this unit's name, and names that unit alone.
-spec fn Passage.is_just(self, name: Name) -> Bool {
+// Whether the mention is this unit's name, and names that unit alone.
+spec fn Mention.is_just(self, name: Name) -> Bool {
   @start == name.start
     and @end == name.end
     and @unknown_names.is_empty()
@@ -47,14 +48,14 @@ spec fn is_of_a_tract(catalog: Catalog, name: Name) -> Bool {
 }
 
 // Whether the name is read as its own unit, or else as a tract or a part of a tract's list.
-spec fn Passage.accounts_for(self, catalog: Catalog, name: Name) -> Bool {
+spec fn Mention.accounts_for(self, catalog: Catalog, name: Name) -> Bool {
   @is_just(name)
     or (is_of_a_tract(catalog, name)
       and @start <= name.start < @end
       and (name.place is :tract(_) or @start < name.start or name.end < @end))
 }
 
-spec fn Passage.has_a_source(self, catalog: Catalog, text: [Word], names: [Name]) -> Bool {
+spec fn Mention.has_a_source(self, catalog: Catalog, text: [Word], names: [Name]) -> Bool {
   if @remainder is some(remainder) {
     return is_one_of(text, @start, remainder_words)
       and any name in names { name.place == :tract(remainder.tract) and name.end == @end }
@@ -64,27 +65,27 @@ spec fn Passage.has_a_source(self, catalog: Catalog, text: [Word], names: [Name]
     or any name in names { name.start == @start and @accounts_for(catalog, name) }
 }
 
-pub fn find(catalog: Catalog, text: [Word], names: [Name]) -> List<Passage> {
+pub fn find(catalog: Catalog, text: [Word], names: [Name]) -> List<Mention> {
   proved require name_search.are_in_order(names, text.size)
   claim are_in_order(result, text.size)
 
   // No name is lost, and nothing else is read but a tract list and a remainder's opening words.
   claim every name in names {
-    any passage in result { passage.accounts_for(catalog, name) }
+    any mention in result { mention.accounts_for(catalog, name) }
   }
 
-  claim every passage in result { passage.has_a_source(catalog, text, names) }
+  claim every mention in result { mention.has_a_source(catalog, text, names) }
   claim if preamble_size(text, names) returns size { remainders.are_filled(catalog, result, size) }
 
   body_start = preamble_size(text, names)
-  var found = List<Passage>(), at: Size = 0
+  var found = List<Mention>(), at: Size = 0
   for index, name in names {
     invariant are_in_order(found, at) and at <= text.size
     invariant every done in names[..index] {
-      any passage in found { passage.accounts_for(catalog, done) }
+      any mention in found { mention.accounts_for(catalog, done) }
     }
 
-    invariant every passage in found { passage.has_a_source(catalog, text, names) }
+    invariant every mention in found { mention.has_a_source(catalog, text, names) }
     invariant every next in names[index..] {
       next.start >= at or (found.last() is some(last) and last.accounts_for(catalog, next))
     }
@@ -92,14 +93,14 @@ pub fn find(catalog: Catalog, text: [Word], names: [Name]) -> List<Passage> {
     if name.start < at { continue }  // It's an item of the last list.
 
     found.append(tract_lists(catalog, text[..name.start], at, body_start))
-    passage = if name.start < body_start {
+    mention = if name.start < body_start {
       in_full(catalog, text, name)
     } else {
       read(catalog, text, found.last()?.end else 0, name, names[index + 1..])
     }
 
-    at = passage.end
-    found.push(passage)
+    at = mention.end
+    found.push(mention)
   }
 
   found.append(tract_lists(catalog, text, at, body_start))
@@ -108,15 +109,15 @@ pub fn find(catalog: Catalog, text: [Word], names: [Name]) -> List<Passage> {
 }
 
 // Reads every tract list from this word on, where there's no name from the catalog.
-fn tract_lists(catalog: Catalog, text: [Word], start: Size, body_start: Size) -> List<Passage> {
+fn tract_lists(catalog: Catalog, text: [Word], start: Size, body_start: Size) -> List<Mention> {
   claim are_in_order(result, text.size)
-  claim every passage in result {
-    start <= passage.start
-      and is_one_of(text, passage.start, ["tracts"])
-      and passage.remainder is none
+  claim every mention in result {
+    start <= mention.start
+      and is_one_of(text, mention.start, ["tracts"])
+      and mention.remainder is none
   }
 
-  var found = List<Passage>(), at = start
+  var found = List<Mention>(), at = start
   while at < text.size {
     invariant start <= at and are_in_order(found, min(at, text.size))
 
@@ -140,27 +141,27 @@ fn tract_lists(catalog: Catalog, text: [Word], start: Size, body_start: Size) ->
   found
 }
 
-fn read_tract_list(catalog: Catalog, start: Size, list: TractList) -> Passage {
+fn read_tract_list(catalog: Catalog, start: Size, list: TractList) -> Mention {
   claim result.start == start and result.end == list.end and result.remainder is none
 
-  var passage = Passage { start, end: list.end }
+  var mention = Mention { start, end: list.end }
   for item in list.items {
     (name, line) = ("Tract {item.written}", item.line)
     key = words.name_key(name)
     if catalog.units.find(key) is some(unit) {
-      passage.namings.push(Naming { unit, line })
+      mention.namings.push(Naming { unit, line })
     } else if catalog.tracts.find(key) is some(tract) {
-      passage.namings.append(selection.namings(catalog.tracts.at(tract), line, none, []))
+      mention.namings.append(selection.namings(catalog.tracts.at(tract), line, none, []))
     } else {
-      passage.unknown_names.push(Quote { text: name, line })
+      mention.unknown_names.push(Quote { text: name, line })
     }
   }
 
-  passage
+  mention
 }
 
 // Before the first heading, a list only says which of the catalog's tracts it mentions.
-fn early_tract_list(catalog: Catalog, start: Size, list: TractList) -> Passage {
+fn early_tract_list(catalog: Catalog, start: Size, list: TractList) -> Mention {
   early_tracts = list.items.filter_map(item => {
     key = words.name_key("Tract {item.written}")
     name = if catalog.units.find(key) is some(unit) {
@@ -172,12 +173,12 @@ fn early_tract_list(catalog: Catalog, start: Size, list: TractList) -> Passage {
     Quote { text: name, line: item.line }
   })
 
-  Passage { start, end: list.end, early_tracts }
+  Mention { start, end: list.end, early_tracts }
 }
 
-// The previous passage ends at `free_from`, and `later` has the names that come after this one. A
+// The previous mention ends at `free_from`, and `later` has the names that come after this one. A
 // remainder names nothing yet, since that depends on the whole bill.
-fn read(catalog: Catalog, text: [Word], free_from: Size, name: Name, later: [Name]) -> Passage {
+fn read(catalog: Catalog, text: [Word], free_from: Size, name: Name, later: [Name]) -> Mention {
   proved require name.end <= text.size and name_search.are_in_order(later, text.size)
   proved require every next in later { name.end <= next.start }
   claim result.end <= text.size and result.accounts_for(catalog, name)
@@ -207,12 +208,12 @@ fn read(catalog: Catalog, text: [Word], free_from: Size, name: Name, later: [Nam
   line = text[name.start].line
   if end == name.end and remainders.opening(text[..name.start], free_from) is some(start) {
     remainder = Remainder { tract: id, name: Quote { text: tract.name, line } }
-    return Passage { start, end, remainder }
+    return Mention { start, end, remainder }
   }
 
   left_out = exception?.items else []
   items = (list?.items else []) + left_out
-  Passage {
+  Mention {
     start: name.start,
     end,
     namings: selection.namings(tract, line, list?.items, left_out),
@@ -257,11 +258,11 @@ fn is_block_of(tract: Tract, name: Name, item: [Word]) -> Bool {
 }
 
 // Only a unit's own name names anything here.
-fn in_full(catalog: Catalog, text: [Word], name: Name) -> Passage {
+fn in_full(catalog: Catalog, text: [Word], name: Name) -> Mention {
   (start, end, line) = (name.start, name.end, text[name.start].line)
   match name.place {
-    :unit(unit) => Passage { start, end, namings: [Naming { unit, line }] }
-    :tract(tract) => Passage {
+    :unit(unit) => Mention { start, end, namings: [Naming { unit, line }] }
+    :tract(tract) => Mention {
       start,
       end,
       early_tracts: [Quote { text: catalog.tracts.at(tract).name, line }],
