@@ -4,9 +4,11 @@ part reading_rules
 import idmap { Id }
 import ./catalog { Catalog, Unit }
 import ./headings
+import ./mention { Mention, are_in_order }
+import ./mention_reader
 import ./name_search
-import ./mention_reader { Mention }
-import ./selection { Naming, Quote }
+import ./naming { Naming, lists }
+import ./quotes { Quote, quote }
 import ./shorthand
 import ./words {
   Word, after_number_sign, district_words, group_words, is_one_of, unit_kinds, unit_number_signs,
@@ -97,10 +99,6 @@ pub spec fn describes(descriptions: [Description], label: Text, unit: Id<Unit>) 
   }
 }
 
-pub spec fn lists(namings: [Naming], unit: Id<Unit>) -> Bool {
-  any naming in namings { naming.unit == unit }
-}
-
 pub fn read_bill(catalog: Catalog, prose: Str) -> Bill {
   claim if words.split(prose) returns text {
     if name_search.find(catalog, text) returns names {
@@ -115,7 +113,7 @@ pub fn read_bill(catalog: Catalog, prose: Str) -> Bill {
 }
 
 fn read_around(text: [Word], mentions: [Mention]) -> Bill {
-  proved require mention_reader.are_in_order(mentions, text.size)
+  proved require are_in_order(mentions, text.size)
   claim result.is_reading_of(text, mentions)
 
   var bill = Bill {}, at: Size = 0
@@ -308,14 +306,6 @@ fn Description.add_doubt(edit self, kind: DoubtKind, take quoted: Quote) {
     namings_before: @namings.size,
     mentions_before: @mention_count,
   })
-}
-
-fn quote(text: [Word]) -> Quote {
-  spaced = text.map(word => word.spelling()).join(" ")
-  Quote {
-    text: spaced.replace(" - ", "-").replace(" .", ".").replace("# ", "#"),
-    line: text[0].line,
-  }
 }
 
 // If something like "Tract No. 99", "Block Group 2" or "Voting District 7" starts at this word,

@@ -13,6 +13,14 @@ pub data Unit { name: Text, population: Population }
 pub type Tract { pub readonly name: Text, pub readonly blocks: SortedMap<BlockNumber, Id<Unit>> }
   claim @blocks.is_valid()
 
+pub spec fn Tract.has_number(self, number: BlockNumber) -> Bool {
+  any block in @blocks.entries() { block.key == number }
+}
+
+pub spec fn Tract.has_unit(self, unit: Id<Unit>) -> Bool {
+  any block in @blocks.entries() { block.value == unit }
+}
+
 pub type Catalog {
   pub readonly units: NamedIdMap<Text, Unit>,    // by `words.name_key`
   pub readonly tracts: NamedIdMap<Text, Tract>,  // likewise

@@ -3,66 +3,48 @@ import idmap { Id }
 import ./catalog { Catalog, Tract, Unit }
 import ./headings
 import ./list_reader { TractList, block_words, tract_marks }
+import ./mention { Mention, Remainder, are_in_order }
 import ./name_search { Name }
-import ./remainders { Remainder, remainder_words }
-import ./selection { Naming, Quote }
+import ./naming { Naming }
+import ./quotes { Quote }
+import ./remainders { remainder_words }
+import ./selection
 import ./words { Word, is_one_of }
 
-// A unit's name, a whole tract, a tract with a block list or an exception, a remainder or a tract
-// list. It has the words from `start` up to but not including `end`.
-pub data Mention {
-  start: Size,
-  end: Size,
-  namings: List<Naming> = [],
-  lists_blocks: Bool = false,  // whether a block list or an exception was read
-  unknown_names: List<Quote> = [],
-  backward_ranges: List<Quote> = [],
-  trailing_of: Quote? = none,      // as in "Tract 11, Block 1000 of Tract 12"
-  early_tracts: List<Quote> = [],  // those before the first heading, which name nothing
-  remainder: Remainder? = none,
-} where start < end
-
-// Whether each mention ends before the next one starts, so no word is part of two.
-pub spec fn are_in_order(found: [Mention], word_count: Int) -> Bool {
-  every j, later in found {
-    later.end <= word_count and every i in 0..j { found[i].end <= later.start }
-  }
-}
-
 // Whether the mention is this unit's name, and names that unit alone.
-spec fn Mention.is_just(self, name: Name) -> Bool {
-  @start == name.start
-    and @end == name.end
-    and @unknown_names.is_empty()
-    and @remainder is none
-    and @namings.size == 1
-    and name.place == :unit(@namings[0].unit)
+spec fn is_just(mention: Mention, name: Name) -> Bool {
+  mention.start == name.start
+    and mention.end == name.end
+    and mention.unknown_names.is_empty()
+    and mention.remainder is none
+    and mention.namings.size == 1
+    and name.place == :unit(mention.namings[0].unit)
 }
 
 // Whether the name is a tract's or one of its blocks'.
 spec fn is_of_a_tract(catalog: Catalog, name: Name) -> Bool {
   :unit(unit) = name.place else return true
-  any tract in catalog.tracts.by_id.values {
-    any block in tract.blocks.entries() { block.value == unit }
-  }
+  any tract in catalog.tracts.by_id.values { tract.has_unit(unit) }
 }
 
 // Whether the name is read as its own unit, or else as a tract or a part of a tract's list.
-spec fn Mention.accounts_for(self, catalog: Catalog, name: Name) -> Bool {
-  @is_just(name)
+spec fn accounts_for(mention: Mention, catalog: Catalog, name: Name) -> Bool {
+  is_just(mention, name)
     or (is_of_a_tract(catalog, name)
-      and @start <= name.start < @end
-      and (name.place is :tract(_) or @start < name.start or name.end < @end))
+      and mention.start <= name.start < mention.end
+      and (name.place is :tract(_) or mention.start < name.start or name.end < mention.end))
 }
 
-spec fn Mention.has_a_source(self, catalog: Catalog, text: [Word], names: [Name]) -> Bool {
-  if @remainder is some(remainder) {
-    return is_one_of(text, @start, remainder_words)
-      and any name in names { name.place == :tract(remainder.tract) and name.end == @end }
+spec fn has_a_source(mention: Mention, catalog: Catalog, text: [Word], names: [Name]) -> Bool {
+  if mention.remainder is some(remainder) {
+    return is_one_of(text, mention.start, remainder_words) and any name in names {
+      name.place == :tract(remainder.tract) and name.end == mention.end
+    }
   }
 
-  is_one_of(text, @start, ["tracts"])
-    or any name in names { name.start == @start and @accounts_for(catalog, name) }
+  is_one_of(text, mention.start, ["tracts"]) or any name in names {
+    name.start == mention.start and accounts_for(mention, catalog, name)
+  }
 }
 
 pub fn find(catalog: Catalog, text: [Word], names: [Name]) -> List<Mention> {
@@ -71,10 +53,10 @@ pub fn find(catalog: Catalog, text: [Word], names: [Name]) -> List<Mention> {
 
   // No name is lost, and nothing else is read but a tract list and a remainder's opening words.
   claim every name in names {
-    any mention in result { mention.accounts_for(catalog, name) }
+    any mention in result { accounts_for(mention, catalog, name) }
   }
 
-  claim every mention in result { mention.has_a_source(catalog, text, names) }
+  claim every mention in result { has_a_source(mention, catalog, text, names) }
   claim if preamble_size(text, names) returns size { remainders.are_filled(catalog, result, size) }
 
   body_start = preamble_size(text, names)
@@ -82,12 +64,12 @@ pub fn find(catalog: Catalog, text: [Word], names: [Name]) -> List<Mention> {
   for index, name in names {
     invariant are_in_order(found, at) and at <= text.size
     invariant every done in names[..index] {
-      any mention in found { mention.accounts_for(catalog, done) }
+      any mention in found { accounts_for(mention, catalog, done) }
     }
 
-    invariant every mention in found { mention.has_a_source(catalog, text, names) }
+    invariant every mention in found { has_a_source(mention, catalog, text, names) }
     invariant every next in names[index..] {
-      next.start >= at or (found.last() is some(last) and last.accounts_for(catalog, next))
+      next.start >= at or (found.last() is some(last) and accounts_for(last, catalog, next))
     }
 
     if name.start < at { continue }  // It's an item of the last list.
@@ -181,7 +163,7 @@ fn early_tract_list(catalog: Catalog, start: Size, list: TractList) -> Mention {
 fn read(catalog: Catalog, text: [Word], free_from: Size, name: Name, later: [Name]) -> Mention {
   proved require name.end <= text.size and name_search.are_in_order(later, text.size)
   proved require every next in later { name.end <= next.start }
-  claim result.end <= text.size and result.accounts_for(catalog, name)
+  claim result.end <= text.size and accounts_for(result, catalog, name)
   claim if result.remainder is some(remainder) {
     free_from <= result.start
       and is_one_of(text, result.start, remainder_words)
@@ -192,7 +174,7 @@ fn read(catalog: Catalog, text: [Word], free_from: Size, name: Name, later: [Nam
   }
 
   claim every next in later {
-    next.start >= result.end or result.accounts_for(catalog, next)
+    next.start >= result.end or accounts_for(result, catalog, next)
   }
 
   (id, tract_end) = tract_at(catalog, text, name) else return in_full(catalog, text, name)
@@ -248,9 +230,7 @@ fn tract_at(catalog: Catalog, text: [Word], name: Name) -> (Id<Tract>, Size)? {
 
 // Whether these words, as an item of the tract's list, would name the same unit as `name` does.
 fn is_block_of(tract: Tract, name: Name, item: [Word]) -> Bool {
-  claim if result {
-    any block in tract.blocks.entries() { name.place == :unit(block.value) }
-  }
+  claim if result { name.place is :unit(unit) and tract.has_unit(unit) }
 
   name.place is :unit(unit)
     and list_reader.lone_number(item) is some(number)

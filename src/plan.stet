@@ -2,9 +2,10 @@
 part proofs/plan
 
 import idmap { Id, ManyToMany, NamedIdMap }
-import ./bill { Description, describes, lists }
+import ./bill { Description, describes }
 import ./catalog { Catalog, Population, Unit }
 import ./contiguity { Units }
+import ./naming { lists }
 
 pub data District { label: Text }
 

@@ -1,13 +1,10 @@
 // Recognizes "the remainder of" a tract, and works out which of the tract's blocks are left over.
 import idmap { Id }
-import ./bill { lists }
 import ./catalog { Catalog, Tract, Unit }
-import ./mention_reader { Mention }
-import ./selection { Naming, Quote }
+import ./mention { Mention }
+import ./naming { Naming, lists }
+import ./selection
 import ./words { Word, is_one_of }
-
-// `name` has the catalog's spelling of the tract, and the line that the bill names it on.
-pub data Remainder { tract: Id<Tract>, name: Quote }
 
 pub const remainder_words: List<Text> = ["remainder", "balance", "rest"]
 
@@ -30,17 +27,13 @@ spec fn is_given(found: [Mention], body_start: Size, unit: Id<Unit>) -> Bool {
   }
 }
 
-spec fn has_block(tract: Tract, unit: Id<Unit>) -> Bool {
-  any block in tract.blocks.entries() { block.value == unit }
-}
-
 // Whether each remainder names just those of its tract's blocks that aren't given elsewhere.
 pub spec fn are_filled(catalog: Catalog, found: [Mention], body_start: Size) -> Bool {
   every mention in found {
     if mention.remainder is some(remainder) {
       catalog.tracts.has(remainder.tract) and every unit: Id<Unit> {
         lists(mention.namings, unit)
-          == (has_block(catalog.tracts.at(remainder.tract), unit)
+          == (catalog.tracts.at(remainder.tract).has_unit(unit)
             and not is_given(found, body_start, unit))
       }
     }
@@ -63,8 +56,7 @@ pub proof fn splits_cleanly(
     }
   }
 
-  claim if rest.remainder is some(remainder)
-      and has_block(catalog.tracts.at(remainder.tract), unit) {
+  claim if rest.remainder is some(remainder) and catalog.tracts.at(remainder.tract).has_unit(unit) {
     any mention in found { mention.start >= body_start and lists(mention.namings, unit) }
   }
 }
@@ -105,7 +97,7 @@ fn given_units(found: [Mention], body_start: Size) -> Set<Id<Unit>> {
 
 fn leftovers(tract: Tract, line: Size, given: Set<Id<Unit>>) -> List<Naming> {
   claim every unit: Id<Unit> {
-    lists(result, unit) == (has_block(tract, unit) and not given.has(unit))
+    lists(result, unit) == (tract.has_unit(unit) and not given.has(unit))
   }
 
   selection.namings(tract, line, none, []).filter(naming => not given.has(naming.unit))

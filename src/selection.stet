@@ -1,18 +1,12 @@
 // Which of a tract's blocks a list and an exception name, and what's wrong with their items.
 import idmap { Id }
-import ./block_numbers { BlockNumber }
 import ./catalog { Tract, Unit }
 import ./list_reader { Item, Number }
-
-pub data Naming { unit: Id<Unit>, line: Size }
-pub data Quote { text: Text, line: Size }
-
-spec fn has_block(tract: Tract, number: BlockNumber) -> Bool {
-  any block in tract.blocks.entries() { block.key == number }
-}
+import ./naming { Naming, lists }
+import ./quotes { Quote }
 
 spec fn has_ends(tract: Tract, item: Item) -> Bool {
-  has_block(tract, item.first.value) and has_block(tract, item.last_value())
+  tract.has_number(item.first.value) and tract.has_number(item.last_value())
 }
 
 // Whether the unit is a block of the tract, from one end of the item to the other.
@@ -25,12 +19,12 @@ spec fn covers(tract: Tract, item: Item, unit: Id<Unit>) -> Bool {
 // With no list, this starts from the whole tract, whose name is on `line`.
 pub fn namings(tract: Tract, line: Size, list: [Item]?, exception: [Item]) -> List<Naming> {
   claim every unit: Id<Unit> {
-    (any naming in result { naming.unit == unit })
+    lists(result, unit)
       == ((every item in exception { not covers(tract, item, unit) })
         and if list is some(items) {
           any item in items { covers(tract, item, unit) }
         } else {
-          any block in tract.blocks.entries() { block.value == unit }
+          tract.has_unit(unit)
         })
   }
 
@@ -46,8 +40,7 @@ pub fn namings(tract: Tract, line: Size, list: [Item]?, exception: [Item]) -> Li
 
 fn namings_of(tract: Tract, items: [Item]) -> List<Naming> {
   claim every unit: Id<Unit> {
-    (any naming in result { naming.unit == unit })
-      == any item in items { covers(tract, item, unit) }
+    lists(result, unit) == any item in items { covers(tract, item, unit) }
   }
 
   var found = List<Naming>()
