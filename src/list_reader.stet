@@ -1,7 +1,7 @@
 // Reads the words of a list, such as "Blocks 1000, 1002 through 1005", without the catalog. A
 // caller stops a list early by cutting the text short.
 import ./block_numbers { BlockNumber }
-import ./shorthand { range_words }
+import ./shorthand { exception_words, range_words }
 import ./words { Word, is_one_of }
 
 pub data Number { value: BlockNumber, written: Text, line: Size }
@@ -19,7 +19,6 @@ pub data TractItem { written: Text, line: Size }
 
 pub const block_words: List<Text> = ["block", "blocks"]
 pub const tract_marks: List<Text> = [":", ","]
-const exception_words: List<Text> = ["except", "excepting", "excluding"]
 
 // Returns the list that follows a tract's name, which ends at `name_end`.
 pub fn blocks_after(text: [Word], name_end: Size) -> BlockList? {

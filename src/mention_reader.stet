@@ -7,8 +7,9 @@ import ./mention { Mention, Remainder, are_in_order }
 import ./name_search { Name }
 import ./naming { Naming }
 import ./quotes { Quote }
-import ./remainders { remainder_words }
+import ./remainders
 import ./selection
+import ./shorthand { remainder_words }
 import ./words { Word, is_one_of }
 
 // Whether the mention is this unit's name, and names that unit alone.
@@ -188,7 +189,7 @@ fn read(catalog: Catalog, text: [Word], free_from: Size, name: Name, later: [Nam
   if name.place is :unit(_) and end <= name.end { return in_full(catalog, text, name) }
 
   line = text[name.start].line
-  if end == name.end and remainders.opening(text[..name.start], free_from) is some(start) {
+  if end == name.end and shorthand.remainder_opening(text[..name.start], free_from) is some(start) {
     remainder = Remainder { tract: id, name: Quote { text: tract.name, line } }
     return Mention { start, end, remainder }
   }

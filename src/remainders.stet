@@ -1,24 +1,9 @@
-// Recognizes "the remainder of" a tract, and works out which of the tract's blocks are left over.
+// Works out which of a tract's blocks are left over for "the remainder of" it.
 import idmap { Id }
 import ./catalog { Catalog, Tract, Unit }
 import ./mention { Mention }
 import ./naming { Naming, lists }
 import ./selection
-import ./words { Word, is_one_of }
-
-pub const remainder_words: List<Text> = ["remainder", "balance", "rest"]
-
-// If the text ends with words such as "rest of" or "remainder of Census", returns where they start.
-// The words before `free_from` are already part of something else.
-pub fn opening(text: [Word], free_from: Size) -> Size? {
-  claim if result is some(start) {
-    free_from <= start < text.size and is_one_of(text, start, remainder_words)
-  }
-
-  start = text.size - if is_one_of(text, text.size - 1, ["census"]) { 3 } else { 2 }
-  if start < free_from or not is_one_of(text, start, remainder_words) { return none }
-  if is_one_of(text, start + 1, ["of"]) { start } else { none }
-}
 
 // Whether a description names the unit, other than by a remainder.
 spec fn is_given(found: [Mention], body_start: Size, unit: Id<Unit>) -> Bool {
