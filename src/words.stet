@@ -6,8 +6,8 @@ import unicode
 pub data Word {
   text: Str,
   line: Size,
-  follows_space: Bool = true,
-  is_broken: Bool = false,  // by a hyphen at a line's end, which isn't part of its spelling
+  opens_suffix: Bool = false,  // whether it's a hyphen that would join the next word to a number
+  is_broken: Bool = false,     // by a hyphen at a line's end, which isn't part of its spelling
 }
 
 // The words that come before a census number, as in "Tract 12" and "Block Group 2".
@@ -32,7 +32,7 @@ pub fn split(prose: Str) -> List<Word> {
     word = Word {
       text: next[..broken_size else word_size(next, words)],
       line: line + line_breaks_in(gap),
-      follows_space: gap.chars.any(c => c.is_space()),
+      opens_suffix: suffix_at(next) is not none and not has_space(gap),
       is_broken: broken_size is not none,
     }
 
@@ -74,8 +74,8 @@ pub fn after_number_sign(text: [Word], at: Size, signs: [Text]) -> Size {
   at + if is_one_of(text, at + 1, ["."]) { 2 } else { 1 }
 }
 
-// If this word starts with a digit, returns its spelling as a census number, and where that ends.
-// `split` only knows a list's first number for one, so a later one may have lost its suffix.
+// If this word starts with a digit, returns it with all its suffixes, and where they end. A list's
+// later items need this: `split` joins "12-North" after "Tracts", but not after "Tracts 11 and".
 pub fn census_number_at(text: [Word], start: Size) -> (Text, Size)? {
   claim if result is some((_, end)) { start < end <= text.size }
 
@@ -83,20 +83,12 @@ pub fn census_number_at(text: [Word], start: Size) -> (Text, Size)? {
   var spelling = first.spelling(), end = start + 1
   if not spelling[0].is_digit() { return none }
 
-  while text.get(end + 1) is some(next) and adds_suffix(text[end], next) {
+  while text.get(end + 1) is some(next) and text[end].opens_suffix {
     spelling.add("-{next.spelling()}")
     end += 2
   }
 
   (spelling, end)
-}
-
-fn adds_suffix(mark: Word, next: Word) -> Bool {
-  not mark.follows_space
-    and mark.key() == "-"
-    and (not next.follows_space or next.line > mark.line)
-    and next.text.chars.first() is some(c)
-    and is_in_word(c)
 }
 
 // If the text starts with "district" or "districts", broken at a line's end by a hyphen, returns
@@ -120,10 +112,19 @@ fn broken_district_size(text: Str) -> Size? {
   if district_words.has(whole.key()) { size } else { none }
 }
 
-// Returns how many bytes the word at the start of `text` has.
+// Returns how many bytes the word at the start of `text` has. Only a number takes suffixes, and any
+// other hyphen is a word of its own. Miami-Dade is then three words in both the bill and the
+// catalog, and still matches.
 fn word_size(text: Str, earlier: [Word]) -> Size {
   var size = part_size(text)
-  while size_with_suffix(text, size, earlier) is some(longer) { size = longer }
+  if not text[0].is_digit() { return size }
+
+  // A census number takes any suffix, so that "Tract 12-North" can't pass for Tract 12.
+  while suffix_at(text[size..]) is some(suffix)
+      and (suffix.fits_any_number() or expects_census_number(earlier)) {
+    size += suffix.size
+  }
+
   size
 }
 
@@ -143,27 +144,26 @@ fn part_size(text: Str) -> Size {
   size
 }
 
-// If the first `head_size` bytes are a number with a suffix after it, as in 12-14 or 12-A, returns
-// the size of it all. Any other hyphen may be a dash, as in "District 1-Adams County", so it's a
-// word of its own. Miami-Dade is then three words in both the bill and the catalog, and still
-// matches.
-fn size_with_suffix(text: Str, head_size: Size, earlier: [Word]) -> Size? {
-  (mark, width) = try text.decode_char(head_size)
-  if plain_form(mark) != '-' or not text[0].is_digit() { return none }
+// A hyphen and the word after it, which is `tail`. `size` counts both, and any gap between them.
+type Suffix { tail: Str, size: Size, line_breaks: Size }
 
-  (gap, next) = unicode.split_prefix_where(text[head_size + width..], is_gap)
-  (first, _) = try next.decode_char(0)
+// Returns the suffix that the text starts with. It may be wrapped after its hyphen, but not spaced.
+fn suffix_at(text: Str) -> Suffix? {
+  (mark, width) = try text.decode_char(0)
+  if plain_form(mark) != '-' { return none }
+
+  (gap, next) = unicode.split_prefix_where(text[width..], is_gap)
   line_breaks = line_breaks_in(gap)
-  if not is_in_word(first) or (line_breaks == 0 and gap.chars.any(c => c.is_space())) {
-    return none
-  }
+  if not is_in_word(try next.chars.first()) or (line_breaks == 0 and has_space(gap)) { return none }
 
-  // Any word is a suffix to a census number, so that "Tract 12-North" can't pass for Tract 12.
-  // After other numbers, a blank line shows that it's a dash, as in "District 1-" above a list.
   tail = next[..part_size(next)]
-  is_short = tail[0].is_digit() or Word { text: tail, line: 0 }.spelling().size == 1
-  is_suffix = expects_census_number(earlier) or (is_short and line_breaks <= 1)
-  if is_suffix { head_size + width + gap.size + tail.size } else { none }
+  Suffix { tail, size: width + gap.size + tail.size, line_breaks }
+}
+
+// Whether it's a number or one letter, as in 12-14 or 12-A, with no blank line before it. Otherwise
+// the hyphen may be a dash, as in "District 1-Adams County" or "District 1-" above a list.
+fn Suffix.fits_any_number(self) -> Bool {
+  @line_breaks <= 1 and (@tail[0].is_digit() or Word { text: @tail, line: 0 }.spelling().size == 1)
 }
 
 // Whether these words end with a kind of unit, and perhaps a sign such as "No." or "#".
@@ -193,6 +193,8 @@ fn line_breaks_in(text: Str) -> Size {
   if text.has('\n') { return text.count("\n") }
   text.chars.filter(c => c is '\r' | '\u{b}' | '\u{85}' | '\u{2028}' | '\u{2029}').size
 }
+
+fn has_space(gap: Str) -> Bool { gap.chars.any(c => c.is_space()) }
 
 fn is_gap(c: Char) -> Bool { c.is_space() or unicode.is_default_ignorable(c) }
 
