@@ -10,9 +10,8 @@ import ./name_search
 import ./naming { Naming, lists }
 import ./quotes { Quote, quote }
 import ./shorthand
-import ./words {
-  Word, after_number_sign, district_words, group_words, is_one_of, unit_kinds, unit_number_signs,
-}
+import ./unit_names { unit_name_end }
+import ./words { Word, district_words, is_one_of }
 
 pub data Bill { descriptions: List<Description> = [], preamble: List<EarlyName> = [] }
 
@@ -232,7 +231,7 @@ fn first_unread_number(
       read_to = max(read_to, name.end)
     }
 
-    if unit_like_end(text, at) is some(name_end) and name_end <= end {
+    if unit_name_end(text, at) is some(name_end) and name_end <= end {
       read_to = max(read_to, name_end)
     }
 
@@ -265,7 +264,7 @@ fn Bill.read_word(edit self, text: [Word], start: Size, at: Size, end: Size) {
     }
 
   spec is_unknown_name =
-    (old @descriptions).size > 0 and unit_like_end(text, at) is some(name_end) and name_end <= end
+    (old @descriptions).size > 0 and unit_name_end(text, at) is some(name_end) and name_end <= end
   claim @has_only_known_names() == ((old self).has_only_known_names() and not is_unknown_name)
   claim @has_same_units_as(old self)
   claim if (old self).has_range_or_list() { @has_range_or_list() }
@@ -284,7 +283,7 @@ fn Bill.read_word(edit self, text: [Word], start: Size, at: Size, end: Size) {
       }
     }
   } else if edit @descriptions.last() is some(open) {
-    if unit_like_end(text, at) is some(name_end) and name_end <= end {
+    if unit_name_end(text, at) is some(name_end) and name_end <= end {
       open.unknown_names.push(quote(text[at..name_end]))
     } else if headings.heading_like_at(text, at) is some(heading) and not text[at].is_broken {
       open.add_doubt(:unread_heading, quote(heading))
@@ -308,17 +307,7 @@ fn Description.add_doubt(edit self, kind: DoubtKind, take quoted: Quote) {
   })
 }
 
-// If something like "Tract No. 99", "Block Group 2" or "Voting District 7" starts at this word,
-// returns where it ends.
-fn unit_like_end(text: [Word], start: Size) -> Size? {
-  if not is_one_of(text, start, unit_kinds) { return headings.voting_district_end(text, start) }
-  kind_end = start + if is_one_of(text, start + 1, group_words) { 2 } else { 1 }
-  number_at = after_number_sign(text, kind_end, unit_number_signs)
-  number = try text.get(number_at)
-  if number.text[0].is_digit() { number_at + 1 } else { none }
-}
-
 // Whether this is the second word of an unknown name, which lies between `start` and `end`.
 fn is_in_unknown_name(text: [Word], start: Size, at: Size, end: Size) -> Bool {
-  at > start and unit_like_end(text, at - 1) is some(name_end) and name_end <= end
+  at > start and unit_name_end(text, at - 1) is some(name_end) and name_end <= end
 }

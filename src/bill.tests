@@ -141,6 +141,11 @@ test "a voting district with no label that we know may still be a heading" {
   expect unread_headings_in("Voting Districts 7 and 8") == ["Voting Districts 7"]
 }
 
+test "a group alone makes no unknown name, and nor do voting districts" {
+  bill = read_bill(sample_catalog(), "District 1: {each("Group", "Voting Districts")} 7")
+  expect bill.descriptions[0].unknown_names.is_empty()
+}
+
 test "a number sign doesn't hide an unknown name" {
   bill = read_bill(sample_catalog(), "District 1: Tract 1. District 2: Tract 2 and Tract No. 1")
   expect bill.descriptions[1].unknown_names == [Quote { text: "Tract No. 1", line: 1 }]

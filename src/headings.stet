@@ -1,7 +1,9 @@
 // Recognizes a district's name in a bill, and tells a heading ("District 4 consists of") from a
 // passing reference ("Tract 9, which borders District 4").
 import unicode
-import ./words { Word, after_number_sign, is_one_of, unit_number_signs }
+import ./labels { label_of }
+import ./unit_names { unit_name_end }
+import ./words { Word, after_number_sign, is_one_of }
 
 // `label` is the same for every spelling of one district, and `end` is the first word after it.
 pub data DistrictName { label: Text, end: Size, is_heading: Bool }
@@ -54,20 +56,10 @@ pub fn district_at(text: [Word], start: Size) -> DistrictName? {
   DistrictName { label, end, is_heading }
 }
 
-// If "Voting District" and a label start at this word, returns where they end. That's a census
+// Whether this "District" is the second word of a name such as "Voting District 7". That's a census
 // unit, and not one of the bill's districts.
-pub fn voting_district_end(text: [Word], start: Size) -> Size? {
-  if not is_one_of(text, start, ["voting"]) or not is_one_of(text, start + 1, ["district"]) {
-    return none
-  }
-
-  at = after_number_sign(text, start + 2, unit_number_signs)
-  if label_of(try text.get(at)) is none { none } else { at + 1 }
-}
-
-// Whether this word is the "District" of such a name.
 fn is_in_voting_district(text: [Word], at: Size) -> Bool {
-  at > 0 and voting_district_end(text, at - 1) is not none
+  at > 0 and unit_name_end(text, at - 1) is not none
 }
 
 // Whether "also" stands before the verb in the words after a heading's label, as in "shall also
@@ -155,23 +147,6 @@ fn first_title(text: [Word], at: Size) -> Size {
   var first = at
   while lines_before(text, first) <= 1 and is_one_of(text, first - 1, titles) { first -= 1 }
   first
-}
-
-// A label is a number such as 7, 07 or 12A, a capital letter, or a Roman numeral.
-fn label_of(word: Word) -> Text? {
-  label = word.key().upper_ascii()
-  if label[0].is_digit() {
-    var start = 0
-    while label[start] == '0' and label.get(start + 1) is some(next) and next.is_digit() {
-      start += 1
-    }
-
-    return label[start..]
-  }
-
-  spelling = word.spelling()
-  is_capital = spelling.size == 1 and spelling[0] is 'A'..='Z'
-  if is_capital or spelling.bytes.all(byte => "IVXL".has(byte)) { label } else { none }
 }
 
 fn opens_sentence(text: [Word], first: Size) -> Bool {

@@ -94,7 +94,7 @@ spec fn labels_before(text: [Word], mentions: [Mention], at: Size) -> [Text] {
 spec fn is_unknown_name_at(text: [Word], mentions: [Mention], at: Size) -> Bool {
   labels_before(text, mentions, at).size > 0
     and if is_outside(mentions, at, at + 1) {
-      unit_like_end(text, at) is some(end) and is_outside(mentions, at, end)
+      unit_name_end(text, at) is some(end) and is_outside(mentions, at, end)
     } else {
       any mention in mentions { mention.start == at and mention.unknown_names.size > 0 }
     }
@@ -131,7 +131,7 @@ spec fn other_name_covers(text: [Word], mentions: [Mention], first: Size, at: Si
   (headings.district_at(text, first) is some(district)
       and at < district.end
       and is_outside(mentions, first, district.end))
-    or (unit_like_end(text, first) is some(end) and at < end and is_outside(mentions, first, end))
+    or (unit_name_end(text, first) is some(end) and at < end and is_outside(mentions, first, end))
 }
 
 // A bill with an unread number in a description doesn't pass.

@@ -10,10 +10,19 @@ pub data Word {
   is_broken: Bool = false,     // by a hyphen at a line's end, which isn't part of its spelling
 }
 
-// The words that come before a census number, as in "Tract 12" and "Block Group 2".
-pub const unit_kinds: List<Text> = ["tract", "tracts", "block", "blocks"]
-pub const group_words: List<Text> = ["group", "groups"]
-pub const unit_number_signs: List<Text> = ["no", "nos", "number", "numbers", "numbered", "#"]
+// The words that lead up to a census number: a kind of unit, and perhaps a sign, as in "Tract No."
+// `end` is where the number would be.
+pub data UnitLead { kind: UnitKind, end: Size }
+
+pub type UnitKind =
+  | tract_or_block  // or a block group, or a plural
+  | voting_district
+  | loose  // "Group" alone or "Voting Districts", whose number takes a suffix but makes no name
+
+const tract_or_block_words: List<Text> = ["tract", "tracts", "block", "blocks"]
+const group_words: List<Text> = ["group", "groups"]
+const unit_number_signs: List<Text> = ["no", "nos", "number", "numbers", "numbered", "#"]
+const max_lead_words = 4  // as in "Voting District No."
 
 pub const district_words: List<Text> = ["district", "districts"]
 
@@ -72,6 +81,26 @@ pub fn is_one_of(text: [Word], at: Int, keys: [Text]) -> Bool {
 pub fn after_number_sign(text: [Word], at: Size, signs: [Text]) -> Size {
   if not is_one_of(text, at, signs) { return at }
   at + if is_one_of(text, at + 1, ["."]) { 2 } else { 1 }
+}
+
+// Returns the lead that starts at this word, whether or not a number follows it.
+pub fn unit_lead_at(text: [Word], start: Size) -> UnitLead? {
+  (kind, size) = try unit_kind_at(text, start)
+  UnitLead { kind, end: after_number_sign(text, start + size, unit_number_signs) }
+}
+
+// Returns the kind of unit that starts at this word, and how many words it has.
+fn unit_kind_at(text: [Word], start: Size) -> (UnitKind, Size)? {
+  key = try text.get(start)?.key()
+  if tract_or_block_words.has(key) {
+    return (:tract_or_block, if is_one_of(text, start + 1, group_words) { 2 } else { 1 })
+  }
+
+  if key == "voting" and is_one_of(text, start + 1, district_words) {
+    return (if is_one_of(text, start + 1, ["district"]) { :voting_district } else { :loose }, 2)
+  }
+
+  if group_words.has(key) { (:loose, 1) } else { none }
 }
 
 // If this word starts with a digit, returns it with all its suffixes, and where they end. A list's
@@ -166,14 +195,13 @@ fn Suffix.fits_any_number(self) -> Bool {
   @line_breaks <= 1 and (@tail[0].is_digit() or Word { text: @tail, line: 0 }.spelling().size == 1)
 }
 
-// Whether these words end with a kind of unit, and perhaps a sign such as "No." or "#".
+// Whether these words end with a unit's lead.
 fn expects_census_number(earlier: [Word]) -> Bool {
-  last = earlier.size - 1
-  sign = if is_one_of(earlier, last, ["."]) { last - 1 } else { last }
-  kind = if is_one_of(earlier, sign, unit_number_signs) { sign - 1 } else { last }
-  is_one_of(earlier, kind, unit_kinds)
-    or is_one_of(earlier, kind, group_words)
-    or (is_one_of(earlier, kind, district_words) and is_one_of(earlier, kind - 1, ["voting"]))
+  for start in reverse max(earlier.size - max_lead_words, 0)..earlier.size {
+    if unit_lead_at(earlier, start)?.end == earlier.size { return true }
+  }
+
+  false
 }
 
 // Whether a mark holds one number together, as in 12.01. If it didn't, Tract 12 would be found in a

@@ -21,6 +21,11 @@ test "any word is a suffix to a census number" {
     .ends_with(" - north")
 }
 
+test "the number of a group or of voting districts takes any suffix too" {
+  lead = "{each("group", "groups", "voting district", "voting districts")}{each("", " no .", " #")}"
+  expect name_key("{lead} 12-North") == "{lead} 12-north"
+}
+
 test "a hyphenated name has the same words when it's wrapped" {
   expect name_key("Miami{each("-\n", "-\r\n  ", "\u{2010} \n")}Dade") == name_key("Miami-Dade")
 }
