@@ -29,20 +29,23 @@ pub data Description {
   doubts: List<Doubt> = [],         // in the order of the text
 }
 
-// Words that may have been misread. The counts are of what comes before them in their description.
+// Words that may have been misread. Some are only errors if their description goes on to name
+// something, which the two counts show. A title needs a unit after it, or no unit is in the wrong
+// district. An exclusion only needs a mention, even one that names no unit.
 pub data Doubt { kind: DoubtKind, quote: Quote, namings_before: Size, mentions_before: Size }
 
 pub type DoubtKind =
   | exclusion        // a word such as "except"
-  | range_or_list    // a word such as "through", or an unread number, after a name or a list
-  | part_of          // a word such as "part", before a name that's read as a whole
+  | range_word       // a word such as "through", straight after a mention
+  | trailing_of      // "of", straight after a block list
+  | unread_number    // the first one after a mention
+  | part_of          // a word such as "part", before a mention that's read as a whole
   | backward_range   // a range of blocks whose first number is the greater
   | empty_remainder  // the name of a tract that has no blocks left for its remainder
   | reference        // the label of another district that's referred to in passing
-  | unread_heading   // what looks like a heading, but has no label that we know
-  // Any other "district" or "districts". One that's broken may be in a title, which its note
-  // quotes.
-  | district_word(title: Quote?)
+  // Words that may start another district. If they're no error, they get a note that quotes the
+  // title, or nothing if they don't look like one.
+  | unread_heading(title: Quote?)
 
 pub spec fn Bill.has_only_known_names(self) -> Bool {
   every description in @descriptions { description.unknown_names.is_empty() }
@@ -61,10 +64,8 @@ pub spec fn Bill.may_be_misread_at(self, at: Int) -> Bool {
 
 spec fn Description.has_shorthand(self) -> Bool {
   any doubt in @doubts {
-    doubt.kind == :range_or_list
-      or doubt.kind == :part_of
-      or doubt.kind == :backward_range
-      or doubt.kind == :empty_remainder
+    doubt.kind is :range_word | :trailing_of | :unread_number | :part_of
+      or doubt.kind is :backward_range | :empty_remainder
       or (doubt.kind == :exclusion and doubt.mentions_before < @mention_count)
   }
 }
@@ -72,7 +73,7 @@ spec fn Description.has_shorthand(self) -> Bool {
 spec fn Description.may_hide_a_heading(self, all: [Description]) -> Bool {
   any doubt in @doubts {
     @names_a_unit_after(doubt)
-      and (doubt.kind is :unread_heading | :district_word(_)
+      and (doubt.kind is :unread_heading(_)
         or (doubt.kind == :reference and every other in all { other.district != doubt.quote.text }))
   }
 }
@@ -143,7 +144,7 @@ fn Bill.add_mention(edit self, mention: Mention) {
   claim (@preamble.size > 0)
     == ((old @preamble).size > 0
       or (@descriptions.is_empty() and (mention.namings.size > 0 or mention.early_tracts.size > 0)))
-  claim if (old self).has_range_or_list() { @has_range_or_list() }
+  claim if (old self).doubts_a_number() { @doubts_a_number() }
   claim @has_only_known_names()
     == ((old self).has_only_known_names()
       and (@descriptions.is_empty() or mention.unknown_names.is_empty()))
@@ -165,7 +166,7 @@ fn Bill.add_mention(edit self, mention: Mention) {
   open.mention_count += 1
   open.unknown_names.extend(mention.unknown_names)
   for range in mention.backward_ranges { open.add_doubt(:backward_range, range) }
-  if mention.trailing_of is some(word) { open.add_doubt(:range_or_list, word) }
+  if mention.trailing_of is some(word) { open.add_doubt(:trailing_of, word) }
   if mention.remainder is some(remainder) and mention.namings.is_empty() {
     open.add_doubt(:empty_remainder, remainder.name)
   }
@@ -183,21 +184,21 @@ fn Bill.read_between_mentions(
   proved require end == text.size or any mention in mentions { mention.start == end }
   proved require @has_read_up_to(text, mentions, start)
   claim @has_read_up_to(text, mentions, end) and @has_same_units_as(old self)
-  claim if (old self).has_range_or_list() { @has_range_or_list() }
+  claim if (old self).doubts_a_number() { @doubts_a_number() }
   claim if (old @descriptions).size > 0 and has_unread_number(text, mentions, start) {
-    @has_range_or_list()
+    @doubts_a_number()
   }
 
   unread_number = first_unread_number(text, mentions, start, end)
   for at in start..end {
     invariant @has_read_up_to(text, mentions, at) and @has_same_units_as(old self)
     invariant @descriptions.size >= (old @descriptions).size
-    invariant if (old self).has_range_or_list() { @has_range_or_list() }
+    invariant if (old self).doubts_a_number() { @doubts_a_number() }
     invariant if (old @descriptions).size > 0 and unread_number is some(number) and number < at {
-      @has_range_or_list()
+      @doubts_a_number()
     }
 
-    if unread_number == at { @doubt_word(:range_or_list, text, at) }
+    if unread_number == at { @doubt_word(:unread_number, text, at) }
     @read_word(text, start, at, end)
   }
 }
@@ -247,8 +248,8 @@ fn first_unread_number(
 fn Bill.doubt_word(edit self, kind: DoubtKind, text: [Word], at: Size) {
   claim @labels() == (old self).labels() and @has_same_units_as(old self)
   claim @has_only_known_names() == (old self).has_only_known_names()
-  claim if (old self).has_range_or_list() or (kind == :range_or_list and @descriptions.size > 0) {
-    @has_range_or_list()
+  claim if (old self).doubts_a_number() or (kind == :unread_number and @descriptions.size > 0) {
+    @doubts_a_number()
   }
 
   if edit @descriptions.last() is some(open) { open.add_doubt(kind, quote(text[at..at + 1])) }
@@ -267,7 +268,7 @@ fn Bill.read_word(edit self, text: [Word], start: Size, at: Size, end: Size) {
     (old @descriptions).size > 0 and unit_name_end(text, at) is some(name_end) and name_end <= end
   claim @has_only_known_names() == ((old self).has_only_known_names() and not is_unknown_name)
   claim @has_same_units_as(old self)
-  claim if (old self).has_range_or_list() { @has_range_or_list() }
+  claim if (old self).doubts_a_number() { @doubts_a_number() }
 
   line = text[at].line
   if headings.district_at(text, at) is some(name) and name.end <= end {
@@ -279,21 +280,22 @@ fn Bill.read_word(edit self, text: [Word], start: Size, at: Size, end: Size) {
         open.add_doubt(:reference, Quote { text: name.label, line })
       } else if headings.is_qualified(text, at)
           and headings.heading_like_at(text, at) is some(title) {
-        open.add_doubt(:unread_heading, quote(title))
+        open.add_doubt(:unread_heading(quote(title)), quote(title))
       }
     }
   } else if edit @descriptions.last() is some(open) {
     if unit_name_end(text, at) is some(name_end) and name_end <= end {
       open.unknown_names.push(quote(text[at..name_end]))
-    } else if headings.heading_like_at(text, at) is some(heading) and not text[at].is_broken {
-      open.add_doubt(:unread_heading, quote(heading))
+    } else if headings.heading_like_at(text, at) is some(title) {
+      // An error quotes just the word if it's broken, though a note quotes the whole title.
+      quoted = if text[at].is_broken { text[at..at + 1] } else { title }
+      open.add_doubt(:unread_heading(quote(title)), quote(quoted))
     } else if is_one_of(text, at, district_words) and not is_in_unknown_name(text, start, at, end) {
-      title = headings.heading_like_at(text, at).map(heading => quote(heading))
-      open.add_doubt(:district_word(title), quote(text[at..at + 1]))
+      open.add_doubt(:unread_heading(none), quote(text[at..at + 1]))
     } else if shorthand.is_exclusion(text, at) {
       open.add_doubt(:exclusion, quote(text[at..at + 1]))
     } else if shorthand.starts_range(text, start, at) {
-      open.add_doubt(:range_or_list, quote(text[at..at + 1]))
+      open.add_doubt(:range_word, quote(text[at..at + 1]))
     }
   }
 }

@@ -13,6 +13,15 @@ fn Description.quotes(self, kind: DoubtKind) -> List<Text> {
   @doubts.filter(doubt => doubt.kind == kind).map(doubt => doubt.quote.text)
 }
 
+// Shows each unread heading as its error would quote it, and then its note if that differs.
+fn Description.unread_headings(self) -> List<Text> {
+  @doubts.filter_map(doubt => {
+    :unread_heading(title) = doubt.kind else return none
+    if title == doubt.quote { return doubt.quote.text }
+    "{doubt.quote.text} ({if title is some(noted) { "noted as {noted.text}" } else { "no note" }})"
+  })
+}
+
 test "each unit goes with the heading before it" {
   prose = """
     AN ACT that moves Tract 2 and Tract 9 out of District 1.
@@ -159,17 +168,20 @@ test "a unit's name can't supply a heading's label or an unknown name's number" 
 
 test "a heading that can't be read is kept, since it merges two districts" {
   prose = "District 1: this district has Tract 1. The 2nd District consists of it. District Three:"
-  expect read_bill(sample_catalog(), prose).descriptions[0].quotes(:unread_heading)
-    == ["2nd District", "District Three"]
+  expect read_bill(sample_catalog(), prose).descriptions[0].unread_headings()
+    == ["district (no note)", "2nd District", "District Three"]
 }
 
-fn ranges_and_lists_in(prose: Str) -> List<Text> {
+fn ranges_and_numbers_in(prose: Str) -> List<Text> {
   catalog = catalog_files.read_catalog("name,population\nTract 1,1\nTo Lake,1\n5th Ward,1")
-  read_bill(catalog, prose).descriptions.flat_map(description => description.quotes(:range_or_list))
+  read_bill(catalog, prose).descriptions
+    .flat_map(description => description.doubts)
+    .filter(doubt => doubt.kind is :range_word | :trailing_of | :unread_number)
+    .map(doubt => doubt.quote.text)
 }
 
 test "a range or a list is quoted as it's written, but on one line" {
-  expect ranges_and_lists_in("District 1: Tract 1,\n\n2-\nA and Tract 1 Th\u{ad}ru 4")
+  expect ranges_and_numbers_in("District 1: Tract 1,\n\n2-\nA and Tract 1 Th\u{ad}ru 4")
     == ["2-A", "Thru", "4"]
 }
 
@@ -181,29 +193,29 @@ test "a word makes no range or list if it's in a name, or follows no name in its
     "District 1: Tract 1\nDistrict 2\nto 2",
     "District 1:\n1. Tract 1.\n2. To Lake",
   )
-  expect ranges_and_lists_in(prose).is_empty()
+  expect ranges_and_numbers_in(prose).is_empty()
 }
 
 test "a number isn't unread in an unknown name or a label, and their dots aren't full stops" {
   other =
     each("Tract No. 9", "Block Group 2", "Voting District No. 7", "District No. 2", "District 1")
-  expect ranges_and_lists_in("District 1: Tract 1 by {other} or 3, 4") == ["3"]
+  expect ranges_and_numbers_in("District 1: Tract 1 by {other} or 3, 4") == ["3"]
 }
 
 test "a number is unread if the word before it belongs to a unit's name" {
   kind = each("Big Tract", "Water District", "Adams Co.")
   catalog = catalog_files.read_catalog("name,population\n{kind},1")
-  expect read_bill(catalog, "District 1: {kind} 3").descriptions[0].quotes(:range_or_list) == ["3"]
+  expect read_bill(catalog, "District 1: {kind} 3").descriptions[0].quotes(:unread_number) == ["3"]
 }
 
 test "the number of a section or a paragraph is passed over, and hides no other" {
-  expect ranges_and_lists_in("District 1: Tract 1 (2) section 3 (4 and 5)") == ["4"]
-  expect ranges_and_lists_in("District 1:\n1. Tract 1\n2. To Lake") == ["2"]
+  expect ranges_and_numbers_in("District 1: Tract 1 (2) section 3 (4 and 5)") == ["4"]
+  expect ranges_and_numbers_in("District 1:\n1. Tract 1\n2. To Lake") == ["2"]
 }
 
 fn unread_headings_in(prose: Str) -> List<Text> {
   bill = read_bill(sample_catalog(), "District 1: Tract 1.\n\n{prose}")
-  bill.descriptions[0].quotes(:unread_heading)
+  bill.descriptions[0].unread_headings()
 }
 
 test "a district whose number is spelled out is kept, whatever follows it" {
@@ -241,9 +253,7 @@ test "no title merges two districts without a note" {
   prose = "District 1: Tract 1{each("\n", ". ", " and ")}{title}{list}"
   first = read_bill(sample_catalog(), prose).descriptions[0]
   expect first.namings.size == 1
-    or first.doubts.any(
-      doubt => doubt.kind is :reference | :unread_heading | :district_word(some(_))
-    )
+    or first.doubts.any(doubt => doubt.kind is :reference | :unread_heading(some(_)))
 }
 
 table TitleWord | text: Str {
@@ -279,35 +289,36 @@ test "a bill that may have merged two districts doesn't pass, whatever the title
   expect bill.descriptions.size == 2 or review.review(catalog, bill).has_errors
 }
 
-fn district_words_in(prose: Str) -> List<Text> {
-  doubts = read_bill(sample_catalog(), "District 1: Tract 1 {prose}").descriptions[0].doubts
-  doubts.filter(doubt => doubt.kind is :district_word(_)).map(doubt => doubt.quote.text)
+fn unread_headings_after_name(prose: Str) -> List<Text> {
+  read_bill(sample_catalog(), "District 1: Tract 1 {prose}").descriptions[0].unread_headings()
 }
 
 test "any other district is kept by itself, and so is a broken one" {
-  expect district_words_in("and voting districts 7 and 8, by the district line")
-    == ["districts", "district"]
-  expect district_words_in("and the North Dis-\ntrict") == ["District"]
+  expect unread_headings_after_name("and voting districts 7 and 8, by the district line")
+    == ["districts (no note)", "district (no note)"]
+  expect unread_headings_after_name("and the North Dis-\ntrict")
+    == ["District (noted as North District)"]
 }
 
-test "but not one in a name or a reference, or one that's kept already" {
+test "a district in a name or a reference is no unread heading, and a title is only one" {
   word = each("district", "dis-\ntrict")
-  prose =
-    each("near {word} 1", "near {word} 2", "voting {word} 3", "voting {word} 9", "2nd district")
-  expect district_words_in(prose).is_empty()
+  prose = each("near {word} 1", "near {word} 2", "voting {word} 3", "voting {word} 9")
+  expect unread_headings_after_name(prose).is_empty()
+  expect unread_headings_after_name("2nd district") == ["2nd district"]
 }
 
 test "a unit's name that ends with Voting doesn't hide the district after it" {
   catalog = catalog_files.read_catalog("name,population\nEarly Voting,1")
   [description] = read_bill(catalog, "District 1: Early Voting District 2").descriptions
     else panic("a voting district is no heading")
-  expect description.quotes(:district_word(none)) == ["District"]
+  expect description.unread_headings() == ["District (no note)"]
 }
 
 test "other words around a district are only kept if they introduce a list" {
   expect unread_headings_in("North District: Tract 2") == ["North District"]
   expect unread_headings_in("District North consists of Tract 2") == ["District North"]
-  expect unread_headings_in("The north district line is the edge of the district").is_empty()
+  expect unread_headings_in("The north district line is the edge of the district")
+    == ["district (no note)", "district (no note)"]
 }
 
 test "a name is found when it's wrapped after a hyphen, and a shorter one isn't found in it" {

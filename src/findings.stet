@@ -1,9 +1,10 @@
 // What's wrong with a bill, and what a person should look at because it may have been misread.
 import idmap { Id }
-import ./bill { Bill, Description, Doubt, EarlyName, has_units }
+import ./bill { Bill, Description, Doubt, DoubtKind, EarlyName, has_units }
 import ./catalog { Catalog, Unit }
 import ./contiguity { Units }
 import ./plan { District, Plan }
+import ./quotes { Quote }
 import ./tally { Tally }
 
 // An error fails the check, and a note doesn't.
@@ -178,41 +179,39 @@ fn doubtful_words(description: Description, labels: Set<Text>) -> List<Finding> 
 
   errors = description.doubts.filter(doubt => is_error(doubt, description, labels))
   others = description.doubts.filter(doubt => not is_error(doubt, description, labels))
-  notes =
-    others.filter(doubt => doubt.kind == :reference) + others.filter_map(doubt => as_title(doubt))
-  errors.map(doubt => explain(:error, doubt, description.district))
-    + notes.map(doubt => explain(:note, doubt, description.district))
-}
-
-// If the doubt is about what looks like a heading, returns it with all of that quoted.
-fn as_title(doubt: Doubt) -> Doubt? {
-  if doubt.kind is :district_word(title) { return Doubt { ..doubt, quote: try title } }
-  if doubt.kind == :unread_heading { doubt } else { none }
+  references = others.filter(doubt => doubt.kind == :reference)
+  label = description.district
+  errors.map(doubt => explain(:error, doubt.kind, doubt.quote, label))
+    + references.map(doubt => explain(:note, doubt.kind, doubt.quote, label))
+    + others.filter_map(doubt => {
+      :unread_heading(some(title)) = doubt.kind else return none
+      explain(:note, doubt.kind, title, label)
+    })
 }
 
 // `labels` has each district that has a heading anywhere in the bill.
 fn is_error(doubt: Doubt, description: Description, labels: Set<Text>) -> Bool {
   precedes_unit = doubt.namings_before < description.namings.size
   match doubt.kind {
-    :range_or_list | :part_of | :backward_range | :empty_remainder => true
+    :range_word | :trailing_of | :unread_number | :part_of => true
+    :backward_range | :empty_remainder => true
     :exclusion => doubt.mentions_before < description.mention_count
-    :unread_heading | :district_word(_) => precedes_unit
+    :unread_heading(_) => precedes_unit
     :reference => precedes_unit and not labels.has(doubt.quote.text)
   }
 }
 
-fn explain(severity: Severity, doubt: Doubt, label: Str) -> Finding {
-  quoted = doubt.quote.text
-  message = match doubt.kind {
-    :exclusion | :range_or_list | :part_of =>
+fn explain(severity: Severity, kind: DoubtKind, quote: Quote, label: Str) -> Finding {
+  quoted = quote.text
+  message = match kind {
+    :exclusion | :range_word | :trailing_of | :unread_number | :part_of =>
       "District {label} uses \"{quoted}\", which isn't understood: name each unit in full"
     :backward_range => "District {label} has a backward range: {quoted}"
     :empty_remainder =>
       "District {label} names the remainder of {quoted}, but nothing is left of it"
     :reference => "District {quoted} is read as a passing reference, within District {label}"
-    :unread_heading | :district_word(_) =>
-      "\"{quoted}\" isn't read as a heading, so District {label} continues"
+    :unread_heading(_) => "\"{quoted}\" isn't read as a heading, so District {label} continues"
   }
 
-  at_line(severity, doubt.quote.line, message)
+  at_line(severity, quote.line, message)
 }

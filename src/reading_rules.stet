@@ -28,10 +28,10 @@ spec fn Bill.has_placed(self, text: [Word], mentions: [Mention], count: Size) ->
   }
 }
 
-// Whether the bill has shorthand if one of the first `count` mentions is in a description, and has
-// an unread number after it.
+// Whether the bill doubts a number if one of the first `count` mentions is in a description, and
+// has an unread number after it.
 spec fn Bill.has_caught_numbers(self, text: [Word], mentions: [Mention], count: Size) -> Bool {
-  @has_range_or_list() or every mention in mentions.first_items(count) {
+  @doubts_a_number() or every mention in mentions.first_items(count) {
     labels_before(text, mentions, mention.end).size == 0
       or not has_unread_number(text, mentions, mention.end)
   }
@@ -49,9 +49,9 @@ spec fn is_early(text: [Word], mentions: [Mention], mention: Mention) -> Bool {
     and (mention.namings.size > 0 or mention.early_tracts.size > 0)
 }
 
-spec fn Bill.has_range_or_list(self) -> Bool {
+spec fn Bill.doubts_a_number(self) -> Bool {
   any description in @descriptions {
-    any doubt in description.doubts { doubt.kind == :range_or_list }
+    any doubt in description.doubts { doubt.kind == :unread_number }
   }
 }
 
