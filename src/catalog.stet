@@ -21,6 +21,9 @@ pub spec fn Tract.has_unit(self, unit: Id<Unit>) -> Bool {
   any block in @blocks.entries() { block.value == unit }
 }
 
+// What a name in the catalog stands for.
+pub type Place = unit(Id<Unit>) | tract(Id<Tract>)
+
 pub type Catalog {
   pub readonly units: NamedIdMap<Text, Unit>,    // by `words.name_key`
   pub readonly tracts: NamedIdMap<Text, Tract>,  // likewise
@@ -102,6 +105,18 @@ pub fn Catalog.add_block(edit self, unit: Id<Unit>, tract_name: Str, take number
 }
 
 pub fn Catalog.find(self, name: Str) -> Id<Unit>? { @units.find(words.name_key(name)) }
+
+pub fn Catalog.find_place(self, name: Str) -> Place? {
+  key = words.name_key(name)
+  if @units.find(key) is some(unit) { :unit(unit) } else { :tract(try @tracts.find(key)) }
+}
+
+pub fn Catalog.spelling(self, place: Place) -> Str {
+  match place {
+    :unit(unit) => @units.at(unit).name
+    :tract(tract) => @tracts.at(tract).name
+  }
+}
 
 // Records that two units touch each other. Recording it again changes nothing.
 pub fn Catalog.add_touch(edit self, a: Id<Unit>, b: Id<Unit>) {

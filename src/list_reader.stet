@@ -15,7 +15,8 @@ pub fn Item.last_value(self) -> BlockNumber { @last?.value else @first.value }
 pub data BlockList { items: List<Item>, end: Size }
 pub data TractList { items: List<TractItem>, end: Size }
 
-pub data TractItem { written: Text, line: Size }
+// `name` is "Tract" and the item as it's written.
+pub data TractItem { name: Text, line: Size }
 
 pub const block_words: List<Text> = ["block", "blocks"]
 pub const tract_marks: List<Text> = [":", ","]
@@ -55,7 +56,7 @@ pub fn tract_list_at(text: [Word], start: Size) -> TractList? {
 
   var list = TractList { items: [], end: start }, next: Size? = start + 1
   while next is some(at) and words.census_number_at(text, at) is some((written, end)) {
-    list.items.push(TractItem { written, line: text[at].line })
+    list.items.push(TractItem { name: "Tract {written}", line: text[at].line })
     list.end = end
     next = after_separator(text, end)
   }

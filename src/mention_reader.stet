@@ -129,14 +129,12 @@ fn read_tract_list(catalog: Catalog, start: Size, list: TractList) -> Mention {
 
   var mention = Mention { start, end: list.end }
   for item in list.items {
-    (name, line) = ("Tract {item.written}", item.line)
-    key = words.name_key(name)
-    if catalog.units.find(key) is some(unit) {
-      mention.namings.push(Naming { unit, line })
-    } else if catalog.tracts.find(key) is some(tract) {
-      mention.namings.append(selection.namings(catalog.tracts.at(tract), line, none, []))
-    } else {
-      mention.unknown_names.push(Quote { text: name, line })
+    line = item.line
+    match catalog.find_place(item.name) {
+      some(:unit(unit)) => mention.namings.push(Naming { unit, line })
+      some(:tract(tract)) =>
+        mention.namings.append(selection.namings(catalog.tracts.at(tract), line, none, []))
+      none => mention.unknown_names.push(Quote { text: item.name, line })
     }
   }
 
@@ -146,14 +144,7 @@ fn read_tract_list(catalog: Catalog, start: Size, list: TractList) -> Mention {
 // Before the first heading, a list only says which of the catalog's tracts it mentions.
 fn early_tract_list(catalog: Catalog, start: Size, list: TractList) -> Mention {
   early_tracts = list.items.filter_map(item => {
-    key = words.name_key("Tract {item.written}")
-    name = if catalog.units.find(key) is some(unit) {
-      catalog.units.at(unit).name
-    } else {
-      catalog.tracts.at(try catalog.tracts.find(key)).name
-    }
-
-    Quote { text: name, line: item.line }
+    Quote { text: catalog.spelling(try catalog.find_place(item.name)), line: item.line }
   })
 
   Mention { start, end: list.end, early_tracts }

@@ -1,10 +1,7 @@
 // Finds the catalog's names among a bill's words. Where names overlap, the longest wins.
-import idmap { Id }
 import extra/multi_search
-import ./catalog { Catalog, Tract, Unit }
+import ./catalog { Catalog, Place }
 import ./words { Word }
-
-pub type Place = unit(Id<Unit>) | tract(Id<Tract>)
 
 // A place's name, in the words from `start` up to but not including `end`. `length` counts the
 // name's characters, apart from spaces.

@@ -1,3 +1,4 @@
+import ./catalog { Unit }
 import ./words
 
 fn names_in(prose: Str, names: [Text], batch_bytes: Int = default_batch_bytes) -> List<Text> {
