@@ -6,7 +6,7 @@ import ./list_reader { TractList, block_words, tract_marks }
 import ./mention { Mention, Remainder, are_in_order }
 import ./name_search { Name }
 import ./naming { Naming }
-import ./quotes { Quote }
+import ./quotes { Quote, quote }
 import ./remainders
 import ./selection
 import ./shorthand { remainder_words }
@@ -79,7 +79,7 @@ pub fn find(catalog: Catalog, text: [Word], names: [Name]) -> List<Mention> {
     mention = if name.start < body_start {
       in_full(catalog, text, name)
     } else {
-      read(catalog, text, found.last()?.end else 0, name, names[index + 1..])
+      read_name(catalog, text, found.last()?.end else 0, name, names[index + 1..])
     }
 
     at = mention.end
@@ -152,7 +152,13 @@ fn early_tract_list(catalog: Catalog, start: Size, list: TractList) -> Mention {
 
 // The previous mention ends at `free_from`, and `later` has the names that come after this one. A
 // remainder names nothing yet, since that depends on the whole bill.
-fn read(catalog: Catalog, text: [Word], free_from: Size, name: Name, later: [Name]) -> Mention {
+fn read_name(
+  catalog: Catalog,
+  text: [Word],
+  free_from: Size,
+  name: Name,
+  later: [Name],
+) -> Mention {
   proved require name.end <= text.size and name_search.are_in_order(later, text.size)
   proved require every next in later { name.end <= next.start }
   claim result.end <= text.size and accounts_for(result, catalog, name)
@@ -169,7 +175,35 @@ fn read(catalog: Catalog, text: [Word], free_from: Size, name: Name, later: [Nam
     next.start >= result.end or accounts_for(result, catalog, next)
   }
 
-  (id, tract_end) = tract_at(catalog, text, name) else return in_full(catalog, text, name)
+  if with_block_lists(catalog, text, name, later) is some(mention) { return mention }
+
+  match name.place {
+    :unit(_) => in_full(catalog, text, name)
+    :tract(tract) => whole_or_remainder(catalog, text, free_from, name, tract)
+  }
+}
+
+// Reads a tract's name that has no block list and no exception.
+fn whole_or_remainder(
+  catalog: Catalog,
+  text: [Word],
+  free_from: Size,
+  name: Name,
+  id: Id<Tract>,
+) -> Mention {
+  (tract, line) = (catalog.tracts.at(id), text[name.start].line)
+  if shorthand.remainder_opening(text[..name.start], free_from) is some(start) {
+    remainder = Remainder { tract: id, name: Quote { text: tract.name, line } }
+    return Mention { start, end: name.end, remainder }
+  }
+
+  Mention { start: name.start, end: name.end, namings: selection.namings(tract, line, none, []) }
+}
+
+// Reads a tract with a block list, an exception or both. Returns none unless they go on past the
+// name, so a block's own name with no more after it is read as any unit's is.
+fn with_block_lists(catalog: Catalog, text: [Word], name: Name, later: [Name]) -> Mention? {
+  (id, tract_end) = try tract_at(catalog, text, name)
   tract = catalog.tracts.at(id)
   stop = later.first_where(other => not is_block_of(tract, other, text[other.start..other.end]))
   room = text[..stop?.start else text.size]
@@ -177,28 +211,18 @@ fn read(catalog: Catalog, text: [Word], free_from: Size, name: Name, later: [Nam
   list_end = list?.end else tract_end
   exception = list_reader.exception_after(room, list_end)
   end = exception?.end else list_end
-  if name.place is :unit(_) and end <= name.end { return in_full(catalog, text, name) }
-
-  line = text[name.start].line
-  if end == name.end and shorthand.remainder_opening(text[..name.start], free_from) is some(start) {
-    remainder = Remainder { tract: id, name: Quote { text: tract.name, line } }
-    return Mention { start, end, remainder }
-  }
+  if end <= name.end { return none }
 
   left_out = exception?.items else []
   items = (list?.items else []) + left_out
   Mention {
     start: name.start,
     end,
-    namings: selection.namings(tract, line, list?.items, left_out),
-    lists_blocks: end > tract_end,
+    namings: selection.namings(tract, text[name.start].line, list?.items, left_out),
+    lists_blocks: true,
     unknown_names: selection.unknown_names(tract, items),
     backward_ranges: selection.backward_ranges(tract, items),
-    trailing_of: if end > tract_end and is_one_of(room, end, ["of"]) {
-      Quote { text: text[end].spelling(), line: text[end].line }
-    } else {
-      none
-    },
+    trailing_of: if is_one_of(room, end, ["of"]) { quote(text[end..end + 1]) } else { none },
   }
 }
 
