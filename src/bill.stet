@@ -6,18 +6,15 @@ import ./catalog { Catalog, Unit }
 import ./headings
 import ./mention { Mention, are_in_order }
 import ./mention_reader
-import ./name_search
+import ./name_search { Name }
 import ./naming { Naming, lists }
+import ./preamble { EarlyName, Preamble }
 import ./quotes { Quote, quote }
 import ./shorthand
 import ./unit_names { unit_name_end }
 import ./words { Word, district_words, is_one_of }
 
 pub data Bill { descriptions: List<Description> = [], preamble: List<EarlyName> = [] }
-
-// A name that comes before the first heading. A tract's, alone or in a list, is quoted as the
-// catalog spells it.
-pub type EarlyName = unit(Naming) | tract(Quote)
 
 pub data Description {
   district: Text,
@@ -99,69 +96,74 @@ pub spec fn describes(descriptions: [Description], label: Text, unit: Id<Unit>) 
   }
 }
 
+// A bill's words and their mentions. The descriptions start at `start`, with the first heading.
+pub data Body { text: [Word], start: Size, mentions: [Mention] }
+
 pub fn read_bill(catalog: Catalog, prose: Str) -> Bill {
   claim if words.split(prose) returns text {
     if name_search.find(catalog, text) returns names {
-      if mention_reader.find(catalog, text, names) returns found {
-        succeeds and result.is_reading_of(text, found)
+      if preamble.read(catalog, text, names) returns opening {
+        if mention_reader.find(catalog, text, names, opening.heading_end) returns mentions {
+          succeeds
+            and result.preamble == opening.names
+            and result.is_reading_of(Body { text, start: opening.end, mentions })
+        }
       }
     }
   }
 
   text = words.split(prose)
-  read_around(text, mention_reader.find(catalog, text, name_search.find(catalog, text)))
+  names = name_search.find(catalog, text)
+  opening = preamble.read(catalog, text, names)
+  mentions = mention_reader.find(catalog, text, names, opening.heading_end)
+  descriptions = read_body(Body { text, start: opening.end, mentions }).descriptions
+  Bill { descriptions, preamble: opening.names }
 }
 
-fn read_around(text: [Word], mentions: [Mention]) -> Bill {
-  proved require are_in_order(mentions, text.size)
-  claim result.is_reading_of(text, mentions)
+fn read_body(body: Body) -> Bill {
+  proved require are_in_order(body.mentions, body.text.size) and body.starts_with_heading()
+  claim result.is_reading_of(body)
 
-  var bill = Bill {}, at: Size = 0
-  for index, mention in mentions {
+  var bill = Bill {}, at = body.start
+  for index, mention in body.mentions {
     // Reading resumes just after the previous mention.
-    invariant at == if index == 0 { 0 } else { mentions[index - 1].end }
-    invariant bill.has_read_up_to(text, mentions, at) and bill.has_placed(text, mentions, index)
-    invariant bill.has_caught_numbers(text, mentions, max(index - 1, 0))
-    invariant bill.has_caught_early_names(text, mentions, index)
+    invariant at == if index == 0 { body.start } else { body.mentions[index - 1].end }
+    invariant bill.has_read_up_to(body, at) and bill.has_placed(body, index)
+    invariant bill.has_caught_numbers(body, max(index - 1, 0))
 
-    bill.read_between_mentions(text, proof_only(mentions), at, mention.start)
+    bill.read_between_mentions(body, at, mention.start)
     if not mention.lists_blocks
-        and shorthand.part_opening(text[..mention.start], at) is some(start) {
-      bill.doubt_word(:part_of, text, start)
+        and shorthand.part_opening(body.text[..mention.start], at) is some(start) {
+      bill.doubt_word(:part_of, body.text, start)
     }
 
     bill.add_mention(mention)
-    proof no_heading_in_mention(text, mentions, mention, mention.end)
+    proof no_heading_in_mention(body, mention, mention.end)
     at = mention.end
   }
 
-  bill.read_between_mentions(text, proof_only(mentions), at, text.size)
+  bill.read_between_mentions(body, at, body.text.size)
   bill
 }
 
+// The description that's being read.
+fn Bill.open(edit self) -> edit Description { @descriptions[@descriptions.size - 1] }
+
 fn Bill.add_mention(edit self, mention: Mention) {
+  proved require @descriptions.size > 0
   claim @labels() == (old self).labels()
-  claim (@preamble.size > 0)
-    == ((old @preamble).size > 0
-      or (@descriptions.is_empty() and (mention.namings.size > 0 or mention.early_tracts.size > 0)))
   claim if (old self).doubts_a_number() { @doubts_a_number() }
   claim @has_only_known_names()
-    == ((old self).has_only_known_names()
-      and (@descriptions.is_empty() or mention.unknown_names.is_empty()))
-  claim every label: Text? {
+    == ((old self).has_only_known_names() and mention.unknown_names.is_empty())
+  claim every label: Text {
     every unit: Id<Unit> {
-      @has_under(label, unit)
-        == ((old self).has_under(label, unit)
+      describes(@descriptions, label, unit)
+        == (describes(old @descriptions, label, unit)
           or (label == @labels().last() and lists(mention.namings, unit)))
     }
   }
 
-  edit open = @descriptions.last() else {
-    @preamble.append(mention.namings.map(naming => EarlyName.unit(naming)))
-    @preamble.append(mention.early_tracts.map(name => EarlyName.tract(name)))
-    return
-  }
-
+  edit open = @open()
   open.namings.extend(mention.namings)
   open.mention_count += 1
   open.unknown_names.extend(mention.unknown_names)
@@ -173,78 +175,63 @@ fn Bill.add_mention(edit self, mention: Mention) {
 }
 
 // Reads words that are part of no mention, so a unit called Water District 3 is no heading.
-fn Bill.read_between_mentions(
-  edit self,
-  text: [Word],
-  mentions: ProofOnly<[Mention]>,
-  start: Size,
-  end: Size,
-) {
-  proved require start <= end <= text.size and is_outside(mentions, start, end)
-  proved require end == text.size or any mention in mentions { mention.start == end }
-  proved require @has_read_up_to(text, mentions, start)
-  claim @has_read_up_to(text, mentions, end) and @has_same_units_as(old self)
+fn Bill.read_between_mentions(edit self, body: Body, start: Size, end: Size) {
+  proved require start <= end <= body.text.size and body.is_outside(start, end)
+  proved require end == body.text.size or any mention in body.mentions { mention.start == end }
+  proved require @has_read_up_to(body, start)
+  claim @has_read_up_to(body, end) and @has_same_units_as(old self)
   claim if (old self).doubts_a_number() { @doubts_a_number() }
-  claim if (old @descriptions).size > 0 and has_unread_number(text, mentions, start) {
-    @doubts_a_number()
-  }
+  claim if (old @descriptions).size > 0 and body.has_unread_number(start) { @doubts_a_number() }
 
-  unread_number = first_unread_number(text, mentions, start, end)
+  unread_number = first_unread_number(body, start, end)
   for at in start..end {
-    invariant @has_read_up_to(text, mentions, at) and @has_same_units_as(old self)
+    invariant @has_read_up_to(body, at) and @has_same_units_as(old self)
     invariant @descriptions.size >= (old @descriptions).size
     invariant if (old self).doubts_a_number() { @doubts_a_number() }
     invariant if (old @descriptions).size > 0 and unread_number is some(number) and number < at {
       @doubts_a_number()
     }
 
-    if unread_number == at { @doubt_word(:unread_number, text, at) }
-    @read_word(text, start, at, end)
+    if unread_number == at { @doubt_word(:unread_number, body.text, at) }
+    @read_word(body.text, start, at, end)
   }
 }
 
 // Returns the first number between two mentions that nothing reads, unless a full stop or a heading
 // comes before it.
-fn first_unread_number(
-  text: [Word],
-  mentions: ProofOnly<[Mention]>,
-  start: Size,
-  end: Size,
-) -> Size? {
-  proved require start <= end <= text.size and is_outside(mentions, start, end)
-  proved require end == text.size or any mention in mentions { mention.start == end }
-  claim (result is not none) == has_unread_number(text, mentions, start)
+fn first_unread_number(body: Body, start: Size, end: Size) -> Size? {
+  proved require start <= end <= body.text.size and body.is_outside(start, end)
+  proved require end == body.text.size or any mention in body.mentions { mention.start == end }
+  claim (result is not none) == body.has_unread_number(start)
   claim if result is some(at) { start <= at < end }
 
   var read_to = start  // the end of the latest district's name or unknown name
   for at in start..end {
     invariant every word in at..end {
-      (word < read_to) == any first in start..at { other_name_covers(text, mentions, first, word) }
+      (word < read_to) == any first in start..at { body.other_name_covers(first, word) }
     }
 
     invariant every earlier in start..at {
-      not is_stop(text, mentions, start, earlier)
-        and not is_unread_number(text, mentions, start, earlier)
+      not body.is_stop(start, earlier) and not body.is_unread_number(start, earlier)
     }
 
-    if headings.district_at(text, at) is some(name) and name.end <= end {
+    if headings.district_at(body.text, at) is some(name) and name.end <= end {
       if name.is_heading { return none }
       read_to = max(read_to, name.end)
     }
 
-    if unit_name_end(text, at) is some(name_end) and name_end <= end {
+    if unit_name_end(body.text, at) is some(name_end) and name_end <= end {
       read_to = max(read_to, name_end)
     }
 
     if at < read_to { continue }
-    if is_one_of(text, at, ["."]) { return none }
-    if shorthand.is_bare_number(text, at) { return at }
+    if is_one_of(body.text, at, ["."]) { return none }
+    if shorthand.is_bare_number(body.text, at) { return at }
   }
 
   none
 }
 
-// The preamble has no doubts, so this does nothing there.
 fn Bill.doubt_word(edit self, kind: DoubtKind, text: [Word], at: Size) {
   claim @labels() == (old self).labels() and @has_same_units_as(old self)
   claim @has_only_known_names() == (old self).has_only_known_names()
@@ -252,7 +239,7 @@ fn Bill.doubt_word(edit self, kind: DoubtKind, text: [Word], at: Size) {
     @doubts_a_number()
   }
 
-  if edit @descriptions.last() is some(open) { open.add_doubt(kind, quote(text[at..at + 1])) }
+  @open().add_doubt(kind, quote(text[at..at + 1]))
 }
 
 // Reads whatever starts at this word and stops by `end`. The previous mention ends at `start`.

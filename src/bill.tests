@@ -31,7 +31,7 @@ test "each unit goes with the heading before it" {
     """
 
   expect read_bill(sample_catalog(), prose) == Bill {
-    preamble: [:unit(naming("Tract 2", 1))],
+    preamble: [EarlyName { place: :unit(naming("Tract 2", 1).unit), line: 1 }],
     descriptions: [
       Description { district: "1", line: 2, namings: [naming("Tract 1", 2)], mention_count: 1 },
       Description { district: "2", line: 3 },

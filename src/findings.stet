@@ -1,9 +1,10 @@
 // What's wrong with a bill, and what a person should look at because it may have been misread.
 import idmap { Id }
-import ./bill { Bill, Description, Doubt, DoubtKind, EarlyName, has_units }
+import ./bill { Bill, Description, Doubt, DoubtKind, has_units }
 import ./catalog { Catalog, Unit }
 import ./contiguity { Units }
 import ./plan { District, Plan }
+import ./preamble { EarlyName }
 import ./quotes { Quote }
 import ./tally { Tally }
 
@@ -155,12 +156,8 @@ fn doubtful_readings(bill: Bill, catalog: Catalog) -> List<Finding> {
 }
 
 fn ignored_name(catalog: Catalog, name: EarlyName) -> Finding {
-  (spelling, line) = match name {
-    :unit(naming) => (catalog.units.at(naming.unit).name, naming.line)
-    :tract(quote) => (quote.text, quote.line)
-  }
-
-  at_line(:error, line, "{spelling} comes before any district's heading, so it's ignored here")
+  spelling = catalog.spelling(name.place)
+  at_line(:error, name.line, "{spelling} comes before any district's heading, so it's ignored here")
 }
 
 fn repeated_heading(description: Description, first_line: Size) -> Finding {

@@ -13,7 +13,7 @@ pub fn Item.last_value(self) -> BlockNumber { @last?.value else @first.value }
 
 // `end` is the first word after the list.
 pub data BlockList { items: List<Item>, end: Size }
-pub data TractList { items: List<TractItem>, end: Size }
+pub data TractList { items: List<TractItem>, start: Size, end: Size }
 
 // `name` is "Tract" and the item as it's written.
 pub data TractItem { name: Text, line: Size }
@@ -46,15 +46,35 @@ pub fn lone_number(text: [Word]) -> BlockNumber? {
   if at + 1 == text.size { block_numbers.parse(text[at].spelling()) } else { none }
 }
 
-// Returns the list, such as "Tracts 11, 12.01 and 13", that starts at this word.
-pub fn tract_list_at(text: [Word], start: Size) -> TractList? {
+// Returns every list such as "Tracts 11, 12.01 and 13", from this word on.
+pub fn tract_lists(text: [Word], start: Size) -> List<TractList> {
+  claim every j, list in result {
+    start <= list.start < list.end <= text.size
+      and is_one_of(text, list.start, ["tracts"])
+      and every i in 0..j { result[i].end <= list.start }
+  }
+
+  var found = List<TractList>(), at = start
+  while at < text.size {
+    if tract_list_at(text, at) is some(list) {
+      at = list.end
+      found.push(list)
+    } else {
+      at += 1
+    }
+  }
+
+  found
+}
+
+fn tract_list_at(text: [Word], start: Size) -> TractList? {
   claim if result is some(list) {
-    start < list.end <= text.size and is_one_of(text, start, ["tracts"])
+    list.start == start and start < list.end <= text.size and is_one_of(text, start, ["tracts"])
   }
 
   if not is_one_of(text, start, ["tracts"]) { return none }
 
-  var list = TractList { items: [], end: start }, next: Size? = start + 1
+  var list = TractList { items: [], start, end: start }, next: Size? = start + 1
   while next is some(at) and words.census_number_at(text, at) is some((written, end)) {
     list.items.push(TractItem { name: "Tract {written}", line: text[at].line })
     list.end = end

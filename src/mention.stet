@@ -13,8 +13,7 @@ pub data Mention {
   lists_blocks: Bool = false,  // whether a block list or an exception was read
   unknown_names: List<Quote> = [],
   backward_ranges: List<Quote> = [],
-  trailing_of: Quote? = none,      // as in "Tract 11, Block 1000 of Tract 12"
-  early_tracts: List<Quote> = [],  // those before the first heading, which name nothing
+  trailing_of: Quote? = none,  // as in "Tract 11, Block 1000 of Tract 12"
   remainder: Remainder? = none,
 } where start < end
 

@@ -1,7 +1,6 @@
 // Finds a bill's mentions, and works out which units each stands for.
 import idmap { Id }
 import ./catalog { Catalog, Tract, Unit }
-import ./headings
 import ./list_reader { TractList, block_words, tract_marks }
 import ./mention { Mention, Remainder, are_in_order }
 import ./name_search { Name }
@@ -48,51 +47,49 @@ spec fn has_a_source(mention: Mention, catalog: Catalog, text: [Word], names: [N
   }
 }
 
-pub fn find(catalog: Catalog, text: [Word], names: [Name]) -> List<Mention> {
-  proved require name_search.are_in_order(names, text.size)
-  claim are_in_order(result, text.size)
+// Returns the mentions from the word `start` on, which is the first after the first heading.
+pub fn find(catalog: Catalog, text: [Word], names: [Name], start: Size) -> List<Mention> {
+  proved require name_search.are_in_order(names, text.size) and start <= text.size
+  claim are_in_order(result, text.size) and every mention in result { start <= mention.start }
 
   // No name is lost, and nothing else is read but a tract list and a remainder's opening words.
   claim every name in names {
-    any mention in result { accounts_for(mention, catalog, name) }
+    name.start < start or any mention in result { accounts_for(mention, catalog, name) }
   }
 
   claim every mention in result { has_a_source(mention, catalog, text, names) }
-  claim if preamble_size(text, names) returns size { remainders.are_filled(catalog, result, size) }
+  claim remainders.are_filled(catalog, result)
 
-  body_start = preamble_size(text, names)
-  var found = List<Mention>(), at: Size = 0
+  var found = List<Mention>(), at = start
   for index, name in names {
-    invariant are_in_order(found, at) and at <= text.size
+    invariant are_in_order(found, at) and start <= at <= text.size
+    invariant every mention in found { start <= mention.start }
     invariant every done in names[..index] {
-      any mention in found { accounts_for(mention, catalog, done) }
+      done.start < start or any mention in found { accounts_for(mention, catalog, done) }
     }
 
     invariant every mention in found { has_a_source(mention, catalog, text, names) }
     invariant every next in names[index..] {
-      next.start >= at or (found.last() is some(last) and accounts_for(last, catalog, next))
+      next.start < start
+        or next.start >= at
+        or (found.last() is some(last) and accounts_for(last, catalog, next))
     }
 
-    if name.start < at { continue }  // It's an item of the last list.
+    if name.start < at { continue }  // It's in the preamble, or is an item of the last list.
 
-    found.append(tract_lists(catalog, text[..name.start], at, body_start))
-    mention = if name.start < body_start {
-      in_full(catalog, text, name)
-    } else {
-      read_name(catalog, text, found.last()?.end else 0, name, names[index + 1..])
-    }
-
+    found.append(read_tract_lists(catalog, text[..name.start], at))
+    mention = read_name(catalog, text, found.last()?.end else start, name, names[index + 1..])
     at = mention.end
     found.push(mention)
   }
 
-  found.append(tract_lists(catalog, text, at, body_start))
-  remainders.fill(catalog, edit found, body_start)
+  found.append(read_tract_lists(catalog, text, at))
+  remainders.fill(catalog, edit found)
   found
 }
 
 // Reads every tract list from this word on, where there's no name from the catalog.
-fn tract_lists(catalog: Catalog, text: [Word], start: Size, body_start: Size) -> List<Mention> {
+fn read_tract_lists(catalog: Catalog, text: [Word], start: Size) -> List<Mention> {
   claim are_in_order(result, text.size)
   claim every mention in result {
     start <= mention.start
@@ -100,34 +97,13 @@ fn tract_lists(catalog: Catalog, text: [Word], start: Size, body_start: Size) ->
       and mention.remainder is none
   }
 
-  var found = List<Mention>(), at = start
-  while at < text.size {
-    invariant start <= at and are_in_order(found, min(at, text.size))
-
-    // An early list stops at the first heading, so that it can't take "District" for a suffix.
-    is_early = at < body_start
-    room = if is_early { text.first_items(body_start) } else { text }
-    if list_reader.tract_list_at(room, at) is some(list) {
-      found.push(
-        if is_early {
-          early_tract_list(catalog, at, list)
-        } else {
-          read_tract_list(catalog, at, list)
-        }
-      )
-      at = list.end
-    } else {
-      at += 1
-    }
-  }
-
-  found
+  list_reader.tract_lists(text, start).map(list => read_tract_list(catalog, list))
 }
 
-fn read_tract_list(catalog: Catalog, start: Size, list: TractList) -> Mention {
-  claim result.start == start and result.end == list.end and result.remainder is none
+fn read_tract_list(catalog: Catalog, list: TractList) -> Mention {
+  claim result.start == list.start and result.end == list.end and result.remainder is none
 
-  var mention = Mention { start, end: list.end }
+  var mention = Mention { start: list.start, end: list.end }
   for item in list.items {
     line = item.line
     match catalog.find_place(item.name) {
@@ -139,15 +115,6 @@ fn read_tract_list(catalog: Catalog, start: Size, list: TractList) -> Mention {
   }
 
   mention
-}
-
-// Before the first heading, a list only says which of the catalog's tracts it mentions.
-fn early_tract_list(catalog: Catalog, start: Size, list: TractList) -> Mention {
-  early_tracts = list.items.filter_map(item => {
-    Quote { text: catalog.spelling(try catalog.find_place(item.name)), line: item.line }
-  })
-
-  Mention { start, end: list.end, early_tracts }
 }
 
 // The previous mention ends at `free_from`, and `later` has the names that come after this one. A
@@ -178,7 +145,11 @@ fn read_name(
   if with_block_lists(catalog, text, name, later) is some(mention) { return mention }
 
   match name.place {
-    :unit(_) => in_full(catalog, text, name)
+    :unit(unit) => Mention {
+      start: name.start,
+      end: name.end,
+      namings: [Naming { unit, line: text[name.start].line }],
+    }
     :tract(tract) => whole_or_remainder(catalog, text, free_from, name, tract)
   }
 }
@@ -251,38 +222,4 @@ fn is_block_of(tract: Tract, name: Name, item: [Word]) -> Bool {
   name.place is :unit(unit)
     and list_reader.lone_number(item) is some(number)
     and tract.blocks.get(number) == unit
-}
-
-// Only a unit's own name names anything here.
-fn in_full(catalog: Catalog, text: [Word], name: Name) -> Mention {
-  (start, end, line) = (name.start, name.end, text[name.start].line)
-  match name.place {
-    :unit(unit) => Mention { start, end, namings: [Naming { unit, line }] }
-    :tract(tract) => Mention {
-      start,
-      end,
-      early_tracts: [Quote { text: catalog.tracts.at(tract).name, line }],
-    }
-  }
-}
-
-// Returns how many words come before the first heading.
-fn preamble_size(text: [Word], names: [Name]) -> Size {
-  var start: Size = 0
-  for name in names {
-    if first_heading(text, start, name.start) is some(at) { return at }
-    start = name.end
-  }
-
-  first_heading(text, start, text.size) else text.size
-}
-
-fn first_heading(text: [Word], start: Size, end: Size) -> Size? {
-  for at in start..end {
-    if headings.district_at(text, at) is some(name) and name.is_heading and name.end <= end {
-      return at
-    }
-  }
-
-  none
 }

@@ -1,52 +1,36 @@
-// What it means to read a bill correctly, given its words and the mentions among them.
+// What it means to read a bill's descriptions correctly, given its words and their mentions.
 part of bill
 
-// Whether the bill has a description for each heading, each mention is under the heading before it,
-// and no unknown name, unread number or name before the first heading was passed over.
-spec fn Bill.is_reading_of(self, text: [Word], mentions: [Mention]) -> Bool {
-  @has_read_up_to(text, mentions, text.size)
-    and @has_placed(text, mentions, mentions.size)
-    and @has_caught_numbers(text, mentions, mentions.size)
-    and @has_caught_early_names(text, mentions, mentions.size)
+// Whether there's a description for each heading, each mention is under the heading before it, and
+// no unknown name or unread number was passed over.
+spec fn Bill.is_reading_of(self, body: Body) -> Bool {
+  @has_read_up_to(body, body.text.size)
+    and @has_placed(body, body.mentions.size)
+    and @has_caught_numbers(body, body.mentions.size)
+    and every mention in body.mentions { body.labels_before(mention.start).size > 0 }
 }
 
-spec fn Bill.has_read_up_to(self, text: [Word], mentions: [Mention], end: Size) -> Bool {
-  @labels() == labels_before(text, mentions, end)
-    and @has_only_known_names() == every at in 0..end { not is_unknown_name_at(text, mentions, at) }
+spec fn Bill.has_read_up_to(self, body: Body, end: Size) -> Bool {
+  @labels() == body.labels_before(end)
+    and @has_only_known_names() == every at in body.start..end { not body.is_unknown_name_at(at) }
 }
 
-// Whether the bill has just the first `count` mentions, each under the latest label before it. The
-// preamble's label is none.
-spec fn Bill.has_placed(self, text: [Word], mentions: [Mention], count: Size) -> Bool {
-  every label: Text? {
+// Whether the descriptions have just the first `count` mentions, each under the latest label before
+// it.
+spec fn Bill.has_placed(self, body: Body, count: Size) -> Bool {
+  every label: Text {
     every unit: Id<Unit> {
-      @has_under(label, unit) == any mention in mentions.first_items(count) {
-        lists(mention.namings, unit)
-          and labels_before(text, mentions, mention.start).last() == label
+      describes(@descriptions, label, unit) == any mention in body.mentions.first_items(count) {
+        lists(mention.namings, unit) and body.labels_before(mention.start).last() == label
       }
     }
   }
 }
 
-// Whether the bill doubts a number if one of the first `count` mentions is in a description, and
-// has an unread number after it.
-spec fn Bill.has_caught_numbers(self, text: [Word], mentions: [Mention], count: Size) -> Bool {
-  @doubts_a_number() or every mention in mentions.first_items(count) {
-    labels_before(text, mentions, mention.end).size == 0
-      or not has_unread_number(text, mentions, mention.end)
-  }
-}
-
-// Whether the preamble has a name just if one of the first `count` mentions is an early one.
-spec fn Bill.has_caught_early_names(self, text: [Word], mentions: [Mention], count: Size) -> Bool {
-  (@preamble.size > 0)
-    == any mention in mentions.first_items(count) { is_early(text, mentions, mention) }
-}
-
-// Whether the mention names a unit or a tract, and has no heading before it.
-spec fn is_early(text: [Word], mentions: [Mention], mention: Mention) -> Bool {
-  labels_before(text, mentions, mention.start).size == 0
-    and (mention.namings.size > 0 or mention.early_tracts.size > 0)
+// Whether a number is doubted if one of the first `count` mentions has an unread number after it.
+spec fn Bill.has_caught_numbers(self, body: Body, count: Size) -> Bool {
+  @doubts_a_number()
+    or every mention in body.mentions.first_items(count) { not body.has_unread_number(mention.end) }
 }
 
 spec fn Bill.doubts_a_number(self) -> Bool {
@@ -56,102 +40,103 @@ spec fn Bill.doubts_a_number(self) -> Bool {
 }
 
 spec fn Bill.has_same_units_as(self, other: Bill) -> Bool {
-  @preamble == other.preamble and every label: Text? {
-    every unit: Id<Unit> { @has_under(label, unit) == other.has_under(label, unit) }
+  every label: Text {
+    every unit: Id<Unit> {
+      describes(@descriptions, label, unit) == describes(other.descriptions, label, unit)
+    }
   }
 }
 
 spec fn Bill.labels(self) -> [Text] { @descriptions.map(description => description.district) }
 
-spec fn Bill.has_under(self, label: Text?, unit: Id<Unit>) -> Bool {
-  if label is some(district) {
-    describes(@descriptions, district, unit)
-  } else {
-    any name in @preamble { name is :unit(naming) and naming.unit == unit }
-  }
+// Whether the body starts with a heading, unless it's empty, and no mention comes before that.
+spec fn Body.starts_with_heading(self) -> Bool {
+  @is_outside(0, @start) and (@start == @text.size or @heading_at(@start) is not none)
 }
 
-spec fn is_outside(mentions: [Mention], start: Int, end: Int) -> Bool {
-  every mention in mentions { mention.end <= start or end <= mention.start }
+spec fn Body.is_outside(self, start: Int, end: Int) -> Bool {
+  every mention in @mentions { mention.end <= start or end <= mention.start }
 }
 
 // The label of the heading that starts at this word, if one does and has no word of a mention.
-spec fn heading_at(text: [Word], mentions: [Mention], at: Size) -> Text? {
-  if not is_outside(mentions, at, at + 1) { return none }
-  district = try headings.district_at(text, at)
-  if district.is_heading and is_outside(mentions, at, district.end) { district.label } else { none }
+spec fn Body.heading_at(self, at: Size) -> Text? {
+  if not @is_outside(at, at + 1) { return none }
+  district = try headings.district_at(@text, at)
+  if district.is_heading and @is_outside(at, district.end) { district.label } else { none }
 }
 
 // The labels of all the headings that start before this word.
-spec fn labels_before(text: [Word], mentions: [Mention], at: Size) -> [Text] {
-  if at == 0 { return [] }
-  earlier = labels_before(text, mentions, at - 1)
-  if heading_at(text, mentions, at - 1) is some(label) { earlier + [label] } else { earlier }
+spec fn Body.labels_before(self, at: Size) -> [Text] {
+  if at <= @start { return [] }
+  earlier = @labels_before(at - 1)
+  if @heading_at(at - 1) is some(label) { earlier + [label] } else { earlier }
 }
 
 // Whether a description has something like "Tract 99" at this word, with no word of a mention,
 // or a list that starts here and has an unknown item.
-spec fn is_unknown_name_at(text: [Word], mentions: [Mention], at: Size) -> Bool {
-  labels_before(text, mentions, at).size > 0
-    and if is_outside(mentions, at, at + 1) {
-      unit_name_end(text, at) is some(end) and is_outside(mentions, at, end)
-    } else {
-      any mention in mentions { mention.start == at and mention.unknown_names.size > 0 }
-    }
+spec fn Body.is_unknown_name_at(self, at: Size) -> Bool {
+  if @is_outside(at, at + 1) {
+    unit_name_end(@text, at) is some(end) and @is_outside(at, end)
+  } else {
+    any mention in @mentions { mention.start == at and mention.unknown_names.size > 0 }
+  }
 }
 
 // Whether there's an unread number from `start` on, before the next mention, full stop or heading.
-spec fn has_unread_number(text: [Word], mentions: [Mention], start: Size) -> Bool {
-  any at in start..text.size {
-    is_outside(mentions, start, at + 1)
-      and is_unread_number(text, mentions, start, at)
-      and every earlier in start..at { not is_stop(text, mentions, start, earlier) }
+spec fn Body.has_unread_number(self, start: Size) -> Bool {
+  any at in start..@text.size {
+    @is_outside(start, at + 1)
+      and @is_unread_number(start, at)
+      and every earlier in start..at { not @is_stop(start, earlier) }
   }
 }
 
-spec fn is_unread_number(text: [Word], mentions: [Mention], start: Size, at: Size) -> Bool {
-  text.get(at) is some(word)
+spec fn Body.is_unread_number(self, start: Size, at: Size) -> Bool {
+  @text.get(at) is some(word)
     and word.key().get(0) is some('0'..='9')
-    and not is_in_other_name(text, mentions, start, at)
-    and not is_one_of(text, at - 1, ["section"])
-    and not (is_one_of(text, at - 1, ["("]) and is_one_of(text, at + 1, [")"]))
+    and not @is_in_other_name(start, at)
+    and not is_one_of(@text, at - 1, ["section"])
+    and not (is_one_of(@text, at - 1, ["("]) and is_one_of(@text, at + 1, [")"]))
 }
 
-spec fn is_stop(text: [Word], mentions: [Mention], start: Size, at: Size) -> Bool {
-  heading_at(text, mentions, at) is not none
-    or (is_one_of(text, at, ["."]) and not is_in_other_name(text, mentions, start, at))
+spec fn Body.is_stop(self, start: Size, at: Size) -> Bool {
+  @heading_at(at) is not none or (is_one_of(@text, at, ["."]) and not @is_in_other_name(start, at))
 }
 
 // Whether this word is in a district's name or an unknown one, which starts at `start` or later.
-spec fn is_in_other_name(text: [Word], mentions: [Mention], start: Size, at: Size) -> Bool {
-  any first in start..at + 1 { other_name_covers(text, mentions, first, at) }
+spec fn Body.is_in_other_name(self, start: Size, at: Size) -> Bool {
+  any first in start..at + 1 { @other_name_covers(first, at) }
 }
 
-spec fn other_name_covers(text: [Word], mentions: [Mention], first: Size, at: Size) -> Bool {
-  (headings.district_at(text, first) is some(district)
+spec fn Body.other_name_covers(self, first: Size, at: Size) -> Bool {
+  (headings.district_at(@text, first) is some(district)
       and at < district.end
-      and is_outside(mentions, first, district.end))
-    or (unit_name_end(text, first) is some(end) and at < end and is_outside(mentions, first, end))
+      and @is_outside(first, district.end))
+    or (unit_name_end(@text, first) is some(end) and at < end and @is_outside(first, end))
 }
 
 // A bill with an unread number in a description doesn't pass.
-pub proof fn unread_number_fails(bill: Bill, text: [Word], mentions: [Mention], mention: Mention) {
-  require bill.is_reading_of(text, mentions), mentions.has(mention)
-  claim if labels_before(text, mentions, mention.end).size > 0
-      and has_unread_number(text, mentions, mention.end) {
-    bill.may_be_misread()
-  }
+pub proof fn unread_number_fails(bill: Bill, body: Body, mention: Mention) {
+  require bill.is_reading_of(body), body.mentions.has(mention)
+  claim if body.has_unread_number(mention.end) { bill.may_be_misread() }
 }
 
 // Nor does a bill that names a unit or a tract before its first heading.
-pub proof fn early_name_fails(bill: Bill, text: [Word], mentions: [Mention], mention: Mention) {
-  require bill.is_reading_of(text, mentions), mentions.has(mention)
-  claim if is_early(text, mentions, mention) { bill.may_be_misread() }
+pub proof fn early_name_fails(
+  bill: Bill,
+  opening: Preamble,
+  text: [Word],
+  names: [Name],
+  name: Name,
+) {
+  require opening.is_reading_of(text, names), bill.preamble == opening.names, names.has(name)
+  require name.end <= text.size
+  claim if name.start < opening.heading_end { bill.may_be_misread() }
 }
 
-proof fn no_heading_in_mention(text: [Word], mentions: [Mention], mention: Mention, at: Size) {
-  require mentions.has(mention), mention.start <= at <= mention.end
-  claim labels_before(text, mentions, at) == labels_before(text, mentions, mention.start)
+proof fn no_heading_in_mention(body: Body, mention: Mention, at: Size) {
+  require body.mentions.has(mention), mention.start <= at <= mention.end
+  claim body.labels_before(at) == body.labels_before(mention.start)
 
-  if at > mention.start { no_heading_in_mention(text, mentions, mention, at - 1) }
+  if at > mention.start { no_heading_in_mention(body, mention, at - 1) }
 }

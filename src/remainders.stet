@@ -5,21 +5,18 @@ import ./mention { Mention }
 import ./naming { Naming, lists }
 import ./selection
 
-// Whether a description names the unit, other than by a remainder.
-spec fn is_given(found: [Mention], body_start: Size, unit: Id<Unit>) -> Bool {
-  any mention in found {
-    mention.start >= body_start and mention.remainder is none and lists(mention.namings, unit)
-  }
+// Whether a mention names the unit, other than by a remainder.
+spec fn is_given(found: [Mention], unit: Id<Unit>) -> Bool {
+  any mention in found { mention.remainder is none and lists(mention.namings, unit) }
 }
 
 // Whether each remainder names just those of its tract's blocks that aren't given elsewhere.
-pub spec fn are_filled(catalog: Catalog, found: [Mention], body_start: Size) -> Bool {
+pub spec fn are_filled(catalog: Catalog, found: [Mention]) -> Bool {
   every mention in found {
     if mention.remainder is some(remainder) {
       catalog.tracts.has(remainder.tract) and every unit: Id<Unit> {
         lists(mention.namings, unit)
-          == (catalog.tracts.at(remainder.tract).has_unit(unit)
-            and not is_given(found, body_start, unit))
+          == (catalog.tracts.at(remainder.tract).has_unit(unit) and not is_given(found, unit))
       }
     }
   }
@@ -27,28 +24,22 @@ pub spec fn are_filled(catalog: Catalog, found: [Mention], body_start: Size) -> 
 
 // A remainder never puts a block in dispute with a district that names it, and leaves no block of
 // its tract without a district.
-pub proof fn splits_cleanly(
-  catalog: Catalog,
-  found: [Mention],
-  body_start: Size,
-  rest: Mention,
-  unit: Id<Unit>,
-) {
-  require are_filled(catalog, found, body_start), found.has(rest), rest.start >= body_start
+pub proof fn splits_cleanly(catalog: Catalog, found: [Mention], rest: Mention, unit: Id<Unit>) {
+  require are_filled(catalog, found), found.has(rest)
   claim if rest.remainder is not none and lists(rest.namings, unit) {
     every other in found {
-      other.start < body_start or other.remainder is not none or not lists(other.namings, unit)
+      other.remainder is not none or not lists(other.namings, unit)
     }
   }
 
   claim if rest.remainder is some(remainder) and catalog.tracts.at(remainder.tract).has_unit(unit) {
-    any mention in found { mention.start >= body_start and lists(mention.namings, unit) }
+    any mention in found { lists(mention.namings, unit) }
   }
 }
 
-// Gives each remainder its leftover blocks. The descriptions start at the word `body_start`.
-pub fn fill(catalog: Catalog, edit found: [Mention], body_start: Size) {
-  claim are_filled(catalog, found, body_start)
+// Gives each remainder its leftover blocks.
+pub fn fill(catalog: Catalog, edit found: [Mention]) {
+  claim are_filled(catalog, found)
 
   // Nothing changes but the remainders' blocks.
   claim every at, was in old found {
@@ -59,7 +50,7 @@ pub fn fill(catalog: Catalog, edit found: [Mention], body_start: Size) {
   if found.all(mention => mention.remainder is none) { return }
 
   // No remainder takes from another, so two districts that ask for the same one both claim it.
-  given = given_units(found, body_start)
+  given = given_units(found)
   for edit mention in found {
     if mention.remainder is some(remainder) {
       mention.namings = leftovers(catalog.tracts.at(remainder.tract), remainder.name.line, given)
@@ -67,14 +58,12 @@ pub fn fill(catalog: Catalog, edit found: [Mention], body_start: Size) {
   }
 }
 
-fn given_units(found: [Mention], body_start: Size) -> Set<Id<Unit>> {
-  claim every unit: Id<Unit> { result.has(unit) == is_given(found, body_start, unit) }
+fn given_units(found: [Mention]) -> Set<Id<Unit>> {
+  claim every unit: Id<Unit> { result.has(unit) == is_given(found, unit) }
 
   var given = Set<Id<Unit>>()
   for mention in found {
-    if mention.start >= body_start and mention.remainder is none {
-      given.extend(mention.namings.map(naming => naming.unit))
-    }
+    if mention.remainder is none { given.extend(mention.namings.map(naming => naming.unit)) }
   }
 
   given
