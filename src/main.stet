@@ -5,6 +5,7 @@ import cli
 import io
 import system
 import ./bill { Bill }
+import ./bill_reader
 import ./catalog { Catalog }
 import ./catalog_files { BadLine }
 import ./report { Report }
@@ -43,10 +44,10 @@ fn load_catalog(options: Options) -> Catalog {
 }
 
 fn load_bill(options: Options, catalog: Catalog) -> Bill {
-  claim if succeeds { bill.read_bill(catalog: catalog) returned result }
+  claim if succeeds { bill_reader.read_bill(catalog: catalog) returned result }
 
   prose = read_text(options.bill)
-  parsed = bill.read_bill(catalog, prose) catch _ {
+  parsed = bill_reader.read_bill(catalog, prose) catch _ {
     fail BadInput { message: "{options.catalog.path()}: a name is too long to search for" }
   }
 

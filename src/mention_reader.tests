@@ -1,4 +1,5 @@
 import ./bill { Bill }
+import ./bill_reader
 import ./catalog_files
 
 // The rows are out of order, and the blocks' own names have several forms.
@@ -20,7 +21,7 @@ const sample_catalog = """
   """
 
 fn bill_of(prose: Str) -> Bill {
-  bill.read_bill(catalog_files.read_catalog(sample_catalog), prose)
+  bill_reader.read_bill(catalog_files.read_catalog(sample_catalog), prose)
 }
 
 // Shows a block of Tract 12 by its number, and any other unit by its name.
@@ -296,7 +297,7 @@ test "nor are other words, or those of a catalog's name" {
 
   catalog = catalog_files.read_catalog("name,population\nAsh,1\nNorth Part,1\nPart of Elm,1\nElm,1")
   prose = "District 1: North Part of Ash, and Part of Elm"
-  expect bill.read_bill(catalog, prose).descriptions[0].doubts.is_empty()
+  expect bill_reader.read_bill(catalog, prose).descriptions[0].doubts.is_empty()
 }
 
 test "part of an empty remainder is doubtful twice, in the order of the text" {

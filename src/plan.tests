@@ -1,9 +1,9 @@
-import ./bill
+import ./bill_reader
 import ./catalog_files
 
 fn plan_of(prose: Str) -> Plan {
   catalog = catalog_files.read_catalog("name,population\nAsh,1\nElm,10\nFir,100\nOak,1000")
-  Plan.of(catalog, bill.read_bill(catalog, prose).descriptions)
+  Plan.of(catalog, bill_reader.read_bill(catalog, prose).descriptions)
 }
 
 fn Plan.populations(self) -> List<Int> { @districts.by_id.ids().map(id => Int(@population_of(id))) }

@@ -1,26 +1,27 @@
 // What it means to read a bill's descriptions correctly, given its words and their mentions.
-part of bill
+part of bill_reader
 
 // Whether there's a description for each heading, each mention is under the heading before it, and
 // no unknown name or unread number was passed over.
-spec fn Bill.is_reading_of(self, body: Body) -> Bool {
-  @has_read_up_to(body, body.text.size)
-    and @has_placed(body, body.mentions.size)
-    and @has_caught_numbers(body, body.mentions.size)
+spec fn is_reading_of(found: [Description], body: Body) -> Bool {
+  has_read_up_to(found, body, body.text.size)
+    and has_placed(found, body, body.mentions.size)
+    and has_caught_numbers(found, body, body.mentions.size)
     and every mention in body.mentions { body.labels_before(mention.start).size > 0 }
 }
 
-spec fn Bill.has_read_up_to(self, body: Body, end: Size) -> Bool {
-  @labels() == body.labels_before(end)
-    and @has_only_known_names() == every at in body.start..end { not body.is_unknown_name_at(at) }
+spec fn has_read_up_to(found: [Description], body: Body, end: Size) -> Bool {
+  labels(found) == body.labels_before(end)
+    and has_no_unknown_name(found)
+      == every at in body.start..end { not body.is_unknown_name_at(at) }
 }
 
 // Whether the descriptions have just the first `count` mentions, each under the latest label before
 // it.
-spec fn Bill.has_placed(self, body: Body, count: Size) -> Bool {
+spec fn has_placed(found: [Description], body: Body, count: Size) -> Bool {
   every label: Text {
     every unit: Id<Unit> {
-      describes(@descriptions, label, unit) == any mention in body.mentions.first_items(count) {
+      describes(found, label, unit) == any mention in body.mentions.first_items(count) {
         lists(mention.namings, unit) and body.labels_before(mention.start).last() == label
       }
     }
@@ -28,26 +29,26 @@ spec fn Bill.has_placed(self, body: Body, count: Size) -> Bool {
 }
 
 // Whether a number is doubted if one of the first `count` mentions has an unread number after it.
-spec fn Bill.has_caught_numbers(self, body: Body, count: Size) -> Bool {
-  @doubts_a_number()
+spec fn has_caught_numbers(found: [Description], body: Body, count: Size) -> Bool {
+  doubts_a_number(found)
     or every mention in body.mentions.first_items(count) { not body.has_unread_number(mention.end) }
 }
 
-spec fn Bill.doubts_a_number(self) -> Bool {
-  any description in @descriptions {
+spec fn doubts_a_number(found: [Description]) -> Bool {
+  any description in found {
     any doubt in description.doubts { doubt.kind == :unread_number }
   }
 }
 
-spec fn Bill.has_same_units_as(self, other: Bill) -> Bool {
+spec fn have_same_units(found: [Description], other: [Description]) -> Bool {
   every label: Text {
     every unit: Id<Unit> {
-      describes(@descriptions, label, unit) == describes(other.descriptions, label, unit)
+      describes(found, label, unit) == describes(other, label, unit)
     }
   }
 }
 
-spec fn Bill.labels(self) -> [Text] { @descriptions.map(description => description.district) }
+spec fn labels(found: [Description]) -> [Text] { found.map(description => description.district) }
 
 // Whether the body starts with a heading, unless it's empty, and no mention comes before that.
 spec fn Body.starts_with_heading(self) -> Bool {
@@ -117,7 +118,7 @@ spec fn Body.other_name_covers(self, first: Size, at: Size) -> Bool {
 
 // A bill with an unread number in a description doesn't pass.
 pub proof fn unread_number_fails(bill: Bill, body: Body, mention: Mention) {
-  require bill.is_reading_of(body), body.mentions.has(mention)
+  require is_reading_of(bill.descriptions, body), body.mentions.has(mention)
   claim if body.has_unread_number(mention.end) { bill.may_be_misread() }
 }
 

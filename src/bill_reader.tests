@@ -1,4 +1,7 @@
+import ./bill { Doubt }
 import ./catalog_files
+import ./naming { Naming }
+import ./preamble { EarlyName }
 import ./review
 
 fn sample_catalog() -> Catalog {
