@@ -4,6 +4,7 @@ part reading_rules
 import idmap { Id }
 import ./bill { Bill, Description, DoubtKind, describes, has_no_unknown_name }
 import ./catalog { Catalog, Unit }
+import ./gap_words { Phrase }
 import ./headings
 import ./mention { Mention, are_in_order }
 import ./mention_reader
@@ -50,10 +51,10 @@ fn read_body(body: Body) -> List<Description> {
     invariant has_read_up_to(found, body, at) and has_placed(found, body, index)
     invariant has_caught_numbers(found, body, max(index - 1, 0))
 
-    read_between_mentions(edit found, body, at, mention.start)
+    read_gap(edit found, body, at, mention.start)
     if not mention.lists_blocks
         and shorthand.part_opening(body.text[..mention.start], at) is some(start) {
-      doubt_word(edit found, :part_of, body.text, start)
+      doubt_word(edit found, :part_of, body.text[start])
     }
 
     add_mention(edit found, mention)
@@ -61,7 +62,7 @@ fn read_body(body: Body) -> List<Description> {
     at = mention.end
   }
 
-  read_between_mentions(edit found, body, at, body.text.size)
+  read_gap(edit found, body, at, body.text.size)
   found
 }
 
@@ -90,120 +91,107 @@ fn add_mention(edit found: List<Description>, mention: Mention) {
   }
 }
 
-// Reads words that are part of no mention, so a unit called Water District 3 is no heading.
-fn read_between_mentions(edit found: List<Description>, body: Body, start: Size, end: Size) {
-  proved require start <= end <= body.text.size and body.is_outside(start, end)
+// Reads the words between two mentions, so a unit called Water District 3 is no heading.
+fn read_gap(edit found: List<Description>, body: Body, start: Size, end: Size) {
+  proved require body.start <= start <= end <= body.text.size and body.is_outside(start, end)
   proved require end == body.text.size or any mention in body.mentions { mention.start == end }
   proved require has_read_up_to(found, body, start)
+  proved require found.size > 0 or start == end or body.heading_at(start) is not none
   claim has_read_up_to(found, body, end) and have_same_units(found, old found)
-  claim if doubts_a_number(old found) { doubts_a_number(found) }
-  claim if (old found).size > 0 and body.has_unread_number(start) { doubts_a_number(found) }
+  claim if (old found).size > 0 or start < end { found.size > 0 }
+  claim if doubts_a_number(old found) or body.has_unread_number(start) { doubts_a_number(found) }
 
-  unread_number = first_unread_number(body, start, end)
+  text = body.text
+  var phrase_end = start
+  var is_after_mention = true  // with no full stop, heading or unread number since
   for at in start..end {
     invariant has_read_up_to(found, body, at) and have_same_units(found, old found)
-    invariant found.size >= (old found).size
-    invariant if doubts_a_number(old found) { doubts_a_number(found) }
-    invariant if (old found).size > 0 and unread_number is some(number) and number < at {
-      doubts_a_number(found)
-    }
-
-    if unread_number == at { doubt_word(edit found, :unread_number, body.text, at) }
-    read_word(edit found, body.text, start, at, end)
-  }
-}
-
-// Returns the first number between two mentions that nothing reads, unless a full stop or a heading
-// comes before it.
-fn first_unread_number(body: Body, start: Size, end: Size) -> Size? {
-  proved require start <= end <= body.text.size and body.is_outside(start, end)
-  proved require end == body.text.size or any mention in body.mentions { mention.start == end }
-  claim (result is not none) == body.has_unread_number(start)
-  claim if result is some(at) { start <= at < end }
-
-  var read_to = start  // the end of the latest district's name or unknown name
-  for at in start..end {
+    invariant found.size > 0 or (at == start and (old found).size == 0)
     invariant every word in at..end {
-      (word < read_to) == any first in start..at { body.other_name_covers(first, word) }
+      (word < phrase_end) == any first in start..at { body.other_name_covers(first, word) }
     }
 
-    invariant every earlier in start..at {
-      not body.is_stop(start, earlier) and not body.is_unread_number(start, earlier)
-    }
-
-    if headings.district_at(body.text, at) is some(name) and name.end <= end {
-      if name.is_heading { return none }
-      read_to = max(read_to, name.end)
-    }
-
-    if unit_name_end(body.text, at) is some(name_end) and name_end <= end {
-      read_to = max(read_to, name_end)
-    }
-
-    if at < read_to { continue }
-    if is_one_of(body.text, at, ["."]) { return none }
-    if shorthand.is_bare_number(body.text, at) { return at }
-  }
-
-  none
-}
-
-fn doubt_word(edit found: List<Description>, kind: DoubtKind, text: [Word], at: Size) {
-  claim labels(found) == labels(old found) and have_same_units(found, old found)
-  claim has_no_unknown_name(found) == has_no_unknown_name(old found)
-  claim if doubts_a_number(old found) or (kind == :unread_number and found.size > 0) {
-    doubts_a_number(found)
-  }
-
-  found[found.size - 1].add_doubt(kind, quote(text[at..at + 1]))
-}
-
-// Reads whatever starts at this word and stops by `end`. The previous mention ends at `start`.
-fn read_word(edit found: List<Description>, text: [Word], start: Size, at: Size, end: Size) {
-  claim labels(found)
-    == if headings.district_at(text, at) is some(name) and name.is_heading and name.end <= end {
-      labels(old found) + [name.label]
+    invariant if doubts_a_number(old found) { doubts_a_number(found) }
+    invariant if is_after_mention {
+      every earlier in start..at { not body.is_unread_number(start, earlier) }
     } else {
-      labels(old found)
+      doubts_a_number(found) or not body.has_unread_number(start)
     }
 
-  spec is_unknown_name =
-    (old found).size > 0 and unit_name_end(text, at) is some(name_end) and name_end <= end
-  claim has_no_unknown_name(found) == (has_no_unknown_name(old found) and not is_unknown_name)
+    if gap_words.phrase_at(text, at, end) is some(phrase) {
+      add_phrase(edit found, text, at, phrase, end)
+      phrase_end = max(phrase_end, phrase.end)
+      if phrase.kind is :heading(_) { is_after_mention = false }
+    }
+
+    if at < phrase_end { continue }
+
+    match gap_words.kind_at(text, at) {
+      :full_stop => is_after_mention = false
+      :number => if is_after_mention {
+        doubt_word(edit found, :unread_number, text[at])
+        is_after_mention = false
+      }
+      :district_word => doubt_district(edit found[found.size - 1], text, at)
+      :exclusion => doubt_word(edit found, :exclusion, text[at])
+      :range_word => if at == start { doubt_word(edit found, :range_word, text[at]) }
+      :plain => {}
+    }
+  }
+}
+
+fn add_phrase(
+  edit found: List<Description>,
+  text: [Word],
+  start: Size,
+  phrase: Phrase,
+  gap_end: Size,
+) {
+  proved require found.size > 0 or phrase.kind is :heading(_)
+  claim labels(found)
+    == if phrase.kind is :heading(label) { labels(old found) + [label] } else { labels(old found) }
+  claim has_no_unknown_name(found)
+    == (has_no_unknown_name(old found) and phrase.kind is not :unknown_name)
   claim have_same_units(found, old found)
   claim if doubts_a_number(old found) { doubts_a_number(found) }
 
-  line = text[at].line
-  if headings.district_at(text, at) is some(name) and name.end <= end {
-    if name.is_heading {
-      says_also = headings.says_also(text[name.end..end])
-      found.push(Description { district: name.label, line, says_also })
-    } else if edit found.last() is some(open) {
-      if open.district != name.label {
-        open.add_doubt(:reference, Quote { text: name.label, line })
-      } else if headings.is_qualified(text, at)
-          and headings.heading_like_at(text, at) is some(title) {
-        open.add_doubt(:unread_heading(quote(title)), quote(title))
-      }
+  match phrase.kind {
+    :heading(label) => {
+      says_also = headings.says_also(text[phrase.end..gap_end])
+      found.push(Description { district: label, line: text[start].line, says_also })
     }
-  } else if edit found.last() is some(open) {
-    if unit_name_end(text, at) is some(name_end) and name_end <= end {
-      open.unknown_names.push(quote(text[at..name_end]))
-    } else if headings.heading_like_at(text, at) is some(title) {
-      // An error quotes just the word if it's broken, though a note quotes the whole title.
-      quoted = if text[at].is_broken { text[at..at + 1] } else { title }
-      open.add_doubt(:unread_heading(quote(title)), quote(quoted))
-    } else if is_one_of(text, at, district_words) and not is_in_unknown_name(text, start, at, end) {
-      open.add_doubt(:unread_heading(none), quote(text[at..at + 1]))
-    } else if shorthand.is_exclusion(text, at) {
-      open.add_doubt(:exclusion, quote(text[at..at + 1]))
-    } else if shorthand.starts_range(text, start, at) {
-      open.add_doubt(:range_word, quote(text[at..at + 1]))
-    }
+    :reference(label) => doubt_reference(edit found[found.size - 1], text, start, label)
+    :unknown_name => found[found.size - 1].unknown_names.push(quote(text[start..phrase.end]))
   }
 }
 
-// Whether this is the second word of an unknown name, which lies between `start` and `end`.
-fn is_in_unknown_name(text: [Word], start: Size, at: Size, end: Size) -> Bool {
-  at > start and unit_name_end(text, at - 1) is some(name_end) and name_end <= end
+// A district may refer to its own label, unless a word such as "Second" makes that a title.
+fn doubt_reference(edit open: Description, text: [Word], start: Size, label: Str) {
+  if label != open.district {
+    open.add_doubt(:reference, Quote { text: label, line: text[start].line })
+  } else if headings.is_qualified(text, start)
+      and headings.heading_like_at(text, start) is some(title) {
+    open.add_doubt(:unread_heading(quote(title)), quote(title))
+  }
+}
+
+// Doubts a "district" that has no label, or a word such as "Dist." if it may be in a title.
+fn doubt_district(edit open: Description, text: [Word], at: Size) {
+  word = text[at..at + 1]
+  if headings.heading_like_at(text, at) is some(title) {
+    // An error quotes just the word if it's broken, though a note quotes the whole title.
+    quoted = if text[at].is_broken { word } else { title }
+    open.add_doubt(:unread_heading(quote(title)), quote(quoted))
+  } else if is_one_of(text, at, district_words) {
+    open.add_doubt(:unread_heading(none), quote(word))
+  }
+}
+
+fn doubt_word(edit found: List<Description>, kind: DoubtKind, word: Word) {
+  proved require found.size > 0
+  claim labels(found) == labels(old found) and have_same_units(found, old found)
+  claim has_no_unknown_name(found) == has_no_unknown_name(old found)
+  claim if doubts_a_number(old found) or kind == :unread_number { doubts_a_number(found) }
+
+  found[found.size - 1].add_doubt(kind, quote([word]))
 }

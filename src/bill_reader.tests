@@ -354,17 +354,17 @@ test "a dash with no spaces around it hides no name and no heading" {
   expect districts_in("District 1: Tract 1. {second}") == "1: Tract 1; 2: Tract 2"
 }
 
-table Phrase | text: Str {
-  section    | "Section 2"
-  county     | "Adams County"
-  numbered   | "District 2"
-  lettered   | "District 12-A"
-  roman      | "District IV"
-  tract      | "Tract 1, in part"
-  unknown    | "Tract 9, in part"
-  precinct   | "Voting District 3, in part"
-  park       | "Elm Park"
-  compound   | "Miami-Dade"
+table Wording | text: Str {
+  section     | "Section 2"
+  county      | "Adams County"
+  numbered    | "District 2"
+  lettered    | "District 12-A"
+  roman       | "District IV"
+  tract       | "Tract 1, in part"
+  unknown     | "Tract 9, in part"
+  precinct    | "Voting District 3, in part"
+  park        | "Elm Park"
+  compound    | "Miami-Dade"
 }
 
 table Dash | text: Str {
@@ -374,7 +374,7 @@ table Dash | text: Str {
 }
 
 test "a dash between phrases reads the same with spaces as without" (
-  phrases: List<Phrase>,
+  phrases: List<Wording>,
   dash: Dash,
 ) {
   catalog = catalog_files.read_catalog(

@@ -14,7 +14,7 @@ const titles: List<Text> = [
 ]
 
 // "Dis" is what's left of a broken word that can't be mended, as when a page's footer is inside it.
-const district_spellings: List<Text> = [
+pub const district_spellings: List<Text> = [
   "district", "districts", "subdistrict", "subdistricts", "dist", "dis",
 ]
 

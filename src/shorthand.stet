@@ -4,25 +4,11 @@ import ./words { Word, is_one_of }
 
 // A block list after one of these is an exception. "Not" takes units away too, but starts none.
 pub const exception_words: List<Text> = ["except", "excepting", "excluding"]
-const exclusions: List<Text> = exception_words + ["not"]
+pub const exclusions: List<Text> = exception_words + ["not"]
 
 pub const range_words: List<Text> = ["through", "thru", "to"]
 const part_words: List<Text> = ["part", "parts", "portion", "portions"]
 pub const remainder_words: List<Text> = ["remainder", "balance", "rest"]
-
-pub fn is_exclusion(text: [Word], at: Size) -> Bool { is_one_of(text, at, exclusions) }
-
-// Whether this word makes a range of the name that ends at `name_end`, as in "Tract 1 through".
-pub fn starts_range(text: [Word], name_end: Size, at: Size) -> Bool {
-  at == name_end and is_one_of(text, at, range_words)
-}
-
-// Whether this word is a number that may stand for a unit. Those in "(2)" and "Section 2" don't.
-pub fn is_bare_number(text: [Word], at: Size) -> Bool {
-  text[at].key()[0].is_digit()
-    and not is_one_of(text, at - 1, ["section"])
-    and not (is_one_of(text, at - 1, ["("]) and is_one_of(text, at + 1, [")"]))
-}
 
 // If the text ends with words such as "part of" or "portions of the", returns where they start.
 pub fn part_opening(text: [Word], free_from: Size) -> Size? {
