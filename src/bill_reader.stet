@@ -63,6 +63,9 @@ fn read_body(body: Body) -> List<Description> {
   }
 
   read_gap(edit found, body, at, body.text.size)
+
+  // Without this hint, the prover searches for a long time before it looks inside.
+  prove is_reading_of(found, body) by { unfold is_reading_of(found, body) }
   found
 }
 

@@ -19,6 +19,10 @@ spec fn is_heading(text: [Word], names: [Name], at: Size) -> Bool {
     and every name in names { name.end <= at or district.end <= name.start }
 }
 
+spec fn is_heading_within(text: [Word], at: Size, end: Size) -> Bool {
+  headings.district_at(text, at) is some(district) and district.is_heading and district.end <= end
+}
+
 spec fn is_first_heading(text: [Word], names: [Name], start: Size, end: Size) -> Bool {
   (every at in 0..start { not is_heading(text, names, at) })
     and if start < text.size {
@@ -59,7 +63,10 @@ fn first_heading(text: [Word], names: [Name]) -> (Size, Size) {
   claim is_first_heading(text, names, result.0, result.1)
 
   var start: Size = 0
-  for name in names {
+  for index, name in names {
+    invariant start == if index == 0 { 0 } else { names[index - 1].end }
+    invariant every at in 0..start { not is_heading(text, names, at) }
+
     if heading_between(text, start, name.start) is some(heading) { return heading }
     start = name.end
   }
@@ -68,6 +75,13 @@ fn first_heading(text: [Word], names: [Name]) -> (Size, Size) {
 }
 
 fn heading_between(text: [Word], start: Size, end: Size) -> (Size, Size)? {
+  claim every at in start..(result?.0 else end) { not is_heading_within(text, at, end) }
+  claim if result is some((at, heading_end)) {
+    start <= at < end
+      and is_heading_within(text, at, end)
+      and headings.district_at(text, at)?.end == heading_end
+  }
+
   for at in start..end {
     if headings.district_at(text, at) is some(district)
         and district.is_heading
@@ -83,7 +97,9 @@ fn early_names(catalog: Catalog, text: [Word], names: [Name]) -> List<EarlyName>
   claim has_just_the_names(result, text, names)
 
   var found = List<EarlyName>(), at: Size = 0
-  for name in names {
+  for index, name in names {
+    invariant has_just_the_names(found, text, names[..index])
+
     if name.start >= text.size { continue }
     found.append(listed_names(catalog, text[..name.start], at))
     found.push(EarlyName { place: name.place, line: text[name.start].line })
@@ -94,6 +110,8 @@ fn early_names(catalog: Catalog, text: [Word], names: [Name]) -> List<EarlyName>
 }
 
 fn listed_names(catalog: Catalog, text: [Word], start: Size) -> List<EarlyName> {
+  claim result.is_empty() or any at in 0..text.size { is_one_of(text, at, ["tracts"]) }
+
   list_reader.tract_lists(text, start).flat_map(list => list.items.filter_map(item => {
     EarlyName { place: try catalog.find_place(item.name), line: item.line }
   }))

@@ -4,6 +4,7 @@ part of bill_reader
 // Whether there's a description for each heading, each mention is under the heading before it, and
 // no unknown name or unread number was passed over.
 spec fn is_reading_of(found: [Description], body: Body) -> Bool {
+  opaque  // read_bill only passes this on, and its proof gets lost if it looks inside.
   has_read_up_to(found, body, body.text.size)
     and has_placed(found, body, body.mentions.size)
     and has_caught_numbers(found, body, body.mentions.size)
@@ -120,6 +121,11 @@ spec fn Body.other_name_covers(self, first: Size, at: Size) -> Bool {
 pub proof fn unread_number_fails(bill: Bill, body: Body, mention: Mention) {
   require is_reading_of(bill.descriptions, body), body.mentions.has(mention)
   claim if body.has_unread_number(mention.end) { bill.may_be_misread() }
+
+  // This is the part of a correct reading that the claim rests on.
+  prove has_caught_numbers(bill.descriptions, body, body.mentions.size) by {
+    unfold is_reading_of(bill.descriptions, body)
+  }
 }
 
 // Nor does a bill that names a unit or a tract before its first heading.
