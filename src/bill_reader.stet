@@ -51,6 +51,9 @@ fn read_body(body: Body) -> List<Description> {
     invariant has_read_up_to(found, body, at) and has_placed(found, body, index)
     invariant has_caught_numbers(found, body, max(index - 1, 0))
 
+    // Each mention so far came after a heading.
+    invariant every done in body.mentions[..index] { body.labels_before(done.start).size > 0 }
+
     read_gap(edit found, body, at, mention.start)
     if not mention.lists_blocks
         and shorthand.part_opening(body.text[..mention.start], at) is some(start) {
@@ -59,12 +62,15 @@ fn read_body(body: Body) -> List<Description> {
 
     add_mention(edit found, mention)
     proof no_heading_in_mention(body, mention, mention.end)
+    proof unknown_names_in_mention(body, mention)  // The proof is much slower without this.
     at = mention.end
   }
 
   read_gap(edit found, body, at, body.text.size)
 
-  // Without this hint, the prover searches for a long time before it looks inside.
+  // These are the parts of `is_reading_of` that the last gap could change.
+  prove has_placed(found, body, body.mentions.size)
+  prove has_caught_numbers(found, body, body.mentions.size)
   prove is_reading_of(found, body) by { unfold is_reading_of(found, body) }
   found
 }

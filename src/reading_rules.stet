@@ -147,3 +147,17 @@ proof fn no_heading_in_mention(body: Body, mention: Mention, at: Size) {
 
   if at > mention.start { no_heading_in_mention(body, mention, at - 1) }
 }
+
+proof fn unknown_names_in_mention(body: Body, mention: Mention) {
+  require are_in_order(body.mentions, body.text.size),
+    body.mentions.has(mention),
+    body.start <= mention.start
+  claim (every at in body.start..mention.end { not body.is_unknown_name_at(at) })
+    == (mention.unknown_names.is_empty()
+      and every at in body.start..mention.start { not body.is_unknown_name_at(at) })
+
+  // No other mention starts among its words.
+  prove every at in mention.start..mention.end {
+    body.is_unknown_name_at(at) == (at == mention.start and mention.unknown_names.size > 0)
+  }
+}
