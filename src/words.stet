@@ -177,7 +177,8 @@ fn part_size(text: Str) -> Size {
 type Suffix { tail: Str, size: Size, line_breaks: Size }
 
 // Returns the suffix that the text starts with. It may be wrapped after its hyphen, but not spaced.
-fn suffix_at(text: Str) -> Suffix? {
+// It's inlined because `split` asks this of every word.
+inline fn suffix_at(text: Str) -> Suffix? {
   (mark, width) = try text.decode_char(0)
   if plain_form(mark) != '-' { return none }
 
