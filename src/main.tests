@@ -1,23 +1,7 @@
 // These tests run the real main on a simulated machine.
 import server/scenarios { CommandResult, run_command, write_file }
+import ./end_to_end/samples { Sample, block_chain, block_mesh, chain, square }
 import ./model { Place, Portion, Share, World }
-
-const sample_catalog = """
-  name,population
-  Tract 12,1000
-  Tract 12.01,200
-  Tract 13,1150
-  Block 1001,50
-  Block 1002,1201
-  """
-
-const sample_touching = """
-  unit,neighbor
-  Tract 12,Tract 12.01
-  Tract 12.01,Tract 13
-  Tract 13,Block 1001
-  Block 1001,Block 1002
-  """
 
 const sound_bill = """
   Section 1. District 1 consists of Tract 12 and Tract
@@ -25,26 +9,35 @@ const sound_bill = """
   Section 2. District 3 consists of Block 1002.
   """
 
-fn expect_run(
-  expected: CommandResult,
-  prose: Str,
-  units: Str = sample_catalog,
-  touching: Str = sample_touching,
-) {
-  scenarios.run(main, autostart: false, () => {
-    write_file("bill", prose)
-    write_file("units", units)
-    write_file("touching", touching)
-    expect run_command("bill units touching") == expected
-  })
+const command = "bill units touching"
+
+fn write_inputs(sample: Sample, prose: Str) {
+  write_file("bill", prose)
+  write_file("units", sample.units)
+  write_file("touching", sample.touching)
 }
 
-fn refusal(message: Str) -> CommandResult {
+pub fn run_on(sample: Sample, prose: Str) -> CommandResult {
+  var outcome = CommandResult {}
+  scenarios.run(main, autostart: false, () => {
+    write_inputs(sample, prose)
+    outcome = run_command(command)
+  })
+
+  outcome
+}
+
+// These are what a run should give. A report is written without its last line break.
+pub fn passed(report: Str) -> CommandResult { CommandResult { stdout: "{report}\n" } }
+
+pub fn failed(report: Str) -> CommandResult { CommandResult { exit_code: 1, stdout: "{report}\n" } }
+
+fn refused(message: Str) -> CommandResult {
   CommandResult { exit_code: 2, stderr: "district-check: {message}\n" }
 }
 
 test "a sound bill" with scenarios {
-  stdout = """
+  report = """
     Total population: 3,601 in 5 units
     Ideal population: 1,200 1/3 for 3 districts
 
@@ -54,10 +47,9 @@ test "a sound bill" with scenarios {
     3             1       1,201       +2/3   +0.06%  yes
 
     No errors.
-
     """
 
-  expect_run(CommandResult { stdout }, sound_bill)
+  expect run_on(chain, sound_bill) == passed(report)
 }
 
 test "each kind of error" with scenarios {
@@ -67,7 +59,7 @@ test "each kind of error" with scenarios {
     District 3 consists of Block 1002.
     """
 
-  stdout = """
+  report = """
     Total population: 3,601 in 5 units
     Ideal population: 1,200 1/3 for 3 districts
 
@@ -85,10 +77,9 @@ test "each kind of error" with scenarios {
     error: District 2 has no units that count for it
     error: District 3 has no units that count for it
     6 errors.
-
     """
 
-  expect_run(CommandResult { exit_code: 1, stdout }, prose)
+  expect run_on(chain, prose) == failed(report)
 }
 
 test "notes say how doubtful prose was read, and don't fail the check" with scenarios {
@@ -100,7 +91,7 @@ test "notes say how doubtful prose was read, and don't fail the check" with scen
     District 1 also includes Tract 13. The Third District consists of no land.
     """
 
-  stdout = """
+  report = """
     Total population: 3,601 in 5 units
     Ideal population: 1,800 1/2 for 2 districts
 
@@ -112,14 +103,10 @@ test "notes say how doubtful prose was read, and don't fail the check" with scen
     note: line 5: District 1 is read as continuing from line 3
     note: line 5: "Third District" isn't read as a heading, so District 1 continues
     No errors.
-
     """
 
-  expect_run(CommandResult { stdout }, prose)
+  expect run_on(chain, prose) == passed(report)
 }
-
-const four_tracts = "name,population\nTract 1,100\nTract 2,110\nTract 3,120\nTract 4,130\n"
-const square = "unit,neighbor\nTract 1,Tract 2\nTract 1,Tract 3\nTract 2,Tract 4\nTract 3,Tract 4\n"
 
 test "a range is refused, since it can hide a unit that's in two districts" with scenarios {
   prose = """
@@ -127,7 +114,7 @@ test "a range is refused, since it can hide a unit that's in two districts" with
     District 2 consists of Tract 2 and Tract 4.
     """
 
-  stdout = """
+  report = """
     Total population: 460 in 4 units
     Ideal population: 230 for 2 districts
 
@@ -137,10 +124,9 @@ test "a range is refused, since it can hide a unit that's in two districts" with
 
     error: line 1: District 1 uses "through", which isn't understood: name each unit in full
     1 error.
-
     """
 
-  expect_run(CommandResult { exit_code: 1, stdout }, prose, four_tracts, square)
+  expect run_on(square, prose) == failed(report)
 }
 
 test "so are a list of bare numbers and an exception" with scenarios {
@@ -150,7 +136,7 @@ test "so are a list of bare numbers and an exception" with scenarios {
     EXCEPT Tract 3.
     """
 
-  stdout = """
+  report = """
     Total population: 460 in 4 units
     Ideal population: 230 for 2 districts
 
@@ -161,10 +147,9 @@ test "so are a list of bare numbers and an exception" with scenarios {
     error: line 1: District 1 uses "2", which isn't understood: name each unit in full
     error: line 3: District 2 uses "EXCEPT", which isn't understood: name each unit in full
     2 errors.
-
     """
 
-  expect_run(CommandResult { exit_code: 1, stdout }, prose, four_tracts, square)
+  expect run_on(square, prose) == failed(report)
 }
 
 test "an unread heading is an error if a unit comes after it" with scenarios {
@@ -174,7 +159,7 @@ test "an unread heading is an error if a unit comes after it" with scenarios {
     The clerk shall publish a map of each District.
     """
 
-  stdout = """
+  report = """
     Total population: 460 in 4 units
     Ideal population: 460 for 1 district
 
@@ -184,10 +169,9 @@ test "an unread heading is an error if a unit comes after it" with scenarios {
     error: line 2: "Second District" isn't read as a heading, so District 1 continues
     note: line 3: "District" isn't read as a heading, so District 1 continues
     1 error.
-
     """
 
-  expect_run(CommandResult { exit_code: 1, stdout }, prose, four_tracts, square)
+  expect run_on(square, prose) == failed(report)
 }
 
 test "so is a reference to a district that has no heading" with scenarios {
@@ -197,7 +181,7 @@ test "so is a reference to a district that has no heading" with scenarios {
     and not Tract 99, with Tract 3."
     """
 
-  stdout = """
+  report = """
     Total population: 460 in 4 units
     Ideal population: 460 for 1 district
 
@@ -209,10 +193,9 @@ test "so is a reference to a district that has no heading" with scenarios {
     error: line 2: District 2 is read as a passing reference, within District 1
     error: line 3: District 1 uses "not", which isn't understood: name each unit in full
     4 errors.
-
     """
 
-  expect_run(CommandResult { exit_code: 1, stdout }, prose, four_tracts, square)
+  expect run_on(square, prose) == failed(report)
 }
 
 test "so is a repeated heading" with scenarios {
@@ -221,7 +204,7 @@ test "so is a repeated heading" with scenarios {
     District 7-South consists of Tract 3 and Tract 4.
     """
 
-  stdout = """
+  report = """
     Total population: 460 in 4 units
     Ideal population: 460 for 1 district
 
@@ -230,10 +213,9 @@ test "so is a repeated heading" with scenarios {
 
     error: line 2: District 7 is read as continuing from line 1
     1 error.
-
     """
 
-  expect_run(CommandResult { exit_code: 1, stdout }, prose, four_tracts, square)
+  expect run_on(square, prose) == failed(report)
 }
 
 test "a known district's name, an announced addition and a closing section only get notes"
@@ -245,7 +227,7 @@ test "a known district's name, an announced addition and a closing section only 
     This act does not apply to the old District 9, except through 2030.
     """
 
-  stdout = """
+  report = """
     Total population: 460 in 4 units
     Ideal population: 230 for 2 districts
 
@@ -257,10 +239,9 @@ test "a known district's name, an announced addition and a closing section only 
     note: line 3: District 1 is read as continuing from line 1
     note: line 4: District 9 is read as a passing reference, within District 1
     No errors.
-
     """
 
-  expect_run(CommandResult { stdout }, prose, four_tracts, square)
+  expect run_on(square, prose) == passed(report)
 }
 
 test "a voting district that the catalog doesn't have is an unknown name, and no heading"
@@ -270,7 +251,7 @@ test "a voting district that the catalog doesn't have is an unknown name, and no
     District 2 consists of Tract 3 and Tract 4.
     """
 
-  stdout = """
+  report = """
     Total population: 460 in 4 units
     Ideal population: 230 for 2 districts
 
@@ -280,10 +261,9 @@ test "a voting district that the catalog doesn't have is an unknown name, and no
 
     error: line 1: District 1 names "Voting District 7", which isn't in the catalog
     1 error.
-
     """
 
-  expect_run(CommandResult { exit_code: 1, stdout }, prose, four_tracts, square)
+  expect run_on(square, prose) == failed(report)
 }
 
 test "words in a catalog's name or in the preamble aren't shorthand or unknown names"
@@ -294,7 +274,7 @@ test "words in a catalog's name or in the preamble aren't shorthand or unknown n
     District 2 is hereby made to take in Voting District 7 and Tract 4.
     """
 
-  stdout = """
+  report = """
     Total population: 460 in 4 units
     Ideal population: 230 for 2 districts
 
@@ -303,62 +283,12 @@ test "words in a catalog's name or in the preamble aren't shorthand or unknown n
     2             2         250        +20   +8.70%  yes
 
     No errors.
-
     """
 
   units =
     "name,population\nArea Not Platted,100\n5th Ward,110\nVoting District 7,120\nTract 4,130\n"
   touching = "unit,neighbor\nArea Not Platted,5th Ward\n5th Ward,Voting District 7\nVoting District 7,Tract 4\n"
-  expect_run(CommandResult { stdout }, prose, units, touching)
-}
-
-const twelve_catalog = """
-  name,population,tract_name,block_number
-  Tract 12 Block 999,10,Tract 12,999
-  Tract 12 Block 1000,20,Tract 12,1000
-  Tract 12 Block 1001,30,Tract 12,1001
-  Tract 12 Block 1003,40,Tract 12,1003
-  Tract 12 Block 1004,50,Tract 12,1004
-  Tract 12.01 Block 1000,60,Tract 12.01,1000
-  Tract 12.01 Block 1001,70,Tract 12.01,1001
-  Tract 13,120,,
-  """
-
-const twelve_touching = """
-  unit,neighbor
-  Tract 12 Block 999,Tract 12 Block 1000
-  Tract 12 Block 999,Tract 12 Block 1001
-  Tract 12 Block 1000,Tract 12 Block 1001
-  Tract 12 Block 1000,Tract 12 Block 1003
-  Tract 12 Block 1001,Tract 12 Block 1003
-  Tract 12 Block 1001,Tract 12 Block 1004
-  Tract 12 Block 1003,Tract 12 Block 1004
-  Tract 12 Block 1003,Tract 12.01 Block 1000
-  Tract 12 Block 1004,Tract 12.01 Block 1000
-  Tract 12 Block 1004,Tract 12.01 Block 1001
-  Tract 12.01 Block 1000,Tract 12.01 Block 1001
-  Tract 12.01 Block 1000,Tract 13
-  Tract 12.01 Block 1001,Tract 13
-  Tract 12 Block 999,Tract 13
-  Tract 12 Block 1000,Tract 13
-  Tract 12 Block 1001,Tract 13
-  Tract 12 Block 1003,Tract 13
-  Tract 12 Block 1004,Tract 13
-  Tract 12 Block 1001,Tract 12.01 Block 1000
-  """
-
-// Gives each block in one of those files a name such as "Block 999, Census Tract 12, Adams County".
-fn with_long_names(file: Str) -> Text {
-  rows = file.lines().map(row => {
-    row.split(',')
-      .map(cell => {
-        (tract, some(number)) = cell.cut_text(" Block ") else return cell
-        "\"Block {number}, Census {tract}, Adams County\""
-      })
-      .join(",")
-  })
-
-  rows.join("\n")
+  expect run_on(Sample { units, touching }, prose) == passed(report)
 }
 
 test "a range, a list and a whole tract are read" with scenarios {
@@ -367,7 +297,7 @@ test "a range, a list and a whole tract are read" with scenarios {
     District 2 consists of Tract 12, Block 1004; Tract 12.01; and Tract 13.
     """
 
-  stdout = """
+  report = """
     Total population: 400 in 8 units
     Ideal population: 200 for 2 districts
 
@@ -376,10 +306,9 @@ test "a range, a list and a whole tract are read" with scenarios {
     2             4         300       +100  +50.00%  yes
 
     No errors.
-
     """
 
-  expect_run(CommandResult { stdout }, prose, twelve_catalog, twelve_touching)
+  expect run_on(block_mesh, prose) == passed(report)
 }
 
 test "a list may start with a block's own name" with scenarios {
@@ -388,7 +317,7 @@ test "a list may start with a block's own name" with scenarios {
     District 2 consists of Tract 12 Block 1000 of Adams County, TRACT 12.01 BLOCKS 01001 thru Block 1001 and Tract 13.
     """
 
-  stdout = """
+  report = """
     Total population: 400 in 8 units
     Ideal population: 200 for 2 districts
 
@@ -397,10 +326,9 @@ test "a list may start with a block's own name" with scenarios {
     2             3         210        +10   +5.00%  yes
 
     No errors.
-
     """
 
-  expect_run(CommandResult { stdout }, prose, twelve_catalog, twelve_touching)
+  expect run_on(block_mesh, prose) == passed(report)
 }
 
 test "exceptions are read, whatever the blocks' own names" with scenarios {
@@ -409,7 +337,7 @@ test "exceptions are read, whatever the blocks' own names" with scenarios {
     District 2 consists of Tract 12: Blocks 1001 to 1004 excepting Block 1001; Tract 13; and Block 1001, Census Tract 12.01, Adams County.
     """
 
-  stdout = """
+  report = """
     Total population: 400 in 8 units
     Ideal population: 200 for 2 districts
 
@@ -418,15 +346,9 @@ test "exceptions are read, whatever the blocks' own names" with scenarios {
     2             4         280        +80  +40.00%  yes
 
     No errors.
-
     """
 
-  expect_run(
-    CommandResult { stdout },
-    prose,
-    with_long_names(twelve_catalog),
-    with_long_names(twelve_touching),
-  )
+  expect run_on(block_mesh.with_long_names(), prose) == passed(report)
 }
 
 test "a listed block that's in two districts has the line that names it" with scenarios {
@@ -438,7 +360,7 @@ test "a listed block that's in two districts has the line that names it" with sc
     1003.
     """
 
-  stdout = """
+  report = """
     Total population: 400 in 8 units
     Ideal population: 200 for 2 districts
 
@@ -449,10 +371,9 @@ test "a listed block that's in two districts has the line that names it" with sc
     error: Tract 12 Block 1001 (population 30) is named in District 1 (line 2) and District 2 (line 4), and counts for neither
     error: Tract 12 Block 1003 (population 40) is named in District 1 (line 1) and District 2 (line 4), and counts for neither
     2 errors.
-
     """
 
-  expect_run(CommandResult { exit_code: 1, stdout }, prose, twelve_catalog, twelve_touching)
+  expect run_on(block_mesh, prose) == failed(report)
 }
 
 test "unknown items and a backward range are errors" with scenarios {
@@ -462,7 +383,7 @@ test "unknown items and a backward range are errors" with scenarios {
     District 2 consists of Tract 12: Blocks 1004 through 1003; Tracts 13, 99 and 12.01.
     """
 
-  stdout = """
+  report = """
     Total population: 400 in 8 units
     Ideal population: 200 for 2 districts
 
@@ -478,10 +399,9 @@ test "unknown items and a backward range are errors" with scenarios {
     error: Tract 12 Block 1004 (population 50) is named in no district
     error: line 3: District 2 has a backward range: 1004 to 1003
     7 errors.
-
     """
 
-  expect_run(CommandResult { exit_code: 1, stdout }, prose, twelve_catalog, twelve_touching)
+  expect run_on(block_mesh, prose) == failed(report)
 }
 
 test "shorthand that isn't read stays an error" with scenarios {
@@ -491,7 +411,7 @@ test "shorthand that isn't read stays an error" with scenarios {
     Tract 13.
     """
 
-  stdout = """
+  report = """
     Total population: 400 in 8 units
     Ideal population: 200 for 2 districts
 
@@ -504,10 +424,9 @@ test "shorthand that isn't read stays an error" with scenarios {
     error: line 2: District 2 uses "14", which isn't understood: name each unit in full
     error: line 2: District 2 uses "not", which isn't understood: name each unit in full
     4 errors.
-
     """
 
-  expect_run(CommandResult { exit_code: 1, stdout }, prose, twelve_catalog, twelve_touching)
+  expect run_on(block_mesh, prose) == failed(report)
 }
 
 test "a tract list needs no tract columns" with scenarios {
@@ -517,7 +436,7 @@ test "a tract list needs no tract columns" with scenarios {
     2.01.
     """
 
-  stdout = """
+  report = """
     Total population: 600 in 5 units
     Ideal population: 300 for 2 districts
 
@@ -527,37 +446,13 @@ test "a tract list needs no tract columns" with scenarios {
 
     error: Tract 2.01 (population 120) is named in District 1 (line 1) and District 2 (line 3), and counts for neither
     1 error.
-
     """
 
   units = "name,population\nTract 1,100\nTract 2,110\nTract 2.01,120\n5th Ward,130\nTract 4,140\n"
   touching =
     "unit,neighbor\nTract 1,Tract 2\nTract 2,5th Ward\nTract 2,Tract 2.01\nTract 2.01,Tract 4\n"
-  expect_run(CommandResult { exit_code: 1, stdout }, prose, units, touching)
+  expect run_on(Sample { units, touching }, prose) == failed(report)
 }
-
-const split_catalog = """
-  name,population,tract_name,block_number
-  Tract 11,500,,
-  Tract 12 Block 1000,110,Tract 12,1000
-  Tract 12 Block 1001,70,Tract 12,1001
-  Tract 12 Block 1002,0,Tract 12,1002
-  Tract 12 Block 1003,235,Tract 12,1003
-  Tract 12 Block 1004,90,Tract 12,1004
-  Tract 12.01 Block 1000,160,Tract 12.01,1000
-  Tract 12.01 Block 1001,36,Tract 12.01,1001
-  """
-
-const split_touching = """
-  unit,neighbor
-  Tract 11,Tract 12 Block 1000
-  Tract 12 Block 1000,Tract 12 Block 1001
-  Tract 12 Block 1001,Tract 12 Block 1002
-  Tract 12 Block 1002,Tract 12 Block 1003
-  Tract 12 Block 1003,Tract 12 Block 1004
-  Tract 12 Block 1004,Tract 12.01 Block 1000
-  Tract 12.01 Block 1000,Tract 12.01 Block 1001
-  """
 
 test "one district lists its blocks, and the other has the remainder" with scenarios {
   prose = """
@@ -565,7 +460,7 @@ test "one district lists its blocks, and the other has the remainder" with scena
     District 2 consists of the remainder of Tract 12, and Tract 12.01.
     """
 
-  stdout = """
+  report = """
     Total population: 1,201 in 8 units
     Ideal population: 600 1/2 for 2 districts
 
@@ -574,10 +469,9 @@ test "one district lists its blocks, and the other has the remainder" with scena
     2             5         521    -79 1/2  -13.24%  yes
 
     No errors.
-
     """
 
-  expect_run(CommandResult { stdout }, prose, split_catalog, split_touching)
+  expect run_on(block_chain, prose) == passed(report)
 }
 
 test "a remainder may come before the blocks that it leaves" with scenarios {
@@ -588,7 +482,7 @@ test "a remainder may come before the blocks that it leaves" with scenarios {
     District 3 consists of Tract 12: Block 1004, and Tract 12.01.
     """
 
-  stdout = """
+  report = """
     Total population: 1,201 in 8 units
     Ideal population: 400 1/3 for 3 districts
 
@@ -598,10 +492,9 @@ test "a remainder may come before the blocks that it leaves" with scenarios {
     3             3         286   -114 1/3  -28.56%  yes
 
     No errors.
-
     """
 
-  expect_run(CommandResult { stdout }, prose, split_catalog, split_touching)
+  expect run_on(block_chain, prose) == passed(report)
 }
 
 test "a remainder may be an exception's blocks, or a whole tract" with scenarios {
@@ -610,7 +503,7 @@ test "a remainder may be an exception's blocks, or a whole tract" with scenarios
     District 2 consists of the rest of Tract 12 and the rest of Tract 12.01.
     """
 
-  stdout = """
+  report = """
     Total population: 1,201 in 8 units
     Ideal population: 600 1/2 for 2 districts
 
@@ -619,10 +512,9 @@ test "a remainder may be an exception's blocks, or a whole tract" with scenarios
     2             3         286   -314 1/2  -52.37%  yes
 
     No errors.
-
     """
 
-  expect_run(CommandResult { stdout }, prose, split_catalog, split_touching)
+  expect run_on(block_chain, prose) == passed(report)
 }
 
 test "a remainder may be in pieces" with scenarios {
@@ -631,7 +523,7 @@ test "a remainder may be in pieces" with scenarios {
     District 2 consists of Tract 11 and the remainder of Tract 12.
     """
 
-  stdout = """
+  report = """
     Total population: 1,201 in 8 units
     Ideal population: 600 1/2 for 2 districts
 
@@ -645,10 +537,9 @@ test "a remainder may be in pieces" with scenarios {
       - Tract 11 and 1 other unit
       - Tract 12 Block 1003; Tract 12 Block 1004
     3 errors.
-
     """
 
-  expect_run(CommandResult { exit_code: 1, stdout }, prose, split_catalog, split_touching)
+  expect run_on(block_chain, prose) == failed(report)
 }
 
 test "an empty remainder is among the shorthand errors" with scenarios {
@@ -659,7 +550,7 @@ test "an empty remainder is among the shorthand errors" with scenarios {
     Tract 12.01: Blocks 1000, 1001 and 1001 to 1000.
     """
 
-  stdout = """
+  report = """
     Total population: 1,201 in 8 units
     Ideal population: 600 1/2 for 2 districts
 
@@ -671,10 +562,9 @@ test "an empty remainder is among the shorthand errors" with scenarios {
     error: line 3: District 2 names the remainder of Tract 12, but nothing is left of it
     error: line 4: District 2 has a backward range: 1001 to 1000
     3 errors.
-
     """
 
-  expect_run(CommandResult { exit_code: 1, stdout }, prose, split_catalog, split_touching)
+  expect run_on(block_chain, prose) == failed(report)
 }
 
 test "a list, an exception or a unit's name is read as if there were no remainder" with scenarios {
@@ -683,7 +573,7 @@ test "a list, an exception or a unit's name is read as if there were no remainde
     District 2 consists of Tract 12 Block 1004 and the balance of Tract 12.01, except Block 1001.
     """
 
-  stdout = """
+  report = """
     Total population: 1,201 in 8 units
     Ideal population: 600 1/2 for 2 districts
 
@@ -694,10 +584,9 @@ test "a list, an exception or a unit's name is read as if there were no remainde
     error: Tract 12 Block 1003 (population 235) is named in no district
     error: Tract 12.01 Block 1001 (population 36) is named in no district
     2 errors.
-
     """
 
-  expect_run(CommandResult { exit_code: 1, stdout }, prose, split_catalog, split_touching)
+  expect run_on(block_chain, prose) == failed(report)
 }
 
 test "a tract's name before the first heading is an error, and takes nothing from a remainder"
@@ -709,7 +598,7 @@ test "a tract's name before the first heading is an error, and takes nothing fro
     District 2 consists of the remainder of Tract 12.01.
     """
 
-  stdout = """
+  report = """
     Total population: 1,201 in 8 units
     Ideal population: 600 1/2 for 2 districts
 
@@ -720,10 +609,9 @@ test "a tract's name before the first heading is an error, and takes nothing fro
     error: line 1: Tract 12.01 Block 1001 comes before any district's heading, so it's ignored here
     error: line 2: Tract 12 comes before any district's heading, so it's ignored here
     2 errors.
-
     """
 
-  expect_run(CommandResult { exit_code: 1, stdout }, prose, split_catalog, split_touching)
+  expect run_on(block_chain, prose) == failed(report)
 }
 
 test "two districts that ask for the same remainder both claim its blocks" with scenarios {
@@ -732,7 +620,7 @@ test "two districts that ask for the same remainder both claim its blocks" with 
     District 2 consists of the balance of Tract 12, and Tract 12.01.
     """
 
-  stdout = """
+  report = """
     Total population: 1,201 in 8 units
     Ideal population: 600 1/2 for 2 districts
 
@@ -742,10 +630,9 @@ test "two districts that ask for the same remainder both claim its blocks" with 
 
     error: Tract 12 Block 1004 (population 90) is named in District 1 (line 1) and District 2 (line 2), and counts for neither
     1 error.
-
     """
 
-  expect_run(CommandResult { exit_code: 1, stdout }, prose, split_catalog, split_touching)
+  expect run_on(block_chain, prose) == failed(report)
 }
 
 test "a remainder makes a doubtful heading an error only if something is left" with scenarios {
@@ -755,7 +642,7 @@ test "a remainder makes a doubtful heading an error only if something is left" w
     District 1 consists of what borders District 3, the rest of Tract 12.01.
     """
 
-  stdout = """
+  report = """
     Total population: 400 in 8 units
     Ideal population: 400 for 1 district
 
@@ -769,10 +656,9 @@ test "a remainder makes a doubtful heading an error only if something is left" w
     note: line 1: "Second District" isn't read as a heading, so District 1 continues
     note: line 2: District 1 is read as continuing from line 1
     4 errors.
-
     """
 
-  expect_run(CommandResult { exit_code: 1, stdout }, prose, twelve_catalog, twelve_touching)
+  expect run_on(block_mesh, prose) == failed(report)
 }
 
 test "a list that stops early is an error, though a remainder takes its other blocks"
@@ -782,7 +668,7 @@ test "a list that stops early is an error, though a remainder takes its other bl
     District 2 consists of the remainder of Tract 12, and Tract 12.01.
     """
 
-  stdout = """
+  report = """
     Total population: 1,201 in 8 units
     Ideal population: 600 1/2 for 2 districts
 
@@ -792,10 +678,9 @@ test "a list that stops early is an error, though a remainder takes its other bl
 
     error: line 1: District 1 uses "1002", which isn't understood: name each unit in full
     1 error.
-
     """
 
-  expect_run(CommandResult { exit_code: 1, stdout }, prose, split_catalog, split_touching)
+  expect run_on(block_chain, prose) == failed(report)
 }
 
 test "only the first unread number after each name or list is an error" with scenarios {
@@ -805,7 +690,7 @@ test "only the first unread number after each name or list is an error" with sce
     and 1004; and Tract 12.01: Block(s) 1000.
     """
 
-  stdout = """
+  report = """
     Total population: 1,201 in 8 units
     Ideal population: 600 1/2 for 2 districts
 
@@ -822,10 +707,9 @@ test "only the first unread number after each name or list is an error" with sce
     error: line 3: District 2 uses "1004", which isn't understood: name each unit in full
     error: line 3: District 2 uses "1000", which isn't understood: name each unit in full
     6 errors.
-
     """
 
-  expect_run(CommandResult { exit_code: 1, stdout }, prose, split_catalog, split_touching)
+  expect run_on(block_chain, prose) == failed(report)
 }
 
 test "a sound bill may number its sections and items, and speak of parts and districts"
@@ -837,7 +721,7 @@ test "a sound bill may number its sections and items, and speak of parts and dis
     Each district dates from 2028.
     """
 
-  stdout = """
+  report = """
     Total population: 1,201 in 8 units
     Ideal population: 600 1/2 for 2 districts
 
@@ -847,10 +731,9 @@ test "a sound bill may number its sections and items, and speak of parts and dis
 
     note: line 3: District 1 is read as a passing reference, within District 2
     No errors.
-
     """
 
-  expect_run(CommandResult { stdout }, prose, split_catalog, split_touching)
+  expect run_on(block_chain, prose) == passed(report)
 }
 
 test "part of a tract is an error, since it's read as all of it" with scenarios {
@@ -860,7 +743,7 @@ test "part of a tract is an error, since it's read as all of it" with scenarios 
     Census Tract 12.01.
     """
 
-  stdout = """
+  report = """
     Total population: 1,201 in 8 units
     Ideal population: 600 1/2 for 2 districts
 
@@ -871,10 +754,9 @@ test "part of a tract is an error, since it's read as all of it" with scenarios 
     error: line 1: District 1 uses "part", which isn't understood: name each unit in full
     error: line 2: District 2 uses "PORTIONS", which isn't understood: name each unit in full
     2 errors.
-
     """
 
-  expect_run(CommandResult { exit_code: 1, stdout }, prose, split_catalog, split_touching)
+  expect run_on(block_chain, prose) == failed(report)
 }
 
 test "a heading may be hyphenated at the end of a line" with scenarios {
@@ -884,7 +766,7 @@ test "a heading may be hyphenated at the end of a line" with scenarios {
     trict 3 consists of Tract 12.01.
     """
 
-  stdout = """
+  report = """
     Total population: 1,201 in 8 units
     Ideal population: 400 1/3 for 3 districts
 
@@ -894,10 +776,9 @@ test "a heading may be hyphenated at the end of a line" with scenarios {
     3             2         196   -204 1/3  -51.04%  yes
 
     No errors.
-
     """
 
-  expect_run(CommandResult { stdout }, prose, split_catalog, split_touching)
+  expect run_on(block_chain, prose) == passed(report)
 }
 
 test "any other district before a unit is an error, since it may be a heading" with scenarios {
@@ -907,7 +788,7 @@ test "any other district before a unit is an error, since it may be a heading" w
     The 3d district takes in Tract 12.01.
     """
 
-  stdout = """
+  report = """
     Total population: 1,201 in 8 units
     Ideal population: 1,201 for 1 district
 
@@ -917,10 +798,9 @@ test "any other district before a unit is an error, since it may be a heading" w
     error: line 2: "district" isn't read as a heading, so District 1 continues
     error: line 3: "district" isn't read as a heading, so District 1 continues
     2 errors.
-
     """
 
-  expect_run(CommandResult { exit_code: 1, stdout }, prose, split_catalog, split_touching)
+  expect run_on(block_chain, prose) == failed(report)
 }
 
 test "a name or a listed tract before the first heading is an error" with scenarios {
@@ -930,7 +810,7 @@ test "a name or a listed tract before the first heading is an error" with scenar
     District 2 consists of Tract 11, the remainder of Tract 12, and Tract 12.01.
     """
 
-  stdout = """
+  report = """
     Total population: 1,201 in 8 units
     Ideal population: 1,201 for 1 district
 
@@ -941,10 +821,9 @@ test "a name or a listed tract before the first heading is an error" with scenar
     error: line 2: Tract 11 comes before any district's heading, so it's ignored here
     error: line 2: Tract 12.01 comes before any district's heading, so it's ignored here
     3 errors.
-
     """
 
-  expect_run(CommandResult { exit_code: 1, stdout }, prose, split_catalog, split_touching)
+  expect run_on(block_chain, prose) == failed(report)
 }
 
 test "a number keeps its suffix after a sign, and in a voting district" with scenarios {
@@ -953,7 +832,7 @@ test "a number keeps its suffix after a sign, and in a voting district" with sce
     Voting District 7-East.
     """
 
-  stdout = """
+  report = """
     Total population: 400 in 3 units
     Ideal population: 400 for 1 district
 
@@ -965,12 +844,11 @@ test "a number keeps its suffix after a sign, and in a voting district" with sce
     error: Tract No. 12 (population 120) is named in no district
     error: Voting District 7 (population 180) is named in no district
     4 errors.
-
     """
 
   units = "name,population\nTract No. 11,100\nTract No. 12,120\nVoting District 7,180\n"
   touching = "unit,neighbor\nTract No. 11,Tract No. 12\nTract No. 12,Voting District 7\n"
-  expect_run(CommandResult { exit_code: 1, stdout }, prose, units, touching)
+  expect run_on(Sample { units, touching }, prose) == failed(report)
 }
 
 test "a label is the same however it's spelled, and a unit in three districts counts for none"
@@ -982,7 +860,7 @@ test "a label is the same however it's spelled, and a unit in three districts co
     District 7 shall also include Tract 3.
     """
 
-  stdout = """
+  report = """
     Total population: 460 in 4 units
     Ideal population: 153 1/3 for 3 districts
 
@@ -995,17 +873,16 @@ test "a label is the same however it's spelled, and a unit in three districts co
     error: District 12A has no units that count for it
     note: line 4: District 7 is read as continuing from line 1
     2 errors.
-
     """
 
-  expect_run(CommandResult { exit_code: 1, stdout }, prose, four_tracts, square)
+  expect run_on(square, prose) == failed(report)
 }
 
 test "files from a spreadsheet are read, and a name that loses an overlap leaves a shorter one"
     with scenarios {
   prose = "District 1 consists of Elm Park Ridge, East.\r\nDistrict 2 consists of Elm\r\nPark.\r\n"
 
-  stdout = """
+  report = """
     Total population: 40,000 in 3 units
     Ideal population: 20,000 for 2 districts
 
@@ -1014,12 +891,11 @@ test "files from a spreadsheet are read, and a name that loses an overlap leaves
     2             1      19,999         -1   -0.00%  yes
 
     No errors.
-
     """
 
   units = "\u{feff}GEOID,Population,Name\r\n1,20000,Elm\r\n2,19999,Elm Park\r\n3,1,\"Park Ridge, East\"\r\n"
   touching = "Neighbor,Unit\r\n\"park ridge, east\",ELM\r\n"
-  expect_run(CommandResult { stdout }, prose, units, touching)
+  expect run_on(Sample { units, touching }, prose) == passed(report)
 }
 
 test "a broken title is quoted in full in a note, and as one word in an error" with scenarios {
@@ -1030,7 +906,7 @@ test "a broken title is quoted in full in a note, and as one word in an error" w
     District 2 consists of Tract 3 and Tract 4.
     """
 
-  stdout = """
+  report = """
     Total population: 460 in 4 units
     Ideal population: 230 for 2 districts
 
@@ -1043,10 +919,9 @@ test "a broken title is quoted in full in a note, and as one word in an error" w
     note: line 2: "South District" isn't read as a heading, so District 1 continues
     note: line 3: "Third District" isn't read as a heading, so District 1 continues
     1 error.
-
     """
 
-  expect_run(CommandResult { exit_code: 1, stdout }, prose, four_tracts, square)
+  expect run_on(square, prose) == failed(report)
 }
 
 test "a mention that names no unit makes an exclusion an error, but not a title" with scenarios {
@@ -1055,7 +930,7 @@ test "a mention that names no unit makes an exclusion an error, but not a title"
     the Second District has in Tract 12 except Blocks 1000-1004.
     """
 
-  stdout = """
+  report = """
     Total population: 1,201 in 8 units
     Ideal population: 1,201 for 1 district
 
@@ -1065,10 +940,9 @@ test "a mention that names no unit makes an exclusion an error, but not a title"
     error: line 1: District 1 uses "not", which isn't understood: name each unit in full
     note: line 2: "Second District" isn't read as a heading, so District 1 continues
     1 error.
-
     """
 
-  expect_run(CommandResult { exit_code: 1, stdout }, prose, split_catalog, split_touching)
+  expect run_on(block_chain, prose) == failed(report)
 }
 
 test "each name before the first heading is one error, with the catalog's spelling" with scenarios {
@@ -1080,7 +954,7 @@ test "each name before the first heading is one error, with the catalog's spelli
     District 2 consists of Tract 12.01.
     """
 
-  stdout = """
+  report = """
     Total population: 1,201 in 8 units
     Ideal population: 600 1/2 for 2 districts
 
@@ -1093,10 +967,9 @@ test "each name before the first heading is one error, with the catalog's spelli
     error: line 2: Tract 12 Block 1000 comes before any district's heading, so it's ignored here
     error: line 3: Tract 11 comes before any district's heading, so it's ignored here
     4 errors.
-
     """
 
-  expect_run(CommandResult { exit_code: 1, stdout }, prose, split_catalog, split_touching)
+  expect run_on(block_chain, prose) == failed(report)
 }
 
 test "a later item of a list takes a suffix, and may be wrapped over a blank line" with scenarios {
@@ -1107,7 +980,7 @@ test "a later item of a list takes a suffix, and may be wrapped over a blank lin
     District 2 consists of Tract 12 Block 1004 and Adams County-Tract 12.01.
     """
 
-  stdout = """
+  report = """
     Total population: 1,201 in 8 units
     Ideal population: 600 1/2 for 2 districts
 
@@ -1117,10 +990,9 @@ test "a later item of a list takes a suffix, and may be wrapped over a blank lin
 
     error: line 1: District 1 names "Tract 12-North", which isn't in the catalog
     1 error.
-
     """
 
-  expect_run(CommandResult { exit_code: 1, stdout }, prose, split_catalog, split_touching)
+  expect run_on(block_chain, prose) == failed(report)
 }
 
 test "\"the\" may follow \"part of\" but not \"rest of\", and \"not\" starts no exception"
@@ -1130,7 +1002,7 @@ test "\"the\" may follow \"part of\" but not \"rest of\", and \"not\" starts no 
     District 2 consists of the rest of the Tract 12 and part of the Census Tract 12.01.
     """
 
-  stdout = """
+  report = """
     Total population: 1,201 in 8 units
     Ideal population: 600 1/2 for 2 districts
 
@@ -1142,10 +1014,9 @@ test "\"the\" may follow \"part of\" but not \"rest of\", and \"not\" starts no 
     error: Tract 12 Block 1000 (population 110) is named in District 1 (line 1) and District 2 (line 2), and counts for neither
     error: line 2: District 2 uses "part", which isn't understood: name each unit in full
     3 errors.
-
     """
 
-  expect_run(CommandResult { exit_code: 1, stdout }, prose, split_catalog, split_touching)
+  expect run_on(block_chain, prose) == failed(report)
 }
 
 test "a bill whose titles are all unread is refused" with scenarios {
@@ -1154,12 +1025,12 @@ test "a bill whose titles are all unread is refused" with scenarios {
     The Second District consists of Tracts 12 and 12.01.
     """
 
-  expected = refusal(`bill: found no heading such as "District 1 consists of"`)
-  expect_run(expected, prose, split_catalog, split_touching)
+  expect run_on(block_chain, prose)
+    == refused(`bill: found no heading such as "District 1 consists of"`)
 }
 
 test "a name can't send control characters to the terminal" with scenarios {
-  stdout = """
+  report = """
     Total population: 2 in 2 units
     Ideal population: 2 for 1 district
 
@@ -1168,25 +1039,20 @@ test "a name can't send control characters to the terminal" with scenarios {
 
     error: \u{fffd}[2J (population 1) is named in no district
     1 error.
-
     """
 
-  units = "name,population\nLake,1\n\u{1b}[2J,1"
-  expect_run(CommandResult { exit_code: 1, stdout }, "District 1: Lake", units, "unit,neighbor")
+  sample = Sample { units: "name,population\nLake,1\n\u{1b}[2J,1", touching: "unit,neighbor" }
+  expect run_on(sample, "District 1: Lake") == failed(report)
 }
 
 test "nor can a name in the list of a district's pieces" with scenarios {
-  scenarios.run(main, autostart: false, () => {
-    write_file("bill", "District 1: Lake, \u{1b}[2J")
-    write_file("units", "name,population\nLake,1\n\u{1b}[2J,1")
-    write_file("touching", "unit,neighbor")
-    expect run_command("bill units touching").stdout
-      .ends_with("  - Lake\n  - \u{fffd}[2J\n1 error.\n")
-  })
+  sample = Sample { units: "name,population\nLake,1\n\u{1b}[2J,1", touching: "unit,neighbor" }
+  expect run_on(sample, "District 1: Lake, \u{1b}[2J").stdout
+    .ends_with("  - Lake\n  - \u{fffd}[2J\n1 error.\n")
 }
 
 test "a catalog with no people has no percentages" with scenarios {
-  stdout = """
+  report = """
     Total population: 0 in 1 unit
     Ideal population: 0 for 1 district
 
@@ -1194,58 +1060,48 @@ test "a catalog with no people has no percentages" with scenarios {
     1             1           0          0      n/a  yes
 
     No errors.
-
     """
 
-  expect_run(
-    CommandResult { stdout },
-    "District 1: Lake",
-    "name,population\nLake,0",
-    "unit,neighbor",
-  )
+  sample = Sample { units: "name,population\nLake,0", touching: "unit,neighbor" }
+  expect run_on(sample, "District 1: Lake") == passed(report)
 }
 
 test "a bill with no districts is refused" with scenarios {
-  expect_run(
-    refusal(`bill: found no heading such as "District 1 consists of"`),
-    each("", "Tract 12"),
-  )
+  expect run_on(chain, each("", "Tract 12"))
+    == refused(`bill: found no heading such as "District 1 consists of"`)
 }
 
 test "a mistake in the catalog names its file and line" with scenarios {
-  expect_run(refusal("units: line 7: the name is blank"), sound_bill, "{sample_catalog}\n,1")
+  sample = Sample { ..chain, units: "{chain.units}\n,1" }
+  expect run_on(sample, sound_bill) == refused("units: line 7: the name is blank")
 }
 
 test "so does a unit that has a tract's name" with scenarios {
-  expect_run(
-    refusal(`units: line 4: "TRACT 12" is the name of both a tract and a unit`),
-    "District 1 consists of Tract 12.\n",
-    "name,population,tract_name,block_number\nTract 12 Block 1000,20,Tract 12,1000\nTract 13,120,,\nTRACT 12,20,,\n",
-    "unit,neighbor\nTract 12 Block 1000,Tract 13\n",
-  )
+  sample = Sample {
+    units: "name,population,tract_name,block_number\nTract 12 Block 1000,20,Tract 12,1000\nTract 13,120,,\nTRACT 12,20,,\n",
+    touching: "unit,neighbor\nTract 12 Block 1000,Tract 13\n",
+  }
+
+  expect run_on(sample, "District 1 consists of Tract 12.\n")
+    == refused(`units: line 4: "TRACT 12" is the name of both a tract and a unit`)
 }
 
 test "a mistake in the touching list names its file and line" with scenarios {
-  expect_run(
-    refusal(`touching: line 2: "Tract 9" isn't in the catalog`),
-    sound_bill,
-    touching: "unit,neighbor\nTract 12,Tract 9",
-  )
+  sample = Sample { ..chain, touching: "unit,neighbor\nTract 12,Tract 9" }
+  expect run_on(sample, sound_bill) == refused(`touching: line 2: "Tract 9" isn't in the catalog`)
 }
 
 test "a file that can't be read is refused" with scenarios {
   scenarios.run(main, autostart: false, () => {
-    expect run_command("a b c") == refusal("b: no such file or folder")
+    expect run_command("a b c") == refused("b: no such file or folder")
     expect run_command("a b").exit_code == 2
   })
 }
 
 test "a report that's lost isn't taken for a verdict" with scenarios {
   scenarios.run(main, autostart: false, () => {
-    write_file("bill", each(sound_bill, "District 1: Tract 99"))
-    write_file("units", sample_catalog)
-    write_file("touching", sample_touching)
-    process = scenarios.start_command("bill units touching", has_piped_output: true)
+    write_inputs(chain, each(sound_bill, "District 1: Tract 99"))
+    process = scenarios.start_command(command, has_piped_output: true)
     process.close_output()
     expect process.wait_for_exit(1s) == 3
     expect process.stderr().starts_with("district-check: the report is incomplete: ")
@@ -1254,15 +1110,10 @@ test "a report that's lost isn't taken for a verdict" with scenarios {
 
 fn expect_as_modeled(world: World) {
   draft = world.draft()
-  scenarios.run(main, autostart: false, () => {
-    write_file("bill", draft.prose)
-    write_file("units", world.catalog_file())
-    write_file("touching", world.touching_file())
-    run = run_command("bill units touching")
-    (exit_code, lines) = world.expected(draft)
-    expect model.tidy_lines(run.stdout) == lines
-    expect (run.exit_code, run.stderr) == (exit_code, "")
-  })
+  run = run_on(Sample { units: world.catalog_file(), touching: world.touching_file() }, draft.prose)
+  (exit_code, lines) = world.expected(draft)
+  expect model.tidy_lines(run.stdout) == lines
+  expect (run.exit_code, run.stderr) == (exit_code, "")
 }
 
 test "matches a slow model" (world: World) with scenarios { expect_as_modeled(world) }
