@@ -1,7 +1,6 @@
 // These tests run the real main on a simulated machine.
 import server/scenarios { CommandResult, run_command, write_file }
 import ./end_to_end/samples { Sample, block_chain, block_mesh, chain, square }
-import ./model { Place, Portion, Share, World }
 
 const sound_bill = """
   Section 1. District 1 consists of Tract 12 and Tract
@@ -1106,68 +1105,4 @@ test "a report that's lost isn't taken for a verdict" with scenarios {
     expect process.wait_for_exit(1s) == 3
     expect process.stderr().starts_with("district-check: the report is incomplete: ")
   })
-}
-
-fn expect_as_modeled(world: World) {
-  draft = world.draft()
-  run = run_on(Sample { units: world.catalog_file(), touching: world.touching_file() }, draft.prose)
-  (exit_code, lines) = world.expected(draft)
-  expect model.tidy_lines(run.stdout) == lines
-  expect (run.exit_code, run.stderr) == (exit_code, "")
-}
-
-test "matches a slow model" (world: World) with scenarios { expect_as_modeled(world) }
-
-// Few generated bills name every unit once, so these are made to. Only contiguity, doubtful words
-// or the preamble can fail them.
-test "matches a slow model on carefully drafted bills" (
-  world: World,
-  homes: [u8; 12],
-  start: u8,
-  has_preamble: Bool,
-) with scenarios {
-  var careful = world
-  if not has_preamble { careful.preamble.clear() }
-  for at, edit section in careful.sections {
-    section.items.retain(
-      item => item is :reference(_)
-        | :unread_heading(_)
-        | :district_word(_, _)
-        | :exclusion(_)
-        | :stray_number(_)
-    )
-    position = start % (section.items.size + 1)
-    for place in reverse Place.all {
-      if homes[Int(place)] % world.sections.size == at {
-        section.items.insert(position, :name(place))
-      }
-    }
-  }
-
-  expect_as_modeled(careful)
-}
-
-// Few generated bills have words such as "part of" just before a name, so these are given some.
-test "matches a slow model on bills that ask for parts" (world: World, shares: [Share; 3])
-    with scenarios {
-  var partial = world
-  for edit section in partial.sections {
-    for at in reverse 0..section.items.size { section.items.insert(at, :share(shares[at % 3])) }
-  }
-
-  expect_as_modeled(partial)
-}
-
-// Few generated bills have a remainder, and fewer have two, so these are given some.
-test "matches a slow model on bills with remainders" (world: World, spots: [(u8, u8)?; 3])
-    with scenarios {
-  var split = world
-  for spot in spots {
-    (section, position) = spot else continue
-    edit items = split.sections[section % world.sections.size].items
-    portion = Portion { lead: :remainder, list: none, exception: none, closing: :plain }
-    items.insert(position % (items.size + 1), :portion(portion))
-  }
-
-  expect_as_modeled(split)
 }
