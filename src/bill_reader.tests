@@ -4,12 +4,22 @@ import ./naming { Naming }
 import ./preamble { EarlyName }
 import ./review
 
-fn sample_catalog() -> Catalog {
+pub fn sample_catalog() -> Catalog {
   catalog_files.read_catalog("name,population\nTract 1,1\nTract 2,1\nVoting District 3,1")
 }
 
 fn naming(name: Str, line: Size) -> Naming {
   Naming { unit: sample_catalog().find(name) else panic("it's in the sample"), line }
+}
+
+// Lists each description's label and units, as in "1: Tract 1, Tract 2; 2: Tract 3".
+pub fn units_by_district(prose: Str, catalog: Catalog = sample_catalog()) -> Text {
+  read_bill(catalog, prose).descriptions
+    .map(description => {
+      names = description.namings.map(named => catalog.units.at(named.unit).name)
+      "{description.district}: {names.join(", ")}"
+    })
+    .join("; ")
 }
 
 fn Description.quotes(self, kind: DoubtKind) -> List<Text> {
@@ -24,6 +34,8 @@ fn Description.unread_headings(self) -> List<Text> {
     "{doubt.quote.text} ({if title is some(noted) { "noted as {noted.text}" } else { "no note" }})"
   })
 }
+
+// Headings
 
 test "each unit goes with the heading before it" {
   prose = """
@@ -47,6 +59,49 @@ test "each unit goes with the heading before it" {
       },
     ],
   }
+}
+
+test "a unit's name isn't a heading" {
+  expect read_bill(sample_catalog(), "District 1: Voting District 3: Tract 1").descriptions == [
+    Description {
+      district: "1",
+      line: 1,
+      namings: [naming("Voting District 3", 1), naming("Tract 1", 1)],
+      mention_count: 2,
+    },
+  ]
+}
+
+test "a unit such as Water District 3 isn't a heading" {
+  catalog = catalog_files.read_catalog("name,population\nWater District 3,1\nTract 1,1")
+  expect units_by_district("District 1: Water District 3: Tract 1", catalog)
+    == "1: Water District 3, Tract 1"
+}
+
+test "a unit's name can't supply a heading's label or an unknown name's number" {
+  catalog = catalog_files.read_catalog("name,population\n2 Rivers,1")
+  bill = read_bill(catalog, "District 1: Block 2 Rivers. District 2 Rivers")
+  expect bill.descriptions.map(found => (found.namings.size, found.unknown_names.size)) == [(2, 0)]
+}
+
+test "a passing reference is kept, and doesn't end the description" {
+  bill = read_bill(sample_catalog(), "District 1: where District 1 meets District 2, Tract 1.")
+  expect bill.descriptions == [
+    Description {
+      district: "1",
+      line: 1,
+      namings: [naming("Tract 1", 1)],
+      mention_count: 1,
+      doubts: [
+        Doubt {
+          kind: :reference,
+          quote: Quote { text: "2", line: 1 },
+          namings_before: 0,
+          mentions_before: 0,
+        },
+      ],
+    },
+  ]
 }
 
 fn says_also(after_label: Str) -> Bool {
@@ -73,42 +128,11 @@ test "also counts only between the label and a verb" {
   )
 }
 
-test "a unit's name isn't a heading" {
-  expect read_bill(sample_catalog(), "District 1: Voting District 3: Tract 1").descriptions == [
-    Description {
-      district: "1",
-      line: 1,
-      namings: [naming("Voting District 3", 1), naming("Tract 1", 1)],
-      mention_count: 2,
-    },
-  ]
+test "any text can be read" (prose: Text) {
+  expect read_bill(sample_catalog(), "District 1: {prose}").descriptions[0].district == "1"
 }
 
-test "nor is a unit's name that has a district of another kind" {
-  catalog = catalog_files.read_catalog("name,population\nWater District 3,1\nTract 1,1")
-  expect districts_in("District 1: Water District 3: Tract 1", catalog)
-    == "1: Water District 3, Tract 1"
-}
-
-test "a passing reference is kept, and doesn't end the description" {
-  bill = read_bill(sample_catalog(), "District 1: where District 1 meets District 2, Tract 1.")
-  expect bill.descriptions == [
-    Description {
-      district: "1",
-      line: 1,
-      namings: [naming("Tract 1", 1)],
-      mention_count: 1,
-      doubts: [
-        Doubt {
-          kind: :reference,
-          quote: Quote { text: "2", line: 1 },
-          namings_before: 0,
-          mentions_before: 0,
-        },
-      ],
-    },
-  ]
-}
+// Unknown names
 
 test "names that the catalog doesn't have are kept" {
   prose = "District 1: each tract below: Tract 1.05, Tracts 9 and 2, Tract 2 Block Group 4, block 7"
@@ -126,6 +150,11 @@ test "every kind of unit can be unknown, however its number is introduced" {
     == [Quote { text: quoted, line: 1 }]
 }
 
+test "a number sign doesn't hide an unknown name" {
+  bill = read_bill(sample_catalog(), "District 1: Tract 1. District 2: Tract 2 and Tract No. 1")
+  expect bill.descriptions[1].unknown_names == [Quote { text: "Tract No. 1", line: 1 }]
+}
+
 test "no kind of unit is taken for another whose number lacks its suffix" {
   kind = each("Tract", "Census Tract", "Block", "Block Group", "Voting District")
   sign = each(" ", " No. ", " no ", " Nos. ", " Number ", " numbered ", " #")
@@ -139,7 +168,7 @@ test "no kind of unit is taken for another whose number lacks its suffix" {
     == ["{short.trim_prefix("Census ")}-{suffix}"]
 
   having = catalog_files.read_catalog("name,population\n{short},1\n{short}-{suffix},1")
-  expect districts_in(prose, having) == "1: {short}-{suffix}"
+  expect units_by_district(prose, having) == "1: {short}-{suffix}"
 }
 
 test "a voting district with any label is an unknown name, and nothing else" {
@@ -148,32 +177,12 @@ test "a voting district with any label is an unknown name, and nothing else" {
     == [Description { district: "1", line: 1, unknown_names: [Quote { text: name, line: 1 }] }]
 }
 
-test "a voting district with no label that we know may still be a heading" {
-  expect unread_headings_in("Voting District Seven: Tract 2") == ["District Seven"]
-  expect unread_headings_in("Voting Districts 7 and 8") == ["Voting Districts 7"]
-}
-
 test "a group alone makes no unknown name, and nor do voting districts" {
   bill = read_bill(sample_catalog(), "District 1: {each("Group", "Voting Districts")} 7")
   expect bill.descriptions[0].unknown_names.is_empty()
 }
 
-test "a number sign doesn't hide an unknown name" {
-  bill = read_bill(sample_catalog(), "District 1: Tract 1. District 2: Tract 2 and Tract No. 1")
-  expect bill.descriptions[1].unknown_names == [Quote { text: "Tract No. 1", line: 1 }]
-}
-
-test "a unit's name can't supply a heading's label or an unknown name's number" {
-  catalog = catalog_files.read_catalog("name,population\n2 Rivers,1")
-  bill = read_bill(catalog, "District 1: Block 2 Rivers. District 2 Rivers")
-  expect bill.descriptions.map(found => (found.namings.size, found.unknown_names.size)) == [(2, 0)]
-}
-
-test "a heading that can't be read is kept, since it merges two districts" {
-  prose = "District 1: this district has Tract 1. The 2nd District consists of it. District Three:"
-  expect read_bill(sample_catalog(), prose).descriptions[0].unread_headings()
-    == ["district (no note)", "2nd District", "District Three"]
-}
+// Range words and unread numbers
 
 fn ranges_and_numbers_in(prose: Str) -> List<Text> {
   catalog = catalog_files.read_catalog("name,population\nTract 1,1\nTo Lake,1\n5th Ward,1")
@@ -183,12 +192,12 @@ fn ranges_and_numbers_in(prose: Str) -> List<Text> {
     .map(doubt => doubt.quote.text)
 }
 
-test "a range or a list is quoted as it's written, but on one line" {
+test "a range word or an unread number is quoted as it's written, but on one line" {
   expect ranges_and_numbers_in("District 1: Tract 1,\n\n2-\nA and Tract 1 Th\u{ad}ru 4")
     == ["2-A", "Thru", "4"]
 }
 
-test "a word makes no range or list if it's in a name, or follows no name in its description" {
+test "a range word or a number isn't doubted in a name, or with no mention before it" {
   prose = each(
     "District 1: Tract 1 To Lake, 5th Ward",
     "District 1: Tract 9 through Tract 8, 7",
@@ -216,9 +225,27 @@ test "the number of a section or a paragraph is passed over, and hides no other"
   expect ranges_and_numbers_in("District 1:\n1. Tract 1\n2. To Lake") == ["2"]
 }
 
+// Unread headings
+
 fn unread_headings_in(prose: Str) -> List<Text> {
   bill = read_bill(sample_catalog(), "District 1: Tract 1.\n\n{prose}")
   bill.descriptions[0].unread_headings()
+}
+
+fn unread_headings_after_name(prose: Str) -> List<Text> {
+  read_bill(sample_catalog(), "District 1: Tract 1 {prose}").descriptions[0].unread_headings()
+}
+
+test "a heading that can't be read is kept, since it merges two districts" {
+  prose = "District 1: this district has Tract 1. The 2nd District consists of it. District Three:"
+  expect read_bill(sample_catalog(), prose).descriptions[0].unread_headings()
+    == ["district (no note)", "2nd District", "District Three"]
+}
+
+test "a title that isn't read as a heading is kept" {
+  expect unread_headings_in("NORTH DISTRICT\nTract 2") == ["NORTH DISTRICT"]
+  expect unread_headings_in("SECOND DISTRICT\n1. Tract 2") == ["SECOND DISTRICT"]
+  expect unread_headings_in("Subdistrict 2A consists of Tract 2") == ["Subdistrict 2A"]
 }
 
 test "a district whose number is spelled out is kept, whatever follows it" {
@@ -235,10 +262,37 @@ test "a district whose number is spelled out is kept, whatever follows it" {
   expect unread_headings_in("{name}{each("\n\n", " takes in ", " consists of ")}Tract 2") == [name]
 }
 
-test "a title that isn't read as a heading is kept" {
-  expect unread_headings_in("NORTH DISTRICT\nTract 2") == ["NORTH DISTRICT"]
-  expect unread_headings_in("SECOND DISTRICT\n1. Tract 2") == ["SECOND DISTRICT"]
-  expect unread_headings_in("Subdistrict 2A consists of Tract 2") == ["Subdistrict 2A"]
+test "the words around a district make a title if they introduce a list" {
+  expect unread_headings_in("North District: Tract 2") == ["North District"]
+  expect unread_headings_in("District North consists of Tract 2") == ["District North"]
+  expect unread_headings_in("The north district line is the edge of the district")
+    == ["district (no note)", "district (no note)"]
+}
+
+test "a voting district with no label that we know may still be a heading" {
+  expect unread_headings_in("Voting District Seven: Tract 2") == ["District Seven"]
+  expect unread_headings_in("Voting Districts 7 and 8") == ["Voting Districts 7"]
+}
+
+test "a plain or broken district is an unread heading that's quoted by itself" {
+  expect unread_headings_after_name("and voting districts 7 and 8, by the district line")
+    == ["districts (no note)", "district (no note)"]
+  expect unread_headings_after_name("and the North Dis-\ntrict")
+    == ["District (noted as North District)"]
+}
+
+test "a district in a name or a reference is no unread heading, and a title is only one" {
+  word = each("district", "dis-\ntrict")
+  prose = each("near {word} 1", "near {word} 2", "voting {word} 3", "voting {word} 9")
+  expect unread_headings_after_name(prose).is_empty()
+  expect unread_headings_after_name("2nd district") == ["2nd district"]
+}
+
+test "a unit's name that ends with Voting doesn't hide the district after it" {
+  catalog = catalog_files.read_catalog("name,population\nEarly Voting,1")
+  [description] = read_bill(catalog, "District 1: Early Voting District 2").descriptions
+    else panic("a voting district is no heading")
+  expect description.unread_headings() == ["District (no note)"]
 }
 
 test "no title merges two districts without a note" {
@@ -290,155 +344,4 @@ test "a bill that may have merged two districts doesn't pass, whatever the title
   bill =
     read_bill(catalog, "District 1: Tract 1. {lead} {noun[..at]}{mark}{noun[at..]} {tail} Tract 2")
   expect bill.descriptions.size == 2 or review.review(catalog, bill).has_errors
-}
-
-fn unread_headings_after_name(prose: Str) -> List<Text> {
-  read_bill(sample_catalog(), "District 1: Tract 1 {prose}").descriptions[0].unread_headings()
-}
-
-test "any other district is kept by itself, and so is a broken one" {
-  expect unread_headings_after_name("and voting districts 7 and 8, by the district line")
-    == ["districts (no note)", "district (no note)"]
-  expect unread_headings_after_name("and the North Dis-\ntrict")
-    == ["District (noted as North District)"]
-}
-
-test "a district in a name or a reference is no unread heading, and a title is only one" {
-  word = each("district", "dis-\ntrict")
-  prose = each("near {word} 1", "near {word} 2", "voting {word} 3", "voting {word} 9")
-  expect unread_headings_after_name(prose).is_empty()
-  expect unread_headings_after_name("2nd district") == ["2nd district"]
-}
-
-test "a unit's name that ends with Voting doesn't hide the district after it" {
-  catalog = catalog_files.read_catalog("name,population\nEarly Voting,1")
-  [description] = read_bill(catalog, "District 1: Early Voting District 2").descriptions
-    else panic("a voting district is no heading")
-  expect description.unread_headings() == ["District (no note)"]
-}
-
-test "other words around a district are only kept if they introduce a list" {
-  expect unread_headings_in("North District: Tract 2") == ["North District"]
-  expect unread_headings_in("District North consists of Tract 2") == ["District North"]
-  expect unread_headings_in("The north district line is the edge of the district")
-    == ["district (no note)", "district (no note)"]
-}
-
-test "a name is found when it's wrapped after a hyphen, and a shorter one isn't found in it" {
-  catalog = catalog_files.read_catalog("name,population\nTract 1,1\nTract 1-A,1\nMiami-Dade,1")
-  prose = "District 1-\nTract 1-\nA, Tract 1-\n4 and Miami-\nDade\nDistrict 2, as it was"
-  [description] = read_bill(catalog, prose).descriptions else panic("District 2 opens no paragraph")
-  expect description.district == "1"
-  expect description.namings.map(named => (catalog.units.at(named.unit).name, named.line))
-    == [("Tract 1-A", 2), ("Miami-Dade", 4)]
-  expect description.unknown_names == [Quote { text: "Tract 1-4", line: 3 }]
-}
-
-// Lists each description's label and units, as in "1: Tract 1, Tract 2; 2: Tract 3".
-fn districts_in(prose: Str, catalog: Catalog = sample_catalog()) -> Text {
-  read_bill(catalog, prose).descriptions
-    .map(description => {
-      names = description.namings.map(named => catalog.units.at(named.unit).name)
-      "{description.district}: {names.join(", ")}"
-    })
-    .join("; ")
-}
-
-test "a dash with no spaces around it hides no name and no heading" {
-  second = each(
-    "District 2: in Adams County\u{2013}Tract 2",
-    "Section 2\u{2013}District 2 consists of Tract 2",
-    "District 2\u{2013}Adams County: Tract 2",
-    "District 2-Tract 2",
-  )
-  expect districts_in("District 1: Tract 1. {second}") == "1: Tract 1; 2: Tract 2"
-}
-
-table Wording | text: Str {
-  section     | "Section 2"
-  county      | "Adams County"
-  numbered    | "District 2"
-  lettered    | "District 12-A"
-  roman       | "District IV"
-  tract       | "Tract 1, in part"
-  unknown     | "Tract 9, in part"
-  precinct    | "Voting District 3, in part"
-  park        | "Elm Park"
-  compound    | "Miami-Dade"
-}
-
-table Dash | text: Str {
-  hyphen   | "-"
-  en       | "\u{2013}"
-  em       | "\u{2014}"
-}
-
-test "a dash between phrases reads the same with spaces as without" (
-  phrases: List<Wording>,
-  dash: Dash,
-) {
-  catalog = catalog_files.read_catalog(
-    "name,population\nTract 1,1\nVoting District 3,1\nElm Park,1\nMiami-Dade,1"
-  )
-  texts = phrases.map(phrase => phrase.text)
-  expect read_bill(catalog, "District 1: {texts.join(dash.text)}")
-    == read_bill(catalog, "District 1: {texts.join(" {dash.text} ")}")
-}
-
-test "a tract's number may be wrapped over a blank line" {
-  catalog = catalog_files.read_catalog("name,population\nTract 12,1\nTract 12-14,1")
-  expect districts_in("District 1: Tract 12-\n\n14", catalog) == "1: Tract 12-14"
-}
-
-test "a minus sign is a hyphen, and an invisible mark doesn't spoil a label" {
-  catalog = catalog_files.read_catalog("name,population\nTract 12,1\nTract 12-14,1")
-  expect districts_in("District 1: Tract 12\u{2212}14", catalog) == "1: Tract 12-14"
-  expect districts_in("District I: Tract 1. District II\u{200b}: Tract 2")
-    == "I: Tract 1; II: Tract 2"
-}
-
-table Invisible | text: Str {
-  zero_width    | "\u{200b}"
-  soft_hyphen   | "\u{ad}"
-  left_to_right | "\u{200e}"
-  byte_order    | "\u{feff}"
-}
-
-const typeset_bill = """
-  District IV: Tract 1.01, Precinct 1-A and Precinct 1-
-  B. District B-O'Brien County. North District
-  takes in Tract 1-9, near District 07.
-  """
-
-fn expect_same_reading(retyped: Str) {
-  catalog = catalog_files.read_catalog(
-    "name,population\nTract 1,1\nTract 1.01,1\nPrecinct 1,1\nPrecinct 1-A,1\nO'Brien County,1"
-  )
-  expect read_bill(catalog, retyped) == read_bill(catalog, typeset_bill)
-}
-
-test "an invisible character changes nothing, wherever it is" {
-  at = each(0..typeset_bill.size + 1)
-  expect_same_reading("{typeset_bill[..at]}{each(Invisible.all).text}{typeset_bill[at..]}")
-}
-
-test "the style of a hyphen or an apostrophe changes nothing" {
-  hyphen = each("\u{2010}", "\u{2011}", "\u{2012}", "\u{2013}", "\u{2212}", "\u{fe63}", "\u{ff0d}")
-  apostrophe = each("\u{2018}", "\u{2019}", "\u{2bb}", "\u{2bc}")
-  expect_same_reading(typeset_bill.replace("-", hyphen).replace("'", apostrophe))
-}
-
-test "a line may end with a carriage return alone" {
-  expect districts_in("District 1\rTract 1\rDistrict 2\rTract 2") == "1: Tract 1; 2: Tract 2"
-}
-
-test "the style of a line break changes nothing" {
-  catalog = sample_catalog()
-  prose = "District 1\nTract\n1 by\nDistrict 3, Tract 1-\n\nA\n\nDistrict 2 takes in Tract 2-\n4\nDistrict 4\n"
-  ending = each("\r", "\r\n", "\r\r\n", "\n\u{c}", "\u{b}", "\u{85}", "\u{2028}", "\u{2029}")
-  expect read_bill(catalog, prose.replace("\n", ending)) == read_bill(catalog, prose)
-}
-
-test "any text can be read" (prose: Text) {
-  expect read_bill(sample_catalog(), "District 1: {prose}").descriptions[0].district == "1"
 }

@@ -3,7 +3,7 @@ import ./bill_reader
 import ./catalog_files
 
 // The rows are out of order, and the blocks' own names have several forms.
-const sample_catalog = """
+pub const sample_catalog = """
   name,population,tract_name,block_number
   Tract 12 Block 1004,1,Tract 12,1004
   Tract 12 Block 999,1,Tract 12,999
@@ -20,7 +20,10 @@ const sample_catalog = """
   Tract 12 Block 5,1,,
   """
 
-fn bill_of(prose: Str) -> Bill {
+// All of Tract 12's blocks, as `shown` gives them.
+pub const whole = "999, 1000, 1001, 1003, 1004"
+
+pub fn bill_of(prose: Str) -> Bill {
   bill_reader.read_bill(catalog_files.read_catalog(sample_catalog), prose)
 }
 
@@ -44,7 +47,12 @@ fn lines(words: Str) -> List<Int> {
   bill_of("District 1: {words}").descriptions[0].namings.map(naming => Int(naming.line))
 }
 
-const whole = "999, 1000, 1001, 1003, 1004"
+// Lists the units that each description names.
+pub fn shares(prose: Str) -> List<Text> {
+  bill_of(prose).descriptions.map(found => found.namings.map(naming => shown(naming)).join(", "))
+}
+
+// Whole tracts
 
 test "a tract's name alone names all its blocks, on the line where it starts" {
   expect reading(each("Tract 12", "TRACT\n12.", "Tract 12 of Adams County")) == whole
@@ -60,6 +68,8 @@ test "shorthand after a tract's name is as doubtful as after a unit's" {
   expect reading("Tract 12 through 14") == "{whole}, doubt through, doubt 14"
   expect reading("Tract 12 and 13") == "{whole}, doubt 13"
 }
+
+// Block lists
 
 test "a list names just its blocks, however it's introduced and separated" {
   (mark, link) = (each(" ", ": ", ", "), each(", ", " and ", ", AND ", " and, "))
@@ -126,9 +136,11 @@ test "an unknown item or end names nothing, and the rest is still read" {
     == [1, 2, 2, 3]
 }
 
-test "so does a backward range" {
+test "a backward range names nothing, and the rest is still read" {
   expect reading("Tract 12: Blocks 1000-999, 1004") == "1004, doubt 1000 to 999"
 }
+
+// Exceptions
 
 test "an exception leaves blocks out of a tract or a list" {
   word = "{each(" ", ", ")}{each("except", "EXCEPT For", "excepting", "Excluding")}"
@@ -147,7 +159,7 @@ test "an exception takes nothing from another mention" {
     == "1003, 999, 1000"
 }
 
-test "any other exception isn't read" {
+test "an exception is only read if it's a block list, straight after a tract or its list" {
   expect reading("Tract 12 except Tract 12 Block 999") == "{whole}, 999, doubt except"
   expect reading("Tract 12{each(": except", " excluding for")} Block 999")
     .starts_with("{whole}, unknown Block 999, doubt exc")
@@ -155,17 +167,21 @@ test "any other exception isn't read" {
     == "999, unknown Block 999, doubt except"
 }
 
-test "of is shorthand straight after a block list" {
+// "Of" after a list
+
+test "\"of\" is shorthand straight after a block list" {
   expect reading("Tract 12 Block 999, 1000 OF Tract 13") == "999, 1000, Tract 13, doubt OF"
   expect reading("Tract 12: Block 999 of Adams County") == "999, doubt of"
   expect reading("Tract 12 except Blocks 1000-1004 of Tract 13") == "999, Tract 13, doubt of"
 }
 
-test "but not after a block's own name, or in another name" {
+test "\"of\" isn't shorthand after a block's own name or a comma, or in another name" {
   expect reading("Tract 12 Block 999 of Adams County") == "999"
   expect reading("Tract 12: Blocks 999 Of Lake") == "999, Of Lake"
   expect reading("Tract 12: Blocks 999, of Adams County") == "999"
 }
+
+// Tract lists
 
 test "a tract list names units and whole tracts, each on its own line" {
   list = "{each("Tracts", "TRACTS")} 13{each(",", " and", ", And", " and,")}\n12"
@@ -186,33 +202,7 @@ test "a tract list takes no range, block list or exception" {
   expect reading("Tracts 12 except Block 999") == "{whole}, unknown Block 999, doubt except"
 }
 
-fn early_names_in(prose: Str) -> List<Text> {
-  catalog = catalog_files.read_catalog(sample_catalog)
-  bill_of(prose).preamble.map(name => "{catalog.spelling(name.place)} on line {name.line}")
-}
-
-test "before the first heading, only a name or a tract list is read" {
-  prose = "AN ACT on District 1 to move Tracts 12 and 13, Tract 12, Tract 12 Block 999, 1000 and Block 1003, and\nTRACT\n12: Blocks 999-1001. District 1: Tract 12"
-  expect early_names_in(prose) == [
-    "Tract 12 on line 1",
-    "Tract 13 on line 1",
-    "Tract 12 on line 1",
-    "Tract 12 Block 999 on line 1",
-    "Block 1003 on line 1",
-    "Tract 12 on line 2",
-  ]
-}
-
-test "a tract list in the preamble hides no heading, and takes nothing from a remainder" {
-  prose = "TRACTS 99 and\n12-District 1: rest of Tract 12"
-  expect early_names_in(prose) == ["Tract 12 on line 2"]
-  expect shares(prose) == [whole]
-}
-
-// Lists the units that each description names.
-fn shares(prose: Str) -> List<Text> {
-  bill_of(prose).descriptions.map(found => found.namings.map(naming => shown(naming)).join(", "))
-}
+// Remainders
 
 test "a remainder names the blocks that aren't named before it or after it" {
   opening = "{each("the remainder", "BALANCE", "all the Rest")}{each(" of", "\nOF")}"
@@ -255,7 +245,7 @@ test "a list, an exception or a unit's name makes no remainder" {
   expect reading("the balance of Tract 12.01") == "Balance of Tract 12.01"
 }
 
-test "nor does any other wording, or a word of another name" {
+test "words that only resemble \"rest of\", or belong to another name, make no remainder" {
   opening = each("rest", "of", "forest of", "rest of said", "rest, of", "rest Census", "rest in")
   expect reading("Block 1003; {opening} Tract 12") == "1003, {whole}"
   expect reading("Block 1003; rest of Tracts 12 and 13") == "1003, {whole}, Tract 13"
@@ -277,6 +267,8 @@ test "a remainder with nothing left is doubtful, in its place among the other wo
   expect reading("Tract 12, but not the rest of Tract 12") == "{whole}, doubt not, doubt Tract 12"
 }
 
+// "Part of"
+
 test "part of a name, a remainder or a tract list is doubtful, and names all of it" {
   word = each("part", "Parts", "PORTION", "portions")
   opening = "{word} {each("of", "OF the", "of\nCensus", "of the Census")}"
@@ -290,7 +282,7 @@ test "part of a tract isn't doubtful if its blocks are listed" {
   expect reading("that part of Tract 12 Block 999, 1000") == "999, 1000"
 }
 
-test "nor are other words, or those of a catalog's name" {
+test "words that only resemble \"part of\", or belong to a catalog's name, aren't doubtful" {
   opening = each("part", "part in", "part, of", "part of said", "rampart of", "in part, all of")
   expect reading("{opening} Tract 12") == whole
   expect reading("part of the rest of Tract 13") == "Tract 13"  // That's no remainder.

@@ -21,7 +21,7 @@ test "any word is a suffix to a census number" {
     .ends_with(" - north")
 }
 
-test "the number of a group or of voting districts takes any suffix too" {
+test "the number of a group or of voting districts takes any suffix" {
   lead = "{each("group", "groups", "voting district", "voting districts")}{each("", " no .", " #")}"
   expect name_key("{lead} 12-North") == "{lead} 12-north"
 }
@@ -30,7 +30,7 @@ test "a hyphenated name has the same words when it's wrapped" {
   expect name_key("Miami{each("-\n", "-\r\n  ", "\u{2010} \n")}Dade") == name_key("Miami-Dade")
 }
 
-test "any other hyphen at the end of a line is a word of its own" {
+test "a hyphen at the end of a line is a word of its own if it joins no suffix" {
   prose =
     each("1-\nTract", "IV-\nLake", "following-\n1", "12-\n\n14", "12 -\n14", "12-\n(", "12-\n")
   expect split(prose)[1].text == "-"
@@ -43,7 +43,7 @@ test "district is one word when a hyphen breaks it at the end of a line" {
   expect text.map(found => (found.spelling(), Int(found.line))) == [(copy word, 1), ("2", 2)]
 }
 
-test "nothing else is mended" {
+test "a word is only mended if it's district, and a hyphen breaks it at a line's end" {
   prose = each(
     "dis-trict",
     "dis- trict",
