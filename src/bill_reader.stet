@@ -78,7 +78,7 @@ fn read_body(body: Body) -> List<Description> {
 fn add_mention(edit found: List<Description>, mention: Mention) {
   proved require found.size > 0
   claim labels(found) == labels(old found)
-  claim if doubts_a_number(old found) { doubts_a_number(found) }
+  claim doubts_a_number(found) == doubts_a_number(old found)
   claim has_no_unknown_name(found)
     == (has_no_unknown_name(old found) and mention.unknown_names.is_empty())
   claim every label: Text {
@@ -108,7 +108,7 @@ fn read_gap(edit found: List<Description>, body: Body, start: Size, end: Size) {
   proved require found.size > 0 or start == end or body.heading_at(start) is not none
   claim has_read_up_to(found, body, end) and have_same_units(found, old found)
   claim if (old found).size > 0 or start < end { found.size > 0 }
-  claim if doubts_a_number(old found) or body.has_unread_number(start) { doubts_a_number(found) }
+  claim doubts_a_number(found) == (doubts_a_number(old found) or body.has_unread_number(start))
 
   text = body.text
   var phrase_end = start
@@ -117,16 +117,23 @@ fn read_gap(edit found: List<Description>, body: Body, start: Size, end: Size) {
     invariant has_read_up_to(found, body, at) and have_same_units(found, old found)
     invariant found.size > 0 or (at == start and (old found).size == 0)
     invariant every word in at..end {
-      (word < phrase_end) == any first in start..at { body.other_name_covers(first, word) }
+      (word < phrase_end) == any first in start..at { body.phrase_covers(first, word) }
     }
 
-    invariant if doubts_a_number(old found) { doubts_a_number(found) }
+    invariant doubts_a_number(found)
+      == (doubts_a_number(old found) or (not is_after_mention and body.has_unread_number(start)))
     invariant if is_after_mention {
-      every earlier in start..at { not body.is_unread_number(start, earlier) }
-    } else {
-      doubts_a_number(found) or not body.has_unread_number(start)
+      every earlier in start..at {
+        not body.is_stop(start, earlier) and not body.is_unread_number(start, earlier)
+      }
     }
 
+    // After a mention, the first unread number or stop settles whether there's one to doubt.
+    prove if is_after_mention and (body.is_unread_number(start, at) or body.is_stop(start, at)) {
+      body.has_unread_number(start) == body.is_unread_number(start, at)
+    }
+
+    proof phrase_is_right(body, at, end)  // This ties phrases to the reading rules.
     if gap_words.phrase_at(text, at, end) is some(phrase) {
       add_phrase(edit found, text, at, phrase, end)
       phrase_end = max(phrase_end, phrase.end)
@@ -135,13 +142,18 @@ fn read_gap(edit found: List<Description>, body: Body, start: Size, end: Size) {
 
     if at < phrase_end { continue }
 
-    match gap_words.kind_at(text, at) {
+    kind = gap_words.kind_at(text, at)
+
+    // The word is in no phrase, so its kind says what the rules make of it.
+    prove (kind == :number) == body.is_unread_number(start, at)
+      and (kind == :full_stop) == body.is_stop(start, at)
+    match kind {
       :full_stop => is_after_mention = false
       :number => if is_after_mention {
         doubt_word(edit found, :unread_number, text[at])
         is_after_mention = false
       }
-      :district_word => doubt_district(edit found[found.size - 1], text, at)
+      :district_word => doubt_district(edit found, text, at)
       :exclusion => doubt_word(edit found, :exclusion, text[at])
       :range_word => if at == start { doubt_word(edit found, :range_word, text[at]) }
       :plain => {}
@@ -162,7 +174,7 @@ fn add_phrase(
   claim has_no_unknown_name(found)
     == (has_no_unknown_name(old found) and phrase.kind is not :unknown_name)
   claim have_same_units(found, old found)
-  claim if doubts_a_number(old found) { doubts_a_number(found) }
+  claim doubts_a_number(found) == doubts_a_number(old found)
 
   match phrase.kind {
     :heading(label) => {
@@ -185,7 +197,12 @@ fn doubt_reference(edit open: Description, text: [Word], start: Size, label: Str
 }
 
 // Doubts a "district" that has no label, or a word such as "Dist." if it may be in a title.
-fn doubt_district(edit open: Description, text: [Word], at: Size) {
+fn doubt_district(edit found: List<Description>, text: [Word], at: Size) {
+  proved require found.size > 0
+  claim differ_only_in_doubts(found, old found)
+  claim doubts_a_number(found) == doubts_a_number(old found)
+
+  edit open = found[found.size - 1]
   word = text[at..at + 1]
   if headings.heading_like_at(text, at) is some(title) {
     // An error quotes just the word if it's broken, though a note quotes the whole title.
@@ -198,9 +215,8 @@ fn doubt_district(edit open: Description, text: [Word], at: Size) {
 
 fn doubt_word(edit found: List<Description>, kind: DoubtKind, word: Word) {
   proved require found.size > 0
-  claim labels(found) == labels(old found) and have_same_units(found, old found)
-  claim has_no_unknown_name(found) == has_no_unknown_name(old found)
-  claim if doubts_a_number(old found) or kind == :unread_number { doubts_a_number(found) }
+  claim differ_only_in_doubts(found, old found)
+  claim doubts_a_number(found) == (doubts_a_number(old found) or kind == :unread_number)
 
   found[found.size - 1].add_doubt(kind, quote([word]))
 }

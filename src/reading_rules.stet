@@ -49,6 +49,12 @@ spec fn have_same_units(found: [Description], other: [Description]) -> Bool {
   }
 }
 
+spec fn differ_only_in_doubts(found: [Description], other: [Description]) -> Bool {
+  labels(found) == labels(other)
+    and have_same_units(found, other)
+    and has_no_unknown_name(found) == has_no_unknown_name(other)
+}
+
 spec fn labels(found: [Description]) -> [Text] { found.map(description => description.district) }
 
 // Whether the body starts with a heading, unless it's empty, and no mention comes before that.
@@ -96,21 +102,21 @@ spec fn Body.has_unread_number(self, start: Size) -> Bool {
 spec fn Body.is_unread_number(self, start: Size, at: Size) -> Bool {
   @text.get(at) is some(word)
     and word.key().get(0) is some('0'..='9')
-    and not @is_in_other_name(start, at)
+    and not @is_in_phrase(start, at)
     and not is_one_of(@text, at - 1, ["section"])
     and not (is_one_of(@text, at - 1, ["("]) and is_one_of(@text, at + 1, [")"]))
 }
 
 spec fn Body.is_stop(self, start: Size, at: Size) -> Bool {
-  @heading_at(at) is not none or (is_one_of(@text, at, ["."]) and not @is_in_other_name(start, at))
+  @heading_at(at) is not none or (is_one_of(@text, at, ["."]) and not @is_in_phrase(start, at))
 }
 
 // Whether this word is in a district's name or an unknown one, which starts at `start` or later.
-spec fn Body.is_in_other_name(self, start: Size, at: Size) -> Bool {
-  any first in start..at + 1 { @other_name_covers(first, at) }
+spec fn Body.is_in_phrase(self, start: Size, at: Size) -> Bool {
+  any first in start..at + 1 { @phrase_covers(first, at) }
 }
 
-spec fn Body.other_name_covers(self, first: Size, at: Size) -> Bool {
+spec fn Body.phrase_covers(self, first: Size, at: Size) -> Bool {
   (headings.district_at(@text, first) is some(district)
       and at < district.end
       and @is_outside(first, district.end))
@@ -139,6 +145,19 @@ pub proof fn early_name_fails(
   require opening.is_reading_of(text, names), bill.preamble == opening.names, names.has(name)
   require name.end <= text.size
   claim if name.start < opening.heading_end { bill.may_be_misread() }
+}
+
+proof fn phrase_is_right(body: Body, at: Size, end: Size) {
+  require at < end <= body.text.size, body.is_outside(at, end)
+  require end == body.text.size or any mention in body.mentions { mention.start == end }
+
+  spec phrase = gap_words.phrase_at(body.text, at, end)
+  claim every word in at..end {
+    body.phrase_covers(at, word) == (word < (phrase?.end else at))
+  }
+
+  claim body.heading_at(at) == if phrase?.kind is some(:heading(label)) { label } else { none }
+  claim body.is_unknown_name_at(at) == (phrase?.kind == :unknown_name)
 }
 
 proof fn no_heading_in_mention(body: Body, mention: Mention, at: Size) {
